@@ -1,0 +1,23 @@
+# Notes
+
+## Open questions about the spec
+- **What is a whole gauge step measured from?** We count from zero: every pass ends on a multiple of
+  the step, and an order that isn't one is refused. The slab may have any thickness.
+- **May the plate wait between passes to cool?** The spec names no holds, so there are none. A plate
+  that would finish too hot gets its reduction earlier, or more passes, which may be very light.
+- **Does strain carry over from one pass to the next?** We assume that the steel recrystallizes
+  fully, so each pass starts from zero strain. Where it doesn't, as in controlled rolling, the
+  strength table has to allow for that.
+- **Does "short" mean the shortest?** We look for the fewest passes, but don't try every sequence. So
+  a refusal says that no schedule was found, and not that none exists.
+
+## Rules that must always hold
+1. The plate gets thinner on every pass, and ends at exactly the thickness that I ordered.
+2. Every pass ends on a whole gauge step.
+3. The plate ends up on the side of the mill that I asked for.
+4. I'm never given a schedule that finishes outside my temperature window.
+5. No pass asks the mill for more force or torque than it has, for a bite that the rolls can't take,
+   or for a gap below zero.
+6. A pass's force, flattening, stretch and temperatures agree with each other, so the printed gap
+   gives the printed thickness.
+7. The steel is never rolled colder, or strained further, than my strength table goes.

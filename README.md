@@ -1,0 +1,3 @@
+# passes
+
+Plans the passes that take a hot steel slab down to plate on a reversing mill.
