@@ -1,0 +1,39 @@
+import ./samples
+
+test "a job is read, with defaults for what it leaves out" {
+  sample = samples.plate_job()
+  expect sample.slab.thickness_mm == 220 and sample.plate.thickness_mm == 12
+  expect sample.plate.side == :runout
+  expect sample.mill.gauge_step_mm == 0.1 and sample.mill.roll_radius_mm() == 500.0
+  expect sample.mill.friction == 0.3 and sample.steel.emissivity == 0.8
+}
+
+test side_after {
+  0  => :furnace
+  1  => :runout
+  2  => :furnace
+  13 => :runout
+}
+
+fn problem_with(piece: Str, replacement: Str) -> Text {
+  _ = read(samples.plate_json_with(piece, replacement)) catch e { return "{e}" }
+  "accepted"
+}
+
+test problem_with {
+  ": 220,", ": 220.037,"               => "accepted"
+  ": 220,", ": 220.0375,"              => `"slab.thickness_mm": must have at most 3 digits after the point`
+  ": 220,", ": 12,"                    => "the plate must be thinner than the slab"
+  ": 12,", ": 12.05,"                  => "the plate's thickness must be a whole number of gauge steps"
+  ": 12,", ": 0,"                      => `"plate.thickness_mm": must be 0.001 to 2000`
+  ": 0.1\n", ": 0\n"                   => `"mill.gauge_step_mm": must be 0.001 to 2000`
+  ": 1150", ": 1300"                   => "the strength table must cover the slab's temperature"
+  ": 1150", ": 700"                    => "the strength table must cover the slab's temperature"
+  ": 880", ": 1000"                    => `"plate": needs finish_min_c to be below finish_max_c`
+  "runout", "left"                     => `"plate.side": must be furnace or runout`
+  ": 2400", ": 2.4"                    => `"slab.width_mm": must be 10 to 1000000`
+  ": 42000", ": 1e999"                 => `"mill.max_force_kn": is out of range`
+  ": 42000", `: "NaN"`                 => `"mill.max_force_kn": must be a finite number`
+  ": 42000", `: 42000, "fricton": 0.2` => `"mill": line 6: fricton isn't allowed here. Did you mean friction?`
+  `"max_force_kn": 42000,`, ""         => `"mill.max_force_kn": is needed`
+}
