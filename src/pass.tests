@@ -1,8 +1,7 @@
 import ./samples
 
 fn sample_pass(entry_mm: Thickness, exit_mm: Thickness, entry_c: F64) -> Pass {
-  solve(samples.plate_job(), Stock { thickness_mm: entry_mm, temperature_c: entry_c }, exit_mm)
-    else panic("the pass should settle")
+  samples.solved(samples.plate_job(), entry_mm, exit_mm, entry_c)
 }
 
 fn is_within(value: F64, expected: F64, share: F64) -> Bool {

@@ -1,0 +1,77 @@
+// Rolls the slab in a set number of passes, each as heavy as a given share of the limits allows.
+
+import ./job { Job, Millimeters, Thickness }
+import ./limits { Limit }
+import ./pass { Pass, Stock }
+
+pub type Obstacle = over(Limit) | unsettled | colder_than_table
+
+// The steel reached a state from which it can't be rolled any further.
+pub data Block { stock: Stock, obstacle: Obstacle }
+
+pub type Attempt =
+  | rolled(List<Pass>)
+  | too_thick  // The passes ran out before the ordered thickness.
+  | blocked(Block)
+
+// The number of passes if each goes down by just one gauge step.
+pub fn most_passes(job: Job) -> Int {
+  step_below(job, job.slab.thickness_mm) - ordered_step(job) + 1
+}
+
+// Gauge steps are numbered up from a thickness of zero.
+fn ordered_step(job: Job) -> Int { job.plate.thickness_mm.units / job.mill.gauge_step_mm.units }
+
+fn step_below(job: Job, thickness_mm: Thickness) -> Int {
+  (thickness_mm.units - 1) / job.mill.gauge_step_mm.units
+}
+
+fn thickness_at(job: Job, step: Int) -> Thickness {
+  Millimeters.units(step * job.mill.gauge_step_mm.units)
+}
+
+// `share` gives the share of the limits that each pass may use, by its index. A pass takes one
+// gauge step however small its share is, and never exceeds a limit however large.
+pub fn roll(job: Job, count: Int, share: fn(Int) -> F64) -> Attempt {
+  require 1 <= count <= most_passes(job)
+
+  var passes = List<Pass>(), stock = pass.slab_stock(job)
+  for index in 0..count {
+    // Each later pass needs a step of its own.
+    lowest_step = ordered_step(job) + (count - 1 - index)
+    next = heaviest_pass(job, stock, lowest_step, share(index)) catch obstacle {
+      return :blocked(Block { stock, obstacle })
+    }
+
+    if not limits.is_warm_enough(job, next) {
+      return :blocked(Block { stock, obstacle: :colder_than_table })
+    }
+
+    stock = next.next_stock(job)
+    passes.push(next)
+  }
+
+  if stock.thickness_mm == job.plate.thickness_mm { :rolled(passes) } else { :too_thick }
+}
+
+// Loads rise with the draft, so this bisects between one step's draft and `lowest_step`.
+fn heaviest_pass(job: Job, stock: Stock, lowest_step: Int, share: F64) -> Pass {
+  var fitting_step = step_below(job, stock.thickness_mm), too_low_step = lowest_step - 1
+  var best = pass.solve(job, stock, thickness_at(job, fitting_step)) else fail Obstacle.unsettled
+  if limits.exceeded(job, best) is some(limit) { fail Obstacle.over(limit) }
+  if limits.peak_load(job, best) > share { return best }
+
+  while fitting_step - too_low_step > 1 {
+    step = (too_low_step + fitting_step) / 2
+    if pass.solve(job, stock, thickness_at(job, step)) is some(heavier)
+        and limits.exceeded(job, heavier) is none
+        and limits.peak_load(job, heavier) <= share {
+      best = heavier
+      fitting_step = step
+    } else {
+      too_low_step = step
+    }
+  }
+
+  best
+}

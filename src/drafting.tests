@@ -1,0 +1,55 @@
+import ./samples
+
+fn exits(given: Job, count: Int, share: F64) -> Text {
+  :rolled(passes) = roll(given, count, _ => share) else return "not rolled"
+  passes.map(rolled => rolled.exit_mm.text().without_trailing_zeros()).join(" ")
+}
+
+fn order(slab_mm: Thickness, plate_mm: Thickness, step_mm: Thickness) -> Job {
+  sample = samples.plate_job()
+  Job {
+    ..sample,
+    slab: job.Slab { ..sample.slab, thickness_mm: slab_mm },
+    plate: job.Plate { ..sample.plate, thickness_mm: plate_mm },
+    mill: job.Mill { ..sample.mill, gauge_step_mm: step_mm },
+  }
+}
+
+test "at full share, each pass is the heaviest that the limits allow" {
+  sample = samples.plate_job()
+  :rolled(passes) = roll(sample, 11, _ => 1.0) else panic("11 passes are enough")
+  for rolled in passes.filter(rolled => rolled.exit_mm > 13) {
+    heavier = samples.solved(sample, rolled.entry_mm, rolled.exit_mm - 0.1, rolled.entry_c)
+    expect limits.exceeded(sample, rolled) is none and limits.exceeded(sample, heavier) is not none
+  }
+}
+
+test "a share above 1 is no more than the limits" {
+  expect exits(samples.plate_job(), 11, 5.0) == exits(samples.plate_job(), 11, 1.0)
+}
+
+test "a step is left for each later pass" {
+  expect exits(order(30, 25, 0.5), 4, 1.0) == "26.5 26 25.5 25"
+}
+
+test "every pass takes a step, however small its share" {
+  expect most_passes(order(30, 28, 0.5)) == 4
+  expect exits(order(30, 28, 0.5), 4, 0.0) == "29.5 29 28.5 28"
+}
+
+test "the first pass brings an odd slab onto a gauge step" {
+  expect most_passes(order(30.001, 29, 0.5)) == 3
+  expect exits(order(30.001, 29, 0.5), 3, 1.0) == "30 29.5 29"
+}
+
+test "too few passes, or too small a share, leave the plate too thick" {
+  expect roll(samples.plate_job(), 5, _ => 1.0) is :too_thick
+  expect roll(samples.plate_job(), 11, _ => 0.5) is :too_thick
+}
+
+test "the steel is blocked when it's too cold, or when one step is too much" {
+  expect roll(samples.plate_job(), 31, _ => 1.0)
+    is :blocked(Block { obstacle: :colder_than_table, .. })
+  expect roll(order(220, 55, 55), 3, _ => 1.0) is :blocked(Block { obstacle: :over(:force), .. })
+  expect roll(order(0.02, 0.01, 0.01), 1, _ => 1.0) is :blocked(Block { obstacle: :unsettled, .. })
+}
