@@ -1,18 +1,8 @@
-import ./samples
+import ./samples { order }
 
 fn exits(given: Job, count: Int, share: F64) -> Text {
   :rolled(passes) = roll(given, count, _ => share) else return "not rolled"
   passes.map(rolled => rolled.exit_mm.text().without_trailing_zeros()).join(" ")
-}
-
-fn order(slab_mm: Thickness, plate_mm: Thickness, step_mm: Thickness) -> Job {
-  sample = samples.plate_job()
-  Job {
-    ..sample,
-    slab: job.Slab { ..sample.slab, thickness_mm: slab_mm },
-    plate: job.Plate { ..sample.plate, thickness_mm: plate_mm },
-    mill: job.Mill { ..sample.mill, gauge_step_mm: step_mm },
-  }
 }
 
 test "at full share, each pass is the heaviest that the limits allow" {

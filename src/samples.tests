@@ -22,3 +22,19 @@ pub fn solved(given: Job, entry_mm: Thickness, exit_mm: Thickness, entry_c: F64)
   pass.solve(given, Stock { thickness_mm: entry_mm, temperature_c: entry_c }, exit_mm)
     else panic("the pass should settle")
 }
+
+// The example, with other thicknesses.
+pub fn order(slab_mm: Thickness, plate_mm: Thickness, step_mm: Thickness) -> Job {
+  sample = plate_job()
+  Job {
+    ..sample,
+    slab: job.Slab { ..sample.slab, thickness_mm: slab_mm },
+    plate: job.Plate { ..sample.plate, thickness_mm: plate_mm },
+    mill: job.Mill { ..sample.mill, gauge_step_mm: step_mm },
+  }
+}
+
+// A job, with another side and temperature window.
+pub fn finishing(given: Job, side: job.Side, finish_min_c: F64, finish_max_c: F64) -> Job {
+  Job { ..given, plate: job.Plate { ..given.plate, side, finish_min_c, finish_max_c } }
+}
