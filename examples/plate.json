@@ -1,6 +1,6 @@
 {
   "slab": {"thickness_mm": 220, "width_mm": 2400, "length_mm": 2800, "temperature_c": 1150},
-  "plate": {"thickness_mm": 12, "side": "runout", "finish_min_c": 880, "finish_max_c": 1000},
+  "plate": {"thickness_mm": 12, "side": "runout", "finish_min_c": 880, "finish_max_c": 1050},
   "mill": {
     "roll_diameter_mm": 1000,
     "max_force_kn": 42000,

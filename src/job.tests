@@ -29,7 +29,7 @@ test problem_with {
   ": 0.1\n", ": 0\n"                   => `"mill.gauge_step_mm": must be 0.001 to 2000`
   ": 1150", ": 1300"                   => "the strength table must cover the slab's temperature"
   ": 1150", ": 700"                    => "the strength table must cover the slab's temperature"
-  ": 880", ": 1000"                    => `"plate": needs finish_min_c to be below finish_max_c`
+  ": 880", ": 1050"                    => `"plate": needs finish_min_c to be below finish_max_c`
   "runout", "left"                     => `"plate.side": must be furnace or runout`
   ": 2400", ": 2.4"                    => `"slab.width_mm": must be 10 to 1000000`
   ": 42000", ": 1e999"                 => `"mill.max_force_kn": is out of range`

@@ -84,7 +84,7 @@ fn balance(job: Job, count: Int) -> Attempt {
     } else {
       // Lighter passes keep the plate thick, and so warm, for longer, which may get past a block.
       enough = share
-      if attempt is :rolled(_) or best is :blocked(_) { best = attempt }
+      if attempt is :rolled(_) { best = attempt }
     }
   }
 

@@ -1,0 +1,104 @@
+// Puts a schedule, or the reason that there's none, into words.
+
+import unicode
+import ./drafting { Block }
+import ./job { Job, Thickness }
+import ./limits
+import ./pass { Pass }
+import ./search { Refusal, Schedule }
+
+table Column | heading: Str | unit: Str | align: unicode.Align {
+  number     | "Pass"       | ""        | :right
+  side       | "To"         | ""        | :left
+  thickness  | "Thickness"  | "mm"      | :right
+  gap        | "Gap"        | "mm"      | :right
+  force      | "Force"      | "kN"      | :right
+  torque     | "Torque"     | "kNm"     | :right
+  pressure   | "Peak"       | "MPa"     | :right
+  radius     | "Flat R"     | "mm"      | :right
+  entry      | "In"         | "°C"      | :right
+  exit       | "Out"        | "°C"      | :right
+  limit      | "Limit"      | ""        | :left
+  load       | "Used"       | "%"       | :right
+}
+
+fn cell(given: Job, number: Int, pass: Pass, column: Column) -> Text {
+  match column {
+    :number => "{number}"
+    :side => job.side_after(number).name
+    :thickness => F64(pass.exit_mm).to_fixed(gauge_places(given))
+    :gap => pass.gap_mm().to_fixed(gauge_places(given) + 1)
+    :force => pass.force_kn.to_fixed(0)
+    :torque => pass.torque_knm.to_fixed(1)
+    :pressure => pass.peak_mpa.to_fixed(0)
+    :radius => pass.flattened_radius_mm.to_fixed(0)
+    :entry => pass.entry_c.to_fixed(1)
+    :exit => pass.exit_c.to_fixed(1)
+    :limit => limits.governing(given, pass).name
+    :load => (100.0 * limits.peak_load(given, pass)).to_fixed(0)
+  }
+}
+
+// The decimal places that show every gauge step exactly.
+fn gauge_places(job: Job) -> Int {
+  microns = job.mill.gauge_step_mm.units
+  if microns % 100 == 0 { 1 } else if microns % 10 == 0 { 2 } else { 3 }
+}
+
+pub fn schedule_text(job: Job, schedule: Schedule) -> Text {
+  var rows: List<List<Text>> = [
+    Column.all.map(column => Text(column.heading)),
+    Column.all.map(column => Text(column.unit)),
+  ]
+  for index, pass in schedule.passes {
+    rows.push(Column.all.map(column => cell(job, index + 1, pass, column)))
+  }
+
+  sizes = "{millimeters(job.slab.thickness_mm)} to {millimeters(job.plate.thickness_mm)}"
+  "{sizes} in {pass_count(schedule)}, ending on the {job.plate.side.name} side.\n"
+    + "Finishes at {degrees(schedule.finish_c())}, inside the window of {window(job)}.\n\n"
+    + unicode.format_table(rows, Column.all.map(column => column.align))
+}
+
+pub fn refusal_text(job: Job, refusal: Refusal) -> Text {
+  reason = match refusal {
+    :outside_window(nearest) => window_text(job, nearest)
+    :blocked(block) => block_text(job, block)
+    :wrong_side => side_text(job)
+  }
+
+  "no schedule found: {reason}"
+}
+
+fn window_text(job: Job, nearest: Schedule) -> Text {
+  relation = if nearest.finish_c() > job.plate.finish_max_c { "above" } else { "below" }
+  "the nearest, in {pass_count(nearest)}, finishes at {degrees(nearest.finish_c())}, "
+    + "{relation} the window of {window(job)}"
+}
+
+fn block_text(job: Job, block: Block) -> Text {
+  trouble = match block.obstacle {
+    :over(limit) => "even one gauge step exceeds {limit.description}"
+    :unsettled => "the force and the rolls' flattening don't settle, even for one gauge step"
+    :colder_than_table => {
+      "the next pass is colder than the strength table's {job.steel.strength.coldest_c()} °C"
+    }
+  }
+
+  "at {millimeters(block.stock.thickness_mm)} and {degrees(block.stock.temperature_c)}, {trouble}"
+}
+
+fn side_text(job: Job) -> Text {
+  parity = if job.plate.side == :runout { "odd" } else { "even" }
+  "the {job.plate.side.name} side takes an {parity} number of passes, "
+    + "and gauge steps of {millimeters(job.mill.gauge_step_mm)} are too coarse for that"
+}
+
+fn pass_count(schedule: Schedule) -> Text { schedule.passes.size.with_noun("pass", "passes") }
+
+fn millimeters(thickness_mm: Thickness) -> Text {
+  "{thickness_mm.text().without_trailing_zeros()} mm"
+}
+
+fn degrees(celsius: F64) -> Text { "{celsius.to_fixed(1)} °C" }
+fn window(job: Job) -> Text { "{job.plate.finish_min_c} to {job.plate.finish_max_c} °C" }

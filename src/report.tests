@@ -1,0 +1,21 @@
+import ./samples { finishing, order, plate_job }
+
+fn outcome(given: Job) -> Text {
+  schedule = search.plan(given) catch refusal { return refusal_text(given, refusal) }
+  schedule_text(given, schedule)
+}
+
+test "thicknesses are shown to the gauge step, and gaps one place finer" {
+  text = outcome(finishing(order(20.3, 19.125, 0.125), :runout, 750.0, 1200.0))
+  expect text.starts_with("20.3 mm to 19.125 mm in 1 pass, ending on the runout side.\n")
+  [_, _, thickness, gap, ..] = text.lines()[5].words().list() else panic("a row is missing")
+  expect thickness == "19.125" and gap.size == "17.0000".size
+}
+
+test outcome {
+  finishing(order(100, 95, 5), :runout, 800.0, 900.0)   => "no schedule found: the nearest, in 1 pass, finishes at 1149.3 °C, above the window of 800 to 900 °C"
+  finishing(order(100, 95, 5), :runout, 1200.0, 1250.5) => "no schedule found: the nearest, in 1 pass, finishes at 1149.3 °C, below the window of 1200 to 1250.5 °C"
+  finishing(order(100, 95, 5), :furnace, 800.0, 1200.0) => "no schedule found: the furnace side takes an even number of passes, and gauge steps of 5 mm are too coarse for that"
+  order(0.02, 0.01, 0.01)                               => "no schedule found: at 0.02 mm and 1150.0 °C, the force and the rolls' flattening don't settle, even for one gauge step"
+  order(220, 3, 0.1)                                    => "no schedule found: at 7 mm and 718.2 °C, the next pass is colder than the strength table's 750 °C"
+}
