@@ -56,8 +56,21 @@ pub fn schedule_text(job: Job, schedule: Schedule) -> Text {
 
   sizes = "{millimeters(job.slab.thickness_mm)} to {millimeters(job.plate.thickness_mm)}"
   "{sizes} in {pass_count(schedule)}, ending on the {job.plate.side.name} side.\n"
-    + "Finishes at {degrees(schedule.finish_c())}, inside the window of {window(job)}.\n\n"
+    + "Finishes at {degrees(schedule.finish_c())}, inside the window of {window(job)}.\n"
+    + "{tilt_text(schedule.tilt)}\n\n"
     + unicode.format_table(rows, Column.all.map(column => column.align))
+}
+
+fn tilt_text(tilt: F64) -> Str {
+  if tilt > 0.0 {
+    return "The first passes are heavier, as even ones would finish too hot."
+  }
+
+  if tilt < 0.0 {
+    return "The last passes are heavier, as even ones would finish too cold."
+  }
+
+  "The load is spread evenly over the passes."
 }
 
 pub fn refusal_text(job: Job, refusal: Refusal) -> Text {

@@ -8,8 +8,15 @@ fn outcome(given: Job) -> Text {
 test "thicknesses are shown to the gauge step, and gaps one place finer" {
   text = outcome(finishing(order(20.3, 19.125, 0.125), :runout, 750.0, 1200.0))
   expect text.starts_with("20.3 mm to 19.125 mm in 1 pass, ending on the runout side.\n")
-  [_, _, thickness, gap, ..] = text.lines()[5].words().list() else panic("a row is missing")
+  [_, _, thickness, gap, ..] = text.lines()[6].words().list() else panic("a row is missing")
   expect thickness == "19.125" and gap.size == "17.0000".size
+}
+
+test "a tilted schedule says why" {
+  expect outcome(finishing(plate_job(), :runout, 900.0, 1000.0)).lines()[2]
+    == "The first passes are heavier, as even ones would finish too hot."
+  expect outcome(finishing(plate_job(), :runout, 1030.0, 1100.0)).lines()[2]
+    == "The last passes are heavier, as even ones would finish too cold."
 }
 
 test outcome {

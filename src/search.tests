@@ -14,9 +14,29 @@ test "the passes share the load evenly" {
   expect loads.all(load => load.is_near(loads[0], 0.01) and load < 0.95)
 }
 
+test "a plate that would finish a little too hot is thinned sooner" {
+  schedule = plan(finishing(plate_job(), :runout, 900.0, 1000.0))
+  expect schedule.passes.size == 9 and schedule.tilt > 0.0
+
+  // It's tilted no more than it has to be.
+  expect 998.0 <= schedule.finish_c() <= 1000.0
+}
+
+test "a plate that would finish a little too cold is thinned later" {
+  schedule = plan(finishing(plate_job(), :runout, 1030.0, 1100.0))
+  expect schedule.passes.size == 9 and schedule.tilt < 0.0
+  expect 1030.0 <= schedule.finish_c() <= 1032.0
+}
+
 test "a plate that would finish too hot gets more passes" {
   schedule = plan(finishing(order(220, 40, 0.1), :runout, 1000.0, 1050.0))
   expect schedule.passes.size > 7 and 1000.0 <= schedule.finish_c() <= 1050.0
+}
+
+test "tilting gets past steel that even passes would cool below the table" {
+  sample = finishing(order(220, 6, 0.1), :runout, 750.0, 900.0)
+  expect balance(sample, 11, 0.0) is :blocked(_)
+  expect plan(sample).passes.size == 11
 }
 
 fn refusal_of(given: Job) -> Refusal {

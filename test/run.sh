@@ -20,7 +20,7 @@ job 900 960 > job.json
 awk '
   function check(holds, rule) { if (!holds) { print "line " NR ": " rule; failed = 1 } }
   BEGIN { thickness = 203.7 }
-  NR > 5 {
+  $2 == "runout" || $2 == "furnace" {
     check($3 < thickness, "the thickness falls")
     check($3 * 4 == int($3 * 4), "the thickness is in whole steps")
     check($5 <= 30000 && $6 <= 2500, "the force and torque are within their limits")
