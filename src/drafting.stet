@@ -1,4 +1,4 @@
-// Rolls the slab in a set number of passes, each as heavy as a given share of the limits allows.
+// Rolls the slab in a set number of passes, each as heavy as its aim and the limits allow.
 
 import ./job { Job, Millimeters, Thickness }
 import ./limits { Limit }
@@ -20,7 +20,11 @@ pub fn most_passes(job: Job) -> Int {
 }
 
 // Gauge steps are numbered up from a thickness of zero.
-fn ordered_step(job: Job) -> Int { job.plate.thickness_mm.units / job.mill.gauge_step_mm.units }
+fn step_at(job: Job, thickness_mm: Millimeters) -> Int {
+  thickness_mm.units / job.mill.gauge_step_mm.units
+}
+
+fn ordered_step(job: Job) -> Int { step_at(job, job.plate.thickness_mm) }
 
 fn step_below(job: Job, thickness_mm: Thickness) -> Int {
   (thickness_mm.units - 1) / job.mill.gauge_step_mm.units
@@ -30,16 +34,20 @@ fn thickness_at(job: Job, step: Int) -> Thickness {
   Millimeters.units(step * job.mill.gauge_step_mm.units)
 }
 
-// `share` gives the share of the limits that each pass may use, by its index. A pass takes one
-// gauge step however small its share is, and never exceeds a limit however large.
-pub fn roll(job: Job, count: Int, share: fn(Int) -> F64) -> Attempt {
+// How far a pass tries to go: down to a thickness, but using no more than a share of the limits.
+pub data Aim { exit_mm: Millimeters = 0, share: F64 = 1.0 }
+
+// `aim_for` gives each pass's aim, by its index. Whatever that is, the pass takes at least one
+// gauge step, leaves one for each later pass, and stays within the limits.
+pub fn roll(job: Job, count: Int, aim_for: fn(Int) -> Aim) -> Attempt {
   require 1 <= count <= most_passes(job)
 
   var passes = List<Pass>(), stock = pass.slab_stock(job)
   for index in 0..count {
-    // Each later pass needs a step of its own.
-    lowest_step = ordered_step(job) + (count - 1 - index)
-    next = heaviest_pass(job, stock, lowest_step, share(index)) catch obstacle {
+    aim = aim_for(index)
+    later_passes = count - 1 - index
+    lowest_step = max(step_at(job, aim.exit_mm), ordered_step(job) + later_passes)
+    next = heaviest_pass(job, stock, lowest_step, aim.share) catch obstacle {
       return :blocked(Block { stock, obstacle })
     }
 
@@ -61,8 +69,8 @@ fn heaviest_pass(job: Job, stock: Stock, lowest_step: Int, share: F64) -> Pass {
   if limits.exceeded(job, best) is some(limit) { fail Obstacle.over(limit) }
   if limits.peak_load(job, best) > share { return best }
 
+  var step = lowest_step  // This comes first, because it often fits.
   while fitting_step - too_low_step > 1 {
-    step = (too_low_step + fitting_step) / 2
     if pass.solve(job, stock, thickness_at(job, step)) is some(heavier)
         and limits.exceeded(job, heavier) is none
         and limits.peak_load(job, heavier) <= share {
@@ -71,6 +79,8 @@ fn heaviest_pass(job: Job, stock: Stock, lowest_step: Int, share: F64) -> Pass {
     } else {
       too_low_step = step
     }
+
+    step = (too_low_step + fitting_step) / 2
   }
 
   best

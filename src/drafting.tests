@@ -1,13 +1,13 @@
 import ./samples { order }
 
 fn exits(given: Job, count: Int, share: F64) -> Text {
-  :rolled(passes) = roll(given, count, _ => share) else return "not rolled"
+  :rolled(passes) = roll(given, count, _ => Aim { share }) else return "not rolled"
   passes.map(rolled => rolled.exit_mm.text().without_trailing_zeros()).join(" ")
 }
 
 test "at full share, each pass is the heaviest that the limits allow" {
   sample = samples.plate_job()
-  :rolled(passes) = roll(sample, 11, _ => 1.0) else panic("11 passes are enough")
+  :rolled(passes) = roll(sample, 11, _ => Aim {}) else panic("11 passes are enough")
   for rolled in passes.filter(rolled => rolled.exit_mm > 13) {
     heavier = samples.solved(sample, rolled.entry_mm, rolled.exit_mm - 0.1, rolled.entry_c)
     expect limits.exceeded(sample, rolled) is none and limits.exceeded(sample, heavier) is not none
@@ -22,6 +22,13 @@ test "a step is left for each later pass" {
   expect exits(order(30, 25, 0.5), 4, 1.0) == "26.5 26 25.5 25"
 }
 
+test "a pass stops at its aim, unless that leaves it or a later pass no step" {
+  aims: List<Millimeters> = [28, 29, 20, 25]
+  :rolled(passes) = roll(order(30, 25, 0.5), 4, index => Aim { exit_mm: aims[index] })
+    else panic("that can be rolled")
+  expect passes.map(rolled => F64(rolled.exit_mm)) == [28.0, 27.5, 25.5, 25.0]
+}
+
 test "every pass takes a step, however small its share" {
   expect most_passes(order(30, 28, 0.5)) == 4
   expect exits(order(30, 28, 0.5), 4, 0.0) == "29.5 29 28.5 28"
@@ -33,13 +40,14 @@ test "the first pass brings an odd slab onto a gauge step" {
 }
 
 test "too few passes, or too small a share, leave the plate too thick" {
-  expect roll(samples.plate_job(), 5, _ => 1.0) is :too_thick
-  expect roll(samples.plate_job(), 11, _ => 0.5) is :too_thick
+  expect roll(samples.plate_job(), 5, _ => Aim {}) is :too_thick
+  expect roll(samples.plate_job(), 11, _ => Aim { share: 0.5 }) is :too_thick
 }
 
 test "the steel is blocked when it's too cold, or when one step is too much" {
-  expect roll(samples.plate_job(), 31, _ => 1.0)
+  expect roll(samples.plate_job(), 31, _ => Aim {})
     is :blocked(Block { obstacle: :colder_than_table, .. })
-  expect roll(order(220, 55, 55), 3, _ => 1.0) is :blocked(Block { obstacle: :over(:force), .. })
-  expect roll(order(0.02, 0.01, 0.01), 1, _ => 1.0) is :blocked(Block { obstacle: :unsettled, .. })
+  expect roll(order(220, 55, 55), 3, _ => Aim {}) is :blocked(Block { obstacle: :over(:force), .. })
+  expect roll(order(0.02, 0.01, 0.01), 1, _ => Aim {})
+    is :blocked(Block { obstacle: :unsettled, .. })
 }

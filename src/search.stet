@@ -3,7 +3,7 @@
 // For each number of passes, it first shares the load evenly. Thin plate cools fastest, so if that
 // finishes too hot it tilts the load toward the first passes, and if too cold toward the last.
 
-import ./drafting { Attempt, Block }
+import ./drafting { Aim, Attempt, Block }
 import ./job { Job }
 import ./pass { Pass }
 
@@ -126,12 +126,13 @@ fn balance(job: Job, count: Int, tilt: F64) -> Attempt {
   // The share is the middle pass's. At these two ends, every pass has none or all of the limits.
   middle = F64(count - 1) / 2.0
   var too_low = -tilt.abs() * middle, enough = 1.0 + tilt.abs() * middle
-  var best = drafting.roll(job, count, _ => 1.0)
+  var best = drafting.roll(job, count, _ => Aim {})
   if best is :too_thick { return best }
 
   while enough - too_low > share_tolerance {
     share = (too_low + enough) / 2.0
-    attempt = drafting.roll(job, count, index => share - tilt * (F64(index) - middle))
+    attempt =
+      drafting.roll(job, count, index => Aim { share: share - tilt * (F64(index) - middle) })
     if attempt is :too_thick {
       too_low = share
     } else {
