@@ -38,6 +38,8 @@ pub data Slab {
 pub data Plate { thickness_mm: Thickness, side: Side, finish_min_c: Celsius, finish_max_c: Celsius }
   where finish_min_c < finish_max_c, "needs finish_min_c to be below finish_max_c"
 
+pub fn Plate.accepts(self, finish_c: F64) -> Bool { @finish_min_c <= finish_c <= @finish_max_c }
+
 pub data Steel {
   strength: strength.Table,
   density_kg_per_m3: Density = 7600.0,

@@ -13,11 +13,16 @@ const share_tolerance = 1e-4
 // How many times the range of tilts is halved.
 const tilt_halvings = 12
 
+// How many single steps a schedule may be moved from its tilt.
+const max_nudges = 16
+
 // `tilt` is how much less of the limits each pass may use than the one before. At 1, the first
 // passes are as heavy as they can be and the rest are one gauge step each. At -1 it's the reverse.
 pub data Schedule { passes: List<Pass>, tilt: F64 }
 
-pub fn Schedule.finish_c(self) -> F64 { @passes[@passes.size - 1].exit_c }
+pub fn Schedule.finish_c(self) -> F64 { finish_c(@passes) }
+
+fn finish_c(passes: [Pass]) -> F64 { passes[passes.size - 1].exit_c }
 
 // Why no schedule was found.
 pub type Refusal =
@@ -25,110 +30,62 @@ pub type Refusal =
   | blocked(Block)
   | wrong_side  // There are too few gauge steps for a number of passes that ends on that side.
 
+// An attempt, and the tilt that it came from.
+type Trial { attempt: Attempt, tilt: F64 }
+
 // How a trial compares with the order. Steel that's blocked counts as too cold, since it can only
 // help to get there warmer.
 type Verdict = too_thick | too_hot | inside | too_cold
 
-// What the search has found so far: a schedule, or else the failure that says most about why not.
-type Finding = accepted(Schedule) | refused(Refusal)
-
-type Next = add_passes | stop
-
 pub fn plan(job: Job) -> Schedule {
-  var finding = Finding.refused(:wrong_side)
-  var count = if job.plate.side == :runout { 1 } else { 2 }
-  while count <= drafting.most_passes(job) {
-    if try_count(job, count, edit finding) == :stop { break }
-    count += 2
-  }
-
-  match finding {
-    :accepted(schedule) => schedule
-    :refused(refusal) => fail refusal
-  }
-}
-
-// Looks for the least tilt with which `count` passes finish inside the window.
-fn try_count(job: Job, count: Int, edit finding: Finding) -> Next {
-  require 1 <= count <= drafting.most_passes(job)
-
-  even = try_tilt(job, count, 0.0, edit finding)
-  if even == :too_thick { return :add_passes }
-  if even == :inside { return :stop }
-
-  var too_little = 0.0, enough = if even == :too_hot { 1.0 } else { -1.0 }
-  if try_tilt(job, count, enough, edit finding) == even {
-    // If even the warmest way is too cold, more passes would only cool it further.
-    return if even == :too_hot { :add_passes } else { :stop }
-  }
-
-  for _ in 0..tilt_halvings {
-    tilt = (too_little + enough) / 2.0
-    if try_tilt(job, count, tilt, edit finding) == even { too_little = tilt } else { enough = tilt }
-  }
-
-  // A narrow window can fall between two schedules that differ by a single gauge step.
-  if finding is :accepted(_) { :stop } else { :add_passes }
-}
-
-fn try_tilt(job: Job, count: Int, tilt: F64, edit finding: Finding) -> Verdict {
-  require 1 <= count <= drafting.most_passes(job)
-
-  attempt = balance(job, count, tilt)
-  verdict = judge(job, attempt)
+  Trial { attempt, tilt } = nearest_trial(job)
   match attempt {
-    :too_thick => {}
-    :blocked(block) => if finding is :refused(:wrong_side | :blocked(_)) {
-      finding = :refused(:blocked(block))
-    }
+    :too_thick => fail Refusal.wrong_side
+    :blocked(block) => fail Refusal.blocked(block)
     :rolled(passes) => {
       schedule = Schedule { passes, tilt }
-      if verdict == :inside {
-        finding = :accepted(schedule)
-      } else if is_nearest_miss(job, schedule, finding) {
-        finding = :refused(:outside_window(schedule))
-      }
-    }
-  }
-
-  verdict
-}
-
-fn judge(job: Job, attempt: Attempt) -> Verdict {
-  match attempt {
-    :too_thick => :too_thick
-    :blocked(_) => :too_cold
-    :rolled(passes) => {
-      finish_c = passes[passes.size - 1].exit_c
-      if job.plate.finish_min_c <= finish_c <= job.plate.finish_max_c { return :inside }
-      if finish_c > job.plate.finish_max_c { :too_hot } else { :too_cold }
+      if not job.plate.accepts(schedule.finish_c()) { fail Refusal.outside_window(schedule) }
+      schedule
     }
   }
 }
 
-fn is_nearest_miss(job: Job, schedule: Schedule, finding: Finding) -> Bool {
-  match finding {
-    :accepted(_) => false
-    :refused(:outside_window(nearest)) => miss_c(job, schedule) < miss_c(job, nearest)
-    :refused(:blocked(_) | :wrong_side) => true
-  }
-}
+// Returns the first trial that finishes inside the window, or else the one that came nearest.
+fn nearest_trial(job: Job) -> Trial {
+  var nearest = Trial { attempt: :too_thick, tilt: 0.0 }
+  fewest = if job.plate.side == :runout { 1 } else { 2 }
+  for count in fewest..=drafting.most_passes(job) by 2 {
+    even = balance(job, count, 0.0)
+    verdict = even.verdict(job)
+    if verdict == :too_thick { continue }
+    if verdict == :inside { return even }
 
-fn miss_c(job: Job, schedule: Schedule) -> F64 {
-  max(job.plate.finish_min_c - schedule.finish_c(), schedule.finish_c() - job.plate.finish_max_c)
+    steepest = balance(job, count, if verdict == :too_hot { 1.0 } else { -1.0 })
+    if steepest.verdict(job) == verdict {
+      nearest = nearer(job, nearest, nearer(job, even, steepest))
+
+      // If the warmest way is too cold, more passes would only cool it further.
+      if verdict == :too_cold { break }
+    } else {
+      nearest = nearer(job, nearest, nudge(job, count, least_tilt(job, count, even, steepest)))
+      if nearest.verdict(job) == :inside { break }
+    }
+  }
+
+  nearest
 }
 
 // Spreads the work over `count` passes, by finding the smallest share of the limits with which they
 // still reach the ordered thickness.
-fn balance(job: Job, count: Int, tilt: F64) -> Attempt {
+fn balance(job: Job, count: Int, tilt: F64) -> Trial {
   require 1 <= count <= drafting.most_passes(job)
+
+  var best = drafting.roll(job, count, _ => Aim {})
+  if best is :too_thick { return Trial { attempt: best, tilt } }
 
   // The share is the middle pass's. At these two ends, every pass has none or all of the limits.
   middle = F64(count - 1) / 2.0
   var too_low = -tilt.abs() * middle, enough = 1.0 + tilt.abs() * middle
-  var best = drafting.roll(job, count, _ => Aim {})
-  if best is :too_thick { return best }
-
   while enough - too_low > share_tolerance {
     share = (too_low + enough) / 2.0
     attempt =
@@ -142,5 +99,81 @@ fn balance(job: Job, count: Int, tilt: F64) -> Attempt {
     }
   }
 
-  best
+  Trial { attempt: best, tilt }
+}
+
+// Bisects between a trial that misses the window and one that reaches or overshoots it.
+fn least_tilt(job: Job, count: Int, even: Trial, steepest: Trial) -> Trial {
+  require 1 <= count <= drafting.most_passes(job)
+
+  var nearest = nearer(job, even, steepest), too_little = even.tilt, enough = steepest.tilt
+  for _ in 0..tilt_halvings {
+    trial = balance(job, count, (too_little + enough) / 2.0)
+    if trial.verdict(job) == even.verdict(job) {
+      too_little = trial.tilt
+    } else {
+      enough = trial.tilt
+    }
+
+    nearest = nearer(job, nearest, trial)
+  }
+
+  nearest
+}
+
+// Gauge steps make the finish jump as the tilt changes, and it can jump over a narrow window. This
+// moves one pass at a time by one step, for as long as that brings the finish nearer.
+fn nudge(job: Job, count: Int, start: Trial) -> Trial {
+  require 1 <= count <= drafting.most_passes(job)
+
+  var nearest = start
+  for _ in 0..max_nudges {
+    :rolled(passes) = copy nearest.attempt else break
+    miss_c = nearest.miss_c(job)
+    if miss_c == 0.0 { break }
+
+    for moved in 0..count - 1 {
+      for steps in [-1, 1] {
+        shift_mm = job.mill.gauge_step_mm * steps
+        attempt = drafting.roll(job, count, index => {
+          Aim { exit_mm: passes[index].exit_mm + if index == moved { shift_mm } else { 0 } }
+        })
+
+        nearest = nearer(job, nearest, Trial { attempt, tilt: start.tilt })
+      }
+    }
+
+    if nearest.miss_c(job) == miss_c { break }
+  }
+
+  nearest
+}
+
+fn Trial.verdict(self, job: Job) -> Verdict {
+  match @attempt {
+    :too_thick => :too_thick
+    :blocked(_) => :too_cold
+    :rolled(passes) => {
+      if job.plate.accepts(finish_c(passes)) { return :inside }
+      if finish_c(passes) > job.plate.finish_max_c { :too_hot } else { :too_cold }
+    }
+  }
+}
+
+// How far outside the window a trial finishes. One that doesn't finish is furthest, but a block
+// says more about why than running out of passes does.
+fn Trial.miss_c(self, job: Job) -> F64 {
+  match @attempt {
+    :too_thick => F64.infinity()
+    :blocked(_) => F64.max_value()
+    :rolled(passes) => {
+      finish = finish_c(passes)
+      max(max(job.plate.finish_min_c - finish, finish - job.plate.finish_max_c), 0.0)
+    }
+  }
+}
+
+// A tie goes to the later trial, which in a bisection has less tilt.
+fn nearer(job: Job, earlier: Trial, later: Trial) -> Trial {
+  if later.miss_c(job) <= earlier.miss_c(job) { later } else { earlier }
 }

@@ -1,4 +1,7 @@
+import random
+import ./job { Millimeters }
 import ./limits
+import ./pass { Stock }
 import ./samples { finishing, order, plate_job }
 
 test "the side decides between an odd and an even number of passes" {
@@ -35,7 +38,7 @@ test "a plate that would finish too hot gets more passes" {
 
 test "tilting gets past steel that even passes would cool below the table" {
   sample = finishing(order(220, 6, 0.1), :runout, 750.0, 900.0)
-  expect balance(sample, 11, 0.0) is :blocked(_)
+  expect balance(sample, 11, 0.0).attempt is :blocked(_)
   expect plan(sample).passes.size == 11
 }
 
@@ -66,4 +69,64 @@ test "a side that the gauge steps can't reach is refused" {
 test "a plate that can't be rolled at all is refused" {
   expect refusal_of(order(220, 55, 55)) is :blocked(Block { obstacle: :over(:force), .. })
   expect refusal_of(order(220, 3, 0.1)) is :blocked(_)
+}
+
+test "a window that the tilt jumps over is reached by moving single steps" {
+  sample = finishing(order(220, 12, 0.5), :runout, 1000.0, 1002.0)
+  even = balance(sample, 9, 0.0)
+  expect least_tilt(sample, 9, even, balance(sample, 9, 1.0)).miss_c(sample) > 0.0
+  schedule = plan(sample)
+  expect schedule.passes.size == 9 and 1000.0 <= schedule.finish_c() <= 1002.0
+}
+
+type Ending { passes: Int, finish_c: F64 }
+
+// Tries every sequence of gauge steps from `stock`, and returns how each one that can be rolled
+// ends.
+fn every_ending(given: Job, stock: Stock, passes: Int) -> List<Ending> {
+  var endings = List<Ending>(), exit_mm = given.plate.thickness_mm
+  while exit_mm < stock.thickness_mm {
+    if pass.solve(given, stock, exit_mm) is some(next)
+        and limits.exceeded(given, next) is none
+        and limits.is_warm_enough(given, next) {
+      if exit_mm == given.plate.thickness_mm {
+        endings.push(Ending { passes: passes + 1, finish_c: next.exit_c })
+      } else {
+        endings.append(every_ending(given, next.next_stock(given), passes + 1))
+      }
+    }
+
+    exit_mm += given.mill.gauge_step_mm
+  }
+
+  endings
+}
+
+// The search doesn't promise this for every job, so the jobs are a fixed sample.
+test "on small jobs, it finds as few passes as trying every sequence does" {
+  set_time_limit(120s)
+  var rng = random.new(1), compared = 0
+  for _ in 0..100 {
+    step = [100, 500, 1000, 2000, 4000][rng.below(5)]
+    plate = (5000 + rng.below(30_000)) / step * step
+    slab = plate + step * (5 + rng.below(6))
+    var given = order(Millimeters.units(slab), Millimeters.units(plate), Millimeters.units(step))
+    given.slab.length_mm = 3000.0 + F64(rng.below(20_000))
+    given.mill.max_force_kn = 12_000.0 + F64(rng.below(30_000))
+
+    // The window is 5 °C wide, around a finish that's known to be possible.
+    endings = every_ending(given, pass.slab_stock(given), 0)
+    known = rng.choice(endings) else continue
+    low_c = known.finish_c - 5.0 * rng.float()
+    fewest = endings
+      .filter(ending => ending.passes % 2 == known.passes % 2)
+      .filter(ending => low_c <= ending.finish_c <= low_c + 5.0)
+      .map(ending => ending.passes)
+      .min()
+    expect plan(finishing(given, job.side_after(known.passes), low_c, low_c + 5.0)).passes.size
+      == fewest
+    compared += 1
+  }
+
+  expect compared >= 80
 }
