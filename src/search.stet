@@ -53,8 +53,7 @@ pub fn plan(job: Job) -> Schedule {
 // Returns the first trial that finishes inside the window, or else the one that came nearest.
 fn nearest_trial(job: Job) -> Trial {
   var nearest = Trial { attempt: :too_thick, tilt: 0.0 }
-  fewest = if job.plate.side == :runout { 1 } else { 2 }
-  for count in fewest..=drafting.most_passes(job) by 2 {
+  for count in first_count(job)..=drafting.most_passes(job) by 2 {
     even = balance(job, count, 0.0)
     verdict = even.verdict(job)
     if verdict == :too_thick { continue }
@@ -73,6 +72,36 @@ fn nearest_trial(job: Job) -> Trial {
   }
 
   nearest
+}
+
+// Skips the numbers of passes that are plainly too few, by strides that double and then halve. It
+// returns the last of them, whose finish may turn out to be the nearest miss.
+fn first_count(job: Job) -> Int {
+  var count = if job.plate.side == :runout { 1 } else { 2 }
+  var pairs = 1, is_doubling = true
+  while pairs > 0 {
+    further = count + 2 * pairs
+    if further <= drafting.most_passes(job) and is_too_few(job, further) {
+      count = further
+    } else {
+      is_doubling = false
+    }
+
+    pairs = if is_doubling { pairs * 2 } else { pairs / 2 }
+  }
+
+  count
+}
+
+fn is_too_few(job: Job, count: Int) -> Bool {
+  require 1 <= count <= drafting.most_passes(job)
+
+  heaviest_first = Trial { attempt: drafting.roll(job, count, _ => Aim {}), tilt: 1.0 }
+  match heaviest_first.verdict(job) {
+    :too_thick => true
+    :too_hot => balance(job, count, 0.0).verdict(job) == :too_hot
+    :inside | :too_cold => false
+  }
 }
 
 // Spreads the work over `count` passes, by finding the smallest share of the limits with which they

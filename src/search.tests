@@ -79,6 +79,14 @@ test "a window that the tilt jumps over is reached by moving single steps" {
   expect schedule.passes.size == 9 and 1000.0 <= schedule.finish_c() <= 1002.0
 }
 
+test "skipping ahead stops at the last number of passes that's too few" {
+  side = each(job.Side.all)
+  sample = finishing(order(110, 100, 0.1), side, 900.0, each(960.0, 1040.0, 1100.0, 1130.0))
+  count = first_count(sample)
+  expect job.side_after(count) == side
+  expect is_too_few(sample, count) and not is_too_few(sample, count + 2)
+}
+
 type Ending { passes: Int, finish_c: F64 }
 
 // Tries every sequence of gauge steps from `stock`, and returns how each one that can be rolled
