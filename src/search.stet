@@ -16,6 +16,11 @@ const tilt_halvings = 12
 // How many single steps a schedule may be moved from its tilt.
 const max_nudges = 16
 
+// A window can lie between schedules that are too hot and steel that's too cold to roll. More
+// passes don't mend that, so the search gives up once this many numbers of passes have straddled
+// it.
+const max_straddles = 4
+
 // `tilt` is how much less of the limits each pass may use than the one before. At 1, the first
 // passes are as heavy as they can be and the rest are one gauge step each. At -1 it's the reverse.
 pub data Schedule { passes: List<Pass>, tilt: F64 }
@@ -52,7 +57,7 @@ pub fn plan(job: Job) -> Schedule {
 
 // Returns the first trial that finishes inside the window, or else the one that came nearest.
 fn nearest_trial(job: Job) -> Trial {
-  var nearest = Trial { attempt: :too_thick, tilt: 0.0 }
+  var nearest = Trial { attempt: :too_thick, tilt: 0.0 }, straddles = 0
   for count in first_count(job)..=drafting.most_passes(job) by 2 {
     even = balance(job, count, 0.0)
     verdict = even.verdict(job)
@@ -67,7 +72,8 @@ fn nearest_trial(job: Job) -> Trial {
       if verdict == :too_cold { break }
     } else {
       nearest = nearer(job, nearest, nudge(job, count, least_tilt(job, count, even, steepest)))
-      if nearest.verdict(job) == :inside { break }
+      straddles += 1
+      if nearest.verdict(job) == :inside or straddles == max_straddles { break }
     }
   }
 

@@ -87,6 +87,22 @@ test "skipping ahead stops at the last number of passes that's too few" {
   expect is_too_few(sample, count) and not is_too_few(sample, count + 2)
 }
 
+// This once ran for many minutes, through every number of passes up to one for each gauge step.
+test "the search gives up on a window in which the plate is too hard to roll" {
+  var sample = finishing(order(298, 4, 0.25), :runout, 896.0, 907.0)
+  sample.slab.length_mm = 440.0
+  sample.steel = job.Steel { ..sample.steel, emissivity: 0.38, specific_heat_j_per_kg_k: 3940.0 }
+  sample.mill = job.Mill {
+    ..sample.mill,
+    max_force_kn: 86_000.0,
+    max_torque_knm: 115_000.0,
+    stiffness_kn_per_mm: 2180.0,
+    roll_modulus_gpa: 48.0,
+  }
+
+  expect refusal_of(sample) is :outside_window(nearest) and nearest.finish_c() > 907.0
+}
+
 type Ending { passes: Int, finish_c: F64 }
 
 // Tries every sequence of gauge steps from `stock`, and returns how each one that can be rolled
