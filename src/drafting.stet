@@ -3,6 +3,7 @@
 import ./job { Job, Millimeters, Thickness }
 import ./limits { Limit }
 import ./pass { Pass, Stock }
+import ./rules
 
 pub type Obstacle = over(Limit) | unsettled | colder_than_table
 
@@ -42,8 +43,15 @@ pub data Aim { exit_mm: Millimeters = 0, share: F64 = 1.0 }
 pub fn roll(job: Job, count: Int, aim_for: fn(Int) -> Aim) -> Attempt {
   require 1 <= count <= most_passes(job)
 
+  claim if result is :rolled(passes) { passes.size == count and rules.rolls_to_order(job, passes) }
+
   var passes = List<Pass>(), stock = pass.slab_stock(job)
   for index in 0..count {
+    invariant passes.size == index and rules.thins_from_slab(job, passes)
+    invariant every done in passes { rules.is_allowed(job, done) }
+    invariant stock.thickness_mm
+      == if index == 0 { job.slab.thickness_mm } else { passes[index - 1].exit_mm }
+
     aim = aim_for(index)
     later_passes = count - 1 - index
     lowest_step = max(step_at(job, aim.exit_mm), ordered_step(job) + later_passes)
@@ -64,6 +72,14 @@ pub fn roll(job: Job, count: Int, aim_for: fn(Int) -> Aim) -> Attempt {
 
 // Loads rise with the draft, so this bisects between one step's draft and `lowest_step`.
 fn heaviest_pass(job: Job, stock: Stock, lowest_step: Int, share: F64) -> Pass {
+  claim if succeeds {
+    result.entry_mm == stock.thickness_mm and result.exit_mm < result.entry_mm
+  }
+
+  claim if succeeds {
+    rules.is_on_gauge_step(job, result) and limits.exceeded(job, result) is none
+  }
+
   var fitting_step = step_below(job, stock.thickness_mm), too_low_step = lowest_step - 1
   var best = pass.solve(job, stock, thickness_at(job, fitting_step)) else fail Obstacle.unsettled
   if limits.exceeded(job, best) is some(limit) { fail Obstacle.over(limit) }

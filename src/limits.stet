@@ -2,6 +2,7 @@
 
 import ./job { Job, Mill }
 import ./pass { Pass }
+import ./rules
 
 pub table Limit | description: Str {
   force         | "the force limit"
@@ -45,6 +46,9 @@ pub fn peak_load(job: Job, pass: Pass) -> F64 { load(job, pass, governing(job, p
 
 // The first limit that a pass exceeds, if any.
 pub fn exceeded(job: Job, pass: Pass) -> Limit? {
+  claim (result is none)
+    == (rules.spares_mill(job, pass) and pass.strain() <= job.steel.strength.largest_strain())
+
   for limit in Limit.all {
     used = usage(job, pass, limit)
     if not (used.demand <= used.capacity) { return limit }

@@ -56,6 +56,10 @@ pub fn Pass.next_stock(self, job: Job) -> Stock {
 pub fn solve(job: Job, stock: Stock, exit_mm: Thickness) -> Pass? {
   require exit_mm < stock.thickness_mm
 
+  claim if result is some(pass) {
+    pass.entry_mm == stock.thickness_mm and pass.exit_mm == exit_mm
+  }
+
   entry = F64(stock.thickness_mm)
   exit = F64(exit_mm)
   var arc_mm = arc_under_load(job, entry - exit, 0.0), bite_c = stock.temperature_c

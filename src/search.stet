@@ -6,6 +6,7 @@
 import ./drafting { Aim, Attempt, Block }
 import ./job { Job }
 import ./pass { Pass }
+import ./rules
 
 // How finely the passes' share of the limits is found.
 const share_tolerance = 1e-4
@@ -42,7 +43,20 @@ type Trial { attempt: Attempt, tilt: F64 }
 // help to get there warmer.
 type Verdict = too_thick | too_hot | inside | too_cold
 
+// If the trial reached the ordered thickness, it kept every rule but perhaps the window.
+spec fn Trial.is_sound(self, job: Job) -> Bool {
+  if @attempt is :rolled(passes) {
+    rules.rolls_to_order(job, passes) and rules.ends_on_side(job, passes.size)
+  } else {
+    true
+  }
+}
+
 pub fn plan(job: Job) -> Schedule {
+  claim if succeeds { rules.rolls_to_order(job, result.passes) }
+  claim if succeeds { rules.ends_on_side(job, result.passes.size) }
+  claim if succeeds { rules.finishes_in_window(job, result.passes) }
+
   Trial { attempt, tilt } = nearest_trial(job)
   match attempt {
     :too_thick => fail Refusal.wrong_side
@@ -57,6 +71,8 @@ pub fn plan(job: Job) -> Schedule {
 
 // Returns the first trial that finishes inside the window, or else the one that came nearest.
 fn nearest_trial(job: Job) -> Trial {
+  claim result.is_sound(job)
+
   var nearest = Trial { attempt: :too_thick, tilt: 0.0 }, straddles = 0
   for count in first_count(job)..=drafting.most_passes(job) by 2 {
     even = balance(job, count, 0.0)
@@ -83,6 +99,8 @@ fn nearest_trial(job: Job) -> Trial {
 // Skips the numbers of passes that are plainly too few, by strides that double and then halve. It
 // returns the last of them, whose finish may turn out to be the nearest miss.
 fn first_count(job: Job) -> Int {
+  claim result >= 1 and rules.ends_on_side(job, result)
+
   var count = if job.plate.side == :runout { 1 } else { 2 }
   var pairs = 1, is_doubling = true
   while pairs > 0 {
@@ -115,6 +133,8 @@ fn is_too_few(job: Job, count: Int) -> Bool {
 fn balance(job: Job, count: Int, tilt: F64) -> Trial {
   require 1 <= count <= drafting.most_passes(job)
 
+  claim if rules.ends_on_side(job, count) { result.is_sound(job) }
+
   var best = drafting.roll(job, count, _ => Aim {})
   if best is :too_thick { return Trial { attempt: best, tilt } }
 
@@ -140,6 +160,9 @@ fn balance(job: Job, count: Int, tilt: F64) -> Trial {
 // Bisects between a trial that misses the window and one that reaches or overshoots it.
 fn least_tilt(job: Job, count: Int, even: Trial, steepest: Trial) -> Trial {
   require 1 <= count <= drafting.most_passes(job)
+  proved require rules.ends_on_side(job, count) and even.is_sound(job) and steepest.is_sound(job)
+
+  claim result.is_sound(job)
 
   var nearest = nearer(job, even, steepest), too_little = even.tilt, enough = steepest.tilt
   for _ in 0..tilt_halvings {
@@ -160,6 +183,9 @@ fn least_tilt(job: Job, count: Int, even: Trial, steepest: Trial) -> Trial {
 // moves one pass at a time by one step, for as long as that brings the finish nearer.
 fn nudge(job: Job, count: Int, start: Trial) -> Trial {
   require 1 <= count <= drafting.most_passes(job)
+  proved require rules.ends_on_side(job, count) and start.is_sound(job)
+
+  claim result.is_sound(job)
 
   var nearest = start
   for _ in 0..max_nudges {

@@ -1,0 +1,57 @@
+// The rules in NOTES.md that are proved of every schedule.
+
+import ./job { Job }
+import ./limits
+import ./pass { Pass }
+
+// Each pass takes the steel from where the last one left it, starting with the slab, and thins it.
+pub spec fn thins_from_slab(job: Job, passes: [Pass]) -> Bool {
+  every i in 0..passes.size {
+    passes[i].entry_mm == (if i == 0 { job.slab.thickness_mm } else { passes[i - 1].exit_mm })
+      and passes[i].exit_mm < passes[i].entry_mm
+  }
+}
+
+pub spec fn ends_as_ordered(job: Job, passes: [Pass]) -> Bool {
+  passes.size > 0 and passes[passes.size - 1].exit_mm == job.plate.thickness_mm
+}
+
+pub spec fn is_on_gauge_step(job: Job, pass: Pass) -> Bool {
+  pass.exit_mm.units % job.mill.gauge_step_mm.units == 0
+}
+
+// The slab starts on the furnace side, so an odd number of passes leaves it on the other.
+pub spec fn ends_on_side(job: Job, count: Int) -> Bool {
+  (count % 2 == 1) == (job.plate.side == :runout)
+}
+
+pub spec fn finishes_in_window(job: Job, passes: [Pass]) -> Bool {
+  passes.size > 0
+    and job.plate.finish_min_c <= passes[passes.size - 1].exit_c <= job.plate.finish_max_c
+}
+
+pub spec fn spares_mill(job: Job, pass: Pass) -> Bool {
+  pass.force_kn <= job.mill.max_force_kn
+    and pass.torque_knm <= job.mill.max_torque_knm
+    and pass.draft_mm() <= limits.largest_bite_mm(job.mill)
+    and pass.stretch_mm <= F64(pass.exit_mm)
+}
+
+pub spec fn stays_in_table(job: Job, pass: Pass) -> Bool {
+  rows = job.steel.strength.rows
+  strains = job.steel.strength.strains
+  pass.entry_c >= rows[0].temperature_c
+    and pass.exit_c >= rows[0].temperature_c
+    and pass.strain() <= strains[strains.size - 1]
+}
+
+pub spec fn is_allowed(job: Job, pass: Pass) -> Bool {
+  is_on_gauge_step(job, pass) and spares_mill(job, pass) and stays_in_table(job, pass)
+}
+
+// All the rules but the side and the window, which depend on the search.
+pub spec fn rolls_to_order(job: Job, passes: [Pass]) -> Bool {
+  thins_from_slab(job, passes)
+    and ends_as_ordered(job, passes)
+    and every pass in passes { is_allowed(job, pass) }
+}
