@@ -48,6 +48,8 @@ pub fn roll(job: Job, count: Int, aim_for: fn(Int) -> Aim) -> Attempt {
   var passes = List<Pass>(), stock = pass.slab_stock(job)
   for index in 0..count {
     invariant passes.size == index and rules.thins_from_slab(job, passes)
+    invariant rules.cools_from_slab(job, passes)
+      and rules.arrives_at(job, passes, stock.temperature_c)
     invariant every done in passes { rules.is_allowed(job, done) }
     invariant stock.thickness_mm
       == if index == 0 { job.slab.thickness_mm } else { passes[index - 1].exit_mm }
@@ -72,6 +74,7 @@ pub fn roll(job: Job, count: Int, aim_for: fn(Int) -> Aim) -> Attempt {
 
 // Loads rise with the draft, so this bisects between one step's draft and `lowest_step`.
 fn heaviest_pass(job: Job, stock: Stock, lowest_step: Int, share: F64) -> Pass {
+  claim if succeeds { identical(result.entry_c, stock.temperature_c) }
   claim if succeeds {
     result.entry_mm == stock.thickness_mm and result.exit_mm < result.entry_mm
   }

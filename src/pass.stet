@@ -56,6 +56,7 @@ pub fn Pass.next_stock(self, job: Job) -> Stock {
 pub fn solve(job: Job, stock: Stock, exit_mm: Thickness) -> Pass? {
   require exit_mm < stock.thickness_mm
 
+  claim if result is some(pass) { identical(pass.entry_c, stock.temperature_c) }
   claim if result is some(pass) {
     pass.entry_mm == stock.thickness_mm and pass.exit_mm == exit_mm
   }

@@ -12,6 +12,17 @@ pub spec fn thins_from_slab(job: Job, passes: [Pass]) -> Bool {
   }
 }
 
+// The temperature at which the steel comes to the next pass, after those that are `done`.
+pub spec fn arrives_at(job: Job, done: [Pass], temperature_c: F64) -> Bool {
+  if done.is_empty() { return identical(temperature_c, F64(job.slab.temperature_c)) }
+  identical(temperature_c, done[done.size - 1].next_stock(job).temperature_c)
+}
+
+// No wait between passes is left out of the cooling.
+pub spec fn cools_from_slab(job: Job, passes: [Pass]) -> Bool {
+  every i in 0..passes.size { arrives_at(job, passes[..i], passes[i].entry_c) }
+}
+
 pub spec fn ends_as_ordered(job: Job, passes: [Pass]) -> Bool {
   passes.size > 0 and passes[passes.size - 1].exit_mm == job.plate.thickness_mm
 }
@@ -52,6 +63,7 @@ pub spec fn is_allowed(job: Job, pass: Pass) -> Bool {
 // All the rules but the side and the window, which depend on the search.
 pub spec fn rolls_to_order(job: Job, passes: [Pass]) -> Bool {
   thins_from_slab(job, passes)
+    and cools_from_slab(job, passes)
     and ends_as_ordered(job, passes)
     and every pass in passes { is_allowed(job, pass) }
 }
