@@ -21,3 +21,13 @@
 6. A pass's force, flattening, stretch and temperatures agree with each other, so the printed gap
    gives the printed thickness.
 7. The steel is never rolled colder, or strained further, than my strength table goes.
+
+## Other rules
+- The strength table must cover the slab's temperature. Steel that rolling heats above the hottest
+  row has that row's strength, and strains below the first column have that column's.
+- The window includes both its ends, and a pass may use all of a limit. There's no safety margin, so
+  a schedule that had to be tilted finishes close to the window's edge.
+- Limits and the window are applied before rounding for print.
+- The air is at 25 °C. Between passes, the plate cools for the reversal time plus the time that its
+  length takes at the mill's speed.
+- A name that a job doesn't have is refused, and so is a number far outside any mill's range.

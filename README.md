@@ -1,3 +1,85 @@
 # passes
 
-Plans the passes that take a hot steel slab down to plate on a reversing mill.
+Plans the passes that take a hot steel slab down to plate on a reversing mill. It solves each pass's
+roll pressure together with roll flattening, mill stretch and cooling, and searches for a short
+schedule that ends at the ordered thickness, on the requested side and inside the temperature window.
+
+## Running it
+Build it with `stet build`, and give it a job, or `-` to read one from standard input.
+
+```
+$ tmp/main examples/plate.json
+220 mm to 12 mm in 9 passes, ending on the runout side.
+Finishes at 1020.4 °C, inside the window of 880 to 1050 °C.
+The passes aim for an even load.
+
+Pass  To       Thickness     Gap  Force  Torque  Peak  Flat R      In     Out  Limit   Used
+                      mm      mm     kN     kNm   MPa      mm      °C      °C             %
+   1  runout       190.1  185.30  33629  3761.1   134     505  1150.0  1150.8  torque    85
+   2  furnace      159.6  154.82  33472  3764.7   135     505  1147.5  1148.6  torque    86
+   3  runout       128.3  123.57  33113  3772.2   134     505  1144.5  1146.2  torque    86
+   4  furnace       97.4   92.63  33366  3768.5   139     505  1141.0  1143.4  torque    86
+   5  runout        68.9   63.90  35008  3769.8   157     506  1136.1  1139.3  torque    86
+   6  furnace       44.9   39.76  35959  3538.5   190     507  1128.1  1132.1  force     86
+   7  runout        28.8   23.96  33863  2708.7   232     510  1112.3  1115.8  strain    85
+   8  furnace       18.5   13.74  33330  2110.4   303     516  1079.4  1082.5  strain    85
+   9  runout        12.0    6.90  35703  1768.9   418     527  1017.0  1020.4  force     85
+```
+
+Gap is what to set on the empty mill, which stretches to Thickness under the force. Peak is the
+highest roll pressure, and Flat R the flattened roll's radius. Limit is the one that the pass comes
+closest to, and Used says how close:
+
+| Limit | What it is |
+|-|-|
+| force, torque | The mill's ratings |
+| bite | The steel meets the rolls at no more than the angle of friction |
+| stretch | The gap can't be set below zero |
+| strain | A pass can't go beyond the strength table's largest strain |
+
+It exits with 0 for a schedule, and 2 for a job that can't be read. If it finds no schedule, it exits
+with 1 and says how near it came, or what stopped it.
+
+## The job
+Start from [examples/plate.json](examples/plate.json), whose steel and mill are made up. Each name
+ends in its unit, and thicknesses may have three decimal places.
+
+| Part | Needed | Optional, with its default |
+|-|-|-|
+| `slab`, as it enters the first pass from the furnace side | `thickness_mm`, `width_mm`, `length_mm`, `temperature_c` | |
+| `plate`, as it leaves the last pass | `thickness_mm`, `side` (`furnace` or `runout`), `finish_min_c`, `finish_max_c` | |
+| `mill` | `roll_diameter_mm`, `max_force_kn`, `max_torque_knm` (both rolls together), `stiffness_kn_per_mm`, `gauge_step_mm` | `friction` 0.3, `speed_m_per_s` 2.5, `reversal_s` 6, `roll_modulus_gpa` 200, `roll_temperature_c` 60, `roll_heat_transfer_kw_per_m2_k` 15 |
+| `steel` | `strength`: rising `strains`, and `rows` of rising `temperature_c`, each with an `mpa` for every strain | `density_kg_per_m3` 7600, `specific_heat_j_per_kg_k` 650, `emissivity` 0.8 |
+
+Strength is the flow stress in simple compression against true strain, at your mill's strain rates.
+
+## The model
+- **Pressure:** von Karman's equation along the arc, with sliding or sticking friction, hardening
+  through the bite, and Tselikov's correction for thick slabs.
+- **Rolls and mill:** Hitchcock's flattening, and stretch in proportion to force.
+- **Heat:** one mean temperature, for the middle of the plate's length. It loses heat by radiation,
+  convection and contact with the rolls, and gains it from the work of rolling.
+- **Left out:** spread, turning the slab, crown, descaling sprays and the heat of phase changes. The
+  model hasn't been compared with a real mill, so check it against one of your logged schedules.
+
+The search takes the fewest passes that it can, and spreads the load evenly. If that misses the
+window, it moves load toward the first or last passes, and adds passes if the plate is still too hot.
+An ordinary job takes under a second, and one of a hundred passes or more takes several.
+
+## What's proved, and what's tested
+It's proved, for every job, that a schedule which the search returns:
+- starts from the slab, gets thinner on every pass, and ends at exactly the ordered thickness
+- ends every pass on a whole gauge step
+- has a number of passes that leaves the plate on the requested side
+- starts each pass at the temperature calculated from the pass before
+- keeps each pass's calculated force, torque, draft and stretch within the mill's limits
+- keeps each calculated strain within the strength table, and no pass is colder than its coldest row
+- has a calculated finish inside the window, which is checked on every run
+
+The calculations themselves are only tested: pressure against Sims's and Stone's solutions, force and
+torque against a separate integration, cooling against a plain heat balance, and the bite limit and
+the gap against their formulas. Reading the job and printing the table are only tested too.
+
+Nothing proves that the search finds a schedule whenever there is one, or the shortest. On a sample
+of small jobs with a 5 °C window, it's tested to match trying every sequence. It can miss a window
+that's narrower than the change that one gauge step makes.

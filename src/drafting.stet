@@ -47,6 +47,7 @@ pub fn roll(job: Job, count: Int, aim_for: fn(Int) -> Aim) -> Attempt {
 
   var passes = List<Pass>(), stock = pass.slab_stock(job)
   for index in 0..count {
+    // The passes so far keep the rules, and `stock` is the steel as they left it.
     invariant passes.size == index and rules.thins_from_slab(job, passes)
     invariant rules.cools_from_slab(job, passes)
       and rules.arrives_at(job, passes, stock.temperature_c)

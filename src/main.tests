@@ -11,7 +11,7 @@ test "the example is planned, from a file or from standard input" with scenarios
   expected = """
     220 mm to 12 mm in 9 passes, ending on the runout side.
     Finishes at 1020.4 °C, inside the window of 880 to 1050 °C.
-    The load is spread evenly over the passes.
+    The passes aim for an even load.
 
     Pass  To       Thickness     Gap  Force  Torque  Peak  Flat R      In     Out  Limit   Used
                           mm      mm     kN     kNm   MPa      mm      °C      °C             %

@@ -70,7 +70,7 @@ fn tilt_text(tilt: F64) -> Str {
     return "The last passes are heavier, as even ones would finish too cold."
   }
 
-  "The load is spread evenly over the passes."
+  "The passes aim for an even load."
 }
 
 pub fn refusal_text(job: Job, refusal: Refusal) -> Text {
