@@ -7,7 +7,8 @@ const convection_w_per_m2_k = 15.0
 const stefan_boltzmann = 5.670374e-8
 const zero_c_in_kelvin = 273.15
 
-// This many steps put the cooling between two passes within about 0.01 °C of the exact answer.
+// This many steps put the cooling between two passes within about 0.01 °C of the exact answer, or
+// 0.1 °C for thin plate that waits for minutes.
 const cooling_steps = 64
 
 // The time from the middle of the plate leaving one pass until it enters the next: the tail half

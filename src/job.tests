@@ -6,6 +6,10 @@ test "a job is read, with defaults for what it leaves out" {
   expect sample.plate.side == :runout
   expect sample.mill.gauge_step_mm == 0.1 and sample.mill.roll_radius_mm() == 500.0
   expect sample.mill.friction == 0.3 and sample.steel.emissivity == 0.8
+  expect sample.mill.speed_m_per_s == 2.5 and sample.mill.reversal_s == 6.0
+  expect sample.mill.roll_modulus_gpa == 200.0 and sample.mill.roll_temperature_c == 60.0
+  expect sample.mill.roll_heat_transfer_kw_per_m2_k == 15.0
+  expect sample.steel.density_kg_per_m3 == 7600.0 and sample.steel.specific_heat_j_per_kg_k == 650.0
 }
 
 test side_after {

@@ -1,3 +1,5 @@
+import random
+import ./plain
 import ./samples
 
 fn sample_pass(entry_mm: Thickness, exit_mm: Thickness, entry_c: F64) -> Pass {
@@ -51,6 +53,31 @@ test "force and torque match a plain integration around the flattened roll" {
   (force_kn, torque_knm) = plain_loads(pass)
   expect is_within(pass.force_kn, force_kn, 0.005)
   expect is_within(pass.torque_knm, torque_knm, 0.005)
+}
+
+test "on any mill and steel, a pass and the cooling after it match the plain model" (seed: u32) {
+  var rng = random.new(seed)
+  given = samples.random_job(edit rng)
+  entry_mm = samples.thickness_between(edit rng, 5.0, 320.0)
+  heaviest_mm = min(F64(entry_mm) / 2.0, plain.largest_draft_mm(given))
+  exit_mm = entry_mm - samples.thickness_between(edit rng, 0.01, heaviest_mm)
+  entry_c = samples.between(edit rng, 750.0, 1280.0)
+
+  pass = samples.solved(given, entry_mm, exit_mm, entry_c)
+  expected = plain.roll(given, F64(entry_mm), F64(exit_mm), entry_c)
+  expect is_within(pass.force_kn, expected.force_kn, 0.005)
+  expect is_within(pass.torque_knm, expected.torque_knm, 0.005)
+  round_mm = given.mill.roll_diameter_mm / 2.0
+  flattening_mm = expected.flattened_radius_mm - round_mm
+  expect is_within(pass.flattened_radius_mm - round_mm, flattening_mm, 0.005)
+  expect is_within(F64(exit_mm) - pass.gap_mm(), F64(exit_mm) - expected.gap_mm, 0.005)
+  expect pass.exit_c.is_near(expected.exit_c, 0.05)
+
+  // The program takes the highest of its slices, and the top of the hill lies between two of them.
+  expect 0.96 <= pass.peak_mpa / expected.peak_mpa <= 1.005
+
+  next_c = plain.cooled(given, F64(exit_mm), pass.exit_c)
+  expect pass.next_stock(given).temperature_c.is_near(next_c, 0.2)
 }
 
 type Entry = Int where 5 <= it <= 300

@@ -11,7 +11,8 @@
 
 import math { pi }
 
-// This many slices put the force within about 0.1% of the equation's exact answer.
+// This many slices put the force within about 0.1% of the equation's exact answer, or 0.3% for a
+// heavy pass on thin plate.
 const slices = 40
 
 // By von Mises, steel that can't spread is this much stronger than in simple compression, and its

@@ -1,7 +1,9 @@
 // Jobs that the tests share.
 
-import ./job { Job, Thickness }
+import random { Rng }
+import ./job { Job, Millimeters, Thickness }
 import ./pass { Pass, Stock }
+import ./strength
 
 pub const plate_json: [u8] = embed "../examples/plate.json"
 
@@ -37,4 +39,78 @@ pub fn order(slab_mm: Thickness, plate_mm: Thickness, step_mm: Thickness) -> Job
 // A job, with another side and temperature window.
 pub fn finishing(given: Job, side: job.Side, finish_min_c: F64, finish_max_c: F64) -> Job {
   Job { ..given, plate: job.Plate { ..given.plate, side, finish_min_c, finish_max_c } }
+}
+
+pub fn between(edit rng: Rng, low: F64, high: F64) -> F64 { low + (high - low) * rng.float() }
+
+// A thickness from `low_mm` to `high_mm`, as likely to be in one decade as another.
+pub fn thickness_between(edit rng: Rng, low_mm: F64, high_mm: F64) -> Thickness {
+  microns = 1000.0 * between(edit rng, low_mm.ln(), high_mm.ln()).exp()
+  Millimeters.units(microns.to_int() else panic("the thickness should be a number"))
+}
+
+// A full-size job in which every setting is drawn. Its window takes any finish.
+pub fn random_job(edit rng: Rng) -> Job {
+  step = [10, 50, 100, 125, 254, 500, 1000][rng.below(7)]
+  plate = thickness_between(edit rng, 6.0, 60.0).units
+  width_mm = between(edit rng, 800.0, 4000.0)
+  roll_diameter_mm = between(edit rng, 600.0, 1300.0)
+
+  // The ratings go with the mill's size, so that any of the limits may govern.
+  max_force_kn = width_mm * between(edit rng, 12.0, 30.0)
+  Job {
+    slab: job.Slab {
+      thickness_mm: Millimeters.units(rng.between(120_000, 320_000)),
+      width_mm,
+      length_mm: between(edit rng, 1500.0, 5000.0),
+      temperature_c: between(edit rng, 1050.0, 1250.0),
+    },
+    plate: job.Plate {
+      thickness_mm: Millimeters.units(plate / step * step),
+      side: job.Side.all[rng.below(2)],
+      finish_min_c: 0.0,
+      finish_max_c: 1600.0,
+    },
+    steel: job.Steel {
+      strength: random_table(edit rng),
+      density_kg_per_m3: between(edit rng, 7000.0, 8500.0),
+      specific_heat_j_per_kg_k: between(edit rng, 500.0, 900.0),
+      emissivity: between(edit rng, 0.4, 0.95),
+    },
+    mill: job.Mill {
+      roll_diameter_mm,
+      max_force_kn,
+      max_torque_knm: max_force_kn * roll_diameter_mm * between(edit rng, 0.6e-4, 1.6e-4),
+      stiffness_kn_per_mm: max_force_kn / between(edit rng, 3.0, 10.0),
+      gauge_step_mm: Millimeters.units(step),
+      friction: between(edit rng, 0.2, 0.5),
+      speed_m_per_s: between(edit rng, 1.0, 6.0),
+      reversal_s: between(edit rng, 2.0, 15.0),
+      roll_modulus_gpa: between(edit rng, 140.0, 260.0),
+      roll_temperature_c: between(edit rng, 20.0, 300.0),
+      roll_heat_transfer_kw_per_m2_k: between(edit rng, 5.0, 50.0),
+    },
+  }
+}
+
+// A steel that's stronger when cold, and that hardens with strain and then may soften.
+fn random_table(edit rng: Rng) -> strength.Table {
+  largest = between(edit rng, 0.3, 0.9)
+  shares: List<F64> = [0.05 * F64(rng.below(2)), 0.15, 0.4, 0.7, 1.0]
+  coldest_c = between(edit rng, 700.0, 850.0)
+  mpa_at_1000 = between(edit rng, 120.0, 220.0)
+  per_degree = between(edit rng, 0.002, 0.004)
+  hardening = between(edit rng, 0.1, 0.3)
+  softening = between(edit rng, 0.0, 0.6)
+  strength.Table {
+    strains: shares.map(share => share * largest),
+    rows: [coldest_c, 900.0, 1020.0, 1100.0, 1250.0].map(temperature_c => strength.Row {
+      temperature_c,
+      mpa: shares.map(share => {
+        strain = share * largest + 0.01
+        mpa_at_1000 * strain.pow(hardening)
+          * (per_degree * (1000.0 - temperature_c) - softening * strain).exp()
+      }),
+    }),
+  }
 }
