@@ -64,6 +64,8 @@ Strength is the flow stress in simple compression against true strain, at your m
 
 The search takes the fewest passes that it can, and spreads the load evenly. If that misses the
 window, it moves load toward the first or last passes, and adds passes if the plate is still too hot.
+If it's still too cold, and the slab is within 1,000 gauge steps of the order, it works out the
+warmest way to each step before it gives up.
 An ordinary job takes under a second, and one of a hundred passes or more takes several.
 
 ## What's proved, and what's tested

@@ -2,11 +2,13 @@
 //
 // For each number of passes, it first shares the load evenly. Thin plate cools fastest, so if that
 // finishes too hot it tilts the load toward the first passes, and if too cold toward the last.
+// If that's still too cold, it tries the warmest way that the gauge steps allow.
 
 import ./drafting { Aim, Attempt, Block }
 import ./job { Job }
 import ./pass { Pass }
 import ./rules
+import ./warmest
 
 // How finely the passes' share of the limits is found.
 const share_tolerance = 1e-4
@@ -57,7 +59,7 @@ pub fn plan(job: Job) -> Schedule {
   claim if succeeds { rules.ends_on_side(job, result.passes.size) }
   claim if succeeds { rules.finishes_in_window(job, result.passes) }
 
-  Trial { attempt, tilt } = nearest_trial(job)
+  Trial { attempt, tilt } = warmed(job, nearest_trial(job))
   match attempt {
     :too_thick => fail Refusal.wrong_side
     :blocked(block) => fail Refusal.blocked(block)
@@ -94,6 +96,21 @@ fn nearest_trial(job: Job) -> Trial {
   }
 
   nearest
+}
+
+// Before a plate is refused as too cold, this tries the warmest way to roll it.
+fn warmed(job: Job, nearest: Trial) -> Trial {
+  claim if nearest.is_sound(job) { result.is_sound(job) }
+
+  if nearest.verdict(job) is :inside | :too_hot { return nearest }
+  exits = warmest.exits(job) else return nearest
+  attempt = drafting.roll(job, exits.size, index => Aim { exit_mm: exits[index] })
+  trial = Trial { attempt, tilt: -1.0 }
+  nearer(
+    job,
+    if trial.verdict(job) == :too_hot { nudge(job, exits.size, trial) } else { trial },
+    nearest,
+  )
 }
 
 // Skips the numbers of passes that are plainly too few, by strides that double and then halve. It

@@ -79,6 +79,18 @@ test "a window that the tilt jumps over is reached by moving single steps" {
   expect schedule.passes.size == 9 and 1000.0 <= schedule.finish_c() <= 1002.0
 }
 
+// These were once refused, though each has a schedule.
+test "on a coarse gauge, a plate that every tilt leaves too cold is rolled the warmest way" {
+  (sample, count) = each(
+    (finishing(order(220, 7, 1), :furnace, 850.0, 900.0), 10),
+    (finishing(order(220, 7, 1), :runout, 850.0, 900.0), 11),
+    (finishing(order(200, 6, 1), :furnace, 750.0, 900.0), 10),  // Every tilt is blocked.
+    (finishing(order(220, 7, 1), :furnace, 865.0, 872.0), 10),  // The warmest way is too hot.
+  )
+  expect nearest_trial(sample).verdict(sample) == :too_cold
+  expect plan(sample).passes.size == count
+}
+
 test "skipping ahead stops at the last number of passes that's too few" {
   side = each(job.Side.all)
   sample = finishing(order(110, 100, 0.1), side, 900.0, each(960.0, 1040.0, 1100.0, 1130.0))
