@@ -1,5 +1,7 @@
-// Plans generated jobs, and rolls each schedule again from its thicknesses alone.
+// Plans generated jobs, and rolls each schedule again from its thicknesses alone. A refusal,
+// or a number of passes, is set beside what steady reductions can do.
 import ./job { Millimeters, Side }
+import ./rivals
 import ./samples
 import ./search
 
@@ -41,12 +43,65 @@ fn Order.job(self) -> Job {
   samples.finishing(given, @side, low_c, low_c + F64(@window))
 }
 
-test "a schedule's numbers are those of rolling the slab to its thicknesses" (order: Order) {
+test "a schedule can be rolled again, and a refusal gives a true reason" (order: Order) {
   set_time_limit(120s)
   given = order.job()
-  schedule = search.plan(given) catch _ { return }
+  fewest = fewest_steady_passes(given)
+  schedule = search.plan(given) catch refusal {
+    expect fewest is none
+    expect_true_reason(given, refusal)
+    return
+  }
+
+  if fewest is some(count) { expect schedule.passes.size <= count }
+  expect_replay(given, schedule.passes)
+}
+
+// Of the steady schedules that suit the order. The search may miss a window that's only grazed.
+fn fewest_steady_passes(given: Job) -> Int? {
+  List
+    .filled_by(24, at => at + 1)
+    .filter_map(count => rivals.steady(given, count))
+    .filter(route => job.side_after(route.passes.size) == given.plate.side)
+    .filter(route => route.finish_c() >= given.plate.finish_min_c + 2.5)
+    .filter(route => route.finish_c() <= given.plate.finish_max_c - 2.5)
+    .map(route => route.passes.size)
+    .min()
+}
+
+fn expect_true_reason(given: Job, refusal: search.Refusal) {
+  step_mm = given.mill.gauge_step_mm
+  match refusal {
+    :outside_window(nearest) => {
+      expect_replay(given, nearest.passes)
+      expect not (given.plate.finish_min_c <= nearest.finish_c() <= given.plate.finish_max_c)
+    }
+    :blocked(block) => {
+      exit_mm =
+        Millimeters.units((block.stock.thickness_mm.units - 1) / step_mm.units * step_mm.units)
+      lightest = pass.solve(given, block.stock, exit_mm)
+      match block.obstacle {
+        :unsettled => { expect lightest is none }
+        :over(limit) => {
+          expect lightest is some(next) and limits.load(given, next, limit) > 1.0
+        }
+
+        // No pass on this mill chills the steel by 50 °C.
+        :colder_than_table => { expect block.stock.temperature_c < 750.0 + 50.0 }
+      }
+    }
+    :wrong_side => {
+      expect given.slab.thickness_mm - given.plate.thickness_mm <= step_mm
+      expect given.plate.side == :furnace
+    }
+  }
+}
+
+fn expect_replay(given: Job, passes: [Pass]) {
+  expect job.side_after(passes.size) == given.plate.side
+  expect passes[passes.size - 1].exit_mm == given.plate.thickness_mm
   var stock = pass.slab_stock(given)
-  for planned in schedule.passes {
+  for planned in passes {
     expect pass.solve(given, stock, planned.exit_mm) == planned
     expect planned.force_kn > 0.0 and planned.torque_knm > 0.0 and planned.gap_mm() >= 0.0
     expect planned.flattened_radius_mm > 500.0 and limits.peak_load(given, planned) <= 1.0

@@ -2,6 +2,7 @@ import random
 import ./job { Millimeters }
 import ./limits
 import ./pass { Stock }
+import ./rivals
 import ./samples { finishing, order, plate_job }
 
 test "the side decides between an odd and an even number of passes" {
@@ -165,4 +166,43 @@ test "on small jobs, it finds as few passes as trying every sequence does" {
   }
 
   expect compared >= 80
+}
+
+// The tests below order a full-size plate that's known to be possible. Their jobs are fixed samples
+// too.
+
+test "a full-size slab gets as few passes as rolling it as hard as possible" {
+  set_time_limit(120s)
+  var rng = random.new(2), compared = 0
+  while compared < 60 {
+    base = samples.random_job(edit rng)
+    known = rivals.drawn(base, 1.0, edit rng) else continue
+    expect plan(known.ordered(base, 150.0, 150.0)).passes.size <= known.passes.size
+    compared += 1
+  }
+}
+
+test "a full-size slab reaches a 10 °C window in as few passes as a drawn schedule does" {
+  set_time_limit(120s)
+  var rng = random.new(3), compared = 0
+  while compared < 60 {
+    base = samples.random_job(edit rng)
+    known = rivals.drawn(base, samples.between(edit rng, 0.3, 1.0), edit rng) else continue
+    below_c = samples.between(edit rng, 0.0, 10.0)
+    expect plan(known.ordered(base, below_c, 10.0 - below_c)).passes.size <= known.passes.size
+    compared += 1
+  }
+}
+
+test "a full-size slab can finish within 5 °C of the warmest and coldest that a wider search finds" {
+  set_time_limit(120s)
+  is_warmest = each(true, false)
+  var rng = random.new(4), compared = 0
+  while compared < 20 {
+    base = samples.random_job(edit rng)
+    for known in rivals.extremes(base, is_warmest) {
+      expect plan(known.ordered(base, 5.0, 5.0)).passes.size <= known.passes.size
+      compared += 1
+    }
+  }
 }

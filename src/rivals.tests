@@ -1,0 +1,111 @@
+// Other ways to find schedules for full-size jobs. Each schedule that they find shows that a job
+// can be rolled, and in how many passes. They share the program's passes and limits, but none of
+// its search.
+
+import random { Rng }
+import ./job { Job, Millimeters, Thickness }
+import ./limits
+import ./pass { Pass, Stock }
+import ./samples
+
+// Passes from the slab, all within the limits.
+pub data Route { passes: List<Pass> = [] }
+
+pub fn Route.finish_c(self) -> F64 { @passes[@passes.size - 1].exit_c }
+
+// The job with the side that this route ends on, and a window around its finish.
+pub fn Route.ordered(self, given: Job, below_c: F64, above_c: F64) -> Job {
+  side = job.side_after(@passes.size)
+  samples.finishing(given, side, @finish_c() - below_c, @finish_c() + above_c)
+}
+
+fn Route.stock(self, given: Job) -> Stock {
+  last = @passes.last() else return pass.slab_stock(given)
+  last.next_stock(given)
+}
+
+fn allowed(given: Job, stock: Stock, exit_mm: Thickness) -> Pass? {
+  next = try pass.solve(given, stock, exit_mm)
+  if limits.exceeded(given, next) is not none or not limits.is_warm_enough(given, next) {
+    return none
+  }
+
+  next
+}
+
+// Every gauge step from below the slab down to the plate.
+fn gauge_steps(given: Job) -> List<Thickness> {
+  var steps = List<Thickness>(), step_mm: Millimeters = given.plate.thickness_mm
+  while step_mm < given.slab.thickness_mm {
+    steps.push(step_mm)
+    step_mm += given.mill.gauge_step_mm
+  }
+
+  steps.reversed()
+}
+
+// Each pass takes a share of the heaviest draft that it could, from `least_share` up to all of it.
+pub fn drawn(given: Job, least_share: F64, edit rng: Rng) -> Route? {
+  steps = gauge_steps(given)
+  var route = Route {}, done = 0
+  while done < steps.size {
+    stock = route.stock(given)
+    reach = steps[done..].partition_point(exit_mm => allowed(given, stock, exit_mm) is not none)
+    if reach == 0 { return none }
+
+    share = samples.between(edit rng, least_share, 1.0)
+    done += (share * F64(reach)).ceil().to_int_clamped(1, reach)
+    route.passes.push(try allowed(given, stock, steps[done - 1]))
+  }
+
+  route
+}
+
+// Up to `count` gauge steps down to the plate, each about the same share thinner than the last.
+fn ladder(given: Job, count: Int) -> List<Thickness> {
+  steps = gauge_steps(given)
+  slab_mm = F64(given.slab.thickness_mm)
+  var rungs = List.filled_by(count, at => {
+    ideal_mm = slab_mm * (F64(given.plate.thickness_mm) / slab_mm).pow(F64(at + 1) / F64(count))
+    steps[steps.partition_point(step_mm => F64(step_mm) > ideal_mm + 1e-6)]
+  })
+
+  rungs.dedup()
+  rungs
+}
+
+// Each pass takes about the same share of the thickness.
+pub fn steady(given: Job, count: Int) -> Route? {
+  var route = Route {}
+  for exit_mm in ladder(given, count) {
+    route.passes.push(try allowed(given, route.stock(given), exit_mm))
+  }
+
+  route
+}
+
+// The warmest routes, or the coldest, for the two fewest numbers of passes over a ladder of 120
+// thicknesses. After each pass, it keeps the best route to every rung.
+pub fn extremes(given: Job, is_warmest: Bool) -> List<Route> {
+  rungs = ladder(given, 120)
+  var found = List<Route>(), routes: List<Route> = [Route {}]
+  while found.size < 2 and not routes.is_empty() {
+    var best = Map<Thickness, Route>()
+    for route in routes {
+      stock = route.stock(given)
+      for exit_mm in rungs.filter(rung => rung < stock.thickness_mm) {
+        next = allowed(given, stock, exit_mm) else break
+        if best.get(exit_mm) is some(rival) and (rival.finish_c() > next.exit_c) == is_warmest {
+          continue
+        }
+
+        best[exit_mm] = Route { passes: route.passes + [next] }
+      }
+    }
+
+    if best.swap_remove(given.plate.thickness_mm) is some(route) { found.push(route) }
+    routes = best.values()
+  }
+
+  found
+}
