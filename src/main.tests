@@ -1,6 +1,10 @@
 // These tests run the real main on a simulated machine.
+import json
+import random
 import server/scenarios { CommandResult, run_command }
-import ./samples { plate_json, plate_json_with }
+import ./printed
+import ./rivals
+import ./samples { finishing, order, plate_json, plate_json_with }
 
 fn with_tool(scene: fn()) {
   files: [(Str, [u8])] = [("plate.json", plate_json)]
@@ -30,6 +34,54 @@ test "the example is planned, from a file or from standard input" with scenarios
     expect run_command("plate.json") == CommandResult { stdout: expected }
     expect run_command("-", input: plate_json) == CommandResult { stdout: expected }
   })
+}
+
+// Returns the table that's printed for a job that has a schedule.
+fn expect_good_table(given: job.Job) -> Text {
+  outcome = run_command("-", input: json.encode(given))
+  expect outcome.exit_code == 0 and outcome.stderr == ""
+  printed.expect_rules(given, outcome.stdout)
+  outcome.stdout
+}
+
+test "on any mill and steel, the printed table keeps the rules" (seed: u32) with scenarios {
+  set_time_limit(120s)
+  var rng = random.new(seed)
+  loop {
+    base = samples.random_job(edit rng)
+    known = rivals.drawn(base, 0.5, edit rng) else continue
+    with_tool(() => { _ = expect_good_table(known.ordered(base, 30.0, 30.0)) })
+    return
+  }
+}
+
+test "the printed table keeps the rules when a pass uses all of a limit" with scenarios {
+  var sample = finishing(order(30, 24, 0.001), :runout, 750.0, 1200.0)
+  only = samples.solved(sample, 30, 24, 1150.0)
+  limit = each("force", "torque", "bite", "stretch", "strain")
+  match limit {
+    "force" => sample.mill.max_force_kn = only.force_kn
+    "torque" => sample.mill.max_torque_knm = only.torque_knm
+    "bite" => sample.mill.friction = 0.11005
+    "stretch" => sample.mill.stiffness_kn_per_mm = only.force_kn / 23.999999
+    else => sample.steel.strength.strains = [0.0, 0.05, 0.1, 0.2, only.strain()]
+  }
+
+  with_tool(() => {
+    [.., "1", "runout", _, _, _, _, _, _, _, _, named, "100"] =
+      expect_good_table(sample).words().list() else panic("one pass should use all of a limit")
+    expect named == limit
+  })
+}
+
+test "the printed table keeps the rules for one pass, for many, and on a coarse gauge"
+    with scenarios {
+  sample = each(
+    finishing(order(20.001, 20, 0.1), :runout, 750.0, 1200.0),
+    finishing(order(110, 100, 0.1), :furnace, 900.0, 960.0),
+    finishing(order(220, 7, 1), :furnace, 850.0, 900.0),
+  )
+  with_tool(() => { _ = expect_good_table(sample) })
 }
 
 test "a job with no schedule exits with 1, and prints no passes" with scenarios {

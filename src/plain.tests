@@ -78,7 +78,7 @@ fn after_losing(start_c: F64, joules_per_degree: F64, seconds: F64, watts: fn(F6
   celsius
 }
 
-fn strain(entry: F64, exit: F64) -> F64 { (4.0 / 3.0).sqrt() * (entry.ln() - exit.ln()) }
+pub fn strain(entry: F64, exit: F64) -> F64 { (4.0 / 3.0).sqrt() * (entry.ln() - exit.ln()) }
 
 // The strength at each of the table's strains, at one temperature.
 fn flow_curve(job: Job, temperature_c: F64) -> List<F64> {

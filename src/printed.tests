@@ -1,0 +1,136 @@
+// Checks the rules in NOTES.md against the text that's printed, as someone at the mill could. It
+// has only the job and the plain model to go by.
+
+import ./job { Job, Millimeters }
+import ./plain
+
+// A line of the table, with the thickness that the line before it left.
+type Row {
+  number: Text,
+  side: Text,
+  entry_mm: Millimeters,
+  exit_mm: Millimeters,
+  gap: Figure,
+  force: Figure,
+  torque: Figure,
+  peak: Figure,
+  radius: Figure,
+  entry: Figure,
+  exit: Figure,
+  limit: Text,
+  used: Figure,
+}
+
+// A printed number, and the most that rounding may have moved it.
+type Figure { value: F64, rounding: F64 }
+
+fn figure(word: Str, places: Int) -> Figure {
+  expect (word.cut('.').1 else "").size == places
+  Figure {
+    value: word.to_float() else panic("{word} should be a number"),
+    rounding: 0.500001 / (10.0).powi(places),
+  }
+}
+
+fn Figure.is_near(self, expected: F64, tolerance: F64) -> Bool {
+  @value.is_near(expected, tolerance + @rounding)
+}
+
+fn Figure.is_at_most(self, limit: F64) -> Bool { @value - @rounding <= limit }
+fn Figure.is_at_least(self, limit: F64) -> Bool { @value + @rounding >= limit }
+
+fn read_row(line: Str, entry_mm: Millimeters) -> Row {
+  [number, side, thickness, gap, force, torque, peak, radius, entry, exit, limit, used] =
+    line.words().list() else panic("a row should have 12 columns")
+  Row {
+    number,
+    side,
+    entry_mm,
+    exit_mm: Millimeters.read(thickness) else panic("{thickness} should be a thickness"),
+    gap: figure(gap, (thickness.cut('.').1 else "").size + 1),
+    force: figure(force, 0),
+    torque: figure(torque, 1),
+    peak: figure(peak, 0),
+    radius: figure(radius, 0),
+    entry: figure(entry, 1),
+    exit: figure(exit, 1),
+    limit,
+    used: figure(used, 0),
+  }
+}
+
+pub fn expect_rules(job: Job, text: Str) {
+  lines = text.lines()
+  expect lines[4].words().list().join(" ")
+    == "Pass To Thickness Gap Force Torque Peak Flat R In Out Limit Used"
+  expect lines[5].words().list().join(" ") == "mm mm kN kNm MPa mm °C °C %"
+
+  var thickness_mm: Millimeters = job.slab.thickness_mm, arrival_c = F64(job.slab.temperature_c)
+  var rows = List<Row>()
+  for index, line in lines[6..] {
+    row = read_row(line, thickness_mm)
+    expect row.number == "{index + 1}" and row.side == ["runout", "furnace"][index % 2]
+    expect row.exit_mm < row.entry_mm and row.exit_mm.units % job.mill.gauge_step_mm.units == 0
+    expect row.entry.is_near(arrival_c, if index == 0 { 0.0 } else { 0.25 })
+    row.expect_limits(job)
+    row.expect_plain_pass(job)
+    thickness_mm = row.exit_mm
+    arrival_c = plain.cooled(job, F64(row.exit_mm), row.exit.value)
+    rows.push(row)
+  }
+
+  last = rows.last() else panic("there should be a pass")
+  expect last.exit_mm == job.plate.thickness_mm and last.side == job.plate.side.name
+  expect last.exit.is_at_least(job.plate.finish_min_c)
+    and last.exit.is_at_most(job.plate.finish_max_c)
+  expect_summary(job, last, lines[0], lines[1])
+}
+
+fn expect_summary(job: Job, last: Row, order_line: Str, finish_line: Str) {
+  noun = if last.number == "1" { "pass" } else { "passes" }
+  sizes = "{F64(job.slab.thickness_mm)} mm to {F64(last.exit_mm)} mm"
+  expect order_line == "{sizes} in {last.number} {noun}, ending on the {last.side} side."
+
+  window = "{job.plate.finish_min_c} to {job.plate.finish_max_c} °C"
+  expect finish_line
+    == "Finishes at {last.exit.value.to_fixed(1)} °C, inside the window of {window}."
+}
+
+fn Row.expect_limits(self, job: Job) {
+  (entry_mm, exit_mm) = (F64(@entry_mm), F64(@exit_mm))
+  strains = job.steel.strength.strains
+  bite_load = (entry_mm - exit_mm) / plain.largest_draft_mm(job)
+  strain_load = plain.strain(entry_mm, exit_mm) / strains[strains.size - 1]
+  coldest_c = job.steel.strength.rows[0].temperature_c
+  expect @force.is_at_most(job.mill.max_force_kn) and @torque.is_at_most(job.mill.max_torque_knm)
+  expect bite_load <= 1.0 + 1e-9 and strain_load <= 1.0 + 1e-9
+  expect @entry.is_at_least(coldest_c) and @exit.is_at_least(coldest_c)
+
+  // The printed gap, stretched by the printed force, gives the printed thickness.
+  stiffness = job.mill.stiffness_kn_per_mm
+  expect @gap.value >= 0.0
+  expect @gap.is_near(exit_mm - @force.value / stiffness, @force.rounding / stiffness)
+
+  // The limit that's named is the one that the pass comes closest to.
+  loads = [
+    ("force", @force.value / job.mill.max_force_kn),
+    ("torque", @torque.value / job.mill.max_torque_knm),
+    ("bite", bite_load),
+    ("stretch", @force.value / stiffness / exit_mm),
+    ("strain", strain_load),
+  ]
+  (_, named) = loads.first_where(((name, _)) => name == @limit) else panic("{@limit} is no limit")
+  expect loads.all(((_, load)) => load <= named + 0.001)
+  expect @used.is_near(100.0 * named, 0.1) and @used.value <= 100.0
+}
+
+// The tolerances are those of pass.tests, and the exit's allows for the rounding of the entry.
+fn Row.expect_plain_pass(self, job: Job) {
+  expected = plain.roll(job, F64(@entry_mm), F64(@exit_mm), @entry.value)
+  flattening_mm = expected.flattened_radius_mm - job.mill.roll_diameter_mm / 2.0
+  expect @force.is_near(expected.force_kn, 0.005 * expected.force_kn)
+  expect @torque.is_near(expected.torque_knm, 0.005 * expected.torque_knm)
+  expect @radius.is_near(expected.flattened_radius_mm, 0.005 * flattening_mm)
+  expect @peak.is_at_least(0.96 * expected.peak_mpa) and @peak.is_at_most(1.005 * expected.peak_mpa)
+  expect @exit.is_near(expected.exit_c, 0.05 + @entry.rounding)
+}
