@@ -46,8 +46,8 @@ pub fn peak_load(job: Job, pass: Pass) -> F64 { load(job, pass, governing(job, p
 
 // The first limit that a pass exceeds, if any.
 pub fn exceeded(job: Job, pass: Pass) -> Limit? {
-  claim (result is none)
-    == (rules.spares_mill(job, pass) and pass.strain() <= job.steel.strength.largest_strain())
+  claim (result is none) == (rules.spares_mill(job, pass) and rules.is_strain_listed(job, pass))
+  claim if result is none { pass.gap_mm() >= 0.0 and rules.never_skids(job, pass) }
 
   for limit in Limit.all {
     used = usage(job, pass, limit)

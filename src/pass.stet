@@ -4,6 +4,7 @@ import math { pi }
 import ./heat
 import ./job { Job, Thickness }
 import ./pressure
+import ./rules
 
 const roll_poisson_ratio = 0.3
 
@@ -57,6 +58,7 @@ pub fn solve(job: Job, stock: Stock, exit_mm: Thickness) -> Pass? {
   require exit_mm < stock.thickness_mm
 
   claim if result is some(pass) { identical(pass.entry_c, stock.temperature_c) }
+  claim if result is some(pass) { rules.stretches_by_force(job, pass) }
   claim if result is some(pass) {
     pass.entry_mm == stock.thickness_mm and pass.exit_mm == exit_mm
   }

@@ -1,7 +1,9 @@
 // The rules in NOTES.md that are proved of every schedule.
+//
+// They spell out their own formulas, and don't call the code that they judge, so that a slip there
+// can't change them too. Keep them apart, however alike they look.
 
 import ./job { Job }
-import ./limits
 import ./pass { Pass }
 
 // Each pass takes the steel from where the last one left it, starting with the slab, and thins it.
@@ -44,20 +46,55 @@ pub spec fn finishes_in_window(job: Job, passes: [Pass]) -> Bool {
 pub spec fn spares_mill(job: Job, pass: Pass) -> Bool {
   pass.force_kn <= job.mill.max_force_kn
     and pass.torque_knm <= job.mill.max_torque_knm
-    and pass.draft_mm() <= limits.largest_bite_mm(job.mill)
+    and is_bitten(job, pass)
     and pass.stretch_mm <= F64(pass.exit_mm)
+}
+
+// The draft is the diameter times 1 - cos of the angle at which the steel meets the rolls, and the
+// tangent of that angle may be no more than the friction.
+spec fn is_bitten(job: Job, pass: Pass) -> Bool {
+  least_cosine = 1.0 / (1.0 + job.mill.friction * job.mill.friction).sqrt()
+  F64(pass.entry_mm - pass.exit_mm) <= job.mill.roll_diameter_mm * (1.0 - least_cosine)
+}
+
+// The harm that the bite limit is there to prevent: the rolls push the steel back harder than their
+// friction draws it in. The two go as the sine and the cosine of the angle at which they meet it.
+pub spec fn never_skids(job: Job, pass: Pass) -> Bool {
+  cosine = 1.0 - F64(pass.entry_mm - pass.exit_mm) / job.mill.roll_diameter_mm
+  pull = job.mill.friction * cosine
+  cosine > 0.0 and 1.0 - cosine * cosine <= pull * pull + 1e-12
+}
+
+// The stretch is that of this pass's force on this mill.
+pub spec fn stretches_by_force(job: Job, pass: Pass) -> Bool {
+  identical(pass.stretch_mm, pass.force_kn / job.mill.stiffness_kn_per_mm)
+}
+
+// `gap_mm` is what the table prints. It can be set, and the force opens it to the exit thickness.
+pub spec fn has_true_gap(job: Job, pass: Pass) -> Bool {
+  pass.gap_mm() >= 0.0
+    and identical(pass.gap_mm(), F64(pass.exit_mm) - pass.force_kn / job.mill.stiffness_kn_per_mm)
+}
+
+// The equivalent strain, by von Mises, of thinning steel that can't spread.
+pub spec fn is_strain_listed(job: Job, pass: Pass) -> Bool {
+  strains = job.steel.strength.strains
+  2.0 / (3.0).sqrt() * (F64(pass.entry_mm) / F64(pass.exit_mm)).ln() <= strains[strains.size - 1]
 }
 
 pub spec fn stays_in_table(job: Job, pass: Pass) -> Bool {
   rows = job.steel.strength.rows
-  strains = job.steel.strength.strains
   pass.entry_c >= rows[0].temperature_c
     and pass.exit_c >= rows[0].temperature_c
-    and pass.strain() <= strains[strains.size - 1]
+    and is_strain_listed(job, pass)
 }
 
 pub spec fn is_allowed(job: Job, pass: Pass) -> Bool {
-  is_on_gauge_step(job, pass) and spares_mill(job, pass) and stays_in_table(job, pass)
+  is_on_gauge_step(job, pass)
+    and spares_mill(job, pass)
+    and never_skids(job, pass)
+    and has_true_gap(job, pass)
+    and stays_in_table(job, pass)
 }
 
 // All the rules but the side and the window, which depend on the search.

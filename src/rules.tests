@@ -4,6 +4,7 @@ import ./job { Millimeters, Side }
 import ./rivals
 import ./samples
 import ./search
+import ./limits
 
 type PlateSteps = Int where 4 <= it <= 400
 type Reduction = Int where 1 <= it <= 6000  // in hundredths of the plate's thickness
