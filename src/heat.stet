@@ -1,6 +1,7 @@
 // How the steel's temperature changes. There's one temperature, the mean through the thickness.
 
 import ./job { Job }
+import ./rules
 
 const air_c = 25.0
 const convection_w_per_m2_k = 15.0
@@ -20,12 +21,16 @@ pub fn seconds_between_passes(job: Job, thickness_mm: F64) -> F64 {
 
 // The temperature after radiation and convection from both faces and both edges.
 pub fn after_air(job: Job, thickness_mm: F64, start_c: F64, seconds: F64) -> F64 {
+  claim identical(result, rules.cooled_c(job, thickness_mm, start_c, seconds, 64))
+
   area_per_volume = 2000.0 / thickness_mm + 2000.0 / job.slab.width_mm
   exposure = area_per_volume * seconds / F64(cooling_steps) / heat_capacity(job)
 
   // Each step is an exponential decay, so even thin steel in a long wait can't overshoot the air.
   var temperature_c = start_c
-  for _ in 0..cooling_steps {
+  for step in 0..cooling_steps {
+    invariant identical(temperature_c, rules.cooled_c(job, thickness_mm, start_c, seconds, step))
+
     halfway_c = decay(temperature_c, air_c, air_transfer(job, temperature_c) * exposure / 2.0)
     temperature_c = decay(temperature_c, air_c, air_transfer(job, halfway_c) * exposure)
   }

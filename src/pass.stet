@@ -43,6 +43,8 @@ pub fn Pass.gap_mm(self) -> F64 { F64(@exit_mm) - @stretch_mm }
 
 // The steel when it comes back for the next pass.
 pub fn Pass.next_stock(self, job: Job) -> Stock {
+  claim identical(result.temperature_c, rules.returns_at_c(job, self))
+
   seconds = heat.seconds_between_passes(job, F64(@exit_mm))
   Stock {
     thickness_mm: @exit_mm,

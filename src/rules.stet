@@ -17,7 +17,33 @@ pub spec fn thins_from_slab(job: Job, passes: [Pass]) -> Bool {
 // The temperature at which the steel comes to the next pass, after those that are `done`.
 pub spec fn arrives_at(job: Job, done: [Pass], temperature_c: F64) -> Bool {
   if done.is_empty() { return identical(temperature_c, F64(job.slab.temperature_c)) }
-  identical(temperature_c, done[done.size - 1].next_stock(job).temperature_c)
+  identical(temperature_c, returns_at_c(job, done[done.size - 1]))
+}
+
+// After a pass, the plate is in the air while its length runs by and the mill reverses.
+pub spec fn returns_at_c(job: Job, pass: Pass) -> F64 {
+  thickness_mm = F64(pass.exit_mm)
+  length_m = job.slab.length_mm / 1000.0 * F64(job.slab.thickness_mm) / thickness_mm
+  seconds = job.mill.reversal_s + length_m / job.mill.speed_m_per_s
+  cooled_c(job, thickness_mm, pass.exit_c, seconds, 64)
+}
+
+// The temperature after some 64ths of a wait. In each, the faces and edges lose heat to air at
+// 25 °C, at the rate that holds halfway through it.
+pub spec fn cooled_c(job: Job, thickness_mm: F64, start_c: F64, seconds: F64, steps: Int) -> F64 {
+  if steps <= 0 { return start_c }
+  before_c = cooled_c(job, thickness_mm, start_c, seconds, steps - 1)
+  surface_per_m3 = 2000.0 / thickness_mm + 2000.0 / job.slab.width_mm
+  joules_per_m3_k = job.steel.density_kg_per_m3 * job.steel.specific_heat_j_per_kg_k
+  exposure = surface_per_m3 * seconds / 64.0 / joules_per_m3_k
+  halfway_c = 25.0 + (before_c - 25.0) * (-(watts_per_m2_k(job, before_c) * exposure / 2.0)).exp()
+  25.0 + (before_c - 25.0) * (-(watts_per_m2_k(job, halfway_c) * exposure)).exp()
+}
+
+// Radiation by Stefan and Boltzmann, for each degree above the air, and 15 more for convection.
+spec fn watts_per_m2_k(job: Job, temperature_c: F64) -> F64 {
+  (steel, air) = (temperature_c + 273.15, 25.0 + 273.15)
+  job.steel.emissivity * 5.670374e-8 * (steel * steel + air * air) * (steel + air) + 15.0
 }
 
 // No wait between passes is left out of the cooling.
