@@ -7,6 +7,7 @@ import io
 import system
 import ./job
 import ./report
+import ./rules
 import ./search
 
 // Plans the passes that roll a hot steel slab down to plate.
@@ -21,6 +22,19 @@ fn read_job(file: cli.FileOrDash) -> job.Job {
 }
 
 fn main() -> u8 {
+  // What's printed is the table of a schedule that keeps the rules, for the job that was read.
+  claim before Console.print(text) {
+    any read_job(_) returned given {
+      any search.plan(_) returned schedule {
+        rules.keeps_every_rule(given, schedule.passes)
+          and text == report.schedule_text(given, schedule).trim_end()
+      }
+    }
+  }
+
+  claim if result != 0 { Console.print never called }
+  claim never uses Stdout except [Console.print, cli.read, cli.report]
+
   options = cli.read<Options>("passes") catch e { return cli.report(e) }
   given = read_job(options.file) catch e { return io.report(2, "passes: {e}") }
   schedule = search.plan(given) catch refusal {

@@ -130,3 +130,7 @@ pub spec fn rolls_to_order(job: Job, passes: [Pass]) -> Bool {
     and ends_as_ordered(job, passes)
     and every pass in passes { is_allowed(job, pass) }
 }
+
+pub spec fn keeps_every_rule(job: Job, passes: [Pass]) -> Bool {
+  rolls_to_order(job, passes) and ends_on_side(job, passes.size) and finishes_in_window(job, passes)
+}
