@@ -76,7 +76,10 @@ pub fn roll(job: Job, count: Int, aim_for: fn(Int) -> Aim) -> Attempt {
 // Loads rise with the draft, so this bisects between one step's draft and `lowest_step`.
 fn heaviest_pass(job: Job, stock: Stock, lowest_step: Int, share: F64) -> Pass {
   claim if succeeds { identical(result.entry_c, stock.temperature_c) }
-  claim if succeeds { rules.stretches_by_force(job, result) }
+  claim if succeeds {
+    rules.stretches_by_force(job, result) and rules.flattens_by_force(job, result)
+  }
+
   claim if succeeds {
     result.entry_mm == stock.thickness_mm and result.exit_mm < result.entry_mm
   }

@@ -61,6 +61,7 @@ pub fn solve(job: Job, stock: Stock, exit_mm: Thickness) -> Pass? {
 
   claim if result is some(pass) { identical(pass.entry_c, stock.temperature_c) }
   claim if result is some(pass) { rules.stretches_by_force(job, pass) }
+  claim if result is some(pass) { rules.flattens_by_force(job, pass) }
   claim if result is some(pass) {
     pass.entry_mm == stock.thickness_mm and pass.exit_mm == exit_mm
   }
@@ -69,6 +70,8 @@ pub fn solve(job: Job, stock: Stock, exit_mm: Thickness) -> Pass? {
   exit = F64(exit_mm)
   var arc_mm = arc_under_load(job, entry - exit, 0.0), bite_c = stock.temperature_c
   for _ in 0..max_rounds {
+    invariant 0.0 <= arc_mm <= 1e6
+
     bite = pressure.Bite { entry_mm: entry, exit_mm: exit, arc_mm, friction: job.mill.friction }
     hill = pressure.solve(bite, strain => job.steel.strength.mpa_at(bite_c, strain))
     exit_c = heat.after_bite(job, (entry + exit) / 2.0, arc_mm, stock.temperature_c, hill.work_mpa)
@@ -89,6 +92,9 @@ pub fn solve(job: Job, stock: Stock, exit_mm: Thickness) -> Pass? {
 
 // Hitchcock's length of contact, for a force on each millimeter of width.
 fn arc_under_load(job: Job, draft_mm: F64, force_n: F64) -> F64 {
+  claim not (result < 0.0)
+  claim if force_n == 0.0 and 0.0 <= draft_mm <= 2001.0 { result <= 1e6 }
+
   modulus_mpa = job.mill.roll_modulus_gpa * 1000.0
   compliance = 16.0 * (1.0 - roll_poisson_ratio * roll_poisson_ratio) / (pi * modulus_mpa)
   (job.mill.roll_radius_mm() * (draft_mm + compliance * force_n)).sqrt()
@@ -102,6 +108,12 @@ fn settled_pass(
   hill: pressure.Hill,
   exit_c: F64,
 ) -> Pass {
+  proved require exit_mm < stock.thickness_mm and 0.0 <= arc_mm <= 1e6
+  proved require arc_under_load(job, F64(stock.thickness_mm) - F64(exit_mm), hill.force_n)
+    .is_near(arc_mm, arc_tolerance * arc_mm)
+
+  claim rules.flattens_by_force(job, result)
+
   force_kn = hill.force_n * job.slab.width_mm / 1000.0
   flattened_radius_mm = arc_mm * arc_mm / F64(stock.thickness_mm - exit_mm)
 

@@ -3,6 +3,7 @@
 // They spell out their own formulas, and don't call the code that they judge, so that a slip there
 // can't change them too. Keep them apart, however alike they look.
 
+import math { pi }
 import ./job { Job }
 import ./pass { Pass }
 
@@ -96,6 +97,20 @@ pub spec fn stretches_by_force(job: Job, pass: Pass) -> Bool {
   identical(pass.stretch_mm, pass.force_kn / job.mill.stiffness_kn_per_mm)
 }
 
+// The flattened radius is Hitchcock's for this pass's own force, to a part in 100,000. That the
+// force is positive is only tested, and 1e9 kN is the most that a mill may be rated for.
+pub spec fn flattens_by_force(job: Job, pass: Pass) -> Bool {
+  compliance = 16.0 * 0.91 / (pi * job.mill.roll_modulus_gpa)
+  draft_mm = F64(pass.entry_mm - pass.exit_mm)
+  hitchcock_mm = job.mill.roll_diameter_mm / 2.0
+    * (1.0 + compliance * pass.force_kn / job.slab.width_mm / draft_mm)
+  if 0.0 < pass.force_kn <= 1e9 {
+    (pass.flattened_radius_mm - hitchcock_mm).abs() <= 1e-5 * pass.flattened_radius_mm
+  } else {
+    true
+  }
+}
+
 // `gap_mm` is what the table prints. It can be set, and the force opens it to the exit thickness.
 pub spec fn has_true_gap(job: Job, pass: Pass) -> Bool {
   pass.gap_mm() >= 0.0
@@ -119,6 +134,7 @@ pub spec fn is_allowed(job: Job, pass: Pass) -> Bool {
   is_on_gauge_step(job, pass)
     and spares_mill(job, pass)
     and never_skids(job, pass)
+    and flattens_by_force(job, pass)
     and has_true_gap(job, pass)
     and stays_in_table(job, pass)
 }
