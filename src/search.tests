@@ -80,6 +80,13 @@ test "a window that the tilt jumps over is reached by moving single steps" {
   expect schedule.passes.size == 9 and 1000.0 <= schedule.finish_c() <= 1002.0
 }
 
+test "a window that one number of passes straddles and misses is reached with more" {
+  sample = finishing(order(220, 12, 1), :runout, 933.0, 936.0)
+  (even, steepest) = (balance(sample, 9, 0.0), balance(sample, 9, 1.0))
+  expect even.verdict(sample) == :too_hot and steepest.verdict(sample) == :too_cold
+  expect plan(sample).passes.size == 11
+}
+
 // These were once refused, though each has a schedule.
 test "on a coarse gauge, a plate that every tilt leaves too cold is rolled the warmest way" {
   (sample, count) = each(
