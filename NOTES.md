@@ -9,7 +9,8 @@
   fully, so each pass starts from zero strain. Where it doesn't, as in controlled rolling, the
   strength table has to allow for that.
 - **Does "short" mean the shortest?** We look for the fewest passes, but don't try every sequence. So
-  a refusal says that no schedule was found, and not that none exists.
+  a refusal says that no schedule was found, and not that none exists. README.md lists what the
+  search is known to miss.
 
 ## Rules that must always hold
 1. The plate gets thinner on every pass, and ends at exactly the thickness that I ordered.

@@ -69,19 +69,43 @@ warmest way to each step before it gives up.
 An ordinary job takes under a second, and one of a hundred passes or more takes several.
 
 ## What's proved, and what's tested
-It's proved, for every job, that a schedule which the search returns:
+### Proved
+For every job that's read, the command prints no table but that of a schedule which:
 - starts from the slab, gets thinner on every pass, and ends at exactly the ordered thickness
 - ends every pass on a whole gauge step
 - has a number of passes that leaves the plate on the requested side
-- starts each pass at the temperature calculated from the pass before
-- keeps each pass's calculated force, torque, draft and stretch within the mill's limits
-- keeps each calculated strain within the strength table, and no pass is colder than its coldest row
-- has a calculated finish inside the window, which is checked on every run
+- starts at the slab's temperature, and each later pass at what the cooling formula gives
+- keeps each pass's calculated force and torque within the mill's limits
+- takes no draft on which the rolls would skid, at the friction that's given
+- has gaps of at least zero, each of which is the pass's thickness less its force over the stiffness
+- has Hitchcock's flattened radius for each pass's force, to a part in 100,000, if that force is
+  positive
+- keeps each strain within the strength table, and has no pass enter or leave below its coldest row
+- has a calculated finish inside the window
 
-The calculations themselves are only tested: pressure against Sims's and Stone's solutions, force and
-torque against a separate integration, cooling against a plain heat balance, and the bite limit and
-the gap against their formulas. Reading the job and printing the table are only tested too.
+It prints no table when it exits with 1 or 2. The limits, the flattening and the window hold because
+they're checked on every run, and the proof shows that no schedule gets past those checks. The rules
+are in [src/rules.stet](src/rules.stet), with formulas of their own.
 
-Nothing proves that the search finds a schedule whenever there is one, or the shortest. On a sample
-of small jobs with a 5 °C window, it's tested to match trying every sequence. It can miss a window
-that's narrower than the change that one gauge step makes.
+The proofs stop at the schedule's numbers, before they're rounded and laid out. They don't say that
+the force, torque or temperatures are right, or that a schedule is ever found.
+
+### Only tested
+- **The calculations.** Pressure is compared with Sims's and Stone's solutions. Whole passes are
+  compared with a [plain model](src/plain.tests) that shares no code with the program, on jobs in
+  which every setting of the mill and the steel is drawn from a plate mill's range. Force, torque,
+  stretch and flattening agree within 0.5%, the exit temperature within 0.05 °C, and the cooling
+  between passes within 0.2 °C. Peak can be up to 4% low, and no limit depends on it. The two have
+  the same physics, so this doesn't show that a real mill agrees.
+- **Reading the job, and the printed table.** For drawn jobs, and for a pass at each limit, the
+  [printed text](src/printed.tests) is checked against every rule and against the plain model.
+- **The search.** On a sample of small jobs with a 5 °C window, it matches trying every sequence. On
+  about 160 full-size orders that [other searches](src/rivals.tests) have shown to be possible, it
+  finds a schedule with no more passes than theirs. A generated job isn't refused if steady
+  reductions would finish well inside its window, and the reason for a refusal is checked.
+
+### What the search can miss
+- A window that's narrower than the change that one gauge step makes. For thin plate on a 1 mm
+  gauge, that can be tens of degrees.
+- The fewest passes, when the window only reaches a few degrees past the coldest finish that they
+  allow, or rarely on a coarse gauge. It then takes more passes than it needs, usually two.
