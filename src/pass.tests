@@ -1,4 +1,5 @@
 import random
+import ./limits
 import ./plain
 import ./samples
 
@@ -78,6 +79,14 @@ test "on any mill and steel, a pass and the cooling after it match the plain mod
 
   next_c = plain.cooled(given, F64(exit_mm), pass.exit_c)
   expect pass.next_stock(given).temperature_c.is_near(next_c, 0.2)
+}
+
+test "a flow curve that starts from zero doesn't hide a torque that's over the limit" {
+  var sample = samples.plate_job()
+  sample.steel.strength = samples.rising_from_zero(sample.steel.strength, 0.002)
+  expected = plain.roll(sample, 220.0, 184.0, 1150.0)
+  sample.mill.max_torque_knm = 0.99 * expected.torque_knm
+  expect limits.exceeded(sample, samples.solved(sample, 220, 184, 1150.0)) == :torque
 }
 
 type Entry = Int where 5 <= it <= 300

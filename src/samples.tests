@@ -114,3 +114,12 @@ fn random_table(edit rng: Rng) -> strength.Table {
     }),
   }
 }
+
+// The same steel as a compression test records it: its stress starts from next to nothing, and
+// reaches the table's first column at the strain `yielding`.
+pub fn rising_from_zero(steel: strength.Table, yielding: F64) -> strength.Table {
+  strength.Table {
+    strains: [0.0, yielding] + steel.strains[1..],
+    rows: steel.rows.map(row => strength.Row { ..row, mpa: [1.0] + row.mpa }),
+  }
+}
