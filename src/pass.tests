@@ -57,8 +57,12 @@ test "force and torque match a plain integration around the flattened roll" {
 }
 
 test "on any mill and steel, a pass and the cooling after it match the plain model" (seed: u32) {
-  var rng = random.new(seed)
-  given = samples.random_job(edit rng)
+  var rng = random.new(seed), given = samples.random_job(edit rng)
+  if each(false, true) {
+    yielding = samples.between(edit rng, (0.0005).ln(), (0.04).ln()).exp()
+    given.steel.strength = samples.rising_from_zero(given.steel.strength, yielding)
+  }
+
   entry_mm = samples.thickness_between(edit rng, 5.0, 320.0)
   heaviest_mm = min(F64(entry_mm) / 2.0, plain.largest_draft_mm(given))
   exit_mm = entry_mm - samples.thickness_between(edit rng, 0.01, heaviest_mm)
