@@ -13,7 +13,16 @@ import math { pi }
 
 // This many slices put the force within about 0.1% of the equation's exact answer, or 0.3% for a
 // heavy pass on thin plate.
-const slices = 40
+const even_slices = 40
+
+// Steel can gain most of its strength in its first trace of strain, so the slice at the entry is
+// halved this many times.
+const entry_halvings = 5
+
+// Where the bite is cut, from 0 at the exit to 1 at the entry.
+const cuts: List<F64> = List.filled_by(even_slices, at => F64(at) / F64(even_slices))
+  + List.filled_by(entry_halvings, at => 1.0 - (0.5).powi(at + 1) / F64(even_slices))
+  + [1.0]
 
 // By von Mises, steel that can't spread is this much stronger than in simple compression, and its
 // strain counts for this much more.
@@ -37,14 +46,14 @@ pub fn strain_between(entry_mm: F64, exit_mm: F64) -> F64 {
 
 // `flow_mpa` gives the steel's strength in simple compression at a strain.
 pub fn solve(bite: Bite, flow_mpa: fn(F64) -> F64) -> Hill {
-  sections = List.filled_by(slices + 1, at => bite.section(F64(at) / F64(slices), flow_mpa))
+  sections = cuts.map(fraction => bite.section(fraction, flow_mpa))
   from_exit = pressures_along(sections, bite.friction)
   from_entry = pressures_along(sections.reversed(), bite.friction).reversed()
   factor = bite.thick_stock_factor()
-  pressures = List.filled_by(slices + 1, at => factor * min(from_exit[at], from_entry[at]))
+  pressures = List.filled_by(sections.size, at => factor * min(from_exit[at], from_entry[at]))
 
   var hill = Hill { force_n: 0.0, moment_nmm: 0.0, peak_mpa: pressures[0], work_mpa: 0.0 }
-  for at in 0..slices {
+  for at in 0..sections.size - 1 {
     near = sections[at]
     far = sections[at + 1]
     half_length = (far.x_mm - near.x_mm) / 2.0
