@@ -40,6 +40,17 @@ test "a light pass that slides follows Stone's solution" {
   expect is_within(hill.moment_nmm, hill.force_n * 10.0, 0.002)
 }
 
+test "the peak is the top of the hill, though that lies between two slices" {
+  exit = each(6.0, 7.0, 8.0)
+  bite = rigid_bite(10.0, exit, 0.5)
+
+  // By Sims's solution, as above.
+  root = (500.0 / exit).sqrt()
+  angle = (exit / 10.0).ln() / (2.0 * root) + (10.0 / exit - 1.0).sqrt().atan() / 2.0
+  peak_mpa = plane * (1.0 + (1.0 + angle.tan().powi(2)).ln() + root * angle)
+  expect is_within(solve(bite, _ => flow).peak_mpa, peak_mpa, 0.002)
+}
+
 test "a short arc on a thick slab is a punch" {
   hill = solve(Bite { entry_mm: 300.0, exit_mm: 299.99, arc_mm: 2.0, friction: 0.3 }, _ => flow)
   expect is_within(hill.force_n, 2.5708 * plane * 2.0, 0.005)
