@@ -77,9 +77,7 @@ test "on any mill and steel, a pass and the cooling after it match the plain mod
   expect is_within(pass.flattened_radius_mm - round_mm, flattening_mm, 0.005)
   expect is_within(F64(exit_mm) - pass.gap_mm(), F64(exit_mm) - expected.gap_mm, 0.005)
   expect pass.exit_c.is_near(expected.exit_c, 0.05)
-
-  // The program takes the highest of its slices, and the top of the hill lies between two of them.
-  expect 0.96 <= pass.peak_mpa / expected.peak_mpa <= 1.005
+  expect is_within(pass.peak_mpa, expected.peak_mpa, 0.005)
 
   next_c = plain.cooled(given, F64(exit_mm), pass.exit_c)
   expect pass.next_stock(given).temperature_c.is_near(next_c, 0.2)

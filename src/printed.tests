@@ -131,6 +131,6 @@ fn Row.expect_plain_pass(self, job: Job) {
   expect @force.is_near(expected.force_kn, 0.005 * expected.force_kn)
   expect @torque.is_near(expected.torque_knm, 0.005 * expected.torque_knm)
   expect @radius.is_near(expected.flattened_radius_mm, 0.005 * flattening_mm)
-  expect @peak.is_at_least(0.96 * expected.peak_mpa) and @peak.is_at_most(1.005 * expected.peak_mpa)
+  expect @peak.is_near(expected.peak_mpa, 0.005 * expected.peak_mpa)
   expect @exit.is_near(expected.exit_c, 0.05 + @entry.rounding)
 }
