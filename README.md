@@ -19,11 +19,11 @@ Pass  To       Thickness     Gap  Force  Torque  Peak  Flat R      In     Out  L
    2  furnace      159.6  154.82  33472  3764.7   135     505  1147.5  1148.6  torque    86
    3  runout       128.3  123.57  33113  3772.3   134     505  1144.5  1146.2  torque    86
    4  furnace       97.4   92.63  33366  3768.6   139     505  1141.0  1143.4  torque    86
-   5  runout        68.9   63.90  35008  3769.8   157     506  1136.1  1139.3  torque    86
-   6  furnace       44.9   39.76  35959  3538.5   190     507  1128.1  1132.1  force     86
-   7  runout        28.8   23.96  33863  2708.7   232     510  1112.3  1115.8  strain    85
-   8  furnace       18.5   13.74  33330  2110.5   303     516  1079.4  1082.5  strain    85
-   9  runout        12.0    6.90  35703  1768.9   418     527  1017.0  1020.4  force     85
+   5  runout        68.9   63.90  35008  3769.8   159     506  1136.1  1139.3  torque    86
+   6  furnace       44.9   39.76  35959  3538.5   191     507  1128.1  1132.1  force     86
+   7  runout        28.8   23.96  33863  2708.7   234     510  1112.3  1115.8  strain    85
+   8  furnace       18.5   13.74  33330  2110.5   304     516  1079.4  1082.5  strain    85
+   9  runout        12.0    6.90  35703  1768.9   425     527  1017.0  1020.4  force     85
 ```
 
 Gap is what to set on the empty mill, which stretches to Thickness under the force. Peak is the
@@ -94,9 +94,9 @@ the force, torque or temperatures are right, or that a schedule is ever found.
 - **The calculations.** Pressure is compared with Sims's and Stone's solutions. Whole passes are
   compared with a [plain model](src/plain.tests) that shares no code with the program, on jobs in
   which every setting of the mill and the steel is drawn from a plate mill's range. Force, torque,
-  stretch and flattening agree within 0.5%, the exit temperature within 0.05 °C, and the cooling
-  between passes within 0.2 °C. Peak can be up to 4% low, and no limit depends on it. The two have
-  the same physics, so this doesn't show that a real mill agrees.
+  peak pressure, stretch and flattening agree within 0.5%, the exit temperature within 0.05 °C, and
+  the cooling between passes within 0.2 °C. The two have the same physics, so this doesn't show that
+  a real mill agrees.
 - **Reading the job, and the printed table.** For drawn jobs, and for a pass at each limit, the
   [printed text](src/printed.tests) is checked against every rule and against the plain model.
 - **The search.** On a sample of small jobs with a 5 °C window, it matches trying every sequence. On

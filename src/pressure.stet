@@ -52,7 +52,8 @@ pub fn solve(bite: Bite, flow_mpa: fn(F64) -> F64) -> Hill {
   factor = bite.thick_stock_factor()
   pressures = List.filled_by(sections.size, at => factor * min(from_exit[at], from_entry[at]))
 
-  var hill = Hill { force_n: 0.0, moment_nmm: 0.0, peak_mpa: pressures[0], work_mpa: 0.0 }
+  peak_mpa = max(pressures[0], factor * (neutral_mpa(from_exit, from_entry) else 0.0))
+  var hill = Hill { force_n: 0.0, moment_nmm: 0.0, peak_mpa, work_mpa: 0.0 }
   for at in 0..sections.size - 1 {
     near = sections[at]
     far = sections[at + 1]
@@ -65,6 +66,19 @@ pub fn solve(bite: Bite, flow_mpa: fn(F64) -> F64) -> Hill {
   }
 
   hill
+}
+
+// The pressure where the two curves cross, which is usually inside a slice.
+fn neutral_mpa(from_exit: [F64], from_entry: [F64]) -> F64? {
+  for at in 1..from_exit.size {
+    before = from_entry[at - 1] - from_exit[at - 1]
+    after = from_entry[at] - from_exit[at]
+    if after <= 0.0 < before {
+      return from_exit[at - 1] + (from_exit[at] - from_exit[at - 1]) * before / (before - after)
+    }
+  }
+
+  none
 }
 
 // Slices assume even deformation, which understates the pressure on a slab that's thicker than the
