@@ -16,14 +16,14 @@ The passes aim for an even load.
 Pass  To       Thickness     Gap  Force  Torque  Peak  Flat R      In     Out  Limit   Used
                       mm      mm     kN     kNm   MPa      mm      °C      °C             %
    1  runout       190.1  185.30  33629  3761.1   134     505  1150.0  1150.8  torque    85
-   2  furnace      159.6  154.82  33472  3764.7   135     505  1147.5  1148.6  torque    86
-   3  runout       128.3  123.57  33113  3772.3   134     505  1144.5  1146.2  torque    86
-   4  furnace       97.4   92.63  33366  3768.6   139     505  1141.0  1143.4  torque    86
-   5  runout        68.9   63.90  35008  3769.8   159     506  1136.1  1139.3  torque    86
-   6  furnace       44.9   39.76  35959  3538.5   191     507  1128.1  1132.1  force     86
-   7  runout        28.8   23.96  33863  2708.7   234     510  1112.3  1115.8  strain    85
-   8  furnace       18.5   13.74  33330  2110.5   304     516  1079.4  1082.5  strain    85
-   9  runout        12.0    6.90  35703  1768.9   425     527  1017.0  1020.4  force     85
+   2  furnace      159.6  154.82  33473  3764.9   135     505  1147.5  1148.6  torque    86
+   3  runout       128.3  123.57  33116  3772.7   134     505  1144.5  1146.2  torque    86
+   4  furnace       97.4   92.63  33369  3769.1   139     505  1141.0  1143.4  torque    86
+   5  runout        68.9   63.90  35010  3770.1   159     506  1136.1  1139.3  torque    86
+   6  furnace       44.9   39.76  35962  3539.0   191     507  1128.1  1132.1  force     86
+   7  runout        28.8   23.96  33865  2709.0   234     510  1112.3  1115.8  strain    85
+   8  furnace       18.5   13.74  33331  2110.6   304     516  1079.4  1082.5  strain    85
+   9  runout        12.0    6.90  35705  1769.0   425     527  1017.0  1020.4  force     85
 ```
 
 Gap is what to set on the empty mill, which stretches to Thickness under the force. Peak is the

@@ -68,12 +68,13 @@ pub fn solve(job: Job, stock: Stock, exit_mm: Thickness) -> Pass? {
 
   entry = F64(stock.thickness_mm)
   exit = F64(exit_mm)
+  strength = job.steel.strength
   var arc_mm = arc_under_load(job, entry - exit, 0.0), bite_c = stock.temperature_c
   for _ in 0..max_rounds {
     invariant 0.0 <= arc_mm <= 1e6
 
     bite = pressure.Bite { entry_mm: entry, exit_mm: exit, arc_mm, friction: job.mill.friction }
-    hill = pressure.solve(bite, strain => job.steel.strength.mpa_at(bite_c, strain))
+    hill = pressure.solve(bite, strain => strength.mpa_at(bite_c, strain), strength.strains)
     exit_c = heat.after_bite(job, (entry + exit) / 2.0, arc_mm, stock.temperature_c, hill.work_mpa)
     next_arc_mm = arc_under_load(job, entry - exit, hill.force_n)
     next_bite_c = (stock.temperature_c + exit_c) / 2.0

@@ -57,8 +57,16 @@ test "force and torque match a plain integration around the flattened roll" {
 }
 
 test "on any mill and steel, a pass and the cooling after it match the plain model" (seed: u32) {
+  expect_plain_pass(seed, is_from_zero: each(false, true))
+}
+
+test "a pass matches the plain model when the steel yields partway through a slice" {
+  expect_plain_pass(each(1636, 2_478_080_688), is_from_zero: true)
+}
+
+fn expect_plain_pass(seed: u32, is_from_zero: Bool) {
   var rng = random.new(seed), given = samples.random_job(edit rng)
-  if each(false, true) {
+  if is_from_zero {
     yielding = samples.between(edit rng, (0.0005).ln(), (0.04).ln()).exp()
     given.steel.strength = samples.rising_from_zero(given.steel.strength, yielding)
   }
@@ -114,7 +122,8 @@ test "a pass's force, flattening, stretch and temperatures agree" (
   arc_mm = (radius_mm * pass.draft_mm()).sqrt()
   bite = pressure.Bite { entry_mm: F64(entry), exit_mm: F64(exit_mm), arc_mm, friction: 0.3 }
   bite_c = (pass.entry_c + pass.exit_c) / 2.0
-  hill = pressure.solve(bite, strain => sample.steel.strength.mpa_at(bite_c, strain))
+  strength = sample.steel.strength
+  hill = pressure.solve(bite, strain => strength.mpa_at(bite_c, strain), strength.strains)
   expect is_within(force_n_per_mm, hill.force_n, 1e-4)
   mean_mm = F64(entry) - pass.draft_mm() / 2.0
   expect pass.exit_c.is_near(

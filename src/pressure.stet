@@ -15,15 +15,6 @@ import math { pi }
 // heavy pass on thin plate.
 const even_slices = 40
 
-// Steel can gain most of its strength in its first trace of strain, so the slice at the entry is
-// halved this many times.
-const entry_halvings = 5
-
-// Where the bite is cut, from 0 at the exit to 1 at the entry.
-const cuts: List<F64> = List.filled_by(even_slices, at => F64(at) / F64(even_slices))
-  + List.filled_by(entry_halvings, at => 1.0 - (0.5).powi(at + 1) / F64(even_slices))
-  + [1.0]
-
 // By von Mises, steel that can't spread is this much stronger than in simple compression, and its
 // strain counts for this much more.
 const plane_strain_factor = 2.0 / (3.0).sqrt()
@@ -44,9 +35,10 @@ pub fn strain_between(entry_mm: F64, exit_mm: F64) -> F64 {
   plane_strain_factor * (entry_mm / exit_mm).ln()
 }
 
-// `flow_mpa` gives the steel's strength in simple compression at a strain.
-pub fn solve(bite: Bite, flow_mpa: fn(F64) -> F64) -> Hill {
-  sections = cuts.map(fraction => bite.section(fraction, flow_mpa))
+// `flow_mpa` gives the steel's strength in simple compression at a strain, and `bends` are the
+// strains at which that curve changes its slope.
+pub fn solve(bite: Bite, flow_mpa: fn(F64) -> F64, bends: [F64] = []) -> Hill {
+  sections = bite.cuts(bends).map(fraction => bite.section(fraction, flow_mpa))
   from_exit = pressures_along(sections, bite.friction)
   from_entry = pressures_along(sections.reversed(), bite.friction).reversed()
   factor = bite.thick_stock_factor()
@@ -66,6 +58,21 @@ pub fn solve(bite: Bite, flow_mpa: fn(F64) -> F64) -> Hill {
   }
 
   hill
+}
+
+// Where the bite is cut, from 0 at the exit to 1 at the entry. A slice takes the steel to harden
+// evenly across it, so there's also a cut at each bend. Steel can gain most of its strength within
+// what would be the first slice.
+fn Bite.cuts(self, bends: [F64]) -> List<F64> {
+  var fractions = List.filled_by(even_slices + 1, at => F64(at) / F64(even_slices))
+  for strain in bends {
+    thickness_mm = @entry_mm * (-strain / plane_strain_factor).exp()
+    if @exit_mm < thickness_mm < @entry_mm {
+      fractions.push(((thickness_mm - @exit_mm) / (@entry_mm - @exit_mm)).sqrt())
+    }
+  }
+
+  fractions.sorted_by(fraction => fraction)
 }
 
 // The pressure where the two curves cross, which is usually inside a slice.
