@@ -28,4 +28,11 @@ refused() {
   [ "$code" = 1 ] || { echo "$*: exited with $code, given $limit s"; exit 1; }
 }
 
+# The window is colder than the strength table goes.
 refused 150 0.01 42000 700 740
+refused 150 0.1 42000 700 750
+
+# The steel gets too hard for the mill before it's cold enough.
+refused 150 0.5 14000 760 780
+refused 100 1 15000 760 780
+refused 100 0.5 13000 755 765
