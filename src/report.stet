@@ -78,6 +78,10 @@ pub fn refusal_text(job: Job, refusal: Refusal) -> Text {
     :outside_window(nearest) => window_text(job, nearest)
     :blocked(block) => block_text(job, block)
     :wrong_side => side_text(job)
+    :below_table => {
+      coldest_c = job.steel.strength.coldest_c()
+      "the strength table stops at {coldest_c} °C, and needs a colder row for the window of {window(job)}"
+    }
   }
 
   "no schedule found: {reason}"

@@ -23,6 +23,7 @@ test outcome {
   finishing(order(100, 95, 5), :runout, 800.0, 900.0)   => "no schedule found: the nearest, in 1 pass, finishes at 1149.3 °C, above the window of 800 to 900 °C"
   finishing(order(100, 95, 5), :runout, 1200.0, 1250.5) => "no schedule found: the nearest, in 1 pass, finishes at 1149.3 °C, below the window of 1200 to 1250.5 °C"
   finishing(order(100, 95, 5), :furnace, 800.0, 1200.0) => "no schedule found: the furnace side takes an even number of passes, and gauge steps of 5 mm are too coarse for that"
+  finishing(order(100, 95, 5), :runout, 700.0, 750.0)   => "no schedule found: the strength table stops at 750 °C, and needs a colder row for the window of 700 to 750 °C"
   order(0.02, 0.01, 0.01)                               => "no schedule found: at 0.02 mm and 1150.0 °C, the force and the rolls' flattening don't settle, even for one gauge step"
   order(220, 3, 0.1)                                    => "no schedule found: at 7 mm and 718.2 °C, the next pass is colder than the strength table's 750 °C"
 }

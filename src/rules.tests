@@ -91,6 +91,7 @@ fn expect_true_reason(given: Job, refusal: search.Refusal) {
         :colder_than_table => { expect block.stock.temperature_c < 750.0 + 50.0 }
       }
     }
+    :below_table => { expect given.plate.finish_max_c <= 750.0 }
     :wrong_side => {
       expect given.slab.thickness_mm - given.plate.thickness_mm <= step_mm
       expect given.plate.side == :furnace

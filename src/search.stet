@@ -19,6 +19,9 @@ const tilt_halvings = 12
 // How many single steps a schedule may be moved from its tilt.
 const max_nudges = 16
 
+// Each move rolls the whole schedule again, so a long one has only this many of its passes moved.
+const max_moved_passes = 24
+
 // A window can lie between schedules that are too hot and steel that's too cold to roll. More
 // passes don't mend that, so the search gives up once this many numbers of passes have straddled
 // it.
@@ -36,7 +39,8 @@ fn finish_c(passes: [Pass]) -> F64 { passes[passes.size - 1].exit_c }
 pub type Refusal =
   | outside_window(Schedule)  // This is the one that came nearest.
   | blocked(Block)
-  | wrong_side  // There are too few gauge steps for a number of passes that ends on that side.
+  | wrong_side   // There are too few gauge steps for a number of passes that ends on that side.
+  | below_table  // The window is colder than the steel may be rolled.
 
 // An attempt, and the tilt that it came from.
 type Trial { attempt: Attempt, tilt: F64 }
@@ -58,6 +62,8 @@ pub fn plan(job: Job) -> Schedule {
   claim if succeeds { rules.rolls_to_order(job, result.passes) }
   claim if succeeds { rules.ends_on_side(job, result.passes.size) }
   claim if succeeds { rules.finishes_in_window(job, result.passes) }
+
+  if job.plate.finish_max_c <= job.steel.strength.coldest_c() { fail Refusal.below_table }
 
   Trial { attempt, tilt } = warmed(job, nearest_trial(job))
   match attempt {
@@ -210,7 +216,7 @@ fn nudge(job: Job, count: Int, start: Trial) -> Trial {
     miss_c = nearest.miss_c(job)
     if miss_c == 0.0 { break }
 
-    for moved in 0..count - 1 {
+    for moved in 0..count - 1 by count.ceil_div(max_moved_passes) {
       for steps in [-1, 1] {
         shift_mm = job.mill.gauge_step_mm * steps
         attempt = drafting.roll(job, count, index => {

@@ -60,6 +60,11 @@ test "a plate that's still too hot with a pass for each gauge step is refused" {
     and nearest.finish_c() > 900.0
 }
 
+test "a window below the strength table is refused, and one that reaches into it is planned" {
+  expect refusal_of(finishing(plate_job(), :runout, 700.0, each(740.0, 750.0))) is :below_table
+  expect plan(finishing(plate_job(), :runout, 700.0, 755.0)).finish_c() >= 750.0
+}
+
 test "a side that the gauge steps can't reach is refused" {
   expect refusal_of(finishing(order(30, 29, 1), :furnace, 750.0, 1200.0)) is :wrong_side
 
