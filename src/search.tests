@@ -104,6 +104,16 @@ test "on a coarse gauge, a plate that every tilt leaves too cold is rolled the w
   expect plan(sample).passes.size == count
 }
 
+test "on a coarse gauge, a window that needs several passes moved at once is reached" {
+  set_time_limit(120s)
+  (sample, count) = each(
+    (finishing(order(220, 7, 1), :furnace, 830.0, 870.0), 10),
+    (finishing(order(220, 7, 1), :runout, 830.0, 870.0), 11),
+    (finishing(order(200, 6, 1), :furnace, 750.0, 790.0), 10),
+  )
+  expect plan(sample).passes.size == count
+}
+
 test "skipping ahead stops at the last number of passes that's too few" {
   side = each(job.Side.all)
   sample = finishing(order(110, 100, 0.1), side, 900.0, each(960.0, 1040.0, 1100.0, 1130.0))
