@@ -190,6 +190,31 @@ test "on small jobs, it finds as few passes as trying every sequence does" {
   expect compared >= 80
 }
 
+// Thin, cool plate has its passes near the limits, and its finishes come in clusters.
+test "on a coarse gauge, no window is refused that some sequence finishes well inside" {
+  set_time_limit(120s)
+  var rng = random.new(5), compared = 0
+  while compared < 300 {
+    var given = order(Millimeters(rng.between(16, 20)), Millimeters(rng.between(5, 7)), 1)
+    given.slab.length_mm = samples.between(edit rng, 5000.0, 30_000.0)
+    given.slab.temperature_c = samples.between(edit rng, 1000.0, 1150.0)
+    given.mill.max_force_kn = samples.between(edit rng, 25_000.0, 45_000.0)
+
+    var windows = Set<(job.Side, Int)>()
+    for ending in every_ending(given, pass.slab_stock(given), 0) {
+      degree = ending.finish_c.to_int_clamped(0, 1600)
+      if 1 <= degree % 10 <= 8 {
+        _ = windows.add((job.side_after(ending.passes), degree / 10 * 10))
+      }
+    }
+
+    for (side, low_c) in windows {
+      expect plan(finishing(given, side, F64(low_c), F64(low_c + 10))) succeeds
+      compared += 1
+    }
+  }
+}
+
 // The tests below order a full-size plate that's known to be possible. Their jobs are fixed samples
 // too.
 
