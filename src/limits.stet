@@ -1,7 +1,7 @@
 // The limits on how heavy a pass can be.
 
-import ./job { Job, Mill }
-import ./pass { Pass }
+import ./job { Job, Mill, Thickness }
+import ./pass { Pass, Stock }
 import ./rules
 
 pub table Limit | description: Str {
@@ -61,4 +61,12 @@ pub fn exceeded(job: Job, pass: Pass) -> Limit? {
 pub fn is_warm_enough(job: Job, pass: Pass) -> Bool {
   coldest_c = job.steel.strength.coldest_c()
   pass.entry_c >= coldest_c and pass.exit_c >= coldest_c
+}
+
+// The pass to `exit_mm`, if it settles within the limits and the strength table.
+pub fn allowed_pass(job: Job, stock: Stock, exit_mm: Thickness) -> Pass? {
+  require exit_mm < stock.thickness_mm
+
+  next = try pass.solve(job, stock, exit_mm)
+  if exceeded(job, next) is none and is_warm_enough(job, next) { next } else { none }
 }

@@ -2,12 +2,14 @@
 //
 // For each number of passes, it first shares the load evenly. Thin plate cools fastest, so if that
 // finishes too hot it tilts the load toward the first passes, and if too cold toward the last.
-// If that's still too cold, it tries the warmest way that the gauge steps allow.
+// If that's still too cold, it tries the warmest way that the gauge steps allow. If some way
+// was too hot and none was inside the window, it sweeps a ladder of thicknesses before it gives up.
 
 import ./drafting { Aim, Attempt, Block }
 import ./job { Job }
 import ./pass { Pass }
 import ./rules
+import ./sweep
 import ./warmest
 
 // How finely the passes' share of the limits is found.
@@ -26,6 +28,9 @@ const max_moved_passes = 24
 // passes don't mend that, so the search gives up once this many numbers of passes have straddled
 // it.
 const max_straddles = 4
+
+// A schedule that's longer than this has passes too light for the sweep's ladder.
+const max_swept_passes = 30
 
 // `tilt` is how much less of the limits each pass may use than the one before. At 1, the first
 // passes are as heavy as they can be and the rest are one gauge step each. At -1 it's the reverse.
@@ -65,7 +70,7 @@ pub fn plan(job: Job) -> Schedule {
 
   if job.plate.finish_max_c <= job.steel.strength.coldest_c() { fail Refusal.below_table }
 
-  Trial { attempt, tilt } = warmed(job, nearest_trial(job))
+  Trial { attempt, tilt } = rescued(job, nearest_trial(job))
   match attempt {
     :too_thick => fail Refusal.wrong_side
     :blocked(block) => fail Refusal.blocked(block)
@@ -104,19 +109,27 @@ fn nearest_trial(job: Job) -> Trial {
   nearest
 }
 
-// Before a plate is refused as too cold, this tries the warmest way to roll it.
-fn warmed(job: Job, nearest: Trial) -> Trial {
+// Before a plate is refused, this tries the slower searches that could still reach its window.
+fn rescued(job: Job, nearest: Trial) -> Trial {
   claim if nearest.is_sound(job) { result.is_sound(job) }
 
-  if nearest.verdict(job) is :inside | :too_hot { return nearest }
+  if nearest.verdict(job) is :inside | :too_hot { return swept(job, nearest) }
   exits = warmest.exits(job) else return nearest
   attempt = drafting.roll(job, exits.size, index => Aim { exit_mm: exits[index] })
   trial = Trial { attempt, tilt: -1.0 }
-  nearer(
-    job,
-    if trial.verdict(job) == :too_hot { nudge(job, exits.size, trial) } else { trial },
-    nearest,
-  )
+  if trial.verdict(job) != :too_hot { return nearer(job, trial, nearest) }
+  swept(job, nearer(job, nudge(job, exits.size, trial), nearest))
+}
+
+// If a trial misses the window, this sweeps for a schedule with up to two more passes.
+fn swept(job: Job, nearest: Trial) -> Trial {
+  claim if nearest.is_sound(job) { result.is_sound(job) }
+
+  :rolled(passes) = nearest.attempt else return nearest
+  if nearest.verdict(job) == :inside or passes.size > max_swept_passes { return nearest }
+  exits = sweep.exits(job, passes.size + 2) else return nearest
+  attempt = drafting.roll(job, exits.size, index => Aim { exit_mm: exits[index] })
+  nearer(job, nearest, Trial { attempt, tilt: nearest.tilt })
 }
 
 // Skips the numbers of passes that are plainly too few, by strides that double and then halve. It

@@ -48,9 +48,7 @@ pub fn exits(job: Job) -> List<Thickness>? {
 // A route that can't reach `exit_mm` in one pass can't go thinner either, so it's dropped.
 fn extend_thickest(job: Job, edit routes: Deque<Route>, exit_mm: Thickness) -> Route? {
   while routes.first() is some(route) {
-    if pass.solve(job, route.stock, exit_mm) is some(next)
-        and limits.exceeded(job, next) is none
-        and limits.is_warm_enough(job, next) {
+    if limits.allowed_pass(job, route.stock, exit_mm) is some(next) {
       return Route { exits: route.exits + [exit_mm], stock: next.next_stock(job) }
     }
 
