@@ -19,6 +19,17 @@ test "a tilted schedule says why" {
     == "The last passes are heavier, as even ones would finish too cold."
 }
 
+test "a schedule doesn't blame the cold when even passes would finish too hot" {
+  set_time_limit(120s)
+  even = outcome(finishing(order(200, 7, 1), :runout, 750.0, 1200.0))
+  expect even.contains("in 9 passes")
+    and even.contains("Finishes at 884.")
+    and even.contains("an even load")
+
+  shifted = outcome(finishing(order(200, 7, 1), :runout, 850.0, 860.0))
+  expect shifted.contains("in 9 passes") and shifted.lines()[2].ends_with("too hot.")
+}
+
 test outcome {
   finishing(order(100, 95, 5), :runout, 800.0, 900.0)   => "no schedule found: the nearest, in 1 pass, finishes at 1149.3 °C, above the window of 800 to 900 °C"
   finishing(order(100, 95, 5), :runout, 1200.0, 1250.5) => "no schedule found: the nearest, in 1 pass, finishes at 1149.3 °C, below the window of 1200 to 1250.5 °C"
