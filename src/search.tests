@@ -2,6 +2,7 @@ import random
 import ./job { Millimeters }
 import ./limits
 import ./pass { Stock }
+import ./report
 import ./rivals
 import ./samples { finishing, order, plate_job }
 
@@ -138,6 +139,21 @@ test "the search gives up on a window in which the plate is too hard to roll" {
   expect refusal_of(sample) is :outside_window(nearest) and nearest.finish_c() > 907.0
 }
 
+// Plans a job, and checks the line above its table against as many even passes.
+fn expect_explained(given: Job) {
+  schedule = plan(given)
+  line = Text(report.schedule_text(given, schedule).lines()[2])
+  match balance(given, schedule.passes.size, 0.0).attempt {
+    :too_thick => { expect line.ends_with("too thick.") }
+    :blocked(_) => { expect line.ends_with("too cold.") }
+    :rolled(even) => {
+      expect line.ends_with("too hot.") == (finish_c(even) > given.plate.finish_max_c)
+      expect line.ends_with("too cold.") == (finish_c(even) < given.plate.finish_min_c)
+      expect line.ends_with("an even load.") == (schedule.passes == even)
+    }
+  }
+}
+
 type Ending { passes: Int, finish_c: F64 }
 
 // Tries every sequence of gauge steps from `stock`, and returns how each one that can be rolled
@@ -191,7 +207,7 @@ test "on small jobs, it finds as few passes as trying every sequence does" {
 }
 
 // Thin, cool plate has its passes near the limits, and its finishes come in clusters.
-test "on a coarse gauge, no window is refused that some sequence finishes well inside" {
+test "on a coarse gauge, a window that some sequence finishes well inside is planned and explained" {
   set_time_limit(120s)
   var rng = random.new(5), compared = 0
   while compared < 300 {
@@ -209,7 +225,7 @@ test "on a coarse gauge, no window is refused that some sequence finishes well i
     }
 
     for (side, low_c) in windows {
-      expect plan(finishing(given, side, F64(low_c), F64(low_c + 10))) succeeds
+      expect_explained(finishing(given, side, F64(low_c), F64(low_c + 10)))
       compared += 1
     }
   }
