@@ -5,7 +5,7 @@ import ./drafting { Block }
 import ./job { Job, Thickness }
 import ./limits
 import ./pass { Pass }
-import ./search { Refusal, Schedule }
+import ./search { Refusal, Schedule, Verdict }
 
 table Column | heading: Str | unit: Str | align: unicode.Align {
   number     | "Pass"       | ""        | :right
@@ -57,20 +57,15 @@ pub fn schedule_text(job: Job, schedule: Schedule) -> Text {
   sizes = "{millimeters(job.slab.thickness_mm)} to {millimeters(job.plate.thickness_mm)}"
   "{sizes} in {pass_count(schedule)}, ending on the {job.plate.side.name} side.\n"
     + "Finishes at {degrees(schedule.finish_c())}, inside the window of {window(job)}.\n"
-    + "{tilt_text(schedule.tilt)}\n\n"
+    + "{load_text(schedule.if_even)}\n\n"
     + unicode.format_table(rows, Column.all.map(column => column.align))
 }
 
-fn tilt_text(tilt: F64) -> Str {
-  if tilt > 0.0 {
-    return "The first passes are heavier, as even ones would finish too hot."
-  }
-
-  if tilt < 0.0 {
-    return "The last passes are heavier, as even ones would finish too cold."
-  }
-
-  "The passes aim for an even load."
+table load_text(if_even: Verdict) -> Str {
+  :inside    => "The passes aim for an even load."
+  :too_hot   => "The load is shifted, as even passes would leave the plate too hot."
+  :too_cold  => "The load is shifted, as even passes would leave the plate too cold."
+  :too_thick => "The load is shifted, as even passes would leave the plate too thick."
 }
 
 pub fn refusal_text(job: Job, refusal: Refusal) -> Text {

@@ -14,9 +14,9 @@ test "thicknesses are shown to the gauge step, and gaps one place finer" {
 
 test "a tilted schedule says why" {
   expect outcome(finishing(plate_job(), :runout, 900.0, 1000.0)).lines()[2]
-    == "The first passes are heavier, as even ones would finish too hot."
+    == "The load is shifted, as even passes would leave the plate too hot."
   expect outcome(finishing(plate_job(), :runout, 1030.0, 1100.0)).lines()[2]
-    == "The last passes are heavier, as even ones would finish too cold."
+    == "The load is shifted, as even passes would leave the plate too cold."
 }
 
 test "a schedule doesn't blame the cold when even passes would finish too hot" {

@@ -32,9 +32,8 @@ const max_straddles = 4
 // A schedule that's longer than this has passes too light for the sweep's ladder.
 const max_swept_passes = 30
 
-// `tilt` is how much less of the limits each pass may use than the one before. At 1, the first
-// passes are as heavy as they can be and the rest are one gauge step each. At -1 it's the reverse.
-pub data Schedule { passes: List<Pass>, tilt: F64 }
+// `if_even` is how as many passes do with an even load. If that's `inside`, these are those passes.
+pub data Schedule { passes: List<Pass>, if_even: Verdict }
 
 pub fn Schedule.finish_c(self) -> F64 { finish_c(@passes) }
 
@@ -47,12 +46,14 @@ pub type Refusal =
   | wrong_side   // There are too few gauge steps for a number of passes that ends on that side.
   | below_table  // The window is colder than the steel may be rolled.
 
-// An attempt, and the tilt that it came from.
+// An attempt, and the tilt that it came from. That's how much less of the limits each pass may use
+// than the one before. At 1, the first passes are as heavy as they can be and the rest are one
+// gauge step each. At -1 it's the reverse.
 type Trial { attempt: Attempt, tilt: F64 }
 
 // How a trial compares with the order. Steel that's blocked counts as too cold, since it can only
 // help to get there warmer.
-type Verdict = too_thick | too_hot | inside | too_cold
+pub type Verdict = too_thick | too_hot | inside | too_cold
 
 // If the trial reached the ordered thickness, it kept every rule but perhaps the window.
 spec fn Trial.is_sound(self, job: Job) -> Bool {
@@ -70,16 +71,31 @@ pub fn plan(job: Job) -> Schedule {
 
   if job.plate.finish_max_c <= job.steel.strength.coldest_c() { fail Refusal.below_table }
 
-  Trial { attempt, tilt } = rescued(job, nearest_trial(job))
-  match attempt {
+  match rescued(job, nearest_trial(job)).attempt {
     :too_thick => fail Refusal.wrong_side
     :blocked(block) => fail Refusal.blocked(block)
     :rolled(passes) => {
-      schedule = Schedule { passes, tilt }
+      schedule = compared_with_even(job, passes)
       if not job.plate.accepts(schedule.finish_c()) { fail Refusal.outside_window(schedule) }
       schedule
     }
   }
+}
+
+// The even load is rolled afresh, since how the search got to `passes` doesn't say what it would
+// do.
+fn compared_with_even(job: Job, passes: [Pass]) -> Schedule {
+  proved require rules.rolls_to_order(job, passes) and rules.ends_on_side(job, passes.size)
+
+  claim rules.rolls_to_order(job, result.passes) and rules.ends_on_side(job, result.passes.size)
+
+  even = balance(job, passes.size, 0.0)
+  if_even = even.verdict(job)
+  if if_even == :inside and even.attempt is :rolled(evened) {
+    return Schedule { passes: evened, if_even }
+  }
+
+  Schedule { passes, if_even }
 }
 
 // Returns the first trial that finishes inside the window, or else the one that came nearest.

@@ -19,9 +19,15 @@ test "the passes share the load evenly" {
   expect loads.all(load => load.is_near(loads[0], 0.01) and load < 0.95)
 }
 
+// How much more of the sample mill's limits the last pass uses than the first.
+fn load_rise(schedule: Schedule) -> F64 {
+  loads = schedule.passes.map(rolled => limits.peak_load(plate_job(), rolled))
+  loads[loads.size - 1] - loads[0]
+}
+
 test "a plate that would finish a little too hot is thinned sooner" {
   schedule = plan(finishing(plate_job(), :runout, 900.0, 1000.0))
-  expect schedule.passes.size == 9 and schedule.tilt > 0.0
+  expect schedule.passes.size == 9 and load_rise(schedule) < -0.05
 
   // It's tilted no more than it has to be.
   expect 998.0 <= schedule.finish_c() <= 1000.0
@@ -29,7 +35,7 @@ test "a plate that would finish a little too hot is thinned sooner" {
 
 test "a plate that would finish a little too cold is thinned later" {
   schedule = plan(finishing(plate_job(), :runout, 1030.0, 1100.0))
-  expect schedule.passes.size == 9 and schedule.tilt < 0.0
+  expect schedule.passes.size == 9 and load_rise(schedule) > 0.05
   expect 1030.0 <= schedule.finish_c() <= 1032.0
 }
 
