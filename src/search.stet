@@ -6,7 +6,7 @@
 // was too hot and none was inside the window, it sweeps a ladder of thicknesses before it gives up.
 
 import ./drafting { Aim, Attempt, Block }
-import ./job { Job }
+import ./job { Job, Thickness }
 import ./pass { Pass }
 import ./rules
 import ./sweep
@@ -46,18 +46,13 @@ pub type Refusal =
   | wrong_side   // There are too few gauge steps for a number of passes that ends on that side.
   | below_table  // The window is colder than the steel may be rolled.
 
-// An attempt, and the tilt that it came from. That's how much less of the limits each pass may use
-// than the one before. At 1, the first passes are as heavy as they can be and the rest are one
-// gauge step each. At -1 it's the reverse.
-type Trial { attempt: Attempt, tilt: F64 }
-
-// How a trial compares with the order. Steel that's blocked counts as too cold, since it can only
-// help to get there warmer.
+// How an attempt compares with the order. Steel that's blocked counts as too cold, since it can
+// only help to get there warmer.
 pub type Verdict = too_thick | too_hot | inside | too_cold
 
-// If the trial reached the ordered thickness, it kept every rule but perhaps the window.
-spec fn Trial.is_sound(self, job: Job) -> Bool {
-  if @attempt is :rolled(passes) {
+// If the attempt reached the ordered thickness, it kept every rule but perhaps the window.
+spec fn is_sound(job: Job, attempt: Attempt) -> Bool {
+  if attempt is :rolled(passes) {
     rules.rolls_to_order(job, passes) and rules.ends_on_side(job, passes.size)
   } else {
     true
@@ -71,7 +66,7 @@ pub fn plan(job: Job) -> Schedule {
 
   if job.plate.finish_max_c <= job.steel.strength.coldest_c() { fail Refusal.below_table }
 
-  match rescued(job, nearest_trial(job)).attempt {
+  match rescued(job, nearest_attempt(job)) {
     :too_thick => fail Refusal.wrong_side
     :blocked(block) => fail Refusal.blocked(block)
     :rolled(passes) => {
@@ -90,27 +85,25 @@ fn compared_with_even(job: Job, passes: [Pass]) -> Schedule {
   claim rules.rolls_to_order(job, result.passes) and rules.ends_on_side(job, result.passes.size)
 
   even = balance(job, passes.size, 0.0)
-  if_even = even.verdict(job)
-  if if_even == :inside and even.attempt is :rolled(evened) {
-    return Schedule { passes: evened, if_even }
-  }
+  if_even = judge(job, even)
+  if if_even == :inside and even is :rolled(evened) { return Schedule { passes: evened, if_even } }
 
   Schedule { passes, if_even }
 }
 
-// Returns the first trial that finishes inside the window, or else the one that came nearest.
-fn nearest_trial(job: Job) -> Trial {
-  claim result.is_sound(job)
+// Returns the first attempt that finishes inside the window, or else the one that came nearest.
+fn nearest_attempt(job: Job) -> Attempt {
+  claim is_sound(job, result)
 
-  var nearest = Trial { attempt: :too_thick, tilt: 0.0 }, straddles = 0
+  var nearest = Attempt.too_thick, straddles = 0
   for count in first_count(job)..=drafting.most_passes(job) by 2 {
     even = balance(job, count, 0.0)
-    verdict = even.verdict(job)
+    verdict = judge(job, even)
     if verdict == :too_thick { continue }
     if verdict == :inside { return even }
 
-    steepest = balance(job, count, if verdict == :too_hot { 1.0 } else { -1.0 })
-    if steepest.verdict(job) == verdict {
+    steepest = balance(job, count, steepest_tilt(verdict))
+    if judge(job, steepest) == verdict {
       nearest = nearer(job, nearest, nearer(job, even, steepest))
 
       // If the warmest way is too cold, more passes would only cool it further.
@@ -118,7 +111,7 @@ fn nearest_trial(job: Job) -> Trial {
     } else {
       nearest = nearer(job, nearest, nudge(job, count, least_tilt(job, count, even, steepest)))
       straddles += 1
-      if nearest.verdict(job) == :inside or straddles == max_straddles { break }
+      if judge(job, nearest) == :inside or straddles == max_straddles { break }
     }
   }
 
@@ -126,26 +119,31 @@ fn nearest_trial(job: Job) -> Trial {
 }
 
 // Before a plate is refused, this tries the slower searches that could still reach its window.
-fn rescued(job: Job, nearest: Trial) -> Trial {
-  claim if nearest.is_sound(job) { result.is_sound(job) }
+fn rescued(job: Job, nearest: Attempt) -> Attempt {
+  claim if is_sound(job, nearest) { is_sound(job, result) }
 
-  if nearest.verdict(job) is :inside | :too_hot { return swept(job, nearest) }
+  if judge(job, nearest) is :inside | :too_hot { return swept(job, nearest) }
   exits = warmest.exits(job) else return nearest
-  attempt = drafting.roll(job, exits.size, index => Aim { exit_mm: exits[index] })
-  trial = Trial { attempt, tilt: -1.0 }
-  if trial.verdict(job) != :too_hot { return nearer(job, trial, nearest) }
-  swept(job, nearer(job, nudge(job, exits.size, trial), nearest))
+  attempt = roll_to(job, exits)
+  if judge(job, attempt) != :too_hot { return nearer(job, attempt, nearest) }
+  swept(job, nearer(job, nudge(job, exits.size, attempt), nearest))
 }
 
-// If a trial misses the window, this sweeps for a schedule with up to two more passes.
-fn swept(job: Job, nearest: Trial) -> Trial {
-  claim if nearest.is_sound(job) { result.is_sound(job) }
+// If an attempt misses the window, this sweeps for a schedule with up to two more passes.
+fn swept(job: Job, nearest: Attempt) -> Attempt {
+  claim if is_sound(job, nearest) { is_sound(job, result) }
 
-  :rolled(passes) = nearest.attempt else return nearest
-  if nearest.verdict(job) == :inside or passes.size > max_swept_passes { return nearest }
+  :rolled(passes) = nearest else return nearest
+  if judge(job, nearest) == :inside or passes.size > max_swept_passes { return nearest }
   exits = sweep.exits(job, passes.size + 2) else return nearest
-  attempt = drafting.roll(job, exits.size, index => Aim { exit_mm: exits[index] })
-  nearer(job, nearest, Trial { attempt, tilt: nearest.tilt })
+  nearer(job, nearest, roll_to(job, exits))
+}
+
+// The other searches only propose thicknesses, and this rolls them under the proved checks.
+fn roll_to(job: Job, exits: [Thickness]) -> Attempt {
+  claim if rules.ends_on_side(job, exits.size) { is_sound(job, result) }
+
+  drafting.roll(job, exits.size, index => Aim { exit_mm: exits[index] })
 }
 
 // Skips the numbers of passes that are plainly too few, by strides that double and then halve. It
@@ -172,23 +170,26 @@ fn first_count(job: Job) -> Int {
 fn is_too_few(job: Job, count: Int) -> Bool {
   require 1 <= count <= drafting.most_passes(job)
 
-  heaviest_first = Trial { attempt: drafting.roll(job, count, _ => Aim {}), tilt: 1.0 }
-  match heaviest_first.verdict(job) {
+  heaviest_first = drafting.roll(job, count, _ => Aim {})
+  match judge(job, heaviest_first) {
     :too_thick => true
-    :too_hot => balance(job, count, 0.0).verdict(job) == :too_hot
+    :too_hot => judge(job, balance(job, count, 0.0)) == :too_hot
     :inside | :too_cold => false
   }
 }
 
 // Spreads the work over `count` passes, by finding the smallest share of the limits with which they
 // still reach the ordered thickness.
-fn balance(job: Job, count: Int, tilt: F64) -> Trial {
+//
+// `tilt` is how much less of the limits each pass may use than the one before. At 1, the first
+// passes are as heavy as they can be and the rest are one gauge step each. At -1 it's the reverse.
+fn balance(job: Job, count: Int, tilt: F64) -> Attempt {
   require 1 <= count <= drafting.most_passes(job)
 
-  claim if rules.ends_on_side(job, count) { result.is_sound(job) }
+  claim if rules.ends_on_side(job, count) { is_sound(job, result) }
 
   var best = drafting.roll(job, count, _ => Aim {})
-  if best is :too_thick { return Trial { attempt: best, tilt } }
+  if best is :too_thick { return best }
 
   // The share is the middle pass's. At these two ends, every pass has none or all of the limits.
   middle = F64(count - 1) / 2.0
@@ -206,26 +207,29 @@ fn balance(job: Job, count: Int, tilt: F64) -> Trial {
     }
   }
 
-  Trial { attempt: best, tilt }
+  best
 }
 
-// Bisects between a trial that misses the window and one that reaches or overshoots it.
-fn least_tilt(job: Job, count: Int, even: Trial, steepest: Trial) -> Trial {
+// The tilt that does most to correct an even load that's too hot or too cold.
+fn steepest_tilt(if_even: Verdict) -> F64 {
+  if if_even == :too_hot { 1.0 } else { -1.0 }
+}
+
+// Bisects between an attempt that misses the window and one that reaches or overshoots it.
+fn least_tilt(job: Job, count: Int, even: Attempt, steepest: Attempt) -> Attempt {
   require 1 <= count <= drafting.most_passes(job)
-  proved require rules.ends_on_side(job, count) and even.is_sound(job) and steepest.is_sound(job)
+  proved require rules.ends_on_side(job, count) and is_sound(job, even) and is_sound(job, steepest)
 
-  claim result.is_sound(job)
+  claim is_sound(job, result)
 
-  var nearest = nearer(job, even, steepest), too_little = even.tilt, enough = steepest.tilt
+  var nearest = nearer(job, even, steepest)
+  var too_little = 0.0, enough = steepest_tilt(judge(job, even))
   for _ in 0..tilt_halvings {
-    trial = balance(job, count, (too_little + enough) / 2.0)
-    if trial.verdict(job) == even.verdict(job) {
-      too_little = trial.tilt
-    } else {
-      enough = trial.tilt
-    }
+    tilt = (too_little + enough) / 2.0
+    attempt = balance(job, count, tilt)
+    if judge(job, attempt) == judge(job, even) { too_little = tilt } else { enough = tilt }
 
-    nearest = nearer(job, nearest, trial)
+    nearest = nearer(job, nearest, attempt)
   }
 
   nearest
@@ -233,17 +237,17 @@ fn least_tilt(job: Job, count: Int, even: Trial, steepest: Trial) -> Trial {
 
 // Gauge steps make the finish jump as the tilt changes, and it can jump over a narrow window. This
 // moves one pass at a time by one step, for as long as that brings the finish nearer.
-fn nudge(job: Job, count: Int, start: Trial) -> Trial {
+fn nudge(job: Job, count: Int, start: Attempt) -> Attempt {
   require 1 <= count <= drafting.most_passes(job)
-  proved require rules.ends_on_side(job, count) and start.is_sound(job)
+  proved require rules.ends_on_side(job, count) and is_sound(job, start)
 
-  claim result.is_sound(job)
+  claim is_sound(job, result)
 
   var nearest = start
   for _ in 0..max_nudges {
-    :rolled(passes) = copy nearest.attempt else break
-    miss_c = nearest.miss_c(job)
-    if miss_c == 0.0 { break }
+    :rolled(passes) = copy nearest else break
+    before_c = miss_c(job, nearest)
+    if before_c == 0.0 { break }
 
     for moved in 0..count - 1 by count.ceil_div(max_moved_passes) {
       for steps in [-1, 1] {
@@ -252,18 +256,18 @@ fn nudge(job: Job, count: Int, start: Trial) -> Trial {
           Aim { exit_mm: passes[index].exit_mm + if index == moved { shift_mm } else { 0 } }
         })
 
-        nearest = nearer(job, nearest, Trial { attempt, tilt: start.tilt })
+        nearest = nearer(job, nearest, attempt)
       }
     }
 
-    if nearest.miss_c(job) == miss_c { break }
+    if miss_c(job, nearest) == before_c { break }
   }
 
   nearest
 }
 
-fn Trial.verdict(self, job: Job) -> Verdict {
-  match @attempt {
+fn judge(job: Job, attempt: Attempt) -> Verdict {
+  match attempt {
     :too_thick => :too_thick
     :blocked(_) => :too_cold
     :rolled(passes) => {
@@ -273,10 +277,10 @@ fn Trial.verdict(self, job: Job) -> Verdict {
   }
 }
 
-// How far outside the window a trial finishes. One that doesn't finish is furthest, but a block
+// How far outside the window an attempt finishes. One that doesn't finish is furthest, but a block
 // says more about why than running out of passes does.
-fn Trial.miss_c(self, job: Job) -> F64 {
-  match @attempt {
+fn miss_c(job: Job, attempt: Attempt) -> F64 {
+  match attempt {
     :too_thick => F64.infinity()
     :blocked(_) => F64.max_value()
     :rolled(passes) => {
@@ -286,7 +290,7 @@ fn Trial.miss_c(self, job: Job) -> F64 {
   }
 }
 
-// A tie goes to the later trial, which in a bisection has less tilt.
-fn nearer(job: Job, earlier: Trial, later: Trial) -> Trial {
-  if later.miss_c(job) <= earlier.miss_c(job) { later } else { earlier }
+// A tie goes to the later attempt, which in a bisection has less tilt.
+fn nearer(job: Job, earlier: Attempt, later: Attempt) -> Attempt {
+  if miss_c(job, later) <= miss_c(job, earlier) { later } else { earlier }
 }

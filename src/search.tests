@@ -46,7 +46,7 @@ test "a plate that would finish too hot gets more passes" {
 
 test "tilting gets past steel that even passes would cool below the table" {
   sample = finishing(order(220, 6, 0.1), :runout, 750.0, 900.0)
-  expect balance(sample, 11, 0.0).attempt is :blocked(_)
+  expect balance(sample, 11, 0.0) is :blocked(_)
   expect plan(sample).passes.size == 11
 }
 
@@ -87,7 +87,7 @@ test "a plate that can't be rolled at all is refused" {
 test "a window that the tilt jumps over is reached by moving single steps" {
   sample = finishing(order(220, 12, 0.5), :runout, 1000.0, 1002.0)
   even = balance(sample, 9, 0.0)
-  expect least_tilt(sample, 9, even, balance(sample, 9, 1.0)).miss_c(sample) > 0.0
+  expect miss_c(sample, least_tilt(sample, 9, even, balance(sample, 9, 1.0))) > 0.0
   schedule = plan(sample)
   expect schedule.passes.size == 9 and 1000.0 <= schedule.finish_c() <= 1002.0
 }
@@ -95,7 +95,7 @@ test "a window that the tilt jumps over is reached by moving single steps" {
 test "a window that one number of passes straddles and misses is reached with more" {
   sample = finishing(order(220, 12, 1), :runout, 933.0, 936.0)
   (even, steepest) = (balance(sample, 9, 0.0), balance(sample, 9, 1.0))
-  expect even.verdict(sample) == :too_hot and steepest.verdict(sample) == :too_cold
+  expect judge(sample, even) == :too_hot and judge(sample, steepest) == :too_cold
   expect plan(sample).passes.size == 11
 }
 
@@ -107,7 +107,7 @@ test "on a coarse gauge, a plate that every tilt leaves too cold is rolled the w
     (finishing(order(200, 6, 1), :furnace, 750.0, 900.0), 10),  // Every tilt is blocked.
     (finishing(order(220, 7, 1), :furnace, 865.0, 872.0), 10),  // The warmest way is too hot.
   )
-  expect nearest_trial(sample).verdict(sample) == :too_cold
+  expect judge(sample, nearest_attempt(sample)) == :too_cold
   expect plan(sample).passes.size == count
 }
 
@@ -149,7 +149,7 @@ test "the search gives up on a window in which the plate is too hard to roll" {
 fn expect_explained(given: Job) {
   schedule = plan(given)
   line = Text(report.schedule_text(given, schedule).lines()[2])
-  match balance(given, schedule.passes.size, 0.0).attempt {
+  match balance(given, schedule.passes.size, 0.0) {
     :too_thick => { expect line.ends_with("too thick.") }
     :blocked(_) => { expect line.ends_with("too cold.") }
     :rolled(even) => {
