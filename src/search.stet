@@ -21,8 +21,9 @@ const tilt_halvings = 12
 // How many single steps a schedule may be moved from its tilt.
 const max_nudges = 16
 
-// Each move rolls the whole schedule again, so a long one has only this many of its passes moved.
-const max_moved_passes = 24
+// Each move rolls the whole schedule again. One that's longer than this has only some of its passes
+// moved, so that it costs no more.
+const fully_nudged_passes = 64
 
 // A window can lie between schedules that are too hot and steel that's too cold to roll. More
 // passes don't mend that, so the search gives up once this many numbers of passes have straddled
@@ -243,13 +244,14 @@ fn nudge(job: Job, count: Int, start: Attempt) -> Attempt {
 
   claim is_sound(job, result)
 
+  stride = (count * count).ceil_div(fully_nudged_passes * fully_nudged_passes)
   var nearest = start
   for _ in 0..max_nudges {
     :rolled(passes) = copy nearest else break
     before_c = miss_c(job, nearest)
     if before_c == 0.0 { break }
 
-    for moved in 0..count - 1 by count.ceil_div(max_moved_passes) {
+    for moved in 0..count - 1 by stride {
       for steps in [-1, 1] {
         shift_mm = job.mill.gauge_step_mm * steps
         attempt = drafting.roll(job, count, index => {

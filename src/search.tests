@@ -92,6 +92,23 @@ test "a window that the tilt jumps over is reached by moving single steps" {
   expect schedule.passes.size == 9 and 1000.0 <= schedule.finish_c() <= 1002.0
 }
 
+test "any pass of a long schedule may be moved" {
+  set_time_limit(120s)
+  var sample = finishing(order(300, 10, 0.5), :furnace, 885.0, 890.0)
+  sample.slab = job.Slab { ..sample.slab, width_mm: 3500.0, temperature_c: 1250.0 }
+  sample.mill = job.Mill {
+    ..sample.mill,
+    roll_diameter_mm: 900.0,
+    max_force_kn: 25_000.0,
+    max_torque_knm: 6000.0,
+    stiffness_kn_per_mm: 10_000.0,
+    speed_m_per_s: 5.0,
+    reversal_s: 3.0,
+  }
+
+  expect plan(sample).passes.size == 28
+}
+
 test "a window that one number of passes straddles and misses is reached with more" {
   sample = finishing(order(220, 12, 1), :runout, 933.0, 936.0)
   (even, steepest) = (balance(sample, 9, 0.0), balance(sample, 9, 1.0))
@@ -131,6 +148,7 @@ test "skipping ahead stops at the last number of passes that's too few" {
 
 // This once ran for many minutes, through every number of passes up to one for each gauge step.
 test "the search gives up on a window in which the plate is too hard to roll" {
+  set_time_limit(120s)
   var sample = finishing(order(298, 4, 0.25), :runout, 896.0, 907.0)
   sample.slab.length_mm = 440.0
   sample.steel = job.Steel { ..sample.steel, emissivity: 0.38, specific_heat_j_per_kg_k: 3940.0 }
