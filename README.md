@@ -65,8 +65,11 @@ Strength is the flow stress in simple compression against true strain, at your m
 The search takes the fewest passes that it can, and spreads the load evenly. If that misses the
 window, it moves load toward the first or last passes, and adds passes if the plate is still too hot.
 If it's still too cold, and the slab is within 1,000 gauge steps of the order, it works out the
-warmest way to each step before it gives up.
-An ordinary job takes under a second, and one of a hundred passes or more takes several.
+warmest way to each step. If it has jumped over the window, with up to 30 passes, it sweeps the ways
+down a ladder of 100 thicknesses before it gives up.
+
+An ordinary job takes under a second, and a sweep takes up to about five. A job of a hundred passes
+or more takes several seconds to plan, and a few times as long to refuse.
 
 ## What's proved, and what's tested
 ### Proved
@@ -93,19 +96,21 @@ the force, torque or temperatures are right, or that a schedule is ever found.
 ### Only tested
 - **The calculations.** Pressure is compared with Sims's and Stone's solutions. Whole passes are
   compared with a [plain model](src/plain.tests) that shares no code with the program, on jobs in
-  which every setting of the mill and the steel is drawn from a plate mill's range. Force, torque,
-  peak pressure, stretch and flattening agree within 0.5%, the exit temperature within 0.05 °C, and
-  the cooling between passes within 0.2 °C. The two have the same physics, so this doesn't show that
-  a real mill agrees.
+  which every setting of the mill and the steel is drawn from a plate mill's range, with flow
+  curves that start gently or from zero. Force, torque, peak pressure, stretch and flattening agree
+  within 0.5%, the exit temperature within 0.05 °C, and the cooling between passes within 0.2 °C.
+  The two have the same physics, so this doesn't show that a real mill agrees.
 - **Reading the job, and the printed table.** For drawn jobs, and for a pass at each limit, the
   [printed text](src/printed.tests) is checked against every rule and against the plain model.
 - **The search.** On a sample of small jobs with a 5 °C window, it matches trying every sequence. On
   about 160 full-size orders that [other searches](src/rivals.tests) have shown to be possible, it
   finds a schedule with no more passes than theirs. A generated job isn't refused if steady
-  reductions would finish well inside its window, and the reason for a refusal is checked.
+  reductions would finish well inside its window, and the reason for a refusal is checked. On small
+  jobs of thin plate near the limits, it plans every 10 °C window that some sequence finishes well
+  inside, and the line above the table is checked against even passes.
 
 ### What the search can miss
-- A window that's narrower than the change that one gauge step makes. For thin plate on a 1 mm
-  gauge, that can be tens of degrees.
+- Rarely, a window of about 5 °C or less for thin plate, near the coldest that it can be rolled. The
+  job is then refused, though a schedule exists.
 - The fewest passes, when the window only reaches a few degrees past the coldest finish that they
   allow, or rarely on a coarse gauge. It then takes more passes than it needs, usually two.
