@@ -1,5 +1,6 @@
 // Rolls the slab in a set number of passes, each as heavy as its aim and the limits allow.
 
+import ./hold { Wait }
 import ./job { Job, Millimeters, Thickness }
 import ./limits { Limit }
 import ./pass { Pass, Stock }
@@ -11,7 +12,7 @@ pub type Obstacle = over(Limit) | unsettled | colder_than_table
 pub data Block { stock: Stock, obstacle: Obstacle }
 
 pub type Attempt =
-  | rolled(List<Pass>)
+  | rolled(List<Pass>, Wait)
   | too_thick  // The passes ran out before the ordered thickness.
   | blocked(Block)
 
@@ -40,17 +41,19 @@ pub data Aim { exit_mm: Millimeters = 0, share: F64 = 1.0 }
 
 // `aim_for` gives each pass's aim, by its index. Whatever that is, the pass takes at least one
 // gauge step, leaves one for each later pass, and stays within the limits.
-pub fn roll(job: Job, count: Int, aim_for: fn(Int) -> Aim) -> Attempt {
+pub fn roll(job: Job, count: Int, aim_for: fn(Int) -> Aim, wait: Wait = Wait {}) -> Attempt {
   require 1 <= count <= most_passes(job)
 
-  claim if result is :rolled(passes) { passes.size == count and rules.rolls_to_order(job, passes) }
+  claim if result is :rolled(passes, waited) {
+    passes.size == count and waited == wait and rules.rolls_to_order(job, passes, wait)
+  }
 
   var passes = List<Pass>(), stock = pass.slab_stock(job)
   for index in 0..count {
     // The passes so far keep the rules, and `stock` is the steel as they left it.
     invariant passes.size == index and rules.thins_from_slab(job, passes)
-    invariant rules.cools_from_slab(job, passes)
-      and rules.arrives_at(job, passes, stock.temperature_c)
+    invariant rules.cools_from_slab(job, passes, wait)
+      and rules.arrives_at(job, passes, wait, stock.temperature_c)
     invariant every done in passes { rules.is_allowed(job, done) }
     invariant stock.thickness_mm
       == if index == 0 { job.slab.thickness_mm } else { passes[index - 1].exit_mm }
@@ -66,11 +69,11 @@ pub fn roll(job: Job, count: Int, aim_for: fn(Int) -> Aim) -> Attempt {
       return :blocked(Block { stock, obstacle: :colder_than_table })
     }
 
-    stock = next.next_stock(job)
+    stock = next.next_stock(job, wait.seconds_after(index + 1))
     passes.push(next)
   }
 
-  if stock.thickness_mm == job.plate.thickness_mm { :rolled(passes) } else { :too_thick }
+  if stock.thickness_mm == job.plate.thickness_mm { :rolled(passes, wait) } else { :too_thick }
 }
 
 // Loads rise with the draft, so this bisects between one step's draft and `lowest_step`.

@@ -1,13 +1,14 @@
+import ./plain
 import ./samples { order }
 
 fn exits(given: Job, count: Int, share: F64) -> Text {
-  :rolled(passes) = roll(given, count, _ => Aim { share }) else return "not rolled"
+  :rolled(passes, _) = roll(given, count, _ => Aim { share }) else return "not rolled"
   passes.map(rolled => rolled.exit_mm.text().without_trailing_zeros()).join(" ")
 }
 
 test "at full share, each pass is the heaviest that the limits allow" {
   sample = samples.plate_job()
-  :rolled(passes) = roll(sample, 11, _ => Aim {}) else panic("11 passes are enough")
+  :rolled(passes, _) = roll(sample, 11, _ => Aim {}) else panic("11 passes are enough")
   for rolled in passes.filter(rolled => rolled.exit_mm > 13) {
     heavier = samples.solved(sample, rolled.entry_mm, rolled.exit_mm - 0.1, rolled.entry_c)
     expect limits.exceeded(sample, rolled) is none and limits.exceeded(sample, heavier) is not none
@@ -24,7 +25,7 @@ test "a step is left for each later pass" {
 
 test "a pass stops at its aim, unless that leaves it or a later pass no step" {
   aims: List<Millimeters> = [28, 29, 20, 25]
-  :rolled(passes) = roll(order(30, 25, 0.5), 4, index => Aim { exit_mm: aims[index] })
+  :rolled(passes, _) = roll(order(30, 25, 0.5), 4, index => Aim { exit_mm: aims[index] })
     else panic("that can be rolled")
   expect passes.map(rolled => F64(rolled.exit_mm)) == [28.0, 27.5, 25.5, 25.0]
 }
@@ -50,4 +51,15 @@ test "the steel is blocked when it's too cold, or when one step is too much" {
   expect roll(order(220, 55, 55), 3, _ => Aim {}) is :blocked(Block { obstacle: :over(:force), .. })
   expect roll(order(0.02, 0.01, 0.01), 1, _ => Aim {})
     is :blocked(Block { obstacle: :unsettled, .. })
+}
+
+test "a wait is added to the time after one pass, and the others cool as usual" {
+  (sample, seconds) =
+    each((order(60, 40, 5), 100), (order(20, 8, 2), 9), (order(600, 596, 1), 3600))
+  :rolled(passes, _) =
+    roll(sample, 4, _ => Aim {}, Wait { after: 2, seconds }) else panic("that can be rolled")
+  for at, wait_s in [0, seconds, 0] {
+    expected_c = plain.cooled(sample, F64(passes[at].exit_mm), passes[at].exit_c, wait_s)
+    expect passes[at + 1].entry_c.is_near(expected_c, 0.05)
+  }
 }

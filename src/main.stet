@@ -26,7 +26,7 @@ fn main() -> u8 {
   claim before Console.print(text) {
     any read_job(_) returned given {
       any search.plan(_) returned schedule {
-        rules.keeps_every_rule(given, schedule.passes)
+        rules.keeps_every_rule(given, schedule.passes, schedule.wait)
           and text == report.schedule_text(given, schedule).trim_end()
       }
     }

@@ -41,11 +41,11 @@ pub fn Pass.strain(self) -> F64 { pressure.strain_between(F64(@entry_mm), F64(@e
 // The gap to set on the empty mill, which the force then stretches to the exit thickness.
 pub fn Pass.gap_mm(self) -> F64 { F64(@exit_mm) - @stretch_mm }
 
-// The steel when it comes back for the next pass.
-pub fn Pass.next_stock(self, job: Job) -> Stock {
-  claim identical(result.temperature_c, rules.returns_at_c(job, self))
+// The steel when it comes back for the next pass, after the usual time and any wait.
+pub fn Pass.next_stock(self, job: Job, wait_s: Int = 0) -> Stock {
+  claim identical(result.temperature_c, rules.returns_at_c(job, self, wait_s))
 
-  seconds = heat.seconds_between_passes(job, F64(@exit_mm))
+  seconds = heat.seconds_between_passes(job, F64(@exit_mm)) + F64(wait_s)
   Stock {
     thickness_mm: @exit_mm,
     temperature_c: heat.after_air(job, F64(@exit_mm), @exit_c, seconds),

@@ -54,11 +54,16 @@ pub fn largest_draft_mm(job: Job) -> F64 {
   job.mill.roll_diameter_mm * (1.0 - job.mill.friction.atan().cos())
 }
 
-// The temperature at which a plate comes back for its next pass, from the heat balance of a meter.
-pub fn cooled(job: Job, thickness_mm: F64, start_c: F64) -> F64 {
-  (thickness, width) = (thickness_mm / 1000.0, job.slab.width_mm / 1000.0)
+// The time between two passes, if the plate doesn't wait.
+pub fn usual_seconds(job: Job, thickness_mm: F64) -> F64 {
   volume = F64(job.slab.thickness_mm) * job.slab.width_mm * job.slab.length_mm / 1e9
-  seconds = volume / (thickness * width) / job.mill.speed_m_per_s + job.mill.reversal_s
+  volume / (thickness_mm * job.slab.width_mm / 1e6) / job.mill.speed_m_per_s + job.mill.reversal_s
+}
+
+// The temperature at which a plate comes back for its next pass, from the heat balance of a meter.
+pub fn cooled(job: Job, thickness_mm: F64, start_c: F64, wait_s: Int = 0) -> F64 {
+  (thickness, width) = (thickness_mm / 1000.0, job.slab.width_mm / 1000.0)
+  seconds = usual_seconds(job, thickness_mm) + F64(wait_s)
   joules_per_degree =
     thickness * width * job.steel.density_kg_per_m3 * job.steel.specific_heat_j_per_kg_k
   after_losing(start_c, joules_per_degree, seconds, celsius => {

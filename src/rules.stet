@@ -4,6 +4,7 @@
 // can't change them too. Keep them apart, however alike they look.
 
 import math { pi }
+import ./hold { Wait }
 import ./job { Job }
 import ./pass { Pass }
 
@@ -16,16 +17,17 @@ pub spec fn thins_from_slab(job: Job, passes: [Pass]) -> Bool {
 }
 
 // The temperature at which the steel comes to the next pass, after those that are `done`.
-pub spec fn arrives_at(job: Job, done: [Pass], temperature_c: F64) -> Bool {
+pub spec fn arrives_at(job: Job, done: [Pass], wait: Wait, temperature_c: F64) -> Bool {
   if done.is_empty() { return identical(temperature_c, F64(job.slab.temperature_c)) }
-  identical(temperature_c, returns_at_c(job, done[done.size - 1]))
+  wait_s = if done.size == wait.after { wait.seconds } else { 0 }
+  identical(temperature_c, returns_at_c(job, done[done.size - 1], wait_s))
 }
 
-// After a pass, the plate is in the air while its length runs by and the mill reverses.
-pub spec fn returns_at_c(job: Job, pass: Pass) -> F64 {
+// After a pass, the plate is in the air while its length runs by, the mill reverses and it waits.
+pub spec fn returns_at_c(job: Job, pass: Pass, wait_s: Int) -> F64 {
   thickness_mm = F64(pass.exit_mm)
   length_m = job.slab.length_mm / 1000.0 * F64(job.slab.thickness_mm) / thickness_mm
-  seconds = job.mill.reversal_s + length_m / job.mill.speed_m_per_s
+  seconds = job.mill.reversal_s + length_m / job.mill.speed_m_per_s + F64(wait_s)
   cooled_c(job, thickness_mm, pass.exit_c, seconds, 64)
 }
 
@@ -48,8 +50,8 @@ spec fn watts_per_m2_k(job: Job, temperature_c: F64) -> F64 {
 }
 
 // No wait between passes is left out of the cooling.
-pub spec fn cools_from_slab(job: Job, passes: [Pass]) -> Bool {
-  every i in 0..passes.size { arrives_at(job, passes[..i], passes[i].entry_c) }
+pub spec fn cools_from_slab(job: Job, passes: [Pass], wait: Wait) -> Bool {
+  every i in 0..passes.size { arrives_at(job, passes[..i], wait, passes[i].entry_c) }
 }
 
 pub spec fn ends_as_ordered(job: Job, passes: [Pass]) -> Bool {
@@ -140,13 +142,15 @@ pub spec fn is_allowed(job: Job, pass: Pass) -> Bool {
 }
 
 // All the rules but the side and the window, which depend on the search.
-pub spec fn rolls_to_order(job: Job, passes: [Pass]) -> Bool {
+pub spec fn rolls_to_order(job: Job, passes: [Pass], wait: Wait) -> Bool {
   thins_from_slab(job, passes)
-    and cools_from_slab(job, passes)
+    and cools_from_slab(job, passes, wait)
     and ends_as_ordered(job, passes)
     and every pass in passes { is_allowed(job, pass) }
 }
 
-pub spec fn keeps_every_rule(job: Job, passes: [Pass]) -> Bool {
-  rolls_to_order(job, passes) and ends_on_side(job, passes.size) and finishes_in_window(job, passes)
+pub spec fn keeps_every_rule(job: Job, passes: [Pass], wait: Wait) -> Bool {
+  rolls_to_order(job, passes, wait)
+    and ends_on_side(job, passes.size)
+    and finishes_in_window(job, passes)
 }

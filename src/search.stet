@@ -6,6 +6,7 @@
 // was too hot and none was inside the window, it sweeps a ladder of thicknesses before it gives up.
 
 import ./drafting { Aim, Attempt, Block }
+import ./hold { Wait }
 import ./job { Job, Thickness }
 import ./pass { Pass }
 import ./rules
@@ -34,7 +35,7 @@ const max_straddles = 4
 const max_swept_passes = 30
 
 // `if_even` is how as many passes do with an even load. If that's `inside`, these are those passes.
-pub data Schedule { passes: List<Pass>, if_even: Verdict }
+pub data Schedule { passes: List<Pass>, wait: Wait, if_even: Verdict }
 
 pub fn Schedule.finish_c(self) -> F64 { finish_c(@passes) }
 
@@ -53,15 +54,15 @@ pub type Verdict = too_thick | too_hot | inside | too_cold
 
 // If the attempt reached the ordered thickness, it kept every rule but perhaps the window.
 spec fn is_sound(job: Job, attempt: Attempt) -> Bool {
-  if attempt is :rolled(passes) {
-    rules.rolls_to_order(job, passes) and rules.ends_on_side(job, passes.size)
+  if attempt is :rolled(passes, wait) {
+    rules.rolls_to_order(job, passes, wait) and rules.ends_on_side(job, passes.size)
   } else {
     true
   }
 }
 
 pub fn plan(job: Job) -> Schedule {
-  claim if succeeds { rules.rolls_to_order(job, result.passes) }
+  claim if succeeds { rules.rolls_to_order(job, result.passes, result.wait) }
   claim if succeeds { rules.ends_on_side(job, result.passes.size) }
   claim if succeeds { rules.finishes_in_window(job, result.passes) }
 
@@ -70,8 +71,8 @@ pub fn plan(job: Job) -> Schedule {
   match rescued(job, nearest_attempt(job)) {
     :too_thick => fail Refusal.wrong_side
     :blocked(block) => fail Refusal.blocked(block)
-    :rolled(passes) => {
-      schedule = compared_with_even(job, passes)
+    :rolled(passes, wait) => {
+      schedule = compared_with_even(job, passes, wait)
       if not job.plate.accepts(schedule.finish_c()) { fail Refusal.outside_window(schedule) }
       schedule
     }
@@ -80,16 +81,19 @@ pub fn plan(job: Job) -> Schedule {
 
 // The even load is rolled afresh, since how the search got to `passes` doesn't say what it would
 // do.
-fn compared_with_even(job: Job, passes: [Pass]) -> Schedule {
-  proved require rules.rolls_to_order(job, passes) and rules.ends_on_side(job, passes.size)
+fn compared_with_even(job: Job, passes: [Pass], wait: Wait) -> Schedule {
+  proved require rules.rolls_to_order(job, passes, wait) and rules.ends_on_side(job, passes.size)
 
-  claim rules.rolls_to_order(job, result.passes) and rules.ends_on_side(job, result.passes.size)
+  claim rules.rolls_to_order(job, result.passes, result.wait)
+    and rules.ends_on_side(job, result.passes.size)
 
   even = balance(job, passes.size, 0.0)
   if_even = judge(job, even)
-  if if_even == :inside and even is :rolled(evened) { return Schedule { passes: evened, if_even } }
+  if if_even == :inside and even is :rolled(evened, no_wait) {
+    return Schedule { passes: evened, wait: no_wait, if_even }
+  }
 
-  Schedule { passes, if_even }
+  Schedule { passes, wait, if_even }
 }
 
 // Returns the first attempt that finishes inside the window, or else the one that came nearest.
@@ -134,7 +138,7 @@ fn rescued(job: Job, nearest: Attempt) -> Attempt {
 fn swept(job: Job, nearest: Attempt) -> Attempt {
   claim if is_sound(job, nearest) { is_sound(job, result) }
 
-  :rolled(passes) = nearest else return nearest
+  :rolled(passes, _) = nearest else return nearest
   if judge(job, nearest) == :inside or passes.size > max_swept_passes { return nearest }
   exits = sweep.exits(job, passes.size + 2) else return nearest
   nearer(job, nearest, roll_to(job, exits))
@@ -204,7 +208,7 @@ fn balance(job: Job, count: Int, tilt: F64) -> Attempt {
     } else {
       // Lighter passes keep the plate thick, and so warm, for longer, which may get past a block.
       enough = share
-      if attempt is :rolled(_) { best = attempt }
+      if attempt is :rolled(..) { best = attempt }
     }
   }
 
@@ -247,7 +251,7 @@ fn nudge(job: Job, count: Int, start: Attempt) -> Attempt {
   stride = (count * count).ceil_div(fully_nudged_passes * fully_nudged_passes)
   var nearest = start
   for _ in 0..max_nudges {
-    :rolled(passes) = copy nearest else break
+    :rolled(passes, _) = copy nearest else break
     before_c = miss_c(job, nearest)
     if before_c == 0.0 { break }
 
@@ -272,7 +276,7 @@ fn judge(job: Job, attempt: Attempt) -> Verdict {
   match attempt {
     :too_thick => :too_thick
     :blocked(_) => :too_cold
-    :rolled(passes) => {
+    :rolled(passes, _) => {
       if job.plate.accepts(finish_c(passes)) { return :inside }
       if finish_c(passes) > job.plate.finish_max_c { :too_hot } else { :too_cold }
     }
@@ -285,7 +289,7 @@ fn miss_c(job: Job, attempt: Attempt) -> F64 {
   match attempt {
     :too_thick => F64.infinity()
     :blocked(_) => F64.max_value()
-    :rolled(passes) => {
+    :rolled(passes, _) => {
       finish = finish_c(passes)
       max(max(job.plate.finish_min_c - finish, finish - job.plate.finish_max_c), 0.0)
     }

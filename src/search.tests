@@ -170,7 +170,7 @@ fn expect_explained(given: Job) {
   match balance(given, schedule.passes.size, 0.0) {
     :too_thick => { expect line.ends_with("too thick.") }
     :blocked(_) => { expect line.ends_with("too cold.") }
-    :rolled(even) => {
+    :rolled(even, _) => {
       expect line.ends_with("too hot.") == (finish_c(even) > given.plate.finish_max_c)
       expect line.ends_with("too cold.") == (finish_c(even) < given.plate.finish_min_c)
       expect line.ends_with("an even load.") == (schedule.passes == even)
