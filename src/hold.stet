@@ -1,4 +1,8 @@
-// The wait that a job's `hold` allows.
+// The wait that a job's `hold` allows: where it goes, and how long it has to be.
+
+import ./heat
+import ./job { Job, side_after }
+import ./pass { Pass }
 
 // The plate waits for `seconds` once it has had `after` passes. Zero passes means that there's no
 // place for a wait.
@@ -7,4 +11,53 @@ pub data Wait { after: Int = 0, seconds: Int = 0 }
 // How long the plate waits once it has had this many passes.
 pub fn Wait.seconds_after(self, passes: Int) -> Int {
   if passes == @after { @seconds } else { 0 }
+}
+
+// The longest that the plate may wait once it has had `after` passes.
+pub fn longest_s(job: Job, after: Int) -> Int {
+  hold = job.hold else return 0
+  if after >= 1 and (hold.side is none or hold.side == side_after(after)) { hold.max_s } else { 0 }
+}
+
+// How many of `count` passes come before the last place where the plate may wait.
+pub fn latest_place(job: Job, count: Int) -> Int {
+  if longest_s(job, count - 1) > 0 { return count - 1 }
+  if longest_s(job, count - 2) > 0 { count - 2 } else { 0 }
+}
+
+// The shortest wait with which these thicknesses aren't too hot, or else the longest that's
+// allowed. The limits are left to the roll that follows.
+pub fn shortest_s(job: Job, passes: [Pass], after: Int) -> Int {
+  require 0 <= after < passes.size
+
+  var too_short = 0, enough = longest_s(job, after)
+  if enough == 0 or not stays_too_hot(job, passes, Wait { after }) { return 0 }
+  while enough - too_short > 1 {
+    seconds = (too_short + enough) / 2
+    if stays_too_hot(job, passes, Wait { after, seconds }) {
+      too_short = seconds
+    } else {
+      enough = seconds
+    }
+  }
+
+  enough
+}
+
+// Rolls the passes after the wait again. If one doesn't settle, waiting longer won't help it.
+fn stays_too_hot(job: Job, passes: [Pass], wait: Wait) -> Bool {
+  var last = passes[wait.after - 1]
+  for index in wait.after..passes.size {
+    stock = last.next_stock(job, wait.seconds_after(index))
+    last = pass.solve(job, stock, passes[index].exit_mm) else return false
+  }
+
+  last.exit_c > job.plate.finish_max_c
+}
+
+// The time from the first pass to the last, without the moments that the plate's middle is in the
+// rolls.
+pub fn total_s(job: Job, passes: [Pass], wait: Wait) -> F64 {
+  passes[..passes.size - 1].sum(done => heat.seconds_between_passes(job, F64(done.exit_mm)))
+    + F64(wait.seconds)
 }

@@ -18,6 +18,7 @@ type Modulus = F64 where 10.0 <= it <= 1000.0, "must be 10 to 1000"
 type Transfer = F64 where 0.0 <= it <= 1000.0, "must be 0 to 1000"
 type Density = F64 where 1000.0 <= it <= 25_000.0, "must be 1000 to 25000"
 type SpecificHeat = F64 where 100.0 <= it <= 5000.0, "must be 100 to 5000"
+type LongestWait = Int where 1 <= it <= 3600, "must be 1 to 3600"
 
 // The slab starts on the furnace side, and each pass carries it across.
 pub type Side = furnace | runout
@@ -61,14 +62,19 @@ pub data Mill {
   roll_heat_transfer_kw_per_m2_k: Transfer = 15.0,
 }
 
-pub data Job { slab: Slab, plate: Plate, steel: Steel, mill: Mill }
+// The plate may wait once between two passes, on `side` if that's given.
+pub data Hold { max_s: LongestWait, side: Side? = none }
+
+pub data Job { slab: Slab, plate: Plate, steel: Steel, mill: Mill, hold: Hold? = none }
   where plate.thickness_mm < slab.thickness_mm, "the plate must be thinner than the slab",
     plate.thickness_mm.units % mill.gauge_step_mm.units == 0,
     "the plate's thickness must be a whole number of gauge steps",
     steel.strength.coldest_c() <= slab.temperature_c <= steel.strength.hottest_c(),
     "the strength table must cover the slab's temperature"
 
-pub Job is Json
+// A null is refused, as it is for every other setting.
+pub Job is Json { null_is_none = false }
+pub Hold is Json { null_is_none = false }
 
 // Unknown names are refused, so that a misspelled setting can't fall back on its default.
 pub fn read(source: [u8]) -> Job { json.decode_strict<Job>(source, accepts_non_finite: false) }

@@ -41,3 +41,18 @@ test problem_with {
   ": 42000", `: 42000, "fricton": 0.2` => `"mill": line 6: fricton isn't allowed here. Did you mean friction?`
   `"max_force_kn": 42000,`, ""         => `"mill.max_force_kn": is needed`
 }
+
+fn problem_with_hold(hold: Str) -> Text { problem_with(`"mill":`, `"hold": ` + hold + `, "mill":`) }
+
+test problem_with_hold {
+  `{"max_s": 1}`                       => "accepted"
+  `{"max_s": 3600, "side": "furnace"}` => "accepted"
+  `{"max_s": 0}`                       => `"hold.max_s": must be 1 to 3600`
+  `{"max_s": 3601}`                    => `"hold.max_s": must be 1 to 3600`
+  `{"max_s": 1.5}`                     => `"hold.max_s": must be a whole number`
+  `{"side": "runout"}`                 => `"hold.max_s": is needed`
+  `{"max_s": 60, "side": "left"}`      => `"hold.side": must be furnace or runout`
+  `{"max_s": 60, "side": null}`        => `"hold.side": is null`
+  `{"max_s": 60, "sid": "runout"}`     => `"hold": line 4: sid isn't allowed here. Did you mean side?`
+  `null`                               => `"hold": is null`
+}

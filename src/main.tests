@@ -4,7 +4,7 @@ import random
 import server/scenarios { CommandResult, run_command }
 import ./printed
 import ./rivals
-import ./samples { finishing, order, plate_json, plate_json_with }
+import ./samples { finishing, holding, order, plate_json, plate_json_with, three_passes }
 
 fn with_tool(scene: fn()) {
   files: [(Str, [u8])] = [("plate.json", plate_json)]
@@ -105,4 +105,81 @@ test "a job that can't be read exits with 2" with scenarios {
     expect run_command("").exit_code == 2
     expect run_command("--help").stdout.starts_with("usage: passes JOB")
   })
+}
+
+fn expect_output(given: job.Job, stdout: Str) {
+  with_tool(() => {
+    expect run_command("-", input: json.encode(given)) == CommandResult { stdout }
+  })
+}
+
+fn expect_refusal(given: job.Job, reason: Str) {
+  with_tool(() => {
+    expect run_command("-", input: json.encode(given))
+      == CommandResult { exit_code: 1, stderr: "passes: no schedule found: {reason}\n" }
+  })
+}
+
+test "the plate waits before its last pass, for all of max_s if it must" with scenarios {
+  expected = """
+    100 mm to 40 mm in 3 passes, ending on the runout side.
+    Finishes at 949.6 °C, inside the window of 900 to 950 °C.
+    Waits 187 s after pass 2, at 60 mm on the furnace side.
+    Takes 202 s from the first pass to the last.
+
+    Pass  To       Thickness    Gap  Force  Torque  Peak  Flat R      In     Out  Limit   Used
+                          mm     mm     kN     kNm   MPa      mm      °C      °C             %
+       1  runout        80.0  78.15  12969  1178.5   135     506  1150.0  1151.1  bite      47
+       2  furnace       60.0  57.96  14257  1290.4   154     507  1143.1  1144.8  strain    55
+       3  runout        40.0  36.09  27372  2414.3   324     513   940.2   949.6  strain    78
+
+    """
+  expect_output(holding(three_passes(900.0, 950.0), 187), expected)
+}
+
+test "the plate waits a pass earlier to be on the side that's allowed" with scenarios {
+  expected = """
+    100 mm to 40 mm in 3 passes, ending on the runout side.
+    Finishes at 949.5 °C, inside the window of 900 to 950 °C.
+    Waits 254 s after pass 1, at 80 mm on the runout side.
+    Takes 269 s from the first pass to the last.
+
+    Pass  To       Thickness    Gap  Force  Torque  Peak  Flat R      In     Out  Limit   Used
+                          mm     mm     kN     kNm   MPa      mm      °C      °C             %
+       1  runout        80.0  78.15  12969  1178.5   135     506  1150.0  1151.1  bite      47
+       2  furnace       60.0  56.59  23867  2135.5   259     512   940.2   946.3  force     57
+       3  runout        40.0  36.09  27380  2415.1   325     513   940.0   949.5  strain    78
+
+    """
+  expect_output(holding(three_passes(900.0, 950.0), 900, :runout), expected)
+}
+
+test "a plate that's cool enough doesn't wait" with scenarios {
+  expected = """
+    100 mm to 40 mm in 3 passes, ending on the runout side.
+    Finishes at 1137.0 °C, inside the window of 1000 to 1200 °C.
+    No wait is needed.
+    Takes 15 s from the first pass to the last.
+
+    Pass  To       Thickness    Gap  Force  Torque  Peak  Flat R      In     Out  Limit   Used
+                          mm     mm     kN     kNm   MPa      mm      °C      °C             %
+       1  runout        80.0  78.15  12969  1178.5   135     506  1150.0  1151.1  bite      47
+       2  furnace       60.0  57.96  14257  1290.4   154     507  1143.1  1144.8  strain    55
+       3  runout        40.0  37.65  16471  1477.7   194     508  1133.8  1137.0  strain    78
+
+    """
+  expect_output(holding(three_passes(1000.0, 1200.0), 900), expected)
+}
+
+test "a plate that the longest wait leaves too hot is refused" with scenarios {
+  expect_refusal(
+    holding(three_passes(900.0, 950.0), 186),
+    "the nearest, in 3 passes, finishes at 950.4 °C, above the window of 900 to 950 °C, "
+      + "even after waiting for the max_s of 186 s",
+  )
+  expect_refusal(
+    holding(finishing(order(100, 95, 5), :runout, 800.0, 900.0), 900),
+    "the nearest, in 1 pass, finishes at 1149.3 °C, above the window of 800 to 900 °C, "
+      + "and has nowhere to wait for the max_s of 900 s",
+  )
 }

@@ -2,6 +2,7 @@
 
 import unicode
 import ./drafting { Block }
+import ./hold
 import ./job { Job, Thickness }
 import ./limits
 import ./pass { Pass }
@@ -55,9 +56,15 @@ pub fn schedule_text(job: Job, schedule: Schedule) -> Text {
   }
 
   sizes = "{millimeters(job.slab.thickness_mm)} to {millimeters(job.plate.thickness_mm)}"
+  method = if schedule.if_even is some(if_even) {
+    Text(load_text(if_even))
+  } else {
+    hold_text(job, schedule)
+  }
+
   "{sizes} in {pass_count(schedule)}, ending on the {job.plate.side.name} side.\n"
     + "Finishes at {degrees(schedule.finish_c())}, inside the window of {window(job)}.\n"
-    + "{load_text(schedule.if_even)}\n\n"
+    + "{method}\n\n"
     + unicode.format_table(rows, Column.all.map(column => column.align))
 }
 
@@ -66,6 +73,19 @@ table load_text(if_even: Verdict) -> Str {
   :too_hot   => "The load is shifted, as even passes would leave the plate too hot."
   :too_cold  => "The load is shifted, as even passes would leave the plate too cold."
   :too_thick => "The load is shifted, as even passes would leave the plate too thick."
+}
+
+fn hold_text(job: Job, schedule: Schedule) -> Text {
+  total_s = hold.total_s(job, schedule.passes, schedule.wait)
+  "{wait_text(schedule)}\nTakes {total_s.round().to_fixed(0)} s from the first pass to the last."
+}
+
+fn wait_text(schedule: Schedule) -> Text {
+  wait = schedule.wait
+  if wait.seconds == 0 { return "No wait is needed." }
+  thickness = millimeters(schedule.passes[wait.after - 1].exit_mm)
+  side = job.side_after(wait.after).name
+  "Waits {wait.seconds} s after pass {wait.after}, at {thickness} on the {side} side."
 }
 
 pub fn refusal_text(job: Job, refusal: Refusal) -> Text {
@@ -83,9 +103,22 @@ pub fn refusal_text(job: Job, refusal: Refusal) -> Text {
 }
 
 fn window_text(job: Job, nearest: Schedule) -> Text {
-  relation = if nearest.finish_c() > job.plate.finish_max_c { "above" } else { "below" }
-  "the nearest, in {pass_count(nearest)}, finishes at {degrees(nearest.finish_c())}, "
-    + "{relation} the window of {window(job)}"
+  finish = "the nearest, in {pass_count(nearest)}, finishes at {degrees(nearest.finish_c())}"
+  if nearest.finish_c() > job.plate.finish_max_c {
+    "{finish}, above the window of {window(job)}{longest_wait_text(job, nearest)}"
+  } else {
+    "{finish}, below the window of {window(job)}"
+  }
+}
+
+// Why a plate that's too hot didn't wait for longer.
+fn longest_wait_text(job: Job, nearest: Schedule) -> Text {
+  max_s = job.hold?.max_s else return ""
+  if nearest.wait.seconds == 0 {
+    return ", and has nowhere to wait for the max_s of {max_s} s"
+  }
+
+  ", even after waiting for the max_s of {max_s} s"
 }
 
 fn block_text(job: Job, block: Block) -> Text {

@@ -41,6 +41,18 @@ pub fn finishing(given: Job, side: job.Side, finish_min_c: F64, finish_max_c: F6
   Job { ..given, plate: job.Plate { ..given.plate, side, finish_min_c, finish_max_c } }
 }
 
+// A job in which the plate may wait.
+pub fn holding(given: Job, max_s: Int, side: job.Side? = none) -> Job {
+  Job { ..given, hold: job.Hold { max_s, side } }
+}
+
+// A narrow slab that can only be rolled from 100 mm to 80, 60 and 40.
+pub fn three_passes(finish_min_c: F64, finish_max_c: F64) -> Job {
+  var sample = finishing(order(100, 40, 20), :runout, finish_min_c, finish_max_c)
+  sample.slab.width_mm = 1200.0
+  sample
+}
+
 pub fn between(edit rng: Rng, low: F64, high: F64) -> F64 { low + (high - low) * rng.float() }
 
 // A thickness from `low_mm` to `high_mm`, as likely to be in one decade as another.

@@ -5,6 +5,8 @@
 // If that's still too cold, it tries the warmest way that the gauge steps allow. If some way
 // was too hot and none was inside the window, it sweeps a ladder of thicknesses before it gives up.
 
+part waiting
+
 import ./drafting { Aim, Attempt, Block }
 import ./hold { Wait }
 import ./job { Job, Thickness }
@@ -35,7 +37,8 @@ const max_straddles = 4
 const max_swept_passes = 30
 
 // `if_even` is how as many passes do with an even load. If that's `inside`, these are those passes.
-pub data Schedule { passes: List<Pass>, wait: Wait, if_even: Verdict }
+// It's none for a job with a hold.
+pub data Schedule { passes: List<Pass>, wait: Wait, if_even: Verdict? = none }
 
 pub fn Schedule.finish_c(self) -> F64 { finish_c(@passes) }
 
@@ -67,33 +70,49 @@ pub fn plan(job: Job) -> Schedule {
   claim if succeeds { rules.finishes_in_window(job, result.passes) }
 
   if job.plate.finish_max_c <= job.steel.strength.coldest_c() { fail Refusal.below_table }
+  if job.hold is none { return plan_without_hold(job) }
 
-  match rescued(job, nearest_attempt(job)) {
-    :too_thick => fail Refusal.wrong_side
-    :blocked(block) => fail Refusal.blocked(block)
-    :rolled(passes, wait) => {
-      schedule = compared_with_even(job, passes, wait)
-      if not job.plate.accepts(schedule.finish_c()) { fail Refusal.outside_window(schedule) }
-      schedule
-    }
+  // Neither search tries everything, so the job is also planned as if it had no hold.
+  held = nearest_with_wait(job)
+  unheld = plan_without_hold(Job { ..job, hold: none }) catch _ { return accepted(job, held) }
+  if is_preferred(job, held, unheld) {
+    accepted(job, held)
+  } else {
+    Schedule { ..unheld, if_even: none }
   }
 }
 
-// The even load is rolled afresh, since how the search got to `passes` doesn't say what it would
+// The even load is rolled afresh, since how the search got to its passes doesn't say what it would
 // do.
-fn compared_with_even(job: Job, passes: [Pass], wait: Wait) -> Schedule {
-  proved require rules.rolls_to_order(job, passes, wait) and rules.ends_on_side(job, passes.size)
+fn plan_without_hold(job: Job) -> Schedule {
+  claim if succeeds { rules.keeps_every_rule(job, result.passes, result.wait) }
 
-  claim rules.rolls_to_order(job, result.passes, result.wait)
-    and rules.ends_on_side(job, result.passes.size)
-
+  nearest = rescued(job, nearest_attempt(job))
+  :rolled(passes, _) = nearest else return accepted(job, nearest)
   even = balance(job, passes.size, 0.0)
   if_even = judge(job, even)
-  if if_even == :inside and even is :rolled(evened, no_wait) {
-    return Schedule { passes: evened, wait: no_wait, if_even }
-  }
+  Schedule { ..accepted(job, if if_even == :inside { even } else { nearest }), if_even }
+}
 
-  Schedule { passes, wait, if_even }
+// With as many passes, a wait is better than a load that was shifted to cool the plate.
+fn is_preferred(job: Job, held: Attempt, unheld: Schedule) -> Bool {
+  :rolled(passes, _) = held else return false
+  if judge(job, held) != :inside { return false }
+  passes.size < unheld.passes.size
+    or (passes.size == unheld.passes.size and unheld.if_even == :too_hot)
+}
+
+// The schedule that a search ended with, or the reason that it isn't one.
+fn accepted(job: Job, nearest: Attempt) -> Schedule {
+  match nearest {
+    :too_thick => fail Refusal.wrong_side
+    :blocked(block) => fail Refusal.blocked(block)
+    :rolled(passes, wait) => {
+      schedule = Schedule { passes, wait }
+      if judge(job, nearest) != :inside { fail Refusal.outside_window(schedule) }
+      schedule
+    }
+  }
 }
 
 // Returns the first attempt that finishes inside the window, or else the one that came nearest.
@@ -145,10 +164,10 @@ fn swept(job: Job, nearest: Attempt) -> Attempt {
 }
 
 // The other searches only propose thicknesses, and this rolls them under the proved checks.
-fn roll_to(job: Job, exits: [Thickness]) -> Attempt {
+fn roll_to(job: Job, exits: [Thickness], wait: Wait = Wait {}) -> Attempt {
   claim if rules.ends_on_side(job, exits.size) { is_sound(job, result) }
 
-  drafting.roll(job, exits.size, index => Aim { exit_mm: exits[index] })
+  drafting.roll(job, exits.size, index => Aim { exit_mm: exits[index] }, wait)
 }
 
 // Skips the numbers of passes that are plainly too few, by strides that double and then halve. It
@@ -175,10 +194,11 @@ fn first_count(job: Job) -> Int {
 fn is_too_few(job: Job, count: Int) -> Bool {
   require 1 <= count <= drafting.most_passes(job)
 
-  heaviest_first = drafting.roll(job, count, _ => Aim {})
+  after = hold.latest_place(job, count)
+  heaviest_first = retimed(job, drafting.roll(job, count, _ => Aim {}, Wait { after }))
   match judge(job, heaviest_first) {
     :too_thick => true
-    :too_hot => judge(job, balance(job, count, 0.0)) == :too_hot
+    :too_hot => judge(job, balance_with_wait(job, count, 0.0, after)) == :too_hot
     :inside | :too_cold => false
   }
 }
@@ -188,12 +208,12 @@ fn is_too_few(job: Job, count: Int) -> Bool {
 //
 // `tilt` is how much less of the limits each pass may use than the one before. At 1, the first
 // passes are as heavy as they can be and the rest are one gauge step each. At -1 it's the reverse.
-fn balance(job: Job, count: Int, tilt: F64) -> Attempt {
+fn balance(job: Job, count: Int, tilt: F64, wait: Wait = Wait {}) -> Attempt {
   require 1 <= count <= drafting.most_passes(job)
 
   claim if rules.ends_on_side(job, count) { is_sound(job, result) }
 
-  var best = drafting.roll(job, count, _ => Aim {})
+  var best = drafting.roll(job, count, _ => Aim {}, wait)
   if best is :too_thick { return best }
 
   // The share is the middle pass's. At these two ends, every pass has none or all of the limits.
@@ -202,7 +222,7 @@ fn balance(job: Job, count: Int, tilt: F64) -> Attempt {
   while enough - too_low > share_tolerance {
     share = (too_low + enough) / 2.0
     attempt =
-      drafting.roll(job, count, index => Aim { share: share - tilt * (F64(index) - middle) })
+      drafting.roll(job, count, index => Aim { share: share - tilt * (F64(index) - middle) }, wait)
     if attempt is :too_thick {
       too_low = share
     } else {

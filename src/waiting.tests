@@ -1,0 +1,38 @@
+import ./limits
+import ./samples { finishing, holding, order, plate_job }
+
+// How far apart the loads of the lightest and the heaviest of some passes are.
+fn load_spread(given: Job, passes: [Pass]) -> F64 {
+  loads = passes.map(rolled => limits.peak_load(given, rolled)).sorted_by(load => load)
+  loads[loads.size - 1] - loads[0]
+}
+
+test "a wait takes the place of passes that only kill time, and the load stays even" {
+  (side, after) = each((job.Side.furnace, 6), (job.Side.runout, 5))
+  sample = holding(finishing(order(220, 40, 0.1), :runout, 830.0, 880.0), 900, side)
+  schedule = plan(sample)
+  expect schedule.passes.size == 7 and schedule.wait.after == after
+  expect load_spread(sample, schedule.passes) < 0.03
+}
+
+test "a wait is preferred to a shifted load" {
+  sample = holding(finishing(plate_job(), :runout, 900.0, 1000.0), 900)
+  schedule = plan(sample)
+  expect schedule.passes.size == 9 and schedule.wait.after == 8 and schedule.wait.seconds > 0
+  expect load_spread(sample, schedule.passes) < 0.05
+}
+
+test "a plate that isn't too hot gets the schedule that it would without a hold" {
+  sample = finishing(plate_job(), :runout, each(880.0, 1030.0), 1050.0)
+  expect plan(holding(sample, 900)) == Schedule { ..plan(sample), if_even: none }
+}
+
+// Only the sweep finds these.
+test "a hold that's no use doesn't cost a pass or the schedule" {
+  set_time_limit(120s)
+  (sample, count) = each(
+    (finishing(order(220, 7, 1), :furnace, 830.0, 870.0), 10),
+    (finishing(order(200, 6, 1), :furnace, 750.0, 790.0), 10),
+  )
+  expect plan(holding(sample, 1)).passes.size == count
+}
