@@ -133,7 +133,9 @@ fn nearest_attempt(job: Job) -> Attempt {
       // If the warmest way is too cold, more passes would only cool it further.
       if verdict == :too_cold { break }
     } else {
-      nearest = nearer(job, nearest, nudge(job, count, least_tilt(job, count, even, steepest)))
+      tilted =
+        least_tilt(job, even, steepest, steepest_tilt(verdict), tilt => balance(job, count, tilt))
+      nearest = nearer(job, nearest, nudge(job, count, tilted))
       straddles += 1
       if judge(job, nearest) == :inside or straddles == max_straddles { break }
     }
@@ -240,18 +242,24 @@ fn steepest_tilt(if_even: Verdict) -> F64 {
   if if_even == :too_hot { 1.0 } else { -1.0 }
 }
 
-// Bisects between an attempt that misses the window and one that reaches or overshoots it.
-fn least_tilt(job: Job, count: Int, even: Attempt, steepest: Attempt) -> Attempt {
-  require 1 <= count <= drafting.most_passes(job)
-  proved require rules.ends_on_side(job, count) and is_sound(job, even) and is_sound(job, steepest)
+// Bisects between an even load that misses the window, and the attempt at `full_tilt`, which
+// reaches or overshoots it.
+fn least_tilt(
+  job: Job,
+  even: Attempt,
+  steepest: Attempt,
+  full_tilt: F64,
+  attempt_at: fn(F64) -> Attempt,
+) -> Attempt {
+  proved require is_sound(job, even) and is_sound(job, steepest)
 
   claim is_sound(job, result)
 
   var nearest = nearer(job, even, steepest)
-  var too_little = 0.0, enough = steepest_tilt(judge(job, even))
+  var too_little = 0.0, enough = full_tilt
   for _ in 0..tilt_halvings {
     tilt = (too_little + enough) / 2.0
-    attempt = balance(job, count, tilt)
+    attempt = attempt_at(tilt)
     if judge(job, attempt) == judge(job, even) { too_little = tilt } else { enough = tilt }
 
     nearest = nearer(job, nearest, attempt)
@@ -271,7 +279,7 @@ fn nudge(job: Job, count: Int, start: Attempt) -> Attempt {
   stride = (count * count).ceil_div(fully_nudged_passes * fully_nudged_passes)
   var nearest = start
   for _ in 0..max_nudges {
-    :rolled(passes, _) = copy nearest else break
+    :rolled(passes, wait) = copy nearest else break
     before_c = miss_c(job, nearest)
     if before_c == 0.0 { break }
 
@@ -280,9 +288,9 @@ fn nudge(job: Job, count: Int, start: Attempt) -> Attempt {
         shift_mm = job.mill.gauge_step_mm * steps
         attempt = drafting.roll(job, count, index => {
           Aim { exit_mm: passes[index].exit_mm + if index == moved { shift_mm } else { 0 } }
-        })
+        }, wait)
 
-        nearest = nearer(job, nearest, attempt)
+        nearest = nearer(job, nearest, retimed(job, attempt))
       }
     }
 

@@ -6,19 +6,63 @@
 
 part of search
 
+// Single steps aren't tried on an attempt that's further than this from the window.
+const max_nudged_c = 10.0
+
 // Returns the first attempt that finishes inside the window, or else the one that came nearest.
 fn nearest_with_wait(job: Job) -> Attempt {
   claim is_sound(job, result)
 
   var nearest = Attempt.too_thick, misses = 0
   for count in first_count(job)..=drafting.most_passes(job) by 2 {
-    attempt = balance_with_wait(job, count, 0.0, hold.latest_place(job, count))
+    after = hold.latest_place(job, count)
+    even = balance_with_wait(job, count, 0.0, after)
+    attempt = shifted(job, count, even, tilt => balance_with_wait(job, count, tilt, after))
     nearest = nearer(job, nearest, attempt)
-    if judge(job, attempt) == :too_cold { misses += 1 }
-    if judge(job, nearest) == :inside or misses == max_straddles { break }
+    if judge(job, nearest) == :inside { break }
+    if not is_too_few(job, count) { misses += 1 }
+    if misses == max_straddles { break }
   }
 
   nearest
+}
+
+// Shifts the load if an even one misses the window. With a wait, either tilt may help a plate
+// that's too cold: a lighter last pass heats it less, and so needn't enter as cold.
+fn shifted(job: Job, count: Int, even: Attempt, attempt_at: fn(F64) -> Attempt) -> Attempt {
+  require 1 <= count <= drafting.most_passes(job)
+  proved require rules.ends_on_side(job, count) and is_sound(job, even)
+
+  claim is_sound(job, result)
+
+  // One second can take thin plate across a narrow window, and single steps mend that best.
+  verdict = judge(job, even)
+  var nearest = if verdict == :too_cold { nudge_if_near(job, count, even) } else { even }
+  for full_tilt in [steepest_tilt(verdict), -steepest_tilt(verdict)] {
+    if judge(job, nearest) == :inside { break }
+
+    steepest = attempt_at(full_tilt)
+    nearest = nearer(
+      job,
+      nearest,
+      if judge(job, steepest) == verdict {
+        steepest
+      } else {
+        least_tilt(job, even, steepest, full_tilt, attempt_at)
+      },
+    )
+  }
+
+  nudge_if_near(job, count, nearest)
+}
+
+fn nudge_if_near(job: Job, count: Int, start: Attempt) -> Attempt {
+  require 1 <= count <= drafting.most_passes(job)
+  proved require rules.ends_on_side(job, count) and is_sound(job, start)
+
+  claim is_sound(job, result)
+
+  if miss_c(job, start) <= max_nudged_c { nudge(job, count, start) } else { start }
 }
 
 // Looks for the wait that's needed by the passes that were balanced for it.

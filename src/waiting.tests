@@ -36,3 +36,21 @@ test "a hold that's no use doesn't cost a pass or the schedule" {
   )
   expect plan(holding(sample, 1)).passes.size == count
 }
+
+test "when the longest wait isn't enough, the load is shifted, and then passes are added" {
+  (max_s, count) = each((200, 7), (150, 9), (60, 17))
+  schedule = plan(holding(finishing(order(220, 40, 0.1), :runout, 830.0, 880.0), max_s))
+  expect schedule.passes.size == count and schedule.wait.seconds == max_s
+}
+
+test "a window just above the strength table is reached with a lighter last pass" {
+  schedule = plan(holding(finishing(order(220, 40, 0.1), :runout, 740.0, 752.0), 900))
+  expect schedule.passes.size == 7 and schedule.passes[6].draft_mm() < 5.0
+}
+
+test "a window that one second jumps over is reached with a nearly even load" {
+  low_c = each(900.0, 901.0, 902.0, 903.0)
+  sample = holding(finishing(plate_job(), :runout, low_c, low_c + 0.5), 900)
+  schedule = plan(sample)
+  expect schedule.passes.size == 9 and load_spread(sample, schedule.passes) < 0.15
+}
