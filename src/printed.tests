@@ -1,7 +1,7 @@
 // Checks the rules in NOTES.md against the text that's printed, as someone at the mill could. It
 // has only the job and the plain model to go by.
 
-import ./job { Job, Millimeters }
+import ./job { Hold, Job, Millimeters }
 import ./plain
 
 // A line of the table, with the thickness that the line before it left.
@@ -60,14 +60,17 @@ fn read_row(line: Str, entry_mm: Millimeters) -> Row {
 }
 
 pub fn expect_rules(job: Job, text: Str) {
-  lines = text.lines()
-  expect lines[4].words().list().join(" ")
+  (heading, some(table_text)) =
+    text.cut_text("\n\n") else panic("a blank line should follow the heading")
+  (summary, lines) = (heading.lines(), table_text.lines())
+  (wait_after, wait_s) = if job.hold is none { (0, 0) } else { read_wait(summary[2]) }
+  expect lines[0].words().list().join(" ")
     == "Pass To Thickness Gap Force Torque Peak Flat R In Out Limit Used"
-  expect lines[5].words().list().join(" ") == "mm mm kN kNm MPa mm °C °C %"
+  expect lines[1].words().list().join(" ") == "mm mm kN kNm MPa mm °C °C %"
 
   var thickness_mm: Millimeters = job.slab.thickness_mm, arrival_c = F64(job.slab.temperature_c)
   var rows = List<Row>()
-  for index, line in lines[6..] {
+  for index, line in lines[2..] {
     row = read_row(line, thickness_mm)
     expect row.number == "{index + 1}" and row.side == ["runout", "furnace"][index % 2]
     expect row.exit_mm < row.entry_mm and row.exit_mm.units % job.mill.gauge_step_mm.units == 0
@@ -75,7 +78,12 @@ pub fn expect_rules(job: Job, text: Str) {
     row.expect_limits(job)
     row.expect_plain_pass(job)
     thickness_mm = row.exit_mm
-    arrival_c = plain.cooled(job, F64(row.exit_mm), row.exit.value)
+    arrival_c = plain.cooled(
+      job,
+      F64(row.exit_mm),
+      row.exit.value,
+      if index + 1 == wait_after { wait_s } else { 0 },
+    )
     rows.push(row)
   }
 
@@ -83,7 +91,43 @@ pub fn expect_rules(job: Job, text: Str) {
   expect last.exit_mm == job.plate.thickness_mm and last.side == job.plate.side.name
   expect last.exit.is_at_least(job.plate.finish_min_c)
     and last.exit.is_at_most(job.plate.finish_max_c)
-  expect_summary(job, last, lines[0], lines[1])
+  expect_summary(job, last, summary[0], summary[1])
+  if job.hold is some(hold) {
+    expect_hold(job, hold, rows, summary[2..])
+  } else {
+    expect summary.size == 3
+  }
+}
+
+// The pass after which the plate waits, and for how many seconds.
+fn read_wait(line: Str) -> (Int, Int) {
+  if line == "No wait is needed." { return (0, 0) }
+  [_, seconds, _, _, _, after, ..] = line.words().list() else panic("{line} should give the wait")
+  (
+    after.trim_suffix(",").to_int() else panic("{after} should be a pass"),
+    seconds.to_int() else panic("{seconds} should be whole seconds"),
+  )
+}
+
+fn expect_hold(job: Job, hold: Hold, rows: [Row], lines: [Str]) {
+  (after, seconds) = read_wait(lines[0])
+  if lines[0] != "No wait is needed." {
+    expect 1 <= seconds <= hold.max_s and 1 <= after < rows.size
+    row = rows[after - 1]
+    expect lines[0]
+      == "Waits {seconds} s after pass {after}, at {F64(row.exit_mm)} mm on the {row.side} side."
+    expect hold.side is none or hold.side?.name == row.side
+
+    // There's no later place for it.
+    expect rows.size - after <= if hold.side is none { 1 } else { 2 }
+  }
+
+  expect lines.size == 2
+  total_s =
+    rows[..rows.size - 1].sum(row => plain.usual_seconds(job, F64(row.exit_mm))) + F64(seconds)
+  total =
+    lines[lines.size - 1].trim_prefix("Takes ").trim_suffix(" s from the first pass to the last.")
+  expect figure(total, 0).is_near(total_s, 0.0)
 }
 
 fn expect_summary(job: Job, last: Row, order_line: Str, finish_line: Str) {

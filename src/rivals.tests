@@ -3,13 +3,14 @@
 // its search.
 
 import random { Rng }
+import ./hold { Wait }
 import ./job { Job, Millimeters, Thickness }
 import ./limits
 import ./pass { Pass, Stock }
 import ./samples
 
 // Passes from the slab, all within the limits.
-pub data Route { passes: List<Pass> = [] }
+pub data Route { passes: List<Pass> = [], wait: Wait = Wait {} }
 
 pub fn Route.finish_c(self) -> F64 { @passes[@passes.size - 1].exit_c }
 
@@ -21,7 +22,7 @@ pub fn Route.ordered(self, given: Job, below_c: F64, above_c: F64) -> Job {
 
 fn Route.stock(self, given: Job) -> Stock {
   last = @passes.last() else return pass.slab_stock(given)
-  last.next_stock(given)
+  last.next_stock(given, @wait.seconds_after(@passes.size))
 }
 
 fn allowed(given: Job, stock: Stock, exit_mm: Thickness) -> Pass? {
@@ -45,9 +46,9 @@ fn gauge_steps(given: Job) -> List<Thickness> {
 }
 
 // Each pass takes a share of the heaviest draft that it could, from `least_share` up to all of it.
-pub fn drawn(given: Job, least_share: F64, edit rng: Rng) -> Route? {
+pub fn drawn(given: Job, least_share: F64, edit rng: Rng, wait: Wait = Wait {}) -> Route? {
   steps = gauge_steps(given)
-  var route = Route {}, done = 0
+  var route = Route { wait }, done = 0
   while done < steps.size {
     stock = route.stock(given)
     reach = steps[done..].partition_point(exit_mm => allowed(given, stock, exit_mm) is not none)
@@ -59,6 +60,35 @@ pub fn drawn(given: Job, least_share: F64, edit rng: Rng) -> Route? {
   }
 
   route
+}
+
+// A job with a hold, and how many passes are known to be enough for it.
+pub data Known { given: Job, passes: Int }
+
+// Draws a route that waits after any of its passes, and a job that the route just suits. Its window
+// is `window_c` wide.
+pub fn waiting(base: Job, window_c: F64, edit rng: Rng) -> Known? {
+  route = try drawn_with_wait(base, edit rng)
+  Known { given: route.held(base, window_c, edit rng), passes: route.passes.size }
+}
+
+fn drawn_with_wait(base: Job, edit rng: Rng) -> Route? {
+  least_share = samples.between(edit rng, 0.3, 1.0)
+  trial = try drawn(base, least_share, edit rng)
+  after = 1 + rng.below(trial.passes.size)
+
+  // Steel cools by about 50 °C if it waits a second for each millimeter.
+  seconds = samples.between(edit rng, 0.0, 5.0) * F64(trial.passes[after - 1].exit_mm)
+  wait = Wait { after, seconds: seconds.to_int_clamped(1, 3600) }
+  route = try drawn(base, least_share, edit rng, wait)
+  if route.passes.size > after { route } else { none }
+}
+
+fn Route.held(self, base: Job, window_c: F64, edit rng: Rng) -> Job {
+  below_c = samples.between(edit rng, 0.0, window_c)
+  max_s = min(@wait.seconds + [0, 10, 3600][rng.below(3)], 3600)
+  side = if rng.below(2) == 0 { some(job.side_after(@wait.after)) } else { none }
+  samples.holding(@ordered(base, below_c, window_c - below_c), max_s, side)
 }
 
 // Up to `count` gauge steps down to the plate, each about the same share thinner than the last.

@@ -1,4 +1,8 @@
+import random
 import ./limits
+import ./printed
+import ./report
+import ./rivals
 import ./samples { finishing, holding, order, plate_job }
 
 // How far apart the loads of the lightest and the heaviest of some passes are.
@@ -53,4 +57,42 @@ test "a window that one second jumps over is reached with a nearly even load" {
   sample = holding(finishing(plate_job(), :runout, low_c, low_c + 0.5), 900)
   schedule = plan(sample)
   expect schedule.passes.size == 9 and load_spread(sample, schedule.passes) < 0.15
+}
+
+// Rolls a schedule's thicknesses again with another wait, and gives the passes if they keep every
+// rule.
+fn replayed(given: Job, schedule: Schedule, seconds: Int) -> List<Pass>? {
+  var passes = List<Pass>(), stock = pass.slab_stock(given)
+  for planned in schedule.passes {
+    next = try limits.allowed_pass(given, stock, planned.exit_mm)
+    passes.push(next)
+    stock = next.next_stock(given, if passes.size == schedule.wait.after { seconds } else { 0 })
+  }
+
+  if given.plate.finish_min_c <= finish_c(passes) <= given.plate.finish_max_c {
+    passes
+  } else {
+    none
+  }
+}
+
+// Plans a job that's known to be possible. The wait has to serve, and one second less must not.
+fn expect_planned(known: rivals.Known) {
+  schedule = plan(known.given)
+  expect schedule.passes.size <= known.passes
+  expect replayed(known.given, schedule, schedule.wait.seconds) == schedule.passes
+  expect schedule.wait.seconds == 0
+    or replayed(known.given, schedule, schedule.wait.seconds - 1) is none
+  printed.expect_rules(known.given, report.schedule_text(known.given, schedule))
+}
+
+// The search doesn't promise this for every job, so the jobs are a fixed sample.
+test "on any mill and steel, it needs no more passes than a drawn schedule that waits" {
+  set_time_limit(240s)
+  var rng = random.new(6), compared = 0
+  while compared < 20 {
+    base = samples.random_job(edit rng)
+    expect_planned(rivals.waiting(base, 10.0, edit rng) else continue)
+    compared += 1
+  }
 }
