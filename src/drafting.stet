@@ -6,7 +6,12 @@ import ./limits { Limit }
 import ./pass { Pass, Stock }
 import ./rules
 
-pub type Obstacle = over(Limit) | unsettled | colder_than_table
+pub type Obstacle =
+  | over(Limit)
+  | unsettled
+  | colder_than_table
+  | colder_than_roughing
+  | hotter_than_finishing  // The plate has waited for as long as it may.
 
 // The steel reached a state from which it can't be rolled any further.
 pub data Block { stock: Stock, obstacle: Obstacle }
@@ -26,13 +31,13 @@ fn step_at(job: Job, thickness_mm: Millimeters) -> Int {
   thickness_mm.units / job.mill.gauge_step_mm.units
 }
 
-fn ordered_step(job: Job) -> Int { step_at(job, job.plate.thickness_mm) }
+pub fn ordered_step(job: Job) -> Int { step_at(job, job.plate.thickness_mm) }
 
 fn step_below(job: Job, thickness_mm: Thickness) -> Int {
   (thickness_mm.units - 1) / job.mill.gauge_step_mm.units
 }
 
-fn thickness_at(job: Job, step: Int) -> Thickness {
+pub fn thickness_at(job: Job, step: Int) -> Thickness {
   Millimeters.units(step * job.mill.gauge_step_mm.units)
 }
 

@@ -5,7 +5,7 @@ import ./job { Job, side_after }
 import ./pass { Pass }
 
 // The plate waits for `seconds` once it has had `after` passes. Zero passes means that there's no
-// place for a wait.
+// place for a wait. In controlled rolling, those passes are the roughing, even if it waits no time.
 pub data Wait { after: Int = 0, seconds: Int = 0 }
 
 // How long the plate waits once it has had this many passes.
@@ -49,10 +49,31 @@ fn stays_too_hot(job: Job, passes: [Pass], wait: Wait) -> Bool {
   var last = passes[wait.after - 1]
   for index in wait.after..passes.size {
     stock = last.next_stock(job, wait.seconds_after(index))
+    if job.stages() is some(stages) and stock.temperature_c > stages.resume_max_c { return true }
     last = pass.solve(job, stock, passes[index].exit_mm) else return false
   }
 
   last.exit_c > job.plate.finish_max_c
+}
+
+// In controlled rolling, whether the first `after` passes are hot enough, and leave the reduction.
+pub fn keeps_roughing(job: Job, passes: [Pass], after: Int) -> Bool {
+  stages = job.stages() else return true
+  if not (1 <= after < passes.size) { return false }
+
+  (start, end) = (passes[after].entry_mm.units, job.plate.thickness_mm.units)
+  passes[..after].all(rolled => rolled.entry_c >= stages.rough_min_c)
+    and 100 * (start - end) >= stages.min_reduction_percent * start
+}
+
+// In controlled rolling, the hottest of the finishing passes that enter above `resume_max_c`.
+pub fn too_hot_to_finish(job: Job, passes: [Pass], after: Int) -> Pass? {
+  require 0 <= after <= passes.size
+
+  stages = try job.stages()
+  passes[after..]
+    .filter(rolled => not (rolled.entry_c <= stages.resume_max_c))
+    .max_by(rolled => rolled.entry_c)
 }
 
 // The time from the first pass to the last, without the moments that the plate's middle is in the

@@ -19,6 +19,7 @@ type Transfer = F64 where 0.0 <= it <= 1000.0, "must be 0 to 1000"
 type Density = F64 where 1000.0 <= it <= 25_000.0, "must be 1000 to 25000"
 type SpecificHeat = F64 where 100.0 <= it <= 5000.0, "must be 100 to 5000"
 type LongestWait = Int where 1 <= it <= 3600, "must be 1 to 3600"
+type Percent = Int where 1 <= it <= 99, "must be 1 to 99"
 
 // The slab starts on the furnace side, and each pass carries it across.
 pub type Side = furnace | runout
@@ -62,15 +63,24 @@ pub data Mill {
   roll_heat_transfer_kw_per_m2_k: Transfer = 15.0,
 }
 
+// Controlled rolling has two stages. Roughing passes enter at or above `rough_min_c`, and finishing
+// passes at or below `resume_max_c`.
+pub data Controlled { rough_min_c: Celsius, resume_max_c: Celsius, min_reduction_percent: Percent }
+  where rough_min_c > resume_max_c, "needs rough_min_c to be above resume_max_c"
+
 // The plate may wait once between two passes, on `side` if that's given.
-pub data Hold { max_s: LongestWait, side: Side? = none }
+pub data Hold { max_s: LongestWait, side: Side? = none, controlled: Controlled? = none }
 
 pub data Job { slab: Slab, plate: Plate, steel: Steel, mill: Mill, hold: Hold? = none }
   where plate.thickness_mm < slab.thickness_mm, "the plate must be thinner than the slab",
     plate.thickness_mm.units % mill.gauge_step_mm.units == 0,
     "the plate's thickness must be a whole number of gauge steps",
     steel.strength.coldest_c() <= slab.temperature_c <= steel.strength.hottest_c(),
-    "the strength table must cover the slab's temperature"
+    "the strength table must cover the slab's temperature",
+    not (hold?.controlled is some(stages) and stages.rough_min_c > slab.temperature_c),
+    "rough_min_c must be no higher than the slab's temperature"
+
+pub fn Job.stages(self) -> Controlled? { @hold?.controlled }
 
 // A null is refused, as it is for every other setting.
 pub Job is Json { null_is_none = false }

@@ -56,3 +56,20 @@ test problem_with_hold {
   `{"max_s": 60, "sid": "runout"}`     => `"hold": line 4: sid isn't allowed here. Did you mean side?`
   `null`                               => `"hold": is null`
 }
+
+fn problem_with_stages(rough: Str, resume: Str, percent: Str) -> Text {
+  fields =
+    "\"rough_min_c\": {rough}, \"resume_max_c\": {resume}, \"min_reduction_percent\": {percent}"
+  problem_with_hold(`{"max_s": 900, "controlled": {` + fields + "}}")
+}
+
+test problem_with_stages {
+  "1150", "1149.9", "1" => "accepted"
+  "1000", "900", "99"   => "accepted"
+  "1150.1", "900", "50" => "rough_min_c must be no higher than the slab's temperature"
+  "900", "900", "50"    => `"hold.controlled": needs rough_min_c to be above resume_max_c`
+  "1000", "-1", "50"    => `"hold.controlled.resume_max_c": must be 0 to 1600`
+  "1000", "900", "0"    => `"hold.controlled.min_reduction_percent": must be 1 to 99`
+  "1000", "900", "100"  => `"hold.controlled.min_reduction_percent": must be 1 to 99`
+  "1000", "900", "50.5" => `"hold.controlled.min_reduction_percent": must be a whole number`
+}

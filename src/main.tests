@@ -4,7 +4,9 @@ import random
 import server/scenarios { CommandResult, run_command }
 import ./printed
 import ./rivals
-import ./samples { finishing, holding, order, plate_json, plate_json_with, three_passes }
+import ./samples {
+  controlling, finishing, holding, order, plate_json, plate_json_with, three_passes,
+}
 
 fn with_tool(scene: fn()) {
   files: [(Str, [u8])] = [("plate.json", plate_json)]
@@ -182,4 +184,76 @@ test "a plate that the longest wait leaves too hot is refused" with scenarios {
     "the nearest, in 1 pass, finishes at 1149.3 °C, above the window of 800 to 900 °C, "
       + "and has nowhere to wait for the max_s of 900 s",
   )
+}
+
+test "controlled rolling waits until every finishing pass is cool enough" with scenarios {
+  expected = """
+    100 mm to 40 mm in 3 passes, ending on the runout side.
+    Finishes at 930.1 °C, inside the window of 800 to 950 °C.
+    Waits 290 s after pass 1, at 80 mm on the runout side.
+    Finishing starts with pass 2, and takes 50.0% off the thickness.
+    Takes 305 s from the first pass to the last.
+
+    Pass  To       Thickness    Gap  Force  Torque  Peak  Flat R      In     Out  Limit   Used
+                          mm     mm     kN     kNm   MPa      mm      °C      °C             %
+       1  runout        80.0  78.15  12969  1178.5   135     506  1150.0  1151.1  bite      47
+       2  furnace       60.0  56.42  25094  2243.1   272     512   919.2   925.8  force     60
+       3  runout        40.0  35.89  28757  2533.0   341     514   919.9   930.1  strain    78
+
+    """
+  expect_output(controlling(holding(three_passes(800.0, 950.0), 900), 1000.0, 920.0, 50), expected)
+}
+
+test "controlled rolling waits longer if the window needs it" with scenarios {
+  expected = """
+    100 mm to 40 mm in 3 passes, ending on the runout side.
+    Finishes at 869.9 °C, inside the window of 820 to 870 °C.
+    Waits 307 s after pass 2, at 60 mm on the furnace side.
+    Finishing starts with pass 3, and takes 33.3% off the thickness.
+    Takes 322 s from the first pass to the last.
+
+    Pass  To       Thickness    Gap  Force  Torque  Peak  Flat R      In     Out  Limit   Used
+                          mm     mm     kN     kNm   MPa      mm      °C      °C             %
+       1  runout        80.0  78.15  12969  1178.5   135     506  1150.0  1151.1  bite      47
+       2  furnace       60.0  57.96  14257  1290.4   154     507  1143.1  1144.8  strain    55
+       3  runout        40.0  35.17  33842  2969.4   401     516   856.9   869.9  force     81
+
+    """
+  expect_output(
+    controlling(holding(three_passes(820.0, 870.0), 900, :furnace), 1000.0, 920.0, 30),
+    expected,
+  )
+}
+
+test "controlled rolling is refused if the slab is too thin, or the wait too short" with scenarios {
+  sample = three_passes(800.0, 950.0)
+  expect_refusal(
+    controlling(holding(sample, 900), 1000.0, 920.0, 51),
+    "the slab is too thin for roughing and then the min_reduction_percent of 51",
+  )
+  expect_refusal(
+    controlling(holding(sample, 900, :furnace), 1000.0, 920.0, 50),
+    "the slab is too thin for roughing and then the min_reduction_percent of 50",
+  )
+
+  // The first finishing pass is cool enough, but it heats the plate.
+  expect_refusal(
+    controlling(holding(sample, 289), 1000.0, 920.0, 50),
+    "at 60 mm and 920.5 °C, the longest wait that max_s and side allow leaves the plate above the resume_max_c of 920 °C",
+  )
+  expect_refusal(
+    controlling(holding(sample, 100), 1000.0, 920.0, 50),
+    "at 80 mm and 1048.9 °C, the longest wait that max_s and side allow leaves the plate above the resume_max_c of 920 °C",
+  )
+}
+
+test "temperatures that leave no gap between the stages exit with 2" with scenarios {
+  given = json.encode(controlling(holding(three_passes(800.0, 950.0), 900), 1000.0, 920.0, 50))
+  with_tool(() => {
+    expect run_command("-", input: given.replace(`"rough_min_c":1000`, `"rough_min_c":920`))
+      == CommandResult {
+        exit_code: 2,
+        stderr: "passes: \"hold.controlled\": needs rough_min_c to be above resume_max_c\n",
+      }
+  })
 }

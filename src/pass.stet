@@ -35,6 +35,7 @@ pub type Pass {
   pub readonly flattened_radius_mm: F64,
 }
 
+pub fn Pass.entry(self) -> Stock { Stock { thickness_mm: @entry_mm, temperature_c: @entry_c } }
 pub fn Pass.draft_mm(self) -> F64 { F64(@entry_mm - @exit_mm) }
 pub fn Pass.strain(self) -> F64 { pressure.strain_between(F64(@entry_mm), F64(@exit_mm)) }
 

@@ -1,7 +1,7 @@
 // Checks the rules in NOTES.md against the text that's printed, as someone at the mill could. It
 // has only the job and the plain model to go by.
 
-import ./job { Hold, Job, Millimeters }
+import ./job { Controlled, Hold, Job, Millimeters }
 import ./plain
 
 // A line of the table, with the thickness that the line before it left.
@@ -118,11 +118,17 @@ fn expect_hold(job: Job, hold: Hold, rows: [Row], lines: [Str]) {
       == "Waits {seconds} s after pass {after}, at {F64(row.exit_mm)} mm on the {row.side} side."
     expect hold.side is none or hold.side?.name == row.side
 
-    // There's no later place for it.
-    expect rows.size - after <= if hold.side is none { 1 } else { 2 }
+    // It's between the stages, or else there's no later place for it.
+    if hold.controlled is none {
+      expect rows.size - after <= if hold.side is none { 1 } else { 2 }
+    } else {
+      expect lines[1].starts_with("Finishing starts with pass {after + 1},")
+    }
   }
 
-  expect lines.size == 2
+  expect lines.size == if hold.controlled is none { 2 } else { 3 }
+  if hold.controlled is some(stages) { expect_stages(stages, rows, lines[1]) }
+
   total_s =
     rows[..rows.size - 1].sum(row => plain.usual_seconds(job, F64(row.exit_mm))) + F64(seconds)
   total =
@@ -138,6 +144,31 @@ fn expect_summary(job: Job, last: Row, order_line: Str, finish_line: Str) {
   window = "{job.plate.finish_min_c} to {job.plate.finish_max_c} °C"
   expect finish_line
     == "Finishes at {last.exit.value.to_fixed(1)} °C, inside the window of {window}."
+}
+
+fn expect_stages(stages: Controlled, rows: [Row], line: Str) {
+  [
+    "Finishing",
+    "starts",
+    "with",
+    "pass",
+    number,
+    "and",
+    "takes",
+    percent,
+    "off",
+    "the",
+    "thickness.",
+  ] = line.words().list() else panic("{line} should say where finishing starts")
+  first = rows.find_where(row => "{row.number}," == number) else panic("{number} should be a pass")
+  expect first >= 1 and rows[..first].all(row => row.entry.is_at_least(stages.rough_min_c))
+  expect rows[first..].all(row => row.entry.is_at_most(stages.resume_max_c))
+
+  (start_mm, end_mm) = (rows[first].entry_mm, rows[rows.size - 1].exit_mm)
+  expect end_mm * 100 <= start_mm * (100 - stages.min_reduction_percent)
+  expect percent.ends_with("%")
+  expect figure(percent.trim_suffix("%"), 1)
+    .is_near(100.0 - 100.0 * F64(end_mm) / F64(start_mm), 0.0)
 }
 
 fn Row.expect_limits(self, job: Job) {

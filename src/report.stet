@@ -3,7 +3,7 @@
 import unicode
 import ./drafting { Block }
 import ./hold
-import ./job { Job, Thickness }
+import ./job { Controlled, Job, Thickness }
 import ./limits
 import ./pass { Pass }
 import ./search { Refusal, Schedule, Verdict }
@@ -76,8 +76,18 @@ table load_text(if_even: Verdict) -> Str {
 }
 
 fn hold_text(job: Job, schedule: Schedule) -> Text {
+  var lines: List<Text> = [wait_text(schedule)]
+  if job.stages() is not none { lines.push(finishing_text(job, schedule)) }
+
   total_s = hold.total_s(job, schedule.passes, schedule.wait)
-  "{wait_text(schedule)}\nTakes {total_s.round().to_fixed(0)} s from the first pass to the last."
+  lines.push("Takes {total_s.round().to_fixed(0)} s from the first pass to the last.")
+  lines.join("\n")
+}
+
+fn finishing_text(job: Job, schedule: Schedule) -> Text {
+  start_mm = schedule.passes[schedule.wait.after].entry_mm
+  percent = 100.0 * F64((start_mm - job.plate.thickness_mm).units) / F64(start_mm.units)
+  "Finishing starts with pass {schedule.wait.after + 1}, and takes {percent.to_fixed(1)}% off the thickness."
 }
 
 fn wait_text(schedule: Schedule) -> Text {
@@ -93,6 +103,10 @@ pub fn refusal_text(job: Job, refusal: Refusal) -> Text {
     :outside_window(nearest) => window_text(job, nearest)
     :blocked(block) => block_text(job, block)
     :wrong_side => side_text(job)
+    :too_thin => {
+      percent = stages_of(job).min_reduction_percent
+      "the slab is too thin for roughing and then the min_reduction_percent of {percent}"
+    }
     :below_table => {
       coldest_c = job.steel.strength.coldest_c()
       "the strength table stops at {coldest_c} °C, and needs a colder row for the window of {window(job)}"
@@ -128,9 +142,16 @@ fn block_text(job: Job, block: Block) -> Text {
     :colder_than_table => {
       "the next pass is colder than the strength table's {job.steel.strength.coldest_c()} °C"
     }
+    :colder_than_roughing =>
+      "the next roughing pass is colder than the rough_min_c of {stages_of(job).rough_min_c} °C"
+    :hotter_than_finishing => "the longest wait that max_s and side allow leaves the plate above the resume_max_c of {stages_of(job).resume_max_c} °C"
   }
 
   "at {millimeters(block.stock.thickness_mm)} and {degrees(block.stock.temperature_c)}, {trouble}"
+}
+
+fn stages_of(job: Job) -> Controlled {
+  job.stages() else panic("only controlled rolling is refused for this")
 }
 
 fn side_text(job: Job) -> Text {

@@ -89,8 +89,10 @@ fn expect_true_reason(given: Job, refusal: search.Refusal) {
 
         // No pass on this mill chills the steel by 50 °C.
         :colder_than_table => { expect block.stock.temperature_c < 750.0 + 50.0 }
+        :colder_than_roughing | :hotter_than_finishing => panic("the job has no hold")
       }
     }
+    :too_thin => panic("the job has no hold")
     :below_table => { expect given.plate.finish_max_c <= 750.0 }
     :wrong_side => {
       expect given.slab.thickness_mm - given.plate.thickness_mm <= step_mm

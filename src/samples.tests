@@ -46,6 +46,18 @@ pub fn holding(given: Job, max_s: Int, side: job.Side? = none) -> Job {
   Job { ..given, hold: job.Hold { max_s, side } }
 }
 
+// A job with a hold, rolled in two stages.
+pub fn controlling(
+  held: Job,
+  rough_min_c: F64,
+  resume_max_c: F64,
+  min_reduction_percent: Int,
+) -> Job {
+  hold = held.hold else panic("the job should have a hold")
+  controlled = job.Controlled { rough_min_c, resume_max_c, min_reduction_percent }
+  Job { ..held, hold: job.Hold { ..hold, controlled } }
+}
+
 // A narrow slab that can only be rolled from 100 mm to 80, 60 and 40.
 pub fn three_passes(finish_min_c: F64, finish_max_c: F64) -> Job {
   var sample = finishing(order(100, 40, 20), :runout, finish_min_c, finish_max_c)

@@ -5,11 +5,11 @@
 // If that's still too cold, it tries the warmest way that the gauge steps allow. If some way
 // was too hot and none was inside the window, it sweeps a ladder of thicknesses before it gives up.
 
-part waiting
+part controlled, waiting
 
 import ./drafting { Aim, Attempt, Block }
 import ./hold { Wait }
-import ./job { Job, Thickness }
+import ./job { Controlled, Job, Plate, Thickness }
 import ./pass { Pass }
 import ./rules
 import ./sweep
@@ -44,12 +44,15 @@ pub fn Schedule.finish_c(self) -> F64 { finish_c(@passes) }
 
 fn finish_c(passes: [Pass]) -> F64 { passes[passes.size - 1].exit_c }
 
+fn exits_of(passes: [Pass]) -> List<Thickness> { passes.map(rolled => rolled.exit_mm) }
+
 // Why no schedule was found.
 pub type Refusal =
   | outside_window(Schedule)  // This is the one that came nearest.
   | blocked(Block)
   | wrong_side   // There are too few gauge steps for a number of passes that ends on that side.
   | below_table  // The window is colder than the steel may be rolled.
+  | too_thin     // The slab leaves no room for roughing before the reduction.
 
 // How an attempt compares with the order. Steel that's blocked counts as too cold, since it can
 // only help to get there warmer.
@@ -71,6 +74,11 @@ pub fn plan(job: Job) -> Schedule {
 
   if job.plate.finish_max_c <= job.steel.strength.coldest_c() { fail Refusal.below_table }
   if job.hold is none { return plan_without_hold(job) }
+  if job.stages() is some(stages) {
+    nearest = nearest_in_stages(job, stages)
+    if nearest is :too_thick and is_too_thin(job, stages) { fail Refusal.too_thin }
+    return accepted(job, nearest)
+  }
 
   // Neither search tries everything, so the job is also planned as if it had no hold.
   held = nearest_with_wait(job)
@@ -108,6 +116,10 @@ fn accepted(job: Job, nearest: Attempt) -> Schedule {
     :too_thick => fail Refusal.wrong_side
     :blocked(block) => fail Refusal.blocked(block)
     :rolled(passes, wait) => {
+      if hold.too_hot_to_finish(job, passes, wait.after) is some(hottest) {
+        fail Refusal.blocked(Block { stock: hottest.entry(), obstacle: :hotter_than_finishing })
+      }
+
       schedule = Schedule { passes, wait }
       if judge(job, nearest) != :inside { fail Refusal.outside_window(schedule) }
       schedule
@@ -196,6 +208,9 @@ fn first_count(job: Job) -> Int {
 fn is_too_few(job: Job, count: Int) -> Bool {
   require 1 <= count <= drafting.most_passes(job)
 
+  // Where controlled rolling waits isn't known yet, so only the thickness can tell.
+  if job.stages() is not none { return drafting.roll(job, count, _ => Aim {}) is :too_thick }
+
   after = hold.latest_place(job, count)
   heaviest_first = retimed(job, drafting.roll(job, count, _ => Aim {}, Wait { after }))
   match judge(job, heaviest_first) {
@@ -210,21 +225,32 @@ fn is_too_few(job: Job, count: Int) -> Bool {
 //
 // `tilt` is how much less of the limits each pass may use than the one before. At 1, the first
 // passes are as heavy as they can be and the rest are one gauge step each. At -1 it's the reverse.
-fn balance(job: Job, count: Int, tilt: F64, wait: Wait = Wait {}) -> Attempt {
+// The passes whose thicknesses are `fixed` come first, and aren't part of the spread.
+fn balance(
+  job: Job,
+  count: Int,
+  tilt: F64,
+  wait: Wait = Wait {},
+  fixed: [Thickness] = [],
+) -> Attempt {
   require 1 <= count <= drafting.most_passes(job)
 
   claim if rules.ends_on_side(job, count) { is_sound(job, result) }
 
-  var best = drafting.roll(job, count, _ => Aim {}, wait)
+  var best = drafting.roll(job, count, index => aim(fixed, index, 1.0), wait)
   if best is :too_thick { return best }
 
   // The share is the middle pass's. At these two ends, every pass has none or all of the limits.
-  middle = F64(count - 1) / 2.0
+  middle = F64(count - fixed.size - 1) / 2.0
   var too_low = -tilt.abs() * middle, enough = 1.0 + tilt.abs() * middle
   while enough - too_low > share_tolerance {
     share = (too_low + enough) / 2.0
-    attempt =
-      drafting.roll(job, count, index => Aim { share: share - tilt * (F64(index) - middle) }, wait)
+    attempt = drafting.roll(
+      job,
+      count,
+      index => aim(fixed, index, share - tilt * (F64(index - fixed.size) - middle)),
+      wait,
+    )
     if attempt is :too_thick {
       too_low = share
     } else {
@@ -235,6 +261,10 @@ fn balance(job: Job, count: Int, tilt: F64, wait: Wait = Wait {}) -> Attempt {
   }
 
   best
+}
+
+fn aim(fixed: [Thickness], index: Int, share: F64) -> Aim {
+  if fixed.get(index) is some(exit_mm) { Aim { exit_mm } } else { Aim { share } }
 }
 
 // The tilt that does most to correct an even load that's too hot or too cold.
@@ -304,22 +334,32 @@ fn judge(job: Job, attempt: Attempt) -> Verdict {
   match attempt {
     :too_thick => :too_thick
     :blocked(_) => :too_cold
-    :rolled(passes, _) => {
-      if job.plate.accepts(finish_c(passes)) { return :inside }
+    :rolled(passes, wait) => {
+      if hold.too_hot_to_finish(job, passes, wait.after) is not none { return :too_hot }
+      if job.plate.accepts(finish_c(passes)) and hold.keeps_roughing(job, passes, wait.after) {
+        return :inside
+      }
+
       if finish_c(passes) > job.plate.finish_max_c { :too_hot } else { :too_cold }
     }
   }
 }
 
 // How far outside the window an attempt finishes. One that doesn't finish is furthest, but a block
-// says more about why than running out of passes does.
+// says more about why than running out of passes does. In controlled rolling, it adds how far
+// finishing enters too hot, and roughing has to be right to count at all.
 fn miss_c(job: Job, attempt: Attempt) -> F64 {
   match attempt {
     :too_thick => F64.infinity()
     :blocked(_) => F64.max_value()
-    :rolled(passes, _) => {
+    :rolled(passes, wait) => {
+      if not hold.keeps_roughing(job, passes, wait.after) { return F64.infinity() }
+
       finish = finish_c(passes)
-      max(max(job.plate.finish_min_c - finish, finish - job.plate.finish_max_c), 0.0)
+      outside_c = max(max(job.plate.finish_min_c - finish, finish - job.plate.finish_max_c), 0.0)
+      (some(stages), some(hottest)) =
+        (job.stages(), hold.too_hot_to_finish(job, passes, wait.after)) else return outside_c
+      outside_c + (hottest.entry_c - stages.resume_max_c)
     }
   }
 }

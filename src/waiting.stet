@@ -66,7 +66,13 @@ fn nudge_if_near(job: Job, count: Int, start: Attempt) -> Attempt {
 }
 
 // Looks for the wait that's needed by the passes that were balanced for it.
-fn balance_with_wait(job: Job, count: Int, tilt: F64, after: Int) -> Attempt {
+fn balance_with_wait(
+  job: Job,
+  count: Int,
+  tilt: F64,
+  after: Int,
+  roughing: [Thickness] = [],
+) -> Attempt {
   require 0 <= after < count <= drafting.most_passes(job)
 
   claim if rules.ends_on_side(job, count) { is_sound(job, result) }
@@ -74,7 +80,7 @@ fn balance_with_wait(job: Job, count: Int, tilt: F64, after: Int) -> Attempt {
   var nearest = Attempt.too_thick
   var too_short = -1, too_long = hold.longest_s(job, after) + 1, seconds = 0
   while too_long - too_short > 1 {
-    attempt = balance(job, count, tilt, Wait { after, seconds })
+    attempt = balance(job, count, tilt, Wait { after, seconds }, roughing)
     :rolled(passes, _) = attempt else {
       if seconds == 0 { return attempt }
       too_long = seconds
@@ -101,7 +107,7 @@ fn retimed(job: Job, start: Attempt) -> Attempt {
   while copy attempt is :rolled(passes, wait) {
     needed = Wait { ..wait, seconds: hold.shortest_s(job, passes, wait.after) }
     if needed == wait { break }
-    attempt = roll_to(job, passes.map(rolled => rolled.exit_mm), needed)
+    attempt = roll_to(job, exits_of(passes), needed)
   }
 
   attempt

@@ -1,27 +1,19 @@
 import random
-import ./limits
-import ./printed
-import ./report
+import ./planned { checked_plan, load_spread }
 import ./rivals
 import ./samples { finishing, holding, order, plate_job }
-
-// How far apart the loads of the lightest and the heaviest of some passes are.
-fn load_spread(given: Job, passes: [Pass]) -> F64 {
-  loads = passes.map(rolled => limits.peak_load(given, rolled)).sorted_by(load => load)
-  loads[loads.size - 1] - loads[0]
-}
 
 test "a wait takes the place of passes that only kill time, and the load stays even" {
   (side, after) = each((job.Side.furnace, 6), (job.Side.runout, 5))
   sample = holding(finishing(order(220, 40, 0.1), :runout, 830.0, 880.0), 900, side)
-  schedule = plan(sample)
+  schedule = checked_plan(sample)
   expect schedule.passes.size == 7 and schedule.wait.after == after
   expect load_spread(sample, schedule.passes) < 0.03
 }
 
 test "a wait is preferred to a shifted load" {
   sample = holding(finishing(plate_job(), :runout, 900.0, 1000.0), 900)
-  schedule = plan(sample)
+  schedule = checked_plan(sample)
   expect schedule.passes.size == 9 and schedule.wait.after == 8 and schedule.wait.seconds > 0
   expect load_spread(sample, schedule.passes) < 0.05
 }
@@ -43,47 +35,20 @@ test "a hold that's no use doesn't cost a pass or the schedule" {
 
 test "when the longest wait isn't enough, the load is shifted, and then passes are added" {
   (max_s, count) = each((200, 7), (150, 9), (60, 17))
-  schedule = plan(holding(finishing(order(220, 40, 0.1), :runout, 830.0, 880.0), max_s))
+  schedule = checked_plan(holding(finishing(order(220, 40, 0.1), :runout, 830.0, 880.0), max_s))
   expect schedule.passes.size == count and schedule.wait.seconds == max_s
 }
 
 test "a window just above the strength table is reached with a lighter last pass" {
-  schedule = plan(holding(finishing(order(220, 40, 0.1), :runout, 740.0, 752.0), 900))
+  schedule = checked_plan(holding(finishing(order(220, 40, 0.1), :runout, 740.0, 752.0), 900))
   expect schedule.passes.size == 7 and schedule.passes[6].draft_mm() < 5.0
 }
 
 test "a window that one second jumps over is reached with a nearly even load" {
   low_c = each(900.0, 901.0, 902.0, 903.0)
   sample = holding(finishing(plate_job(), :runout, low_c, low_c + 0.5), 900)
-  schedule = plan(sample)
+  schedule = checked_plan(sample)
   expect schedule.passes.size == 9 and load_spread(sample, schedule.passes) < 0.15
-}
-
-// Rolls a schedule's thicknesses again with another wait, and gives the passes if they keep every
-// rule.
-fn replayed(given: Job, schedule: Schedule, seconds: Int) -> List<Pass>? {
-  var passes = List<Pass>(), stock = pass.slab_stock(given)
-  for planned in schedule.passes {
-    next = try limits.allowed_pass(given, stock, planned.exit_mm)
-    passes.push(next)
-    stock = next.next_stock(given, if passes.size == schedule.wait.after { seconds } else { 0 })
-  }
-
-  if given.plate.finish_min_c <= finish_c(passes) <= given.plate.finish_max_c {
-    passes
-  } else {
-    none
-  }
-}
-
-// Plans a job that's known to be possible. The wait has to serve, and one second less must not.
-fn expect_planned(known: rivals.Known) {
-  schedule = plan(known.given)
-  expect schedule.passes.size <= known.passes
-  expect replayed(known.given, schedule, schedule.wait.seconds) == schedule.passes
-  expect schedule.wait.seconds == 0
-    or replayed(known.given, schedule, schedule.wait.seconds - 1) is none
-  printed.expect_rules(known.given, report.schedule_text(known.given, schedule))
 }
 
 // The search doesn't promise this for every job, so the jobs are a fixed sample.
@@ -92,7 +57,8 @@ test "on any mill and steel, it needs no more passes than a drawn schedule that 
   var rng = random.new(6), compared = 0
   while compared < 20 {
     base = samples.random_job(edit rng)
-    expect_planned(rivals.waiting(base, 10.0, edit rng) else continue)
+    known = rivals.waiting(base, 10.0, edit rng) else continue
+    expect checked_plan(known.given).passes.size <= known.passes
     compared += 1
   }
 }

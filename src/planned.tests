@@ -1,0 +1,42 @@
+// Checks on the schedule of a job with a hold.
+
+import ./job { Job }
+import ./limits
+import ./pass { Pass }
+import ./printed
+import ./report
+import ./search { Schedule }
+
+// How far apart the loads of the lightest and the heaviest of some passes are.
+pub fn load_spread(given: Job, passes: [Pass]) -> F64 {
+  loads = passes.map(rolled => limits.peak_load(given, rolled)).sorted_by(load => load)
+  loads[loads.size - 1] - loads[0]
+}
+
+// Plans a job that has a schedule. The wait has to serve, and one second less must not.
+pub fn checked_plan(given: Job) -> Schedule {
+  schedule = search.plan(given)
+  expect replayed(given, schedule, schedule.wait.seconds) == schedule.passes
+  expect schedule.wait.seconds == 0 or replayed(given, schedule, schedule.wait.seconds - 1) is none
+  printed.expect_rules(given, report.schedule_text(given, schedule))
+  schedule
+}
+
+// Rolls a schedule's thicknesses again with another wait, and gives the passes if they keep every
+// rule.
+fn replayed(given: Job, schedule: Schedule, seconds: Int) -> List<Pass>? {
+  var passes = List<Pass>(), stock = pass.slab_stock(given)
+  for planned in schedule.passes {
+    next = try limits.allowed_pass(given, stock, planned.exit_mm)
+    is_finishing = passes.size >= schedule.wait.after
+    if is_finishing and given.stages() is some(stages) and next.entry_c > stages.resume_max_c {
+      return none
+    }
+
+    passes.push(next)
+    stock = next.next_stock(given, if passes.size == schedule.wait.after { seconds } else { 0 })
+  }
+
+  finish_c = passes[passes.size - 1].exit_c
+  if given.plate.finish_min_c <= finish_c <= given.plate.finish_max_c { passes } else { none }
+}
