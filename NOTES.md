@@ -38,6 +38,6 @@
 - The wait is the shortest that serves: with the printed thicknesses, one second less breaks a rule.
   So a plate that waits finishes just under `finish_max_c`, or has a pass enter just under
   `resume_max_c`.
-- Controlled rolling with a `resume_max_c` below the strength table's coldest row is refused, with
-  exit code 1.
+- Controlled rolling with a `resume_max_c` that isn't above the strength table's coldest row is
+  refused, with exit code 1.
 - A name that a job doesn't have is refused, and so is a number far outside any mill's range.

@@ -6,124 +6,230 @@
 
 part of search
 
-// Returns the first attempt that keeps every rule, or else the one that came nearest.
+// For each number of passes, only this many of the latest places to start finishing are tried. The
+// earlier ones have more cold passes, and so do no better.
+const max_splits = 3
+
+// Returns the first attempt that keeps every rule, or else the best reason that none does.
 fn nearest_in_stages(job: Job, stages: Controlled) -> Attempt {
   claim is_sound(job, result)
 
-  var nearest = Attempt.too_thick, misses = 0, roughings = Roughings {}
+  closest = closest_in_stages(job, stages)
+  if closest.attempt is :too_thick and (closest.too_hot else closest.too_cold) is some(block) {
+    return :blocked(block)
+  }
+
+  // The passes that were added to make up for a short wait may be why the plate ends too cold.
+  if judge(job, closest.attempt) == :too_cold
+      and closest.too_hot is some(block)
+      and needs_longer_wait(job, stages) {
+    return :blocked(block)
+  }
+
+  closest.attempt
+}
+
+fn needs_longer_wait(job: Job, stages: Controlled) -> Bool {
+  allowed = job.hold else panic("controlled rolling has a hold")
+  patient = Job { ..job, hold: Hold { ..allowed, max_s: longest_wait_s } }
+  allowed.max_s < longest_wait_s
+    and judge(patient, closest_in_stages(patient, stages).attempt) == :inside
+}
+
+fn closest_in_stages(job: Job, stages: Controlled) -> Closest {
+  claim is_sound(job, result.attempt)
+
+  var closest = Closest {}, misses = 0, roughings = Roughings {}
   for count in first_count(job)..=drafting.most_passes(job) by 2 {
-    roughings.extend_below(job, stages, count)
+    for block in roughings.extend_below(job, stages, count) {
+      closest.consider(job, :blocked(block))
+    }
+
     if roughings.usable.is_empty() and roughings.is_complete(job, stages) { break }
 
     // If the heaviest passes leave the plate too thick or too hot, so do any others.
     var splits = List<Split>()
-    for roughing in roughings.usable.reversed() {
-      after = roughing.size
-      heaviest =
-        retimed(job, drafting.roll(job, count, index => aim(roughing, index, 1.0), Wait { after }))
-      match judge(job, heaviest) {
-        :too_thick | :too_hot => nearest = nearer(job, nearest, heaviest)
-        :inside | :too_cold => splits.push(Split { stages, count, after })
+    for coldest in reverse roughings.usable {
+      if splits.size == max_splits { break }
+
+      heaviest = heaviest_with_wait(job, count, coldest.size, coldest)
+      closest.consider(job, heaviest)
+      if judge(job, heaviest) is :inside | :too_cold {
+        splits.push(Split { stages, count, coldest })
       }
     }
 
-    attempt = nearest_split(job, splits)
-    nearest = nearer(job, nearest, attempt)
-    if attempt is not :too_thick { misses += 1 }
-    if judge(job, nearest) == :inside or misses == max_straddles { break }
+    closest.consider(job, nearest_split(job, splits))
+    if not splits.is_empty() { misses += 1 }
+    if judge(job, closest.attempt) == :inside or misses == max_straddles { break }
   }
 
-  if nearest is :too_thick and roughings.block is some(block) { :blocked(block) } else { nearest }
+  closest
 }
 
-// The thicknesses of the heaviest roughing, which is also the coldest, for each number of passes
-// after which the plate can cool enough to be finished.
-data Roughings {
-  usable: List<List<Thickness>> = [],
-  tried: Int = 0,
-  too_cold: Int = 0,
-  block: Block? = none,  // what stopped the last one that isn't usable
+// The nearest attempt that got past both of the stages' temperatures, and the last that each
+// stopped.
+data Closest { attempt: Attempt = :too_thick, too_hot: Block? = none, too_cold: Block? = none }
+
+fn Closest.consider(edit self, job: Job, attempt: Attempt) {
+  claim if is_sound(job, old @attempt) and is_sound(job, attempt) { is_sound(job, @attempt) }
+
+  match attempt {
+    :blocked(block) if block.obstacle == :hotter_than_finishing => @too_hot = block
+    :blocked(block) if block.obstacle == :colder_than_roughing => @too_cold = block
+    :rolled(passes, wait) if hold.too_hot_to_finish(job, passes, wait.after) is some(hottest) => {
+      @too_hot = Block { stock: hottest.entry(), obstacle: :hotter_than_finishing }
+    }
+    else => @attempt = nearer(job, @attempt, attempt)
+  }
 }
+
+// The thinnest and coldest roughing, for each number of passes after which the
+// plate can cool enough to be finished.
+data Roughings { usable: List<List<Pass>> = [], tried: Int = 0, too_cold: Int = 0 }
 
 // Once roughing gets too cold on both sides of the mill, more passes leave it no thinner or cooler.
 fn Roughings.is_complete(self, job: Job, stages: Controlled) -> Bool {
   @too_cold == 2 or @tried >= most_roughing(job, stages)
 }
 
-fn Roughings.extend_below(edit self, job: Job, stages: Controlled, count: Int) {
+// Returns what stopped those that aren't usable.
+fn Roughings.extend_below(edit self, job: Job, stages: Controlled, count: Int) -> List<Block> {
+  var blocks = List<Block>()
   while @tried + 1 < count and not @is_complete(job, stages) {
     @tried += 1
-    match heaviest_roughing(job, stages, @tried) {
-      :too_thick => panic("a pass can always take one step, or is blocked")
-      :blocked(block) => {
-        @too_cold += 1
-        @block = block
-      }
-      :rolled(passes, _) => {
-        if cold_block(stages, passes) is not none { @too_cold += 1 }
+    var coldest = heaviest_roughing(job, stages, @tried)
+    if coldest is not :rolled(..) {
+      @too_cold += 1
+      coldest = barely_hot_roughing(job, stages, @tried)
+    }
 
-        longest_s = hold.longest_s(job, @tried)
-        stock = passes[@tried - 1].next_stock(job, longest_s)
-        if stock.temperature_c <= stages.resume_max_c {
-          @usable.push(exits_of(passes))
-        } else if longest_s > 0 {
-          @block = Block { stock, obstacle: :hotter_than_finishing }
-        }
-      }
+    if coldest is :blocked(block) { blocks.push(block) }
+    :rolled(passes, _) = coldest else continue
+    longest_s = hold.longest_s(job, @tried)
+    stock = passes[@tried - 1].next_stock(job, longest_s)
+    if stock.temperature_c <= stages.resume_max_c {
+      @usable.push(passes)
+    } else if longest_s > 0 {
+      blocks.push(Block { stock, obstacle: :hotter_than_finishing })
     }
   }
+
+  blocks
 }
 
 fn heaviest_roughing(job: Job, stages: Controlled, passes: Int) -> Attempt {
-  step = least_step(thinnest_step(job, stages), thickest_step(job, passes), step => {
+  step = bisect.least(thinnest_step(job, stages), thickest_step(job, passes), step => {
     drafting.roll(roughing_order(job, step), passes, _ => Aim {}) is not :too_thick
   })
 
-  drafting.roll(roughing_order(job, step), passes, _ => Aim {})
+  kept_hot(stages, drafting.roll(roughing_order(job, step), passes, _ => Aim {}))
 }
 
-// Of `count` passes, the first `after` are for roughing.
-data Split { stages: Controlled, count: Int, after: Int }
+// Roughing whose last passes are the heaviest gets thinnest before it's too cold. If that has heat
+// to spare, the load is moved forward until it has none.
+fn barely_hot_roughing(job: Job, stages: Controlled, passes: Int) -> Attempt {
+  step = bisect.least(thinnest_step(job, stages), thickest_step(job, passes), step => {
+    roughed(job, stages, passes, step, -1.0) is :rolled(..)
+  })
 
-// The splits are in order of preference.
+  var coldest = roughed(job, stages, passes, step, -1.0), hot_enough = -1.0, too_much = 1.0
+  for _ in 0..tilt_halvings {
+    tilt = (hot_enough + too_much) / 2.0
+    attempt = roughed(job, stages, passes, step, tilt)
+    if attempt is :rolled(..) {
+      coldest = attempt
+      hot_enough = tilt
+    } else {
+      too_much = tilt
+    }
+  }
+
+  coldest
+}
+
+// The roughing passes alone, down to a gauge step.
+fn roughed(job: Job, stages: Controlled, passes: Int, step: Int, tilt: F64) -> Attempt {
+  kept_hot(stages, balance(roughing_order(job, step), passes, tilt))
+}
+
+// Blocks roughing at the first pass that enters too cold.
+fn kept_hot(stages: Controlled, roughing: Attempt) -> Attempt {
+  :rolled(passes, _) = roughing else return roughing
+  cold = passes.first_where(rolled => rolled.entry_c < stages.rough_min_c) else return roughing
+  :blocked(Block { stock: cold.entry(), obstacle: :colder_than_roughing })
+}
+
+// Of `count` passes, roughing has as many as `coldest`.
+data Split { stages: Controlled, count: Int, coldest: List<Pass> }
+
+fn Split.after(self) -> Int { @coldest.size }
+
+// An even load with any of the splits is better than a shifted one, and then the first is best.
 fn nearest_split(job: Job, splits: [Split]) -> Attempt {
-  var nearest = Attempt.too_thick
+  var evens = List<Attempt>()
   for split in splits {
-    nearest = nearer(job, nearest, split.staged(job, split.thinnest_roughed(job, 0.0), 0.0))
+    even = split.evened(job)
+    if judge(job, even) == :inside { return even }
+    evens.push(even)
+  }
+
+  var nearest = Attempt.too_thick
+  for at, split in splits {
+    nearest = nearer(job, nearest, split.shifted(job, evens[at]))
     if judge(job, nearest) == :inside { break }
   }
 
   nearest
 }
 
-// Roughs the slab down to a gauge step with a tilt, and finishes it with an even load.
-fn Split.staged(self, job: Job, step: Int, tilt: F64) -> Attempt {
-  match @roughed(job, step, tilt) {
+// If either stage gets too cold, finishing starts from thicker plate, which cools less.
+fn Split.evened(self, job: Job) -> Attempt {
+  var nearest = Attempt.too_thick
+  _ = bisect.least(@lowest_step(job), thickest_step(job, @after()) + 1, step => {
+    :rolled(roughing, _) = roughed(job, @stages, @after(), step, 0.0) else return false
+    attempt = @finished(job, roughing, 0.0)
+    nearest = nearer(job, nearest, attempt)
+    judge(job, attempt) != :too_cold
+  })
+
+  nearest
+}
+
+// Shifts the load in roughing, unless the plate is already cool enough, and then in finishing.
+fn Split.shifted(self, job: Job, even: Attempt) -> Attempt {
+  var nearest = copy even
+  if not (even is :rolled(..) and judge(job, even) == :too_cold) {
+    tilted = shifted(job, @count, @staged(job, 0.0), tilt => @staged(job, tilt))
+    nearest = nearer(job, nearest, tilted)
+    if judge(job, nearest) == :inside { return nearest }
+  }
+
+  roughing = if nearest is :rolled(passes, _) { passes[..@after()] } else { @coldest[..] }
+  tilted =
+    shifted(job, @count, @finished(job, roughing, 0.0), tilt => @finished(job, roughing, tilt))
+  nearer(job, nearest, tilted)
+}
+
+// Roughs the slab as thin as it can go with a tilt, and finishes it with an even load.
+fn Split.staged(self, job: Job, tilt: F64) -> Attempt {
+  match roughed(job, @stages, @after(), @lowest_step(job), tilt) {
     :too_thick => :too_thick
     :blocked(block) => :blocked(block)
-    :rolled(passes, _) => balance_with_wait(job, @count, 0.0, @after, exits_of(passes))
+    :rolled(roughing, _) => @finished(job, roughing, 0.0)
   }
 }
 
-// The roughing passes alone.
-fn Split.roughed(self, job: Job, step: Int, tilt: F64) -> Attempt {
-  attempt = balance(roughing_order(job, step), @after, tilt)
-  if attempt is :rolled(passes, _) and cold_block(@stages, passes) is some(block) {
-    return :blocked(block)
-  }
-
-  attempt
+fn Split.finished(self, job: Job, roughing: [Pass], tilt: F64) -> Attempt {
+  balance_with_wait(job, @count, tilt, @after(), roughing)
 }
 
-// The thinnest gauge step that roughing reaches, of those that leave enough for finishing.
-fn Split.thinnest_roughed(self, job: Job, tilt: F64) -> Int {
-  lowest = max(thinnest_step(job, @stages), drafting.ordered_step(job) + @count - @after)
-  least_step(lowest, thickest_step(job, @after), step => @roughed(job, step, tilt) is :rolled(..))
-}
-
-fn cold_block(stages: Controlled, roughing: [Pass]) -> Block? {
-  cold = try roughing.first_where(rolled => rolled.entry_c < stages.rough_min_c)
-  Block { stock: cold.entry(), obstacle: :colder_than_roughing }
+// The thinnest that roughing can go, and still leave a gauge step for each finishing pass.
+fn Split.lowest_step(self, job: Job) -> Int {
+  max(
+    drafting.step_at(job, @coldest[@after() - 1].exit_mm),
+    drafting.ordered_step(job) + @count - @after(),
+  )
 }
 
 fn roughing_order(job: Job, step: Int) -> Job {
@@ -151,16 +257,4 @@ fn most_roughing(job: Job, stages: Controlled) -> Int {
 // Whether the reduction leaves too few gauge steps for roughing to get to where the plate may wait.
 fn is_too_thin(job: Job, stages: Controlled) -> Bool {
   most_roughing(job, stages) < if hold.longest_s(job, 1) > 0 { 1 } else { 2 }
-}
-
-// Bisects for the lowest step that's thick enough, and gives `highest` if there's none below that.
-fn least_step(lowest: Int, highest: Int, is_enough: fn(Int) -> Bool) -> Int {
-  var too_low = lowest - 1, enough = highest
-  var step = lowest  // This comes first, because it's usually enough.
-  while enough - too_low > 1 {
-    if is_enough(step) { enough = step } else { too_low = step }
-    step = (too_low + enough) / 2
-  }
-
-  enough
 }

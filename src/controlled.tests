@@ -1,4 +1,7 @@
+import random
 import ./planned { checked_plan, load_spread }
+import ./report
+import ./rivals
 import ./samples { controlling, finishing, holding, order }
 
 // The example, rolled to 20 mm with 60% of finishing.
@@ -24,4 +27,76 @@ test "thin plate that cools enough between passes needs no wait, on either side"
   sample = finishing(order(220, 12, 0.1), :runout, 880.0, 1050.0)
   schedule = checked_plan(controlling(holding(sample, 900, each(job.Side.all)), 1030.0, 1025.0, 25))
   expect schedule.passes.size == 9 and schedule.wait == Wait { after: 8, seconds: 0 }
+}
+
+test "when the longest wait isn't enough, roughing is shifted, and then gets more passes" {
+  (max_s, count) = each((190, 11), (150, 15))
+  schedule = checked_plan(tough_plate(max_s))
+  expect schedule.passes.size == count and schedule.wait.seconds >= max_s - 1
+}
+
+test "roughing stops short of the reduction's thickness if it would get too cold" {
+  sample = finishing(order(220, 12, 0.1), :runout, 800.0, 1000.0)
+  schedule = checked_plan(controlling(holding(sample, 900), 1120.0, 1000.0, 10))
+  expect schedule.passes[schedule.wait.after].entry_mm > 20
+}
+
+test "finishing takes more than its reduction if that's what warms it into the window" {
+  sample = controlling(
+    holding(finishing(order(220, 60, 0.1), :runout, 903.0, 950.0), 900),
+    1000.0,
+    900.0,
+    2,
+  )
+  schedule = checked_plan(sample)
+  expect schedule.wait.after == 6 and schedule.passes[6].entry_mm > 65
+}
+
+fn refusal_of(given: Job) -> Text {
+  _ = plan(given) catch refusal {
+    return report.refusal_text(given, refusal).trim_prefix("no schedule found: ")
+  }
+
+  "planned"
+}
+
+fn coarse(
+  max_s: Int,
+  side: job.Side?,
+  rough_min_c: F64,
+  resume_max_c: F64,
+  finish_min_c: F64,
+) -> Text {
+  sample = samples.three_passes(finish_min_c, 1000.0)
+  refusal_of(controlling(holding(sample, max_s, side), rough_min_c, resume_max_c, 30))
+}
+
+test coarse {
+  900, none, 1000.0, 920.0, 800.0     => "planned"
+  900, none, 1000.0, 750.0, 700.0     => "the strength table stops at 750 °C, and needs a colder row for the resume_max_c of 750 °C"
+  900, :furnace, 1145.0, 920.0, 800.0 => "at 80 mm and 1143.1 °C, the next roughing pass is colder than the rough_min_c of 1145 °C"
+  900, none, 1000.0, 920.0, 960.0     => "the nearest, in 3 passes, finishes at 930.1 °C, below the window of 960 to 1000 °C"
+}
+
+test "a wait that's too short is named, though more roughing passes cool the plate" {
+  set_time_limit(240s)
+  expect refusal_of(tough_plate(50)).contains("max_s")
+
+  // Here they cool it too much, or are too cold themselves.
+  thin = holding(finishing(order(220, 12, 0.5), :runout, 880.0, 910.0), 30, :furnace)
+  expect refusal_of(controlling(thin, 1000.0, 950.0, 50)).contains("max_s")
+  thick = holding(finishing(order(220, 60, 0.5), :furnace, 830.0, 890.0), 30)
+  expect refusal_of(controlling(thick, 1050.0, 1000.0, 70)).contains("max_s")
+}
+
+// The search doesn't promise this for every job, so the jobs are a fixed sample.
+test "on any mill and steel, it needs no more passes than a drawn schedule in two stages" {
+  set_time_limit(480s)
+  var rng = random.new(7), compared = 0
+  while compared < 20 {
+    base = samples.random_job(edit rng)
+    known = rivals.controlled(base, 30.0, edit rng) else continue
+    expect checked_plan(known.given).passes.size <= known.passes
+    compared += 1
+  }
 }

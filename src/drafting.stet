@@ -27,7 +27,7 @@ pub fn most_passes(job: Job) -> Int {
 }
 
 // Gauge steps are numbered up from a thickness of zero.
-fn step_at(job: Job, thickness_mm: Millimeters) -> Int {
+pub fn step_at(job: Job, thickness_mm: Millimeters) -> Int {
   thickness_mm.units / job.mill.gauge_step_mm.units
 }
 

@@ -1,5 +1,6 @@
 // The wait that a job's `hold` allows: where it goes, and how long it has to be.
 
+import ./bisect { least }
 import ./heat
 import ./job { Job, side_after }
 import ./pass { Pass }
@@ -30,18 +31,21 @@ pub fn latest_place(job: Job, count: Int) -> Int {
 pub fn shortest_s(job: Job, passes: [Pass], after: Int) -> Int {
   require 0 <= after < passes.size
 
-  var too_short = 0, enough = longest_s(job, after)
-  if enough == 0 or not stays_too_hot(job, passes, Wait { after }) { return 0 }
-  while enough - too_short > 1 {
-    seconds = (too_short + enough) / 2
-    if stays_too_hot(job, passes, Wait { after, seconds }) {
-      too_short = seconds
-    } else {
-      enough = seconds
-    }
-  }
+  least(0, longest_s(job, after), seconds => not stays_too_hot(job, passes, Wait {
+    after,
+    seconds,
+  }))
+}
 
-  enough
+// In controlled rolling, the wait after which the first finishing pass is cool enough, or else the
+// longest that's allowed. The later ones, or the window, may need more.
+pub fn resuming_s(job: Job, roughing: [Pass]) -> Int {
+  (some(stages), some(last)) = (job.stages(), roughing.last()) else return 0
+  least(
+    0,
+    longest_s(job, roughing.size),
+    seconds => last.next_stock(job, seconds).temperature_c <= stages.resume_max_c,
+  )
 }
 
 // Rolls the passes after the wait again. If one doesn't settle, waiting longer won't help it.

@@ -5,6 +5,9 @@
 import json { Json }
 import ./strength { Celsius }
 
+// The most that a job may give as `max_s`.
+pub const longest_wait_s = 3600
+
 // Thicknesses are exact, to the micron, so that gauge steps add up with no rounding.
 pub type Millimeters = Decimal(3)
 pub type Thickness = Millimeters where 0.001 <= it <= 2000, "must be 0.001 to 2000"
@@ -18,7 +21,7 @@ type Modulus = F64 where 10.0 <= it <= 1000.0, "must be 10 to 1000"
 type Transfer = F64 where 0.0 <= it <= 1000.0, "must be 0 to 1000"
 type Density = F64 where 1000.0 <= it <= 25_000.0, "must be 1000 to 25000"
 type SpecificHeat = F64 where 100.0 <= it <= 5000.0, "must be 100 to 5000"
-type LongestWait = Int where 1 <= it <= 3600, "must be 1 to 3600"
+type LongestWait = Int where 1 <= it <= longest_wait_s, "must be 1 to 3600"
 type Percent = Int where 1 <= it <= 99, "must be 1 to 99"
 
 // The slab starts on the furnace side, and each pass carries it across.

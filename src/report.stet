@@ -107,13 +107,15 @@ pub fn refusal_text(job: Job, refusal: Refusal) -> Text {
       percent = stages_of(job).min_reduction_percent
       "the slab is too thin for roughing and then the min_reduction_percent of {percent}"
     }
-    :below_table => {
-      coldest_c = job.steel.strength.coldest_c()
-      "the strength table stops at {coldest_c} °C, and needs a colder row for the window of {window(job)}"
-    }
+    :below_table => table_text(job, "the window of {window(job)}")
+    :resumes_below_table => table_text(job, "the resume_max_c of {stages_of(job).resume_max_c} °C")
   }
 
   "no schedule found: {reason}"
+}
+
+fn table_text(job: Job, colder: Str) -> Text {
+  "the strength table stops at {job.steel.strength.coldest_c()} °C, and needs a colder row for {colder}"
 }
 
 fn window_text(job: Job, nearest: Schedule) -> Text {

@@ -72,6 +72,23 @@ pub fn waiting(base: Job, window_c: F64, edit rng: Rng) -> Known? {
   Known { given: route.held(base, window_c, edit rng), passes: route.passes.size }
 }
 
+// The same for controlled rolling. The route keeps each of its temperatures by up to `window_c`.
+pub fn controlled(base: Job, window_c: F64, edit rng: Rng) -> Known? {
+  route = try drawn_with_wait(base, edit rng)
+  (roughing, finishing) = (route.passes[..route.wait.after], route.passes[route.wait.after..])
+  coldest = try roughing.min_by(rolled => rolled.entry_c)
+  hottest = try finishing.max_by(rolled => rolled.entry_c)
+  rough_min_c = coldest.entry_c - samples.between(edit rng, 0.0, window_c)
+  resume_max_c = hottest.entry_c + samples.between(edit rng, 0.0, window_c)
+  start = finishing[0].entry_mm.units
+  percent = 100 * (start - base.plate.thickness_mm.units) / start - [0, 5, 30][rng.below(3)]
+  if rough_min_c <= resume_max_c or percent < 1 { return none }
+
+  given =
+    samples.controlling(route.held(base, window_c, edit rng), rough_min_c, resume_max_c, percent)
+  Known { given, passes: route.passes.size }
+}
+
 fn drawn_with_wait(base: Job, edit rng: Rng) -> Route? {
   least_share = samples.between(edit rng, 0.3, 1.0)
   trial = try drawn(base, least_share, edit rng)

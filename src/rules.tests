@@ -92,7 +92,7 @@ fn expect_true_reason(given: Job, refusal: search.Refusal) {
         :colder_than_roughing | :hotter_than_finishing => panic("the job has no hold")
       }
     }
-    :too_thin => panic("the job has no hold")
+    :too_thin | :resumes_below_table => panic("the job has no hold")
     :below_table => { expect given.plate.finish_max_c <= 750.0 }
     :wrong_side => {
       expect given.slab.thickness_mm - given.plate.thickness_mm <= step_mm

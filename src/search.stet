@@ -7,9 +7,10 @@
 
 part controlled, waiting
 
+import ./bisect
 import ./drafting { Aim, Attempt, Block }
 import ./hold { Wait }
-import ./job { Controlled, Job, Plate, Thickness }
+import ./job { Controlled, Hold, Job, Plate, Thickness, longest_wait_s }
 import ./pass { Pass }
 import ./rules
 import ./sweep
@@ -44,15 +45,14 @@ pub fn Schedule.finish_c(self) -> F64 { finish_c(@passes) }
 
 fn finish_c(passes: [Pass]) -> F64 { passes[passes.size - 1].exit_c }
 
-fn exits_of(passes: [Pass]) -> List<Thickness> { passes.map(rolled => rolled.exit_mm) }
-
 // Why no schedule was found.
 pub type Refusal =
   | outside_window(Schedule)  // This is the one that came nearest.
   | blocked(Block)
-  | wrong_side   // There are too few gauge steps for a number of passes that ends on that side.
+  | wrong_side  // There are too few gauge steps for a number of passes that ends on that side.
   | below_table  // The window is colder than the steel may be rolled.
-  | too_thin     // The slab leaves no room for roughing before the reduction.
+  | resumes_below_table  // So is finishing.
+  | too_thin  // The slab leaves no room for roughing before the reduction.
 
 // How an attempt compares with the order. Steel that's blocked counts as too cold, since it can
 // only help to get there warmer.
@@ -75,6 +75,8 @@ pub fn plan(job: Job) -> Schedule {
   if job.plate.finish_max_c <= job.steel.strength.coldest_c() { fail Refusal.below_table }
   if job.hold is none { return plan_without_hold(job) }
   if job.stages() is some(stages) {
+    if stages.resume_max_c <= job.steel.strength.coldest_c() { fail Refusal.resumes_below_table }
+
     nearest = nearest_in_stages(job, stages)
     if nearest is :too_thick and is_too_thin(job, stages) { fail Refusal.too_thin }
     return accepted(job, nearest)
@@ -116,10 +118,6 @@ fn accepted(job: Job, nearest: Attempt) -> Schedule {
     :too_thick => fail Refusal.wrong_side
     :blocked(block) => fail Refusal.blocked(block)
     :rolled(passes, wait) => {
-      if hold.too_hot_to_finish(job, passes, wait.after) is some(hottest) {
-        fail Refusal.blocked(Block { stock: hottest.entry(), obstacle: :hotter_than_finishing })
-      }
-
       schedule = Schedule { passes, wait }
       if judge(job, nearest) != :inside { fail Refusal.outside_window(schedule) }
       schedule
@@ -212,8 +210,7 @@ fn is_too_few(job: Job, count: Int) -> Bool {
   if job.stages() is not none { return drafting.roll(job, count, _ => Aim {}) is :too_thick }
 
   after = hold.latest_place(job, count)
-  heaviest_first = retimed(job, drafting.roll(job, count, _ => Aim {}, Wait { after }))
-  match judge(job, heaviest_first) {
+  match judge(job, heaviest_with_wait(job, count, after)) {
     :too_thick => true
     :too_hot => judge(job, balance_with_wait(job, count, 0.0, after)) == :too_hot
     :inside | :too_cold => false
@@ -225,14 +222,8 @@ fn is_too_few(job: Job, count: Int) -> Bool {
 //
 // `tilt` is how much less of the limits each pass may use than the one before. At 1, the first
 // passes are as heavy as they can be and the rest are one gauge step each. At -1 it's the reverse.
-// The passes whose thicknesses are `fixed` come first, and aren't part of the spread.
-fn balance(
-  job: Job,
-  count: Int,
-  tilt: F64,
-  wait: Wait = Wait {},
-  fixed: [Thickness] = [],
-) -> Attempt {
+// The first passes keep the thicknesses of any that are `fixed`, and aren't part of the spread.
+fn balance(job: Job, count: Int, tilt: F64, wait: Wait = Wait {}, fixed: [Pass] = []) -> Attempt {
   require 1 <= count <= drafting.most_passes(job)
 
   claim if rules.ends_on_side(job, count) { is_sound(job, result) }
@@ -263,8 +254,8 @@ fn balance(
   best
 }
 
-fn aim(fixed: [Thickness], index: Int, share: F64) -> Aim {
-  if fixed.get(index) is some(exit_mm) { Aim { exit_mm } } else { Aim { share } }
+fn aim(fixed: [Pass], index: Int, share: F64) -> Aim {
+  if fixed.get(index) is some(done) { Aim { exit_mm: done.exit_mm } } else { Aim { share } }
 }
 
 // The tilt that does most to correct an even load that's too hot or too cold.

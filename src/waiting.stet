@@ -27,8 +27,7 @@ fn nearest_with_wait(job: Job) -> Attempt {
   nearest
 }
 
-// Shifts the load if an even one misses the window. With a wait, either tilt may help a plate
-// that's too cold: a lighter last pass heats it less, and so needn't enter as cold.
+// Shifts the load if an even one misses the window.
 fn shifted(job: Job, count: Int, even: Attempt, attempt_at: fn(F64) -> Attempt) -> Attempt {
   require 1 <= count <= drafting.most_passes(job)
   proved require rules.ends_on_side(job, count) and is_sound(job, even)
@@ -36,21 +35,21 @@ fn shifted(job: Job, count: Int, even: Attempt, attempt_at: fn(F64) -> Attempt) 
   claim is_sound(job, result)
 
   // One second can take thin plate across a narrow window, and single steps mend that best.
-  verdict = judge(job, even)
-  var nearest = if verdict == :too_cold { nudge_if_near(job, count, even) } else { even }
-  for full_tilt in [steepest_tilt(verdict), -steepest_tilt(verdict)] {
+  is_cold = judge(job, even) == :too_cold
+  var nearest = if is_cold { nudge_if_near(job, count, even) } else { even }
+
+  // Lighter last passes heat the plate less, so it needn't wait until it's as cold and hard. That
+  // can help whatever is wrong.
+  full_tilts: List<F64> = if is_cold { [-1.0, 1.0] } else { [1.0] }
+  for full_tilt in full_tilts {
     if judge(job, nearest) == :inside { break }
 
     steepest = attempt_at(full_tilt)
-    nearest = nearer(
-      job,
-      nearest,
-      if judge(job, steepest) == verdict {
-        steepest
-      } else {
-        least_tilt(job, even, steepest, full_tilt, attempt_at)
-      },
-    )
+    verdict = judge(job, steepest)
+    nearest = nearer(job, nearest, steepest)
+    if verdict != :too_thick and verdict != judge(job, even) {
+      nearest = nearer(job, nearest, least_tilt(job, even, steepest, full_tilt, attempt_at))
+    }
   }
 
   nudge_if_near(job, count, nearest)
@@ -65,24 +64,49 @@ fn nudge_if_near(job: Job, count: Int, start: Attempt) -> Attempt {
   if miss_c(job, start) <= max_nudged_c { nudge(job, count, start) } else { start }
 }
 
-// Looks for the wait that's needed by the passes that were balanced for it.
 fn balance_with_wait(
   job: Job,
   count: Int,
   tilt: F64,
   after: Int,
-  roughing: [Thickness] = [],
+  roughing: [Pass] = [],
 ) -> Attempt {
   require 0 <= after < count <= drafting.most_passes(job)
 
   claim if rules.ends_on_side(job, count) { is_sound(job, result) }
 
-  var nearest = Attempt.too_thick
-  var too_short = -1, too_long = hold.longest_s(job, after) + 1, seconds = 0
+  settle_wait(job, after, roughing, wait => balance(job, count, tilt, wait, roughing))
+}
+
+// Each pass is as heavy as it can be, which leaves the plate thinnest and coldest.
+fn heaviest_with_wait(job: Job, count: Int, after: Int, roughing: [Pass] = []) -> Attempt {
+  require 0 <= after < count <= drafting.most_passes(job)
+
+  claim if rules.ends_on_side(job, count) { is_sound(job, result) }
+
+  settle_wait(
+    job,
+    after,
+    roughing,
+    wait => drafting.roll(job, count, index => aim(roughing, index, 1.0), wait),
+  )
+}
+
+// Looks for the wait that's needed by the passes that were planned for it. If the steel can't be
+// rolled once it's cool enough, this gives what stopped it after the shortest such wait.
+fn settle_wait(
+  job: Job,
+  after: Int,
+  roughing: [Pass],
+  attempt_with: fn(Wait) -> Attempt,
+) -> Attempt {
+  var nearest = Attempt.too_thick, stopped = Attempt.too_thick
+  var seconds = hold.resuming_s(job, roughing)
+  var too_short = seconds - 1, too_long = hold.longest_s(job, after) + 1
   while too_long - too_short > 1 {
-    attempt = balance(job, count, tilt, Wait { after, seconds }, roughing)
+    attempt = attempt_with(Wait { after, seconds })
     :rolled(passes, _) = attempt else {
-      if seconds == 0 { return attempt }
+      stopped = attempt
       too_long = seconds
       seconds = (too_short + too_long) / 2
       continue
@@ -95,7 +119,7 @@ fn balance_with_wait(
     seconds = if too_short < needed < too_long { needed } else { (too_short + too_long) / 2 }
   }
 
-  nearest
+  if nearest is :rolled(..) { nearest } else { stopped }
 }
 
 // Gives an attempt the shortest wait for its thicknesses. The colder steel may keep a pass from
@@ -107,7 +131,7 @@ fn retimed(job: Job, start: Attempt) -> Attempt {
   while copy attempt is :rolled(passes, wait) {
     needed = Wait { ..wait, seconds: hold.shortest_s(job, passes, wait.after) }
     if needed == wait { break }
-    attempt = roll_to(job, exits_of(passes), needed)
+    attempt = roll_to(job, passes.map(rolled => rolled.exit_mm), needed)
   }
 
   attempt
