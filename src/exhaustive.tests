@@ -1,0 +1,112 @@
+// Tries every way to roll a small job with a hold: every sequence of gauge steps, and every place
+// for the wait. It shares the program's passes and limits, but none of its search.
+
+import random { Rng }
+import ./job { Job, Millimeters, Thickness }
+import ./limits
+import ./pass { Pass }
+import ./planned
+import ./samples
+import ./search
+
+// The fewest passes that suit the job, if any do.
+fn fewest_passes(given: Job) -> Int? {
+  var sequences: List<List<Thickness>> = [[given.plate.thickness_mm]]
+  var step_mm = given.plate.thickness_mm + given.mill.gauge_step_mm
+  while step_mm < given.slab.thickness_mm {
+    sequences.append(sequences.map(exits => [Thickness(step_mm)] + exits))
+    step_mm += given.mill.gauge_step_mm
+  }
+
+  sequences
+    .filter(exits => job.side_after(exits.size) == given.plate.side)
+    .sorted_by(exits => exits.size)
+    .first_where(
+      exits => List
+        .filled_by(exits.size, after => after)
+        .any(after => can_suit(given, exits, after))
+    )?.size
+}
+
+// Tries the shortest wait after `after` passes that doesn't leave the plate too hot.
+fn can_suit(given: Job, exits: [Thickness], after: Int) -> Bool {
+  hold = given.hold else panic("the job should have a hold")
+  may_wait = after > 0 and (hold.side is none or hold.side == job.side_after(after))
+  waits = List.filled_by(if may_wait { hold.max_s + 1 } else { 1 }, seconds => seconds)
+  shortest = waits.partition_point(seconds => {
+    rolled(given, exits, after, seconds) is some(passes) and is_too_hot(given, passes, after)
+  })
+
+  if shortest == waits.size { return false }
+  passes = rolled(given, exits, after, shortest) else return false
+  if passes[passes.size - 1].exit_c < given.plate.finish_min_c { return false }
+
+  stages = hold.controlled else return true
+  after > 0
+    and passes[..after].all(done => done.entry_c >= stages.rough_min_c)
+    and given.plate.thickness_mm * 100 <= exits[after - 1] * (100 - stages.min_reduction_percent)
+}
+
+fn is_too_hot(given: Job, passes: [Pass], after: Int) -> Bool {
+  if passes[passes.size - 1].exit_c > given.plate.finish_max_c { return true }
+  given.stages() is some(stages) and passes[after..].any(done => done.entry_c > stages.resume_max_c)
+}
+
+fn rolled(given: Job, exits: [Thickness], after: Int, seconds: Int) -> List<Pass>? {
+  var passes = List<Pass>(), stock = pass.slab_stock(given)
+  for exit_mm in exits {
+    next = try limits.allowed_pass(given, stock, exit_mm)
+    passes.push(next)
+    stock = next.next_stock(given, if passes.size == after { seconds } else { 0 })
+  }
+
+  passes
+}
+
+// A job of up to eight gauge steps, which may or may not be possible.
+fn small_job(is_controlled: Bool, edit rng: Rng) -> Job {
+  step = [1000, 2000, 5000, 10_000][rng.below(4)]
+  plate = step * rng.between(4, 12)
+  slab = plate + step * rng.between(2, 8)
+  var given =
+    samples.order(Millimeters.units(slab), Millimeters.units(plate), Millimeters.units(step))
+  given.mill.max_force_kn = samples.between(edit rng, 25_000.0, 60_000.0)
+  low_c = samples.between(edit rng, 780.0, 1000.0)
+  given = samples.finishing(
+    given,
+    job.Side.all[rng.below(2)],
+    low_c,
+    low_c + samples.between(edit rng, 5.0, 60.0),
+  )
+
+  // Steel cools by about 50 °C if it waits a second for each millimeter.
+  max_s = 1 + rng.below(10 * plate / 1000)
+  given = samples.holding(
+    given,
+    max_s,
+    [none, none, some(job.Side.furnace), some(job.Side.runout)][rng.below(4)],
+  )
+  if not is_controlled { return given }
+
+  resume_max_c = low_c + samples.between(edit rng, 0.0, 100.0)
+  rough_min_c = samples.between(edit rng, resume_max_c + 1.0, 1150.0)
+  samples.controlling(given, rough_min_c, resume_max_c, rng.between(1, 40))
+}
+
+// The search doesn't promise this for every job, so the jobs are a fixed sample.
+test "on small jobs with a hold, it finds as few passes as trying everything does" {
+  set_time_limit(480s)
+  is_controlled = each(false, true)
+  var rng = random.new(8), possible = 0
+  for _ in 0..150 {
+    given = small_job(is_controlled, edit rng)
+    if fewest_passes(given) is some(fewest) {
+      expect planned.checked_plan(given).passes.size == fewest
+      possible += 1
+    } else {
+      expect search.plan(given) fails _
+    }
+  }
+
+  expect 30 <= possible <= 120
+}
