@@ -41,7 +41,11 @@ fn closest_in_stages(job: Job, stages: Controlled) -> Closest {
 
   var closest = Closest {}, misses = 0, roughings = Roughings {}
   for count in first_count(job)..=drafting.most_passes(job) by 2 {
+    invariant is_sound(job, closest.attempt)
+
     for block in roughings.extend_below(job, stages, count) {
+      invariant is_sound(job, closest.attempt)
+
       closest.consider(job, :blocked(block))
     }
 
@@ -50,6 +54,8 @@ fn closest_in_stages(job: Job, stages: Controlled) -> Closest {
     // If the heaviest passes leave the plate too thick or too hot, so do any others.
     var splits = List<Split>()
     for coldest in reverse roughings.usable {
+      invariant is_sound(job, closest.attempt) and every split in splits { split.count == count }
+
       if splits.size == max_splits { break }
 
       heaviest = heaviest_with_wait(job, count, coldest.size, coldest)
@@ -80,6 +86,7 @@ fn Closest.consider(edit self, job: Job, attempt: Attempt) {
     :rolled(passes, wait) if hold.too_hot_to_finish(job, passes, wait.after) is some(hottest) => {
       @too_hot = Block { stock: hottest.entry(), obstacle: :hotter_than_finishing }
     }
+    :rolled(passes, wait) if not hold.keeps_roughing(job, passes, wait.after) => {}
     else => @attempt = nearer(job, @attempt, attempt)
   }
 }
@@ -167,8 +174,14 @@ fn Split.after(self) -> Int { @coldest.size }
 
 // An even load with any of the splits is better than a shifted one, and then the first is best.
 fn nearest_split(job: Job, splits: [Split]) -> Attempt {
+  proved require every split in splits { rules.ends_on_side(job, split.count) }
+
+  claim is_sound(job, result)
+
   var evens = List<Attempt>()
-  for split in splits {
+  for at, split in splits {
+    invariant evens.size == at and every earlier in evens { is_sound(job, earlier) }
+
     even = split.evened(job)
     if judge(job, even) == :inside { return even }
     evens.push(even)
@@ -185,10 +198,12 @@ fn nearest_split(job: Job, splits: [Split]) -> Attempt {
 
 // If either stage gets too cold, finishing starts from thicker plate, which cools less.
 fn Split.evened(self, job: Job) -> Attempt {
+  claim if rules.ends_on_side(job, @count) { is_sound(job, result) }
+
   var nearest = Attempt.too_thick
   _ = bisect.least(@lowest_step(job), thickest_step(job, @after()) + 1, step => {
     :rolled(roughing, _) = roughed(job, @stages, @after(), step, 0.0) else return false
-    attempt = @finished(job, roughing, 0.0)
+    attempt = tilted(job, @count, :finishing(roughing), 0.0)
     nearest = nearer(job, nearest, attempt)
     judge(job, attempt) != :too_cold
   })
@@ -198,30 +213,19 @@ fn Split.evened(self, job: Job) -> Attempt {
 
 // Shifts the load in roughing, unless the plate is already cool enough, and then in finishing.
 fn Split.shifted(self, job: Job, even: Attempt) -> Attempt {
+  proved require rules.ends_on_side(job, @count) and is_sound(job, even)
+
+  claim is_sound(job, result)
+
   var nearest = copy even
   if not (even is :rolled(..) and judge(job, even) == :too_cold) {
-    tilted = shifted(job, @count, @staged(job, 0.0), tilt => @staged(job, tilt))
-    nearest = nearer(job, nearest, tilted)
+    scope = Scope.roughing(@stages, @after(), @lowest_step(job))
+    nearest = nearer(job, nearest, shifted(job, @count, scope))
     if judge(job, nearest) == :inside { return nearest }
   }
 
   roughing = if nearest is :rolled(passes, _) { passes[..@after()] } else { @coldest[..] }
-  tilted =
-    shifted(job, @count, @finished(job, roughing, 0.0), tilt => @finished(job, roughing, tilt))
-  nearer(job, nearest, tilted)
-}
-
-// Roughs the slab as thin as it can go with a tilt, and finishes it with an even load.
-fn Split.staged(self, job: Job, tilt: F64) -> Attempt {
-  match roughed(job, @stages, @after(), @lowest_step(job), tilt) {
-    :too_thick => :too_thick
-    :blocked(block) => :blocked(block)
-    :rolled(roughing, _) => @finished(job, roughing, 0.0)
-  }
-}
-
-fn Split.finished(self, job: Job, roughing: [Pass], tilt: F64) -> Attempt {
-  balance_with_wait(job, @count, tilt, @after(), roughing)
+  nearer(job, nearest, shifted(job, @count, :finishing(roughing)))
 }
 
 // The thinnest that roughing can go, and still leave a gauge step for each finishing pass.

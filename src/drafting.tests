@@ -56,8 +56,11 @@ test "the steel is blocked when it's too cold, or when one step is too much" {
 test "a wait is added to the time after one pass, and the others cool as usual" {
   (sample, seconds) =
     each((order(60, 40, 5), 100), (order(20, 8, 2), 9), (order(600, 596, 1), 3600))
-  :rolled(passes, _) =
-    roll(sample, 4, _ => Aim {}, Wait { after: 2, seconds }) else panic("that can be rolled")
+  :rolled(passes, _) = roll(samples.holding(sample, seconds), 4, _ => Aim {}, Wait {
+    after: 2,
+    seconds,
+  }) else panic("that can be rolled")
+
   for at, wait_s in [0, seconds, 0] {
     expected_c = plain.cooled(sample, F64(passes[at].exit_mm), passes[at].exit_c, wait_s)
     expect passes[at + 1].entry_c.is_near(expected_c, 0.05)

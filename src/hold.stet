@@ -31,10 +31,9 @@ pub fn latest_place(job: Job, count: Int) -> Int {
 pub fn shortest_s(job: Job, passes: [Pass], after: Int) -> Int {
   require 0 <= after < passes.size
 
-  least(0, longest_s(job, after), seconds => not stays_too_hot(job, passes, Wait {
-    after,
-    seconds,
-  }))
+  least(0, longest_s(job, after), seconds => {
+    not stays_too_hot(job, passes, Wait { after, seconds })
+  })
 }
 
 // In controlled rolling, the wait after which the first finishing pass is cool enough, or else the

@@ -141,10 +141,44 @@ pub spec fn is_allowed(job: Job, pass: Pass) -> Bool {
     and stays_in_table(job, pass)
 }
 
-// All the rules but the side and the window, which depend on the search.
+// There's one wait at most. It's between two passes, on the side and for the time that's allowed.
+pub spec fn waits_as_allowed(job: Job, count: Int, wait: Wait) -> Bool {
+  if wait.seconds == 0 { return true }
+  job.hold is some(hold)
+    and 1 <= wait.seconds <= hold.max_s
+    and 1 <= wait.after < count
+    and (hold.side is none or (hold.side == :runout) == (wait.after % 2 == 1))
+}
+
+// Roughing is the first `after` passes, and finishing is the rest.
+pub spec fn keeps_stages(job: Job, passes: [Pass], after: Int) -> Bool {
+  stages = job.hold?.controlled else return true
+  1 <= after < passes.size
+    and (every i in 0..after { passes[i].entry_c >= stages.rough_min_c })
+    and (every i in after..passes.size { passes[i].entry_c <= stages.resume_max_c })
+    and 100 * job.plate.thickness_mm.units
+      <= (100 - stages.min_reduction_percent) * passes[after].entry_mm.units
+}
+
+// The harm that the stages are there to prevent, wherever the search says that they meet: steel
+// that's rolled between the two temperatures, or too little of it rolled below them.
+pub spec fn has_fine_grain(job: Job, passes: [Pass]) -> Bool {
+  stages = job.hold?.controlled else return true
+  (every pass in passes {
+    not (stages.resume_max_c < pass.entry_c < stages.rough_min_c)
+  })
+    and any first in 0..passes.size {
+      (every i in first..passes.size { passes[i].entry_c <= stages.resume_max_c })
+        and 100 * (passes[first].entry_mm.units - passes[passes.size - 1].exit_mm.units)
+          >= stages.min_reduction_percent * passes[first].entry_mm.units
+    }
+}
+
+// All the rules but the side, the window and the stages, which depend on the search.
 pub spec fn rolls_to_order(job: Job, passes: [Pass], wait: Wait) -> Bool {
   thins_from_slab(job, passes)
     and cools_from_slab(job, passes, wait)
+    and waits_as_allowed(job, passes.size, wait)
     and ends_as_ordered(job, passes)
     and every pass in passes { is_allowed(job, pass) }
 }
@@ -153,4 +187,6 @@ pub spec fn keeps_every_rule(job: Job, passes: [Pass], wait: Wait) -> Bool {
   rolls_to_order(job, passes, wait)
     and ends_on_side(job, passes.size)
     and finishes_in_window(job, passes)
+    and keeps_stages(job, passes, wait.after)
+    and has_fine_grain(job, passes)
 }

@@ -58,7 +58,8 @@ pub type Refusal =
 // only help to get there warmer.
 pub type Verdict = too_thick | too_hot | inside | too_cold
 
-// If the attempt reached the ordered thickness, it kept every rule but perhaps the window.
+// If the attempt reached the ordered thickness, it kept every rule but perhaps the window and
+// the stages.
 spec fn is_sound(job: Job, attempt: Attempt) -> Bool {
   if attempt is :rolled(passes, wait) {
     rules.rolls_to_order(job, passes, wait) and rules.ends_on_side(job, passes.size)
@@ -71,6 +72,8 @@ pub fn plan(job: Job) -> Schedule {
   claim if succeeds { rules.rolls_to_order(job, result.passes, result.wait) }
   claim if succeeds { rules.ends_on_side(job, result.passes.size) }
   claim if succeeds { rules.finishes_in_window(job, result.passes) }
+  claim if succeeds { rules.keeps_stages(job, result.passes, result.wait.after) }
+  claim if succeeds { rules.has_fine_grain(job, result.passes) }
 
   if job.plate.finish_max_c <= job.steel.strength.coldest_c() { fail Refusal.below_table }
   if job.hold is none { return plan_without_hold(job) }
@@ -90,6 +93,21 @@ pub fn plan(job: Job) -> Schedule {
   } else {
     Schedule { ..unheld, if_even: none }
   }
+}
+
+// Without controlled rolling, a hold never costs a pass or turns a schedule into a refusal.
+pub proof fn hold_costs_nothing(job: Job) {
+  require job.stages() is none
+
+  claim if planned_passes(Job { ..job, hold: none }) returns some(without)
+      and planned_passes(job) returns held {
+    held is some(count) and count <= without
+  }
+}
+
+fn planned_passes(job: Job) -> Int? {
+  schedule = plan(job) catch _ { return none }
+  schedule.passes.size
 }
 
 // The even load is rolled afresh, since how the search got to its passes doesn't say what it would
@@ -114,6 +132,10 @@ fn is_preferred(job: Job, held: Attempt, unheld: Schedule) -> Bool {
 
 // The schedule that a search ended with, or the reason that it isn't one.
 fn accepted(job: Job, nearest: Attempt) -> Schedule {
+  proved require is_sound(job, nearest)
+
+  claim if succeeds { rules.keeps_every_rule(job, result.passes, result.wait) }
+
   match nearest {
     :too_thick => fail Refusal.wrong_side
     :blocked(block) => fail Refusal.blocked(block)
@@ -143,9 +165,8 @@ fn nearest_attempt(job: Job) -> Attempt {
       // If the warmest way is too cold, more passes would only cool it further.
       if verdict == :too_cold { break }
     } else {
-      tilted =
-        least_tilt(job, even, steepest, steepest_tilt(verdict), tilt => balance(job, count, tilt))
-      nearest = nearer(job, nearest, nudge(job, count, tilted))
+      least = least_tilt(job, count, even, steepest, steepest_tilt(verdict))
+      nearest = nearer(job, nearest, nudge(job, count, least))
       straddles += 1
       if judge(job, nearest) == :inside or straddles == max_straddles { break }
     }
@@ -267,12 +288,14 @@ fn steepest_tilt(if_even: Verdict) -> F64 {
 // reaches or overshoots it.
 fn least_tilt(
   job: Job,
+  count: Int,
   even: Attempt,
   steepest: Attempt,
   full_tilt: F64,
-  attempt_at: fn(F64) -> Attempt,
+  scope: Scope = :whole(0),
 ) -> Attempt {
-  proved require is_sound(job, even) and is_sound(job, steepest)
+  require 1 <= count <= drafting.most_passes(job)
+  proved require rules.ends_on_side(job, count) and is_sound(job, even) and is_sound(job, steepest)
 
   claim is_sound(job, result)
 
@@ -280,7 +303,7 @@ fn least_tilt(
   var too_little = 0.0, enough = full_tilt
   for _ in 0..tilt_halvings {
     tilt = (too_little + enough) / 2.0
-    attempt = attempt_at(tilt)
+    attempt = tilted(job, count, scope, tilt)
     if judge(job, attempt) == judge(job, even) { too_little = tilt } else { enough = tilt }
 
     nearest = nearer(job, nearest, attempt)

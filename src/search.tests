@@ -87,8 +87,7 @@ test "a plate that can't be rolled at all is refused" {
 test "a window that the tilt jumps over is reached by moving single steps" {
   sample = finishing(order(220, 12, 0.5), :runout, 1000.0, 1002.0)
   even = balance(sample, 9, 0.0)
-  tilted = least_tilt(sample, even, balance(sample, 9, 1.0), 1.0, tilt => balance(sample, 9, tilt))
-  expect miss_c(sample, tilted) > 0.0
+  expect miss_c(sample, least_tilt(sample, 9, even, balance(sample, 9, 1.0), 1.0)) > 0.0
   schedule = plan(sample)
   expect schedule.passes.size == 9 and 1000.0 <= schedule.finish_c() <= 1002.0
 }

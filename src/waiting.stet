@@ -15,10 +15,7 @@ fn nearest_with_wait(job: Job) -> Attempt {
 
   var nearest = Attempt.too_thick, misses = 0
   for count in first_count(job)..=drafting.most_passes(job) by 2 {
-    after = hold.latest_place(job, count)
-    even = balance_with_wait(job, count, 0.0, after)
-    attempt = shifted(job, count, even, tilt => balance_with_wait(job, count, tilt, after))
-    nearest = nearer(job, nearest, attempt)
+    nearest = nearer(job, nearest, shifted(job, count, :whole(hold.latest_place(job, count))))
     if judge(job, nearest) == :inside { break }
     if not is_too_few(job, count) { misses += 1 }
     if misses == max_straddles { break }
@@ -27,12 +24,34 @@ fn nearest_with_wait(job: Job) -> Attempt {
   nearest
 }
 
-// Shifts the load if an even one misses the window.
-fn shifted(job: Job, count: Int, even: Attempt, attempt_at: fn(F64) -> Attempt) -> Attempt {
+// The passes over which the load is tilted. `after` is how many come before the wait.
+type Scope =
+  | whole(after: Int)
+  | roughing(stages: Controlled, after: Int, down_to_step: Int)  // Finishing has an even load.
+  | finishing(roughing: List<Pass>)
+
+fn tilted(job: Job, count: Int, scope: Scope, tilt: F64) -> Attempt {
+  claim if rules.ends_on_side(job, count) { is_sound(job, result) }
+
+  match scope {
+    :whole(after) => balance_with_wait(job, count, tilt, after)
+    :finishing(roughing) => balance_with_wait(job, count, tilt, roughing.size, roughing)
+    :roughing(stages, after, step) => match roughed(job, stages, after, step, tilt) {
+      :too_thick => :too_thick
+      :blocked(block) => :blocked(block)
+      :rolled(roughing, _) => balance_with_wait(job, count, 0.0, after, roughing)
+    }
+  }
+}
+
+// Tries an even load, and shifts it if that misses the window.
+fn shifted(job: Job, count: Int, scope: Scope) -> Attempt {
   require 1 <= count <= drafting.most_passes(job)
-  proved require rules.ends_on_side(job, count) and is_sound(job, even)
+  proved require rules.ends_on_side(job, count)
 
   claim is_sound(job, result)
+
+  even = tilted(job, count, scope, 0.0)
 
   // One second can take thin plate across a narrow window, and single steps mend that best.
   is_cold = judge(job, even) == :too_cold
@@ -44,11 +63,11 @@ fn shifted(job: Job, count: Int, even: Attempt, attempt_at: fn(F64) -> Attempt) 
   for full_tilt in full_tilts {
     if judge(job, nearest) == :inside { break }
 
-    steepest = attempt_at(full_tilt)
+    steepest = tilted(job, count, scope, full_tilt)
     verdict = judge(job, steepest)
     nearest = nearer(job, nearest, steepest)
     if verdict != :too_thick and verdict != judge(job, even) {
-      nearest = nearer(job, nearest, least_tilt(job, even, steepest, full_tilt, attempt_at))
+      nearest = nearer(job, nearest, least_tilt(job, count, even, steepest, full_tilt, scope))
     }
   }
 
