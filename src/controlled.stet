@@ -44,8 +44,6 @@ fn closest_in_stages(job: Job, stages: Controlled) -> Closest {
     invariant is_sound(job, closest.attempt)
 
     for block in roughings.extend_below(job, stages, count) {
-      invariant is_sound(job, closest.attempt)
-
       closest.consider(job, :blocked(block))
     }
 
@@ -54,8 +52,6 @@ fn closest_in_stages(job: Job, stages: Controlled) -> Closest {
     // If the heaviest passes leave the plate too thick or too hot, so do any others.
     var splits = List<Split>()
     for coldest in reverse roughings.usable {
-      invariant is_sound(job, closest.attempt) and every split in splits { split.count == count }
-
       if splits.size == max_splits { break }
 
       heaviest = heaviest_with_wait(job, count, coldest.size, coldest)
@@ -179,9 +175,7 @@ fn nearest_split(job: Job, splits: [Split]) -> Attempt {
   claim is_sound(job, result)
 
   var evens = List<Attempt>()
-  for at, split in splits {
-    invariant evens.size == at and every earlier in evens { is_sound(job, earlier) }
-
+  for split in splits {
     even = split.evened(job)
     if judge(job, even) == :inside { return even }
     evens.push(even)
