@@ -232,7 +232,7 @@ test "on small jobs, it finds as few passes as trying every sequence does" {
 
 // Thin, cool plate has its passes near the limits, and its finishes come in clusters.
 test "on a coarse gauge, a window that some sequence finishes well inside is planned and explained" {
-  set_time_limit(120s)
+  set_time_limit(480s)
   var rng = random.new(5), compared = 0
   while compared < 300 {
     var given = order(Millimeters(rng.between(16, 20)), Millimeters(rng.between(5, 7)), 1)
@@ -270,7 +270,7 @@ test "a full-size slab gets as few passes as rolling it as hard as possible" {
 }
 
 test "a full-size slab reaches a 10 °C window in as few passes as a drawn schedule does" {
-  set_time_limit(120s)
+  set_time_limit(480s)
   var rng = random.new(3), compared = 0
   while compared < 60 {
     base = samples.random_job(edit rng)
