@@ -38,6 +38,8 @@
 - The wait is the shortest that serves: with the printed thicknesses, one second less breaks a rule.
   So a plate that waits finishes just under `finish_max_c`, or has a pass enter just under
   `resume_max_c`.
+- In controlled rolling, finishing takes more than its reduction if roughing can't get that thin
+  while it's hot, or if the plate would otherwise finish too cold.
 - Controlled rolling with a `resume_max_c` that isn't above the strength table's coldest row is
   refused, with exit code 1.
 - A name that a job doesn't have is refused, and so is a number far outside any mill's range.

@@ -3,6 +3,7 @@
 Plans the passes that take a hot steel slab down to plate on a reversing mill. It solves each pass's
 roll pressure together with roll flattening, mill stretch and cooling, and searches for a short
 schedule that ends at the ordered thickness, on the requested side and inside the temperature window.
+The plate may wait once to cool, and may be rolled in two stages for a fine grain.
 
 ## Running it
 Build it with `stet build`, and give it a job, or `-` to read one from standard input.
@@ -50,8 +51,47 @@ ends in its unit, and thicknesses may have three decimal places.
 | `plate`, as it leaves the last pass | `thickness_mm`, `side` (`furnace` or `runout`), `finish_min_c`, `finish_max_c` | |
 | `mill` | `roll_diameter_mm`, `max_force_kn`, `max_torque_knm` (both rolls together), `stiffness_kn_per_mm`, `gauge_step_mm` | `friction` 0.3, `speed_m_per_s` 2.5, `reversal_s` 6, `roll_modulus_gpa` 200, `roll_temperature_c` 60, `roll_heat_transfer_kw_per_m2_k` 15 |
 | `steel` | `strength`: rising `strains`, and `rows` of rising `temperature_c`, each with an `mpa` for every strain | `density_kg_per_m3` 7600, `specific_heat_j_per_kg_k` 650, `emissivity` 0.8 |
+| `hold`, which may be left out | `max_s` (whole seconds, 1 to 3600) | `side` (either), `controlled` (none) |
+| `controlled`, inside `hold` | `rough_min_c`, `resume_max_c`, `min_reduction_percent` (a whole number, 1 to 99) | |
 
 Strength is the flow stress in simple compression against true strain, at your mill's strain rates.
+Gauge steps count from zero.
+
+**Leave room in the limits and the window.** They're applied to the plate's middle, with no margin.
+- **For the colder end.** It comes to the example's last pass about 40 °C colder than the middle,
+  and would take about 10% more force.
+- **For strain that builds up in finishing.** Each pass is taken to start from zero strain. Steel
+  that's too cold to recrystallize between passes is harder than that.
+
+### Waiting
+With a `hold`, the plate may wait once between two passes, for up to `max_s`, and only on `side` if
+that's given. The wait is added to the usual time between them. It goes as late as it can, and is the
+shortest that serves. The load is shifted, or passes are added, only if waiting isn't enough.
+
+### Controlled rolling
+With `controlled`, every roughing pass enters at or above `rough_min_c`, and every finishing pass at
+or below `resume_max_c`. Finishing takes at least `min_reduction_percent` off the thickness at which
+it starts. The plate can wait only between the stages, and each aims for an even load of its own.
+`rough_min_c` must be above `resume_max_c`, and no higher than the slab's temperature.
+
+This is the example, ordered at 20 mm and 800 to 860 °C:
+
+```
+"hold": {
+  "max_s": 900,
+  "controlled": {"rough_min_c": 1000, "resume_max_c": 900, "min_reduction_percent": 60}
+}
+```
+```
+220 mm to 20 mm in 9 passes, ending on the runout side.
+Finishes at 859.9 °C, inside the window of 800 to 860 °C.
+Waits 209 s after pass 5, at 50 mm on the runout side.
+Finishing starts with pass 6, and takes 60.0% off the thickness.
+Takes 294 s from the first pass to the last.
+```
+
+A refusal names `max_s` if the longest wait leaves the plate too hot, and `min_reduction_percent` if
+the slab is too thin to give it.
 
 ## The model
 - **Pressure:** von Karman's equation along the arc, with sliding or sticking friction, hardening
@@ -68,8 +108,16 @@ If it's still too cold, and the slab is within 1,000 gauge steps of the order, i
 warmest way to each step. If it has jumped over the window, with up to 30 passes, it sweeps the ways
 down a ladder of 100 thicknesses before it gives up.
 
+With a hold, it finds the wait and the thicknesses together. Without `controlled`, it also plans the
+job as if it had no hold, and takes that if it has fewer passes. In controlled rolling, it starts
+finishing as late and as thin as it can.
+
 An ordinary job takes under a second, and a sweep takes up to about five. A job of a hundred passes
 or more takes several seconds to plan, and a few times as long to refuse.
+
+With a hold, an ordinary job takes about a second, and a refusal up to about 20 s. Without
+`controlled`, it's never quicker than the same job with no hold. One that still takes a hundred
+passes can take half a minute to plan, and over a minute to refuse.
 
 ## What's proved, and what's tested
 ### Proved
@@ -77,7 +125,9 @@ For every job that's read, the command prints no table but that of a schedule wh
 - starts from the slab, gets thinner on every pass, and ends at exactly the ordered thickness
 - ends every pass on a whole gauge step
 - has a number of passes that leaves the plate on the requested side
-- starts at the slab's temperature, and each later pass at what the cooling formula gives
+- starts at the slab's temperature, and each later pass at what the cooling formula gives for
+  the usual time and any wait
+- waits at most once, between two passes, and only on the side and for the time that `hold` allows
 - keeps each pass's calculated force and torque within the mill's limits
 - takes no draft on which the rolls would skid, at the friction that's given
 - has gaps of at least zero, each of which is the pass's thickness less its force over the stiffness
@@ -85,10 +135,17 @@ For every job that's read, the command prints no table but that of a schedule wh
   positive
 - keeps each strain within the strength table, and has no pass enter or leave below its coldest row
 - has a calculated finish inside the window
+- in controlled rolling, has at least one pass in each stage and waits only between them, has every
+  roughing pass enter at or above `rough_min_c` and every finishing pass at or below
+  `resume_max_c`, and takes at least the reduction in finishing
 
-It prints no table when it exits with 1 or 2. The limits, the flattening and the window hold because
-they're checked on every run, and the proof shows that no schedule gets past those checks. The rules
-are in [src/rules.stet](src/rules.stet), with formulas of their own.
+Without `controlled`, a job that has a schedule still has one if a hold is added, with no more
+passes, so long as the search doesn't crash.
+
+It prints no table when it exits with 1 or 2. The limits, the flattening, the window, the wait's
+place and length, and the stages hold because they're checked on every run, and the proof shows that
+no schedule gets past those checks. The rules are in [src/rules.stet](src/rules.stet), with formulas
+of their own.
 
 The proofs stop at the schedule's numbers, before they're rounded and laid out. They don't say that
 the force, torque or temperatures are right, or that a schedule is ever found.
@@ -108,9 +165,15 @@ the force, torque or temperatures are right, or that a schedule is ever found.
   reductions would finish well inside its window, and the reason for a refusal is checked. On small
   jobs of thin plate near the limits, it plans every 10 °C window that some sequence finishes well
   inside, and the line above the table is checked against even passes.
+- **The wait.** That it's the shortest and the latest, that the load is even, the lines above the
+  table and the reason for a refusal are only tested. On 300 small jobs with a hold, the search
+  matches [trying everything](src/exhaustive.tests). On 40 full-size ones, it needs no more passes
+  than a drawn schedule that waits, and one second less of its wait breaks a rule.
 
 ### What the search can miss
 - Rarely, a window of about 5 °C or less for thin plate, near the coldest that it can be rolled. The
   job is then refused, though a schedule exists.
 - The fewest passes, when the window only reaches a few degrees past the coldest finish that they
   allow, or rarely on a coarse gauge. It then takes more passes than it needs, usually two.
+- Rarely, controlled rolling that only just works: when `max_s` has no second to spare, or the
+  window reaches only a few degrees above the strength table's coldest row. The job is then refused.

@@ -87,8 +87,8 @@ fn Closest.consider(edit self, job: Job, attempt: Attempt) {
   }
 }
 
-// The thinnest and coldest roughing, for each number of passes after which the
-// plate can cool enough to be finished.
+// The thinnest and coldest roughing, for each number of passes after which the plate can cool
+// enough to be finished.
 data Roughings { usable: List<List<Pass>> = [], tried: Int = 0, too_cold: Int = 0 }
 
 // Once roughing gets too cold on both sides of the mill, more passes leave it no thinner or cooler.

@@ -4,6 +4,8 @@
 // finishes too hot it tilts the load toward the first passes, and if too cold toward the last.
 // If that's still too cold, it tries the warmest way that the gauge steps allow. If some way
 // was too hot and none was inside the window, it sweeps a ladder of thicknesses before it gives up.
+//
+// A job with a hold is searched in waiting.stet, or in controlled.stet if it has two stages.
 
 part controlled, waiting
 
