@@ -1,11 +1,12 @@
 # Notes
 
 ## Open questions about the spec
-- **In controlled rolling, where should finishing start, if the passes leave a choice?** We take "as
-  late as `side` allows" to hold here too. Roughing gets as many of the passes as it can, and goes
-  as thin as the reduction allows. So one stage may be loaded much harder than the other.
-- **Does `side` bind the change of stage if there's no wait?** We say no. Thin plate that cools
-  enough in the usual time between passes may start finishing from either side.
+- **What if the wait, rounded up to the timer's steps, leaves the plate too cold or too hard?** We
+  keep it as late as `side` allows and plan the thicknesses afresh, for that wait or else for one
+  step less. If neither works, the plate waits earlier, where it's thicker and a step cools it less.
+  We take that to be better than more passes or a refusal.
+- **What if `max_s` isn't a whole number of steps?** We never round past it, so with steps of 30 s a
+  `max_s` of 200 allows 180 s. If it's less than one step, the job is read but the plate can't wait.
 
 ## Rules that must always hold
 1. The plate gets thinner on every pass, and ends at exactly the thickness that I ordered.
@@ -22,6 +23,8 @@
 9. The plate waits only where and for as long as I allow. The printed wait gives the printed
    temperatures, and every earlier rule holds with it.
 10. Without `controlled`, allowing a hold never costs a pass, or turns a schedule into a refusal.
+11. I can set every printed wait on my timer: it's a whole number of `step_s`.
+12. A job without `step_s`, or with a `step_s` of 1, gets the same answer as before there was a timer.
 
 ## Other rules
 - The strength table must cover the slab's temperature. Steel that rolling heats above the hottest
@@ -35,9 +38,12 @@
 - Limits and the window are applied before rounding for print.
 - The air is at 25 °C. Between passes, the plate cools for the reversal time plus the time that its
   length takes at the mill's speed, and for any wait.
-- The wait is the shortest that serves: with the printed thicknesses, one second less breaks a rule.
-  So a plate that waits finishes just under `finish_max_c`, or has a pass enter just under
-  `resume_max_c`.
+- The wait is the shortest that serves: with the printed thicknesses, one step less leaves the plate
+  too hot. So a plate that waits finishes within a step's cooling of `finish_max_c`, or has a pass
+  enter as near to `resume_max_c`.
+- In controlled rolling, finishing starts as late and as thin as it can, even if that loads one stage
+  harder than the other.
+- `side` binds only a wait, so with no wait the stages may meet on either side.
 - In controlled rolling, finishing takes more than its reduction if roughing can't get that thin
   while it's hot, or if the plate would otherwise finish too cold.
 - Controlled rolling with a `resume_max_c` that isn't above the strength table's coldest row is
