@@ -49,6 +49,7 @@ pub data Aim { exit_mm: Millimeters = 0, share: F64 = 1.0 }
 pub fn roll(job: Job, count: Int, aim_for: fn(Int) -> Aim, wait: Wait = Wait {}) -> Attempt {
   require 1 <= count <= most_passes(job)
   require 0 <= wait.after < count and 0 <= wait.seconds <= hold.longest_s(job, wait.after)
+  require wait.seconds % job.step_s() == 0
 
   claim if result is :rolled(passes, waited) {
     passes.size == count and waited == wait and rules.rolls_to_order(job, passes, wait)

@@ -14,10 +14,26 @@ pub fn Wait.seconds_after(self, passes: Int) -> Int {
   if passes == @after { @seconds } else { 0 }
 }
 
+// Whether the plate is where it may wait once it has had `after` passes.
+pub fn is_place(job: Job, after: Int) -> Bool {
+  job.hold is some(hold) and after >= 1 and (hold.side is none or hold.side == side_after(after))
+}
+
+// The longest wait that the timer can be set to without going over `max_s`.
+pub fn longest_setting_s(job: Job) -> Int {
+  hold = job.hold else return 0
+  hold.max_s - hold.max_s % hold.step_s
+}
+
 // The longest that the plate may wait once it has had `after` passes.
 pub fn longest_s(job: Job, after: Int) -> Int {
-  hold = job.hold else return 0
-  if after >= 1 and (hold.side is none or hold.side == side_after(after)) { hold.max_s } else { 0 }
+  if is_place(job, after) { longest_setting_s(job) } else { 0 }
+}
+
+// The timer's shortest setting that's enough, or else the longest that's allowed.
+fn least_setting_s(job: Job, after: Int, is_enough: fn(Int) -> Bool) -> Int {
+  step_s = job.step_s()
+  step_s * least(0, longest_s(job, after) / step_s, steps => is_enough(steps * step_s))
 }
 
 // How many of `count` passes come before the last place where the plate may wait.
@@ -31,18 +47,16 @@ pub fn latest_place(job: Job, count: Int) -> Int {
 pub fn shortest_s(job: Job, passes: [Pass], after: Int) -> Int {
   require 0 <= after < passes.size
 
-  least(0, longest_s(job, after), seconds => {
-    not stays_too_hot(job, passes, Wait { after, seconds })
-  })
+  least_setting_s(job, after, seconds => not stays_too_hot(job, passes, Wait { after, seconds }))
 }
 
 // In controlled rolling, the wait after which the first finishing pass is cool enough, or else the
 // longest that's allowed. The later ones, or the window, may need more.
 pub fn resuming_s(job: Job, roughing: [Pass]) -> Int {
   (some(stages), some(last)) = (job.stages(), roughing.last()) else return 0
-  least(
-    0,
-    longest_s(job, roughing.size),
+  least_setting_s(
+    job,
+    roughing.size,
     seconds => last.next_stock(job, seconds).temperature_c <= stages.resume_max_c,
   )
 }

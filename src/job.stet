@@ -22,6 +22,7 @@ type Transfer = F64 where 0.0 <= it <= 1000.0, "must be 0 to 1000"
 type Density = F64 where 1000.0 <= it <= 25_000.0, "must be 1000 to 25000"
 type SpecificHeat = F64 where 100.0 <= it <= 5000.0, "must be 100 to 5000"
 type LongestWait = Int where 1 <= it <= longest_wait_s, "must be 1 to 3600"
+pub type TimerStep = Int where 1 <= it <= 60, "must be 1 to 60"
 type Percent = Int where 1 <= it <= 99, "must be 1 to 99"
 
 // The slab starts on the furnace side, and each pass carries it across.
@@ -71,8 +72,14 @@ pub data Mill {
 pub data Controlled { rough_min_c: Celsius, resume_max_c: Celsius, min_reduction_percent: Percent }
   where rough_min_c > resume_max_c, "needs rough_min_c to be above resume_max_c"
 
-// The plate may wait once between two passes, on `side` if that's given.
-pub data Hold { max_s: LongestWait, side: Side? = none, controlled: Controlled? = none }
+// The plate may wait once between two passes, on `side` if that's given. The wait is set on a timer
+// that counts in steps of `step_s`.
+pub data Hold {
+  max_s: LongestWait,
+  step_s: TimerStep = 1,
+  side: Side? = none,
+  controlled: Controlled? = none,
+}
 
 pub data Job { slab: Slab, plate: Plate, steel: Steel, mill: Mill, hold: Hold? = none }
   where plate.thickness_mm < slab.thickness_mm, "the plate must be thinner than the slab",
@@ -84,6 +91,7 @@ pub data Job { slab: Slab, plate: Plate, steel: Steel, mill: Mill, hold: Hold? =
     "rough_min_c must be no higher than the slab's temperature"
 
 pub fn Job.stages(self) -> Controlled? { @hold?.controlled }
+pub fn Job.step_s(self) -> TimerStep { @hold?.step_s else 1 }
 
 // A null is refused, as it is for every other setting.
 pub Job is Json { null_is_none = false }

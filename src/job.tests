@@ -54,6 +54,12 @@ test problem_with_hold {
   `{"max_s": 60, "side": "left"}`      => `"hold.side": must be furnace or runout`
   `{"max_s": 60, "side": null}`        => `"hold.side": is null`
   `{"max_s": 60, "sid": "runout"}`     => `"hold": line 4: sid isn't allowed here. Did you mean side?`
+  `{"max_s": 60, "step_s": 1}`         => "accepted"
+  `{"max_s": 1, "step_s": 60}`         => "accepted"
+  `{"max_s": 60, "step_s": 0}`         => `"hold.step_s": must be 1 to 60`
+  `{"max_s": 900, "step_s": 61}`       => `"hold.step_s": must be 1 to 60`
+  `{"max_s": 60, "step_s": 2.5}`       => `"hold.step_s": must be a whole number`
+  `{"max_s": 60, "step_s": null}`      => `"hold.step_s": is null`
   `null`                               => `"hold": is null`
 }
 

@@ -5,7 +5,7 @@ import server/scenarios { CommandResult, run_command }
 import ./printed
 import ./rivals
 import ./samples {
-  controlling, finishing, holding, order, plate_json, plate_json_with, three_passes,
+  controlling, finishing, holding, order, plate_json, plate_json_with, stepping, three_passes,
 }
 
 fn with_tool(scene: fn()) {
@@ -170,7 +170,7 @@ test "a plate that's cool enough doesn't wait" with scenarios {
        3  runout        40.0  37.65  16471  1477.7   194     508  1133.8  1137.0  strain    78
 
     """
-  expect_output(holding(three_passes(1000.0, 1200.0), 900), expected)
+  expect_output(stepping(holding(three_passes(1000.0, 1200.0), 900), each(1, 30)), expected)
 }
 
 test "a plate that the longest wait leaves too hot is refused" with scenarios {
@@ -256,4 +256,108 @@ test "temperatures that leave no gap between the stages exit with 2" with scenar
         stderr: "passes: \"hold.controlled\": needs rough_min_c to be above resume_max_c\n",
       }
   })
+}
+
+test "the wait goes up to a whole number of the timer's steps" with scenarios {
+  expected = """
+    100 mm to 40 mm in 3 passes, ending on the runout side.
+    Finishes at 947.3 °C, inside the window of 900 to 950 °C.
+    Waits 190 s after pass 2, at 60 mm on the furnace side.
+    Takes 205 s from the first pass to the last.
+
+    Pass  To       Thickness    Gap  Force  Torque  Peak  Flat R      In     Out  Limit   Used
+                          mm     mm     kN     kNm   MPa      mm      °C      °C             %
+       1  runout        80.0  78.15  12969  1178.5   135     506  1150.0  1151.1  bite      47
+       2  furnace       60.0  57.96  14257  1290.4   154     507  1143.1  1144.8  strain    55
+       3  runout        40.0  36.07  27533  2428.2   326     513   937.8   947.3  strain    78
+
+    """
+  expect_output(stepping(holding(three_passes(900.0, 950.0), each(190, 199, 900)), 10), expected)
+}
+
+test "every pass after the wait is for the wait as it's set" with scenarios {
+  expected = """
+    100 mm to 40 mm in 3 passes, ending on the runout side.
+    Finishes at 940.7 °C, inside the window of 900 to 950 °C.
+    Waits 270 s after pass 1, at 80 mm on the runout side.
+    Takes 285 s from the first pass to the last.
+
+    Pass  To       Thickness    Gap  Force  Torque  Peak  Flat R      In     Out  Limit   Used
+                          mm     mm     kN     kNm   MPa      mm      °C      °C             %
+       1  runout        80.0  78.15  12969  1178.5   135     506  1150.0  1151.1  bite      47
+       2  furnace       60.0  56.51  24422  2184.1   265     512   930.7   937.1  force     58
+       3  runout        40.0  36.00  28003  2468.4   332     514   930.9   940.7  strain    78
+
+    """
+  expect_output(stepping(holding(three_passes(900.0, 950.0), 900, :runout), 30), expected)
+}
+
+test "a wait that's a whole number of steps stays as it is" with scenarios {
+  expected = """
+    100 mm to 40 mm in 3 passes, ending on the runout side.
+    Finishes at 930.1 °C, inside the window of 800 to 950 °C.
+    Waits 290 s after pass 1, at 80 mm on the runout side.
+    Finishing starts with pass 2, and takes 50.0% off the thickness.
+    Takes 305 s from the first pass to the last.
+
+    Pass  To       Thickness    Gap  Force  Torque  Peak  Flat R      In     Out  Limit   Used
+                          mm     mm     kN     kNm   MPa      mm      °C      °C             %
+       1  runout        80.0  78.15  12969  1178.5   135     506  1150.0  1151.1  bite      47
+       2  furnace       60.0  56.42  25094  2243.1   272     512   919.2   925.8  force     60
+       3  runout        40.0  35.89  28757  2533.0   341     514   919.9   930.1  strain    78
+
+    """
+  sample = controlling(holding(three_passes(800.0, 950.0), 900), 1000.0, 920.0, 50)
+  expect_output(stepping(sample, 10), expected)
+}
+
+test "controlled rolling uses the same timer" with scenarios {
+  expected = """
+    100 mm to 40 mm in 3 passes, ending on the runout side.
+    Finishes at 925.0 °C, inside the window of 800 to 950 °C.
+    Waits 300 s after pass 1, at 80 mm on the runout side.
+    Finishing starts with pass 2, and takes 50.0% off the thickness.
+    Takes 315 s from the first pass to the last.
+
+    Pass  To       Thickness    Gap  Force  Torque  Peak  Flat R      In     Out  Limit   Used
+                          mm     mm     kN     kNm   MPa      mm      °C      °C             %
+       1  runout        80.0  78.15  12969  1178.5   135     506  1150.0  1151.1  bite      47
+       2  furnace       60.0  56.37  25422  2271.8   276     512   913.6   920.4  force     61
+       3  runout        40.0  35.84  29125  2564.5   345     514   914.6   925.0  strain    78
+
+    """
+  sample = controlling(holding(three_passes(800.0, 950.0), 900), 1000.0, 920.0, 50)
+  expect_output(stepping(sample, 60), expected)
+}
+
+test "a longer wait for the window is in steps too" with scenarios {
+  expected = """
+    100 mm to 40 mm in 3 passes, ending on the runout side.
+    Finishes at 865.3 °C, inside the window of 820 to 870 °C.
+    Waits 315 s after pass 2, at 60 mm on the furnace side.
+    Finishing starts with pass 3, and takes 33.3% off the thickness.
+    Takes 330 s from the first pass to the last.
+
+    Pass  To       Thickness    Gap  Force  Torque  Peak  Flat R      In     Out  Limit   Used
+                          mm     mm     kN     kNm   MPa      mm      °C      °C             %
+       1  runout        80.0  78.15  12969  1178.5   135     506  1150.0  1151.1  bite      47
+       2  furnace       60.0  57.96  14257  1290.4   154     507  1143.1  1144.8  strain    55
+       3  runout        40.0  35.10  34273  3006.4   406     517   852.1   865.3  force     82
+
+    """
+  sample = controlling(holding(three_passes(820.0, 870.0), 900, :furnace), 1000.0, 920.0, 30)
+  expect_output(stepping(sample, 15), expected)
+}
+
+test "a step that no timer has exits with 2" with scenarios {
+  hold = "\"hold\": \{\"max_s\": 900, \"step_s\": {each(0, 61)}}, \"mill\":"
+  with_tool(() => {
+    expect run_command("-", input: plate_json_with(`"mill":`, hold))
+      == CommandResult { exit_code: 2, stderr: "passes: \"hold.step_s\": must be 1 to 60\n" }
+  })
+}
+
+test "a job that leaves out step_s is the same job as with a step of 1" {
+  without = job.read(plate_json_with(`"mill":`, `"hold": {"max_s": 900}, "mill":`))
+  expect without == stepping(without, 1)
 }

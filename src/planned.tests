@@ -13,11 +13,12 @@ pub fn load_spread(given: Job, passes: [Pass]) -> F64 {
   loads[loads.size - 1] - loads[0]
 }
 
-// Plans a job that has a schedule. The wait has to serve, and one second less must not.
+// Plans a job that has a schedule. The wait has to serve, and one step less must not.
 pub fn checked_plan(given: Job) -> Schedule {
   schedule = search.plan(given)
   expect replayed(given, schedule, schedule.wait.seconds) == schedule.passes
-  expect schedule.wait.seconds == 0 or replayed(given, schedule, schedule.wait.seconds - 1) is none
+  shorter_s = schedule.wait.seconds - (given.hold?.step_s else 1)
+  expect schedule.wait.seconds == 0 or replayed(given, schedule, shorter_s) is none
   printed.expect_rules(given, report.schedule_text(given, schedule))
   schedule
 }

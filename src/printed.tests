@@ -113,6 +113,7 @@ fn expect_hold(job: Job, hold: Hold, rows: [Row], lines: [Str]) {
   (after, seconds) = read_wait(lines[0])
   if lines[0] != "No wait is needed." {
     expect 1 <= seconds <= hold.max_s and 1 <= after < rows.size
+    expect seconds % hold.step_s == 0
     row = rows[after - 1]
     expect lines[0]
       == "Waits {seconds} s after pass {after}, at {F64(row.exit_mm)} mm on the {row.side} side."

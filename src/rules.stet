@@ -141,11 +141,13 @@ pub spec fn is_allowed(job: Job, pass: Pass) -> Bool {
     and stays_in_table(job, pass)
 }
 
-// There's one wait at most. It's between two passes, on the side and for the time that's allowed.
+// There's one wait at most. It's between two passes, on the side and for the time that's allowed,
+// and the timer can be set to it.
 pub spec fn waits_as_allowed(job: Job, count: Int, wait: Wait) -> Bool {
   if wait.seconds == 0 { return true }
   job.hold is some(hold)
     and 1 <= wait.seconds <= hold.max_s
+    and wait.seconds % hold.step_s == 0
     and 1 <= wait.after < count
     and (hold.side is none or (hold.side == :runout) == (wait.after % 2 == 1))
 }

@@ -58,6 +58,12 @@ pub fn controlling(
   Job { ..held, hold: job.Hold { ..hold, controlled } }
 }
 
+// A job with a hold, whose timer counts in steps.
+pub fn stepping(held: Job, step_s: Int) -> Job {
+  hold = held.hold else panic("the job should have a hold")
+  Job { ..held, hold: job.Hold { ..hold, step_s } }
+}
+
 // A narrow slab that can only be rolled from 100 mm to 80, 60 and 40.
 pub fn three_passes(finish_min_c: F64, finish_max_c: F64) -> Job {
   var sample = finishing(order(100, 40, 20), :runout, finish_min_c, finish_max_c)

@@ -53,7 +53,8 @@ fn shifted(job: Job, count: Int, scope: Scope) -> Attempt {
 
   even = tilted(job, count, scope, 0.0)
 
-  // One second can take thin plate across a narrow window, and single steps mend that best.
+  // One step of the timer can take thin plate across a narrow window, and single gauge
+  // steps mend that best.
   is_cold = judge(job, even) == :too_cold
   var nearest = if is_cold { nudge_if_near(job, count, even) } else { even }
 
@@ -120,22 +121,23 @@ fn settle_wait(
   attempt_with: fn(Wait) -> Attempt,
 ) -> Attempt {
   var nearest = Attempt.too_thick, stopped = Attempt.too_thick
-  var seconds = hold.resuming_s(job, roughing)
-  var too_short = seconds - 1, too_long = hold.longest_s(job, after) + 1
+  step_s = job.step_s()
+  var steps = hold.resuming_s(job, roughing) / step_s
+  var too_short = steps - 1, too_long = hold.longest_s(job, after) / step_s + 1
   while too_long - too_short > 1 {
-    attempt = attempt_with(Wait { after, seconds })
+    attempt = attempt_with(Wait { after, seconds: steps * step_s })
     :rolled(passes, _) = attempt else {
       stopped = attempt
-      too_long = seconds
-      seconds = (too_short + too_long) / 2
+      too_long = steps
+      steps = (too_short + too_long) / 2
       continue
     }
 
     nearest = nearer(job, nearest, retimed(job, attempt))
-    needed = hold.shortest_s(job, passes, after)
-    if needed == seconds { break }
-    if needed > seconds { too_short = seconds } else { too_long = seconds }
-    seconds = if too_short < needed < too_long { needed } else { (too_short + too_long) / 2 }
+    needed = hold.shortest_s(job, passes, after) / step_s
+    if needed == steps { break }
+    if needed > steps { too_short = steps } else { too_long = steps }
+    steps = if too_short < needed < too_long { needed } else { (too_short + too_long) / 2 }
   }
 
   if nearest is :rolled(..) { nearest } else { stopped }
