@@ -109,11 +109,10 @@ fn Roughings.extend_below(edit self, job: Job, stages: Controlled, count: Int) -
 
     if coldest is :blocked(block) { blocks.push(block) }
     :rolled(passes, _) = coldest else continue
-    longest_s = hold.longest_s(job, @tried)
-    stock = passes[@tried - 1].next_stock(job, longest_s)
+    stock = passes[@tried - 1].next_stock(job, hold.longest_s(job, @tried))
     if stock.temperature_c <= stages.resume_max_c {
       @usable.push(passes)
-    } else if longest_s > 0 {
+    } else if hold.is_place(job, @tried) {
       blocks.push(Block { stock, obstacle: :hotter_than_finishing })
     }
   }
@@ -254,5 +253,5 @@ fn most_roughing(job: Job, stages: Controlled) -> Int {
 
 // Whether the reduction leaves too few gauge steps for roughing to get to where the plate may wait.
 fn is_too_thin(job: Job, stages: Controlled) -> Bool {
-  most_roughing(job, stages) < if hold.longest_s(job, 1) > 0 { 1 } else { 2 }
+  most_roughing(job, stages) < if hold.is_place(job, 1) { 1 } else { 2 }
 }

@@ -361,3 +361,33 @@ test "a job that leaves out step_s is the same job as with a step of 1" {
   without = job.read(plate_json_with(`"mill":`, `"hold": {"max_s": 900}, "mill":`))
   expect without == stepping(without, 1)
 }
+
+test "the wait is never rounded up past max_s" with scenarios {
+  sample = three_passes(900.0, 950.0)
+  expect_refusal(
+    stepping(holding(sample, 189), 10),
+    "the nearest, in 3 passes, finishes at 955.0 °C, above the window of 900 to 950 °C, "
+      + "even after waiting 180 s, as another step_s would go over the max_s of 189 s",
+  )
+  expect_refusal(
+    stepping(holding(sample, 29), 30),
+    "the nearest, in 3 passes, finishes at 1137.0 °C, above the window of 900 to 950 °C, "
+      + "and the max_s of 29 s is less than the step_s of 30 s",
+  )
+}
+
+test "controlled rolling names max_s if too few steps fit in it" with scenarios {
+  (max_s, stock) = each((299, "80 mm and 948.8 °C"), (59, "80 mm and 1143.1 °C"))
+  expect_refusal(
+    stepping(controlling(holding(three_passes(800.0, 950.0), max_s), 1000.0, 920.0, 50), 60),
+    "at {stock}, the longest wait that max_s, step_s and side allow leaves the plate above the resume_max_c of 920 °C",
+  )
+}
+
+test "a window that lies between two of the timer's settings is refused" with scenarios {
+  expect_refusal(
+    stepping(holding(three_passes(945.0, 950.0), 900), 30),
+    "the nearest, in 3 passes, finishes at 932.6 °C, below the window of 945 to 950 °C, "
+      + "as the step_s of 30 s rounds its wait up to 210 s",
+  )
+}

@@ -123,18 +123,30 @@ fn window_text(job: Job, nearest: Schedule) -> Text {
   if nearest.finish_c() > job.plate.finish_max_c {
     "{finish}, above the window of {window(job)}{longest_wait_text(job, nearest)}"
   } else {
-    "{finish}, below the window of {window(job)}"
+    "{finish}, below the window of {window(job)}{rounded_wait_text(job, nearest)}"
   }
 }
 
 // Why a plate that's too hot didn't wait for longer.
 fn longest_wait_text(job: Job, nearest: Schedule) -> Text {
   max_s = job.hold?.max_s else return ""
-  if nearest.wait.seconds == 0 {
+  (waited_s, step_s) = (nearest.wait.seconds, job.step_s())
+  if max_s < step_s {
+    return ", and the max_s of {max_s} s is less than the step_s of {step_s} s"
+  }
+
+  if waited_s == 0 {
     return ", and has nowhere to wait for the max_s of {max_s} s"
   }
 
-  ", even after waiting for the max_s of {max_s} s"
+  if max_s % step_s == 0 { return ", even after waiting for the max_s of {max_s} s" }
+  ", even after waiting {waited_s} s, as another step_s would go over the max_s of {max_s} s"
+}
+
+// Why a plate that's too cold didn't wait for less.
+fn rounded_wait_text(job: Job, nearest: Schedule) -> Text {
+  if job.step_s() == 1 or nearest.wait.seconds == 0 { return "" }
+  ", as the step_s of {job.step_s()} s rounds its wait up to {nearest.wait.seconds} s"
 }
 
 fn block_text(job: Job, block: Block) -> Text {
@@ -146,7 +158,10 @@ fn block_text(job: Job, block: Block) -> Text {
     }
     :colder_than_roughing =>
       "the next roughing pass is colder than the rough_min_c of {stages_of(job).rough_min_c} °C"
-    :hotter_than_finishing => "the longest wait that max_s and side allow leaves the plate above the resume_max_c of {stages_of(job).resume_max_c} °C"
+    :hotter_than_finishing => {
+      settings = if job.step_s() == 1 { "max_s and side" } else { "max_s, step_s and side" }
+      "the longest wait that {settings} allow leaves the plate above the resume_max_c of {stages_of(job).resume_max_c} °C"
+    }
   }
 
   "at {millimeters(block.stock.thickness_mm)} and {degrees(block.stock.temperature_c)}, {trouble}"
