@@ -6,8 +6,9 @@
 // was too hot and none was inside the window, it sweeps a ladder of thicknesses before it gives up.
 //
 // A job with a hold is searched in waiting.stet, or in controlled.stet if it has two stages.
+// timer.stet fits either search to a timer that counts in steps.
 
-part controlled, waiting
+part controlled, timer, waiting
 
 import ./bisect
 import ./drafting { Aim, Attempt, Block }
@@ -232,10 +233,11 @@ fn is_too_few(job: Job, count: Int) -> Bool {
   // Where controlled rolling waits isn't known yet, so only the thickness can tell.
   if job.stages() is not none { return drafting.roll(job, count, _ => Aim {}) is :too_thick }
 
-  after = hold.latest_place(job, count)
-  match judge(job, heaviest_with_wait(job, count, after)) {
+  // A wait that's rounded up makes the steel harder than it has to be.
+  (exact, after) = (by_the_second(job), hold.latest_place(job, count))
+  match judge(job, heaviest_with_wait(exact, count, after)) {
     :too_thick => true
-    :too_hot => judge(job, balance_with_wait(job, count, 0.0, after)) == :too_hot
+    :too_hot => judge(job, balance_with_wait(exact, count, 0.0, after)) == :too_hot
     :inside | :too_cold => false
   }
 }

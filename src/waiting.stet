@@ -15,7 +15,8 @@ fn nearest_with_wait(job: Job) -> Attempt {
 
   var nearest = Attempt.too_thick, misses = 0
   for count in first_count(job)..=drafting.most_passes(job) by 2 {
-    nearest = nearer(job, nearest, shifted(job, count, :whole(hold.latest_place(job, count))))
+    scope = Scope.whole(hold.latest_place(job, count))
+    nearest = nearer(job, nearest, on_timer(job, timed => shifted(timed, count, scope)))
     if judge(job, nearest) == :inside { break }
     if not is_too_few(job, count) { misses += 1 }
     if misses == max_straddles { break }

@@ -1,0 +1,27 @@
+import ./planned { checked_plan, load_spread }
+import ./samples { finishing, holding, order, stepping }
+
+test "a window that's wider than a step's cooling keeps its even load and its late wait" {
+  step_s = each(2, 10, 30)
+  sample = stepping(holding(finishing(order(220, 40, 0.1), :runout, 830.0, 880.0), 900), step_s)
+  schedule = checked_plan(sample)
+  expect schedule.passes.size == 7 and schedule.wait.after == 6
+  expect load_spread(sample, schedule.passes) < 0.03
+}
+
+// With an even load, one setting leaves each of these too hot, and the next too cold or too hard.
+test "the thicknesses are planned afresh for a setting, before any passes are added" {
+  (sample, step_s, count, seconds) = each(
+    (finishing(order(220, 15, 0.1), :furnace, 940.0, 970.0), 30, 8, 30),
+    (finishing(order(220, 12, 0.1), :runout, 800.0, 810.0), 30, 9, 60),
+    (finishing(order(220, 8, 0.1), :runout, 860.0, 865.0), 10, 9, 10),
+  )
+  schedule = checked_plan(stepping(holding(sample, 900), step_s))
+  expect schedule.passes.size == count and schedule.wait == Wait { after: count - 1, seconds }
+}
+
+test "a timer that's no use doesn't cost a pass or the schedule" {
+  sample = finishing(samples.plate_job(), :runout, 900.0, 1000.0)
+  schedule = checked_plan(stepping(holding(sample, 59), 60))
+  expect schedule.passes.size == plan(sample).passes.size and schedule.wait.seconds == 0
+}
