@@ -9,8 +9,8 @@ import ./planned
 import ./samples
 import ./search
 
-// The fewest passes that suit the job, if any do.
-fn fewest_passes(given: Job) -> Int? {
+// Every way down the gauge steps that ends on the right side.
+fn every_sequence(given: Job) -> List<List<Thickness>> {
   var sequences: List<List<Thickness>> = [[given.plate.thickness_mm]]
   var step_mm = given.plate.thickness_mm + given.mill.gauge_step_mm
   while step_mm < given.slab.thickness_mm {
@@ -18,8 +18,12 @@ fn fewest_passes(given: Job) -> Int? {
     step_mm += given.mill.gauge_step_mm
   }
 
-  sequences
-    .filter(exits => job.side_after(exits.size) == given.plate.side)
+  sequences.filter(exits => job.side_after(exits.size) == given.plate.side)
+}
+
+// The fewest passes that suit the job, if any do.
+fn fewest_passes(given: Job) -> Int? {
+  every_sequence(given)
     .sorted_by(exits => exits.size)
     .first_where(
       exits => List
@@ -32,13 +36,15 @@ fn fewest_passes(given: Job) -> Int? {
 fn can_suit(given: Job, exits: [Thickness], after: Int) -> Bool {
   hold = given.hold else panic("the job should have a hold")
   may_wait = after > 0 and (hold.side is none or hold.side == job.side_after(after))
-  waits = List.filled_by(if may_wait { hold.max_s + 1 } else { 1 }, seconds => seconds)
+  waits = List
+    .filled_by(if may_wait { hold.max_s + 1 } else { 1 }, seconds => seconds)
+    .filter(seconds => seconds % hold.step_s == 0)
   shortest = waits.partition_point(seconds => {
     rolled(given, exits, after, seconds) is some(passes) and is_too_hot(given, passes, after)
   })
 
   if shortest == waits.size { return false }
-  passes = rolled(given, exits, after, shortest) else return false
+  passes = rolled(given, exits, after, waits[shortest]) else return false
   if passes[passes.size - 1].exit_c < given.plate.finish_min_c { return false }
 
   stages = hold.controlled else return true
@@ -109,4 +115,28 @@ test "on small jobs with a hold, it finds as few passes as trying everything doe
   }
 
   expect 30 <= possible <= 120
+}
+
+test "with a timer's steps, it finds as few passes and as late a wait as trying everything does" {
+  set_time_limit(480s)
+  var rng = random.new(10), possible = 0
+  for _ in 0..150 {
+    given = samples.stepping(small_job(false, edit rng), [5, 10, 15, 30, 60][rng.below(5)])
+    if fewest_passes(given) is some(fewest) {
+      schedule = planned.checked_plan(given)
+      expect schedule.passes.size == fewest
+      if schedule.wait.seconds > 0 { expect_no_later_wait(given, fewest, schedule.wait.after) }
+      possible += 1
+    } else {
+      expect search.plan(given) fails _
+    }
+  }
+
+  expect 20 <= possible <= 120
+}
+
+fn expect_no_later_wait(given: Job, count: Int, after: Int) {
+  for exits in every_sequence(given).filter(sequence => sequence.size == count) {
+    for later in after + 1..count { expect not can_suit(given, exits, later) }
+  }
 }

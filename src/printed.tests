@@ -119,11 +119,12 @@ fn expect_hold(job: Job, hold: Hold, rows: [Row], lines: [Str]) {
       == "Waits {seconds} s after pass {after}, at {F64(row.exit_mm)} mm on the {row.side} side."
     expect hold.side is none or hold.side?.name == row.side
 
-    // It's between the stages, or else there's no later place for it.
-    if hold.controlled is none {
-      expect rows.size - after <= if hold.side is none { 1 } else { 2 }
-    } else {
+    // It's between the stages, or else there's no later place for it. A timer's steps may rule out
+    // the later ones, which exhaustive.tests checks.
+    if hold.controlled is not none {
       expect lines[1].starts_with("Finishing starts with pass {after + 1},")
+    } else if hold.step_s == 1 {
+      expect rows.size - after <= if hold.side is none { 1 } else { 2 }
     }
   }
 

@@ -67,14 +67,15 @@ pub data Known { given: Job, passes: Int }
 
 // Draws a route that waits after any of its passes, and a job that the route just suits. Its window
 // is `window_c` wide.
-pub fn waiting(base: Job, window_c: F64, edit rng: Rng) -> Known? {
-  route = try drawn_with_wait(base, edit rng)
-  Known { given: route.held(base, window_c, edit rng), passes: route.passes.size }
+pub fn waiting(base: Job, window_c: F64, edit rng: Rng, step_s: Int = 1) -> Known? {
+  route = try drawn_with_wait(base, step_s, edit rng)
+  given = samples.stepping(route.held(base, window_c, edit rng), step_s)
+  Known { given, passes: route.passes.size }
 }
 
 // The same for controlled rolling. The route keeps each of its temperatures by up to `window_c`.
-pub fn controlled(base: Job, window_c: F64, edit rng: Rng) -> Known? {
-  route = try drawn_with_wait(base, edit rng)
+pub fn controlled(base: Job, window_c: F64, edit rng: Rng, step_s: Int = 1) -> Known? {
+  route = try drawn_with_wait(base, step_s, edit rng)
   (roughing, finishing) = (route.passes[..route.wait.after], route.passes[route.wait.after..])
   coldest = try roughing.min_by(rolled => rolled.entry_c)
   hottest = try finishing.max_by(rolled => rolled.entry_c)
@@ -86,17 +87,17 @@ pub fn controlled(base: Job, window_c: F64, edit rng: Rng) -> Known? {
 
   given =
     samples.controlling(route.held(base, window_c, edit rng), rough_min_c, resume_max_c, percent)
-  Known { given, passes: route.passes.size }
+  Known { given: samples.stepping(given, step_s), passes: route.passes.size }
 }
 
-fn drawn_with_wait(base: Job, edit rng: Rng) -> Route? {
+fn drawn_with_wait(base: Job, step_s: Int, edit rng: Rng) -> Route? {
   least_share = samples.between(edit rng, 0.3, 1.0)
   trial = try drawn(base, least_share, edit rng)
   after = 1 + rng.below(trial.passes.size)
 
   // Steel cools by about 50 °C if it waits a second for each millimeter.
   seconds = samples.between(edit rng, 0.0, 5.0) * F64(trial.passes[after - 1].exit_mm)
-  wait = Wait { after, seconds: seconds.to_int_clamped(1, 3600) }
+  wait = Wait { after, seconds: seconds.to_int_clamped(1, 3600).round_up(step_s) }
   route = try drawn(base, least_share, edit rng, wait)
   if route.passes.size > after { route } else { none }
 }

@@ -1,4 +1,6 @@
+import random
 import ./planned { checked_plan, load_spread }
+import ./rivals
 import ./samples { finishing, holding, order, stepping }
 
 test "a window that's wider than a step's cooling keeps its even load and its late wait" {
@@ -20,8 +22,28 @@ test "the thicknesses are planned afresh for a setting, before any passes are ad
   expect schedule.passes.size == count and schedule.wait == Wait { after: count - 1, seconds }
 }
 
+test "if no setting suits the latest place, the plate waits at the latest one that some does" {
+  schedule = checked_plan(stepping(holding(samples.three_passes(940.0, 945.0), 900), 30))
+  expect schedule.wait == Wait { after: 1, seconds: 270 }
+
+  // That's never on a side that isn't allowed.
+  expect plan(stepping(holding(samples.three_passes(940.0, 945.0), 900, :furnace), 30)) fails _
+}
+
 test "a timer that's no use doesn't cost a pass or the schedule" {
   sample = finishing(samples.plate_job(), :runout, 900.0, 1000.0)
   schedule = checked_plan(stepping(holding(sample, 59), 60))
   expect schedule.passes.size == plan(sample).passes.size and schedule.wait.seconds == 0
+}
+
+// The search doesn't promise this for every job, so the jobs are a fixed sample.
+test "on any mill and steel, it needs no more passes than a drawn schedule that waits in steps" {
+  set_time_limit(480s)
+  var rng = random.new(9), compared = 0
+  while compared < 10 {
+    base = samples.random_job(edit rng)
+    known = rivals.waiting(base, 10.0, edit rng, [10, 30, 60][compared % 3]) else continue
+    expect checked_plan(known.given).passes.size <= known.passes
+    compared += 1
+  }
 }

@@ -15,11 +15,33 @@ fn nearest_with_wait(job: Job) -> Attempt {
 
   var nearest = Attempt.too_thick, misses = 0
   for count in first_count(job)..=drafting.most_passes(job) by 2 {
-    scope = Scope.whole(hold.latest_place(job, count))
-    nearest = nearer(job, nearest, on_timer(job, timed => shifted(timed, count, scope)))
+    nearest = nearer(job, nearest, waiting_late(job, count))
     if judge(job, nearest) == :inside { break }
     if not is_too_few(job, count) { misses += 1 }
     if misses == max_straddles { break }
+  }
+
+  nearest
+}
+
+// A step of the timer cools thick plate less. So if the steps are all that's wrong with the latest
+// place, this tries the earlier ones.
+fn waiting_late(job: Job, count: Int) -> Attempt {
+  require 1 <= count <= drafting.most_passes(job)
+  proved require rules.ends_on_side(job, count)
+
+  claim is_sound(job, result)
+
+  latest = hold.latest_place(job, count)
+  nearest = on_timer(job, timed => shifted(timed, count, :whole(latest)))
+  if job.step_s() == 1 or judge(job, nearest) == :inside { return nearest }
+
+  for after in reverse 1..latest {
+    if not hold.is_place(job, after) { continue }
+    if judge(job, shifted(by_the_second(job), count, :whole(after))) != :inside { break }
+
+    earlier = on_timer(job, timed => shifted(timed, count, :whole(after)))
+    if judge(job, earlier) == :inside { return earlier }
   }
 
   nearest
