@@ -175,14 +175,21 @@ fn nearest_split(job: Job, splits: [Split]) -> Attempt {
 
   var evens = List<Attempt>()
   for split in splits {
-    even = split.evened(job)
+    even = on_timer(job, timed => split.evened(timed))
     if judge(job, even) == :inside { return even }
     evens.push(even)
   }
 
   var nearest = Attempt.too_thick
   for at, split in splits {
-    nearest = nearer(job, nearest, split.shifted(job, evens[at]))
+    // Each of a timer's settings has an even load of its own to start from.
+    attempt = if job.step_s() == 1 {
+      split.shifted(job, evens[at])
+    } else {
+      on_timer(job, timed => split.shifted(timed, split.evened(timed)))
+    }
+
+    nearest = nearer(job, nearest, attempt)
     if judge(job, nearest) == :inside { break }
   }
 

@@ -119,13 +119,17 @@ test "on small jobs with a hold, it finds as few passes as trying everything doe
 
 test "with a timer's steps, it finds as few passes and as late a wait as trying everything does" {
   set_time_limit(480s)
+  is_controlled = each(false, true)
   var rng = random.new(10), possible = 0
   for _ in 0..150 {
-    given = samples.stepping(small_job(false, edit rng), [5, 10, 15, 30, 60][rng.below(5)])
+    given = samples.stepping(small_job(is_controlled, edit rng), [5, 10, 15, 30, 60][rng.below(5)])
     if fewest_passes(given) is some(fewest) {
       schedule = planned.checked_plan(given)
       expect schedule.passes.size == fewest
-      if schedule.wait.seconds > 0 { expect_no_later_wait(given, fewest, schedule.wait.after) }
+      if schedule.wait.seconds > 0 and not is_controlled {
+        expect_no_later_wait(given, fewest, schedule.wait.after)
+      }
+
       possible += 1
     } else {
       expect search.plan(given) fails _

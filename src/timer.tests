@@ -1,7 +1,7 @@
 import random
 import ./planned { checked_plan, load_spread }
 import ./rivals
-import ./samples { finishing, holding, order, stepping }
+import ./samples { controlling, finishing, holding, order, stepping }
 
 test "a window that's wider than a step's cooling keeps its even load and its late wait" {
   step_s = each(2, 10, 30)
@@ -36,13 +36,37 @@ test "a timer that's no use doesn't cost a pass or the schedule" {
   expect schedule.passes.size == plan(sample).passes.size and schedule.wait.seconds == 0
 }
 
+// This can also be rolled from 57.6 mm, with one more step.
+test "finishing starts as thin as the timer's settings allow" {
+  sample = finishing(order(220, 30, 0.1), :furnace, 850.0, 855.0)
+  held = controlling(holding(sample, 900, :runout), 1010.0, 930.0, 30)
+  schedule = checked_plan(stepping(held, 60))
+  expect schedule.wait == Wait { after: 5, seconds: 240 } and schedule.passes[5].entry_mm < 50
+}
+
+test "roughing is shifted to cool the plate, if that saves a step that would leave it too cold" {
+  var sample = finishing(order(15, 7, 1), :furnace, 850.0, 890.0)
+  sample.mill.max_force_kn = 53_000.0
+  held = controlling(holding(sample, 49, :runout), 1025.0, 854.2, 7)
+  schedule = checked_plan(stepping(held, 15))
+  expect schedule.passes.size == 4 and schedule.wait == Wait { after: 3, seconds: 30 }
+}
+
 // The search doesn't promise this for every job, so the jobs are a fixed sample.
 test "on any mill and steel, it needs no more passes than a drawn schedule that waits in steps" {
   set_time_limit(480s)
+  is_controlled = each(false, true)
   var rng = random.new(9), compared = 0
   while compared < 10 {
     base = samples.random_job(edit rng)
-    known = rivals.waiting(base, 10.0, edit rng, [10, 30, 60][compared % 3]) else continue
+    step_s = [10, 30, 60][compared % 3]
+    drawn = if is_controlled {
+      rivals.controlled(base, 30.0, edit rng, step_s)
+    } else {
+      rivals.waiting(base, 10.0, edit rng, step_s)
+    }
+
+    known = drawn else continue
     expect checked_plan(known.given).passes.size <= known.passes
     compared += 1
   }
