@@ -388,6 +388,14 @@ test "a window that lies between two of the timer's settings is refused" with sc
   expect_refusal(
     stepping(holding(three_passes(945.0, 950.0), 900), 30),
     "the nearest, in 3 passes, finishes at 932.6 °C, below the window of 945 to 950 °C, "
-      + "as the step_s of 30 s rounds its wait up to 210 s",
+      + "after waiting 210 s with a step_s of 30 s",
+  )
+}
+
+test "a refusal doesn't blame the rounding of a wait that wasn't rounded" with scenarios {
+  expect_refusal(
+    stepping(controlling(holding(three_passes(960.0, 1000.0), 900), 1000.0, 920.0, 50), 10),
+    "the nearest, in 3 passes, finishes at 930.1 °C, below the window of 960 to 1000 °C, "
+      + "after waiting 290 s with a step_s of 10 s",
   )
 }

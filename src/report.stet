@@ -143,10 +143,10 @@ fn longest_wait_text(job: Job, nearest: Schedule) -> Text {
   ", even after waiting {waited_s} s, as another step_s would go over the max_s of {max_s} s"
 }
 
-// Why a plate that's too cold didn't wait for less.
+// A plate that's too cold may be so because its wait was rounded up.
 fn rounded_wait_text(job: Job, nearest: Schedule) -> Text {
   if job.step_s() == 1 or nearest.wait.seconds == 0 { return "" }
-  ", as the step_s of {job.step_s()} s rounds its wait up to {nearest.wait.seconds} s"
+  ", after waiting {nearest.wait.seconds} s with a step_s of {job.step_s()} s"
 }
 
 fn block_text(job: Job, block: Block) -> Text {
