@@ -175,6 +175,8 @@ fn nearest_split(job: Job, splits: [Split]) -> Attempt {
 
   var evens = List<Attempt>()
   for split in splits {
+    invariant every done in evens { is_sound(job, done) }
+
     even = on_timer(job, timed => split.evened(timed))
     if judge(job, even) == :inside { return even }
     evens.push(even)
@@ -182,11 +184,12 @@ fn nearest_split(job: Job, splits: [Split]) -> Attempt {
 
   var nearest = Attempt.too_thick
   for at, split in splits {
-    // Each of a timer's settings has an even load of its own to start from.
+    invariant is_sound(job, nearest)
+
     attempt = if job.step_s() == 1 {
       split.shifted(job, evens[at])
     } else {
-      on_timer(job, timed => split.shifted(timed, split.evened(timed)))
+      on_timer(job, timed => split.shifted_afresh(timed))
     }
 
     nearest = nearer(job, nearest, attempt)
@@ -226,6 +229,15 @@ fn Split.shifted(self, job: Job, even: Attempt) -> Attempt {
 
   roughing = if nearest is :rolled(passes, _) { passes[..@after()] } else { @coldest[..] }
   nearer(job, nearest, shifted(job, @count, :finishing(roughing)))
+}
+
+// Each of a timer's settings has an even load of its own to start from.
+fn Split.shifted_afresh(self, job: Job) -> Attempt {
+  proved require rules.ends_on_side(job, @count)
+
+  claim is_sound(job, result)
+
+  @shifted(job, @evened(job))
 }
 
 // The thinnest that roughing can go, and still leave a gauge step for each finishing pass.
