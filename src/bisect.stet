@@ -10,8 +10,9 @@ pub fn least(lowest: Int, highest: Int, is_enough: fn(Int) -> Bool) -> Int {
   var too_low = lowest - 1, enough = highest
   var number = lowest  // This comes first, because it's often enough.
   while enough - too_low > 1 {
-    invariant lowest - 1 <= too_low < number <= enough <= highest or enough - too_low <= 1
+    // The number to try is always between the two bounds, until they meet.
     invariant lowest - 1 <= too_low < enough <= highest
+      and (too_low < number < enough or enough - too_low == 1)
 
     if is_enough(number) { enough = number } else { too_low = number }
     number = too_low + (enough - too_low) / 2

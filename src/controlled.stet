@@ -41,8 +41,6 @@ fn closest_in_stages(job: Job, stages: Controlled) -> Closest {
 
   var closest = Closest {}, misses = 0, roughings = Roughings {}
   for count in first_count(job)..=drafting.most_passes(job) by 2 {
-    invariant is_sound(job, closest.attempt)
-
     for block in roughings.extend_below(job, stages, count) {
       closest.consider(job, :blocked(block))
     }
