@@ -38,10 +38,20 @@ job 220 20 0.1 800 860 "\"max_s\": 50, $stages" | timeout 10 "$PROGRAM" - > out 
 [ ! -s out ]
 grep -q max_s err
 
+job 220 40 0.1 830 880 '"max_s": 900, "step_s": 30' | timeout 10 "$PROGRAM" - > out
+grep -q '^220 mm to 40 mm in 7 passes' out
+grep -q '^Waits 240 s after pass 6,' out
+
+job 220 20 0.1 800 860 "\"max_s\": 900, \"step_s\": 60, $stages" | timeout 10 "$PROGRAM" - > out
+grep -q '^220 mm to 20 mm in 9 passes' out
+grep -q '^Waits 240 s after pass 5, at 50 mm' out
+
 # These are far larger than a mill's: a thick slab, a gauge step of one micron and the longest wait.
 start=$(date +%s)
 job 600 150 0.001 800 805 '"max_s": 3600' | "$PROGRAM" - > out
 grep -q '^600 mm to 150 mm in [12][0-9] passes' out
 job 600 100 0.001 800 860 "\"max_s\": 3600, $stages" | "$PROGRAM" - > out
 grep -q '^Finishing starts with pass' out
-echo "The two large jobs took $(( $(date +%s) - start )) s."
+job 600 150 0.001 800 800.2 '"max_s": 3600, "step_s": 60' | "$PROGRAM" - > out
+grep -q '^Waits 1020 s after pass 16,' out
+echo "The three large jobs took $(( $(date +%s) - start )) s."
