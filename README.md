@@ -51,7 +51,7 @@ ends in its unit, and thicknesses may have three decimal places.
 | `plate`, as it leaves the last pass | `thickness_mm`, `side` (`furnace` or `runout`), `finish_min_c`, `finish_max_c` | |
 | `mill` | `roll_diameter_mm`, `max_force_kn`, `max_torque_knm` (both rolls together), `stiffness_kn_per_mm`, `gauge_step_mm` | `friction` 0.3, `speed_m_per_s` 2.5, `reversal_s` 6, `roll_modulus_gpa` 200, `roll_temperature_c` 60, `roll_heat_transfer_kw_per_m2_k` 15 |
 | `steel` | `strength`: rising `strains`, and `rows` of rising `temperature_c`, each with an `mpa` for every strain | `density_kg_per_m3` 7600, `specific_heat_j_per_kg_k` 650, `emissivity` 0.8 |
-| `hold`, which may be left out | `max_s` (whole seconds, 1 to 3600) | `side` (either), `controlled` (none) |
+| `hold`, which may be left out | `max_s` (whole seconds, 1 to 3600) | `step_s` 1 (whole seconds, 1 to 60), `side` (either), `controlled` (none) |
 | `controlled`, inside `hold` | `rough_min_c`, `resume_max_c`, `min_reduction_percent` (a whole number, 1 to 99) | |
 
 Strength is the flow stress in simple compression against true strain, at your mill's strain rates.
@@ -67,6 +67,14 @@ Gauge steps count from zero.
 With a `hold`, the plate may wait once between two passes, for up to `max_s`, and only on `side` if
 that's given. The wait is added to the usual time between them. It goes as late as it can, and is the
 shortest that serves. The load is shifted, or passes are added, only if waiting isn't enough.
+
+If your hold timer is set in steps, give `step_s`. The wait goes up to a whole number of them, so
+with steps of 10 s, 187 s becomes 190 s. It never goes past `max_s`, and the usual time between passes
+isn't rounded. All that's printed is for the wait as it's set, in controlled rolling too.
+
+One step can take thin plate right across its window. The thicknesses are then planned afresh, and if
+that isn't enough, the plate waits earlier, while it's thicker. So a coarse timer can cost an even
+load, some passes or the schedule.
 
 ### Controlled rolling
 With `controlled`, every roughing pass enters at or above `rough_min_c`, and every finishing pass at
@@ -110,14 +118,16 @@ down a ladder of 100 thicknesses before it gives up.
 
 With a hold, it finds the wait and the thicknesses together. Without `controlled`, it also plans the
 job as if it had no hold, and takes that if it has fewer passes. In controlled rolling, it starts
-finishing as late and as thin as it can.
+finishing as late and as thin as it can. With a timer's steps, it finds the wait to the second, and
+then plans the thicknesses for the setting above that, or else the one below.
 
 An ordinary job takes under a second, and a sweep takes up to about five. A job of a hundred passes
 or more takes several seconds to plan, and a few times as long to refuse.
 
 With a hold, an ordinary job takes about a second, and a refusal up to about 20 s. Without
 `controlled`, it's never quicker than the same job with no hold. One that still takes a hundred
-passes can take half a minute to plan, and over a minute to refuse.
+passes can take half a minute to plan, and over a minute to refuse. A `step_s` above 1 can make a job
+take a few times as long.
 
 ## What's proved, and what's tested
 ### Proved
@@ -128,6 +138,7 @@ For every job that's read, the command prints no table but that of a schedule wh
 - starts at the slab's temperature, and each later pass at what the cooling formula gives for
   the usual time and any wait
 - waits at most once, between two passes, and only on the side and for the time that `hold` allows
+- waits for a whole number of `step_s`
 - keeps each pass's calculated force and torque within the mill's limits
 - takes no draft on which the rolls would skid, at the friction that's given
 - has gaps of at least zero, each of which is the pass's thickness less its force over the stiffness
@@ -143,7 +154,7 @@ Without `controlled`, a job that has a schedule still has one if a hold is added
 passes, so long as the search doesn't crash.
 
 It prints no table when it exits with 1 or 2. The limits, the flattening, the window, the wait's
-place and length, and the stages hold because they're checked on every run, and the proof shows that
+place, length and steps, and the stages hold because they're checked on every run, and the proof shows that
 no schedule gets past those checks. The rules are in [src/rules.stet](src/rules.stet), with formulas
 of their own.
 
@@ -169,6 +180,10 @@ the force, torque or temperatures are right, or that a schedule is ever found.
   table and the reason for a refusal are only tested. On 300 small jobs with a hold, the search
   matches [trying everything](src/exhaustive.tests). On 40 full-size ones, it needs no more passes
   than a drawn schedule that waits, and one second less of its wait breaks a rule.
+- **The timer.** That one step less leaves the plate too hot is only tested. On 300 small jobs with
+  steps, the search takes as few passes as trying everything, and without `controlled` it waits as
+  late. On 20 [full-size ones](src/timer.tests), it needs no more passes than a drawn schedule. That
+  a step of 1 changes nothing is tested by the cases from before there was a timer.
 
 ### What the search can miss
 - Rarely, a window of about 5 °C or less for thin plate, near the coldest that it can be rolled. The
@@ -177,3 +192,5 @@ the force, torque or temperatures are right, or that a schedule is ever found.
   allow, or rarely on a coarse gauge. It then takes more passes than it needs, usually two.
 - Rarely, controlled rolling that only just works: when `max_s` has no second to spare, or the
   window reaches only a few degrees above the strength table's coldest row. The job is then refused.
+- Rarely, controlled rolling on a timer whose step cools the plate by far more than the window is
+  wide, or on a coarse gauge near the mill's limits. The job then takes more passes, or is refused.
