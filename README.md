@@ -131,35 +131,37 @@ take a few times as long.
 
 ## What's proved, and what's tested
 ### Proved
-For every job that's read, the command prints no table but that of a schedule which:
-- starts from the slab, gets thinner on every pass, and ends at exactly the ordered thickness
-- ends every pass on a whole gauge step
-- has a number of passes that leaves the plate on the requested side
-- starts at the slab's temperature, and each later pass at what the cooling formula gives for
-  the usual time and any wait
-- waits at most once, between two passes, and only on the side and for the time that `hold` allows
-- waits for a whole number of `step_s`
-- keeps each pass's calculated force and torque within the mill's limits
-- takes no draft on which the rolls would skid, at the friction that's given
-- has gaps of at least zero, each of which is the pass's thickness less its force over the stiffness
-- has Hitchcock's flattened radius for each pass's force, to a part in 100,000, if that force is
-  positive
-- keeps each strain within the strength table, and has no pass enter or leave below its coldest row
-- has a calculated finish inside the window
-- in controlled rolling, has at least one pass in each stage and waits only between them, has every
-  roughing pass enter at or above `rough_min_c` and every finishing pass at or below
-  `resume_max_c`, and takes at least the reduction in finishing
+The command prints a table only for a schedule that keeps these rules, and prints none when it exits
+with 1 or 2.
+- It starts from the slab, gets thinner on every pass, and ends at exactly the ordered thickness.
+- Every pass ends on a whole gauge step.
+- The plate ends on the requested side, and finishes inside the window.
+- The first pass enters at the slab's temperature. Each later one enters at what the cooling formula
+  gives for the usual time and any wait.
+- The plate waits at most once, between two passes, on a side that `hold` allows. The wait is a whole
+  number of `step_s`, and no longer than `max_s`.
+- No pass goes over the mill's force or torque, or takes so much that the rolls would skid.
+- Each gap is the pass's thickness less the mill's stretch under its force, and is never below zero.
+- Each flattened radius is Hitchcock's for the pass's force, to a part in 100,000, if that force is
+  positive.
+- No pass goes beyond the strength table's largest strain, or enters or leaves colder than its coldest
+  row. Steel may be hotter than the table, or strained less, and then has the strength at its edge.
+- In controlled rolling, each stage has at least one pass, and the plate waits only between them.
+  Roughing passes enter at or above `rough_min_c`, and finishing passes at or below `resume_max_c`.
+  Finishing takes at least `min_reduction_percent`.
 
-Without `controlled`, a job that has a schedule still has one if a hold is added, with no more
-passes, so long as the search doesn't crash.
+It's also proved that adding a hold without `controlled` never costs a pass, or turns a schedule into
+a refusal, so long as the search runs to its end.
 
-It prints no table when it exits with 1 or 2. The limits, the flattening, the window, the wait's
-place, length and steps, and the stages hold because they're checked on every run, and the proof shows that
-no schedule gets past those checks. The rules are in [src/rules.stet](src/rules.stet), with formulas
-of their own.
+The limits, the strength table's edges, the flattening, the window, the wait and the stages are
+checked on every run. What's proved is that a schedule that fails a check is never printed.
 
-The proofs stop at the schedule's numbers, before they're rounded and laid out. They don't say that
-the force, torque or temperatures are right, or that a schedule is ever found.
+**Where the proofs stop.** The rules are about the model's own numbers. That the force, the torque
+and the temperature on leaving each pass are right is only tested. So are reading the job, and
+rounding and laying out the answer. Nor is it proved that a schedule is found when there is one, so a
+refusal doesn't show that the job is impossible.
+
+The rules are in [src/rules.stet](src/rules.stet), with formulas of their own.
 
 ### Only tested
 - **The calculations.** Pressure is compared with Sims's and Stone's solutions. Whole passes are
