@@ -2,7 +2,7 @@ import random
 import ./planned { checked_plan, load_spread }
 import ./report
 import ./rivals
-import ./samples { controlling, finishing, holding, order }
+import ./samples { controlling, finishing, from_slab, holding, on_mill, order }
 
 // The example, rolled to 20 mm with 60% of finishing.
 fn tough_plate(max_s: Int, side: job.Side? = none) -> Job {
@@ -50,6 +50,27 @@ test "finishing takes more than its reduction if that's what warms it into the w
   )
   schedule = checked_plan(sample)
   expect schedule.wait.after == 6 and schedule.passes[6].entry_mm > 65
+}
+
+test "a full-size plate isn't refused for its wait if a shorter one serves" {
+  set_time_limit(240s)
+  held = holding(finishing(order(220, 25, 0.1), :runout, 850.0, 890.0), 120, :furnace)
+  expect checked_plan(controlling(held, 900.0, 870.0, 30)).passes.size <= 17
+}
+
+test "a full-size plate isn't refused as too cold if other thicknesses are warm enough" {
+  set_time_limit(240s)
+  sample = on_mill(from_slab(order(120, 8, 0.1), 2000.0, 2800.0, 1200.0), 800.0, 60_000.0, 10.0)
+  held = holding(finishing(sample, :furnace, 895.0, 950.0), 900, :runout)
+  expect checked_plan(controlling(held, 970.0, 950.0, 50)).passes.size <= 10
+}
+
+test "a full-size plate takes no more passes than it does with more reduction, on either gauge" {
+  set_time_limit(240s)
+  var sample = on_mill(order(200, 15, each(0.5, 0.1)), 800.0, 60_000.0, 10.0)
+  sample.mill.max_torque_knm = 6000.0
+  held = holding(finishing(sample, :runout, 890.0, 950.0), 120)
+  expect checked_plan(controlling(held, 940.0, 910.0, 66)).passes.size <= 11
 }
 
 fn refusal_of(given: Job) -> Text {

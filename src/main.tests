@@ -5,7 +5,8 @@ import server/scenarios { CommandResult, run_command }
 import ./printed
 import ./rivals
 import ./samples {
-  controlling, finishing, holding, order, plate_json, plate_json_with, stepping, three_passes,
+  controlling, finishing, from_slab, holding, on_mill, order, plate_json, plate_json_with, stepping,
+  three_passes,
 }
 
 fn with_tool(scene: fn()) {
@@ -398,4 +399,86 @@ test "a refusal doesn't blame the rounding of a wait that wasn't rounded" with s
     "the nearest, in 3 passes, finishes at 930.1 °C, below the window of 960 to 1000 °C, "
       + "after waiting 290 s with a step_s of 10 s",
   )
+}
+
+// A small job that needs a wait of 29 s.
+fn thin_slab(max_s: Int) -> job.Job {
+  sample = on_mill(from_slab(order(46, 10, 2), 1600.0, 2800.0, 1200.0), 800.0, 60_000.0, 10.0)
+  controlling(
+    holding(finishing(sample, :furnace, 970.0, 1000.0), max_s, :furnace),
+    1080.0,
+    999.5,
+    50,
+  )
+}
+
+test "light roughing passes make up for a short wait, as far as they can" with scenarios {
+  expected = """
+    46 mm to 10 mm in 6 passes, ending on the furnace side.
+    Finishes at 970.6 °C, inside the window of 970 to 1000 °C.
+    Waits 29 s after pass 4, at 26 mm on the furnace side.
+    Finishing starts with pass 5, and takes 61.5% off the thickness.
+    Takes 89 s from the first pass to the last.
+
+    Pass  To       Thickness    Gap  Force  Torque  Peak  Flat R      In     Out  Limit   Used
+                          mm     mm     kN     kNm   MPa      mm      °C      °C             %
+       1  runout        32.0  30.06  13613   919.5   158     406  1200.0  1200.9  strain    70
+       2  furnace       30.0  29.45   3821   100.4    99     411  1167.7  1166.1  strain    12
+       3  runout        28.0  27.41   4122   107.8   108     412  1133.5  1132.0  strain    13
+       4  furnace       26.0  25.35   4541   118.1   121     413  1099.8  1098.3  strain    14
+       5  runout        16.0  12.54  24200  1336.5   376     414   999.1  1006.7  strain    93
+       6  furnace       10.0   6.59  23858  1007.7   498     423   963.6   970.6  strain    90
+
+    """
+  expect_output(thin_slab(29), expected)
+  expect_refusal(
+    thin_slab(25),
+    "at 38 mm and 1057.0 °C, the longest wait that max_s and side allow leaves the plate above the resume_max_c of 999.5 °C",
+  )
+}
+
+test "finishing starts from thicker plate, whose heavy pass warms it into the window"
+    with scenarios {
+  expected = """
+    55 mm to 10 mm in 5 passes, ending on the runout side.
+    Finishes at 1024.2 °C, inside the window of 1023.5 to 1040 °C.
+    No wait is needed.
+    Finishing starts with pass 5, and takes 33.3% off the thickness.
+    Takes 60 s from the first pass to the last.
+
+    Pass  To       Thickness    Gap  Force  Torque  Peak  Flat R      In     Out  Limit   Used
+                          mm     mm     kN     kNm   MPa      mm      °C      °C             %
+       1  runout        52.5  52.01   3419   114.0    90     513  1200.0  1198.7  force     11
+       2  furnace       40.0  38.44  10900   779.9   155     508  1176.2  1176.3  strain    52
+       3  runout        25.0  22.76  15654  1210.5   229     510  1147.3  1149.8  strain    90
+       4  furnace       15.0  12.60  16797  1046.5   321     516  1101.9  1104.6  strain    98
+       5  runout        10.0   7.70  16121   698.9   440     531  1022.6  1024.2  strain    78
+
+    """
+  sample = on_mill(from_slab(order(55, 10, 2.5), 1200.0, 6000.0, 1200.0), 1000.0, 30_000.0, 10.0)
+  held = holding(finishing(sample, :runout, 1023.5, 1040.0), 900, :runout)
+  expect_output(controlling(held, 1080.0, 1050.0, 20), expected)
+}
+
+test "finishing takes more than its reduction if that saves passes" with scenarios {
+  expected = """
+    40 mm to 10 mm in 6 passes, ending on the furnace side.
+    Finishes at 920.7 °C, inside the window of 920.5 to 980 °C.
+    Waits 60 s after pass 3, at 26 mm on the runout side.
+    Finishing starts with pass 4, and takes 61.5% off the thickness.
+    Takes 103 s from the first pass to the last.
+
+    Pass  To       Thickness    Gap  Force  Torque  Peak  Flat R      In     Out  Limit   Used
+                          mm     mm     kN     kNm   MPa      mm      °C      °C             %
+       1  runout        32.0  29.36  18480  1055.4   165     511  1150.0  1149.4  strain    43
+       2  furnace       28.0  26.26  12166   493.5   147     515  1129.2  1127.5  strain    26
+       3  runout        26.0  24.90   7699   223.5   124     519  1105.1  1103.3  strain    14
+       4  furnace       24.0  22.30  11919   341.2   193     529   949.6   948.7  force     20
+       5  runout        16.0   9.63  44576  2444.5   463     527   932.2   939.4  strain    78
+       6  furnace       10.0   2.93  49462  2306.5   623     540   912.2   920.7  strain    90
+
+    """
+  sample = on_mill(from_slab(order(40, 10, 2), 2400.0, 4000.0, 1150.0), 1000.0, 60_000.0, 6.0)
+  held = holding(finishing(sample, :furnace, 920.5, 980.0), 60, :runout)
+  expect_output(controlling(held, 980.0, 950.0, 50), expected)
 }

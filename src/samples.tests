@@ -71,6 +71,16 @@ pub fn three_passes(finish_min_c: F64, finish_max_c: F64) -> Job {
   sample
 }
 
+// A job with a slab of another width, length and temperature.
+pub fn from_slab(given: Job, width_mm: F64, length_mm: F64, temperature_c: F64) -> Job {
+  Job { ..given, slab: job.Slab { ..given.slab, width_mm, length_mm, temperature_c } }
+}
+
+// A job on another mill.
+pub fn on_mill(given: Job, roll_diameter_mm: F64, max_force_kn: F64, reversal_s: F64) -> Job {
+  Job { ..given, mill: job.Mill { ..given.mill, roll_diameter_mm, max_force_kn, reversal_s } }
+}
+
 pub fn between(edit rng: Rng, low: F64, high: F64) -> F64 { low + (high - low) * rng.float() }
 
 // A thickness from `low_mm` to `high_mm`, as likely to be in one decade as another.
