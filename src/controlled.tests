@@ -121,3 +121,19 @@ test "on any mill and steel, it needs no more passes than a drawn schedule in tw
     compared += 1
   }
 }
+
+// Each job has little to spare for some drawn schedule, but may ask for less reduction than that
+// gives, and allow a longer wait. The search doesn't promise this for every job, so they're a fixed
+// sample.
+test "a job that some schedule only just suits is planned, in no more passes" {
+  set_time_limit(480s)
+  (is_small, jobs, spare_c) = each((true, 120, 1.0), (false, 18, 2.0))
+  var rng = random.new(12), compared = 0
+  while compared < jobs {
+    base = if is_small { samples.coarse_job(edit rng) } else { samples.random_job(edit rng) }
+    step_s = if compared % 4 == 3 { 10 } else { 1 }
+    known = rivals.dawdling(base, spare_c, edit rng, step_s) else continue
+    expect checked_plan(known.given).passes.size <= known.passes
+    compared += 1
+  }
+}

@@ -46,7 +46,14 @@ fn gauge_steps(given: Job) -> List<Thickness> {
 }
 
 // Each pass takes a share of the heaviest draft that it could, from `least_share` up to all of it.
-pub fn drawn(given: Job, least_share: F64, edit rng: Rng, wait: Wait = Wait {}) -> Route? {
+// Those whose indexes are `light` take just one gauge step.
+pub fn drawn(
+  given: Job,
+  least_share: F64,
+  edit rng: Rng,
+  wait: Wait = Wait {},
+  light: [Int] = [],
+) -> Route? {
   steps = gauge_steps(given)
   var route = Route { wait }, done = 0
   while done < steps.size {
@@ -55,7 +62,8 @@ pub fn drawn(given: Job, least_share: F64, edit rng: Rng, wait: Wait = Wait {}) 
     if reach == 0 { return none }
 
     share = samples.between(edit rng, least_share, 1.0)
-    done += (share * F64(reach)).ceil().to_int_clamped(1, reach)
+    is_light = light.has(route.passes.size)
+    done += if is_light { 1 } else { (share * F64(reach)).ceil().to_int_clamped(1, reach) }
     route.passes.push(try allowed(given, stock, steps[done - 1]))
   }
 
@@ -76,7 +84,26 @@ pub fn waiting(base: Job, window_c: F64, edit rng: Rng, step_s: Int = 1) -> Know
 // The same for controlled rolling. The route keeps each of its temperatures by up to `window_c`.
 pub fn controlled(base: Job, window_c: F64, edit rng: Rng, step_s: Int = 1) -> Known? {
   route = try drawn_with_wait(base, step_s, edit rng)
-  (roughing, finishing) = (route.passes[..route.wait.after], route.passes[route.wait.after..])
+  route.staged(base, window_c, step_s, edit rng)
+}
+
+// The same for a route that has up to three light passes around a short wait, or around none.
+pub fn dawdling(base: Job, window_c: F64, edit rng: Rng, step_s: Int = 1) -> Known? {
+  trial = try drawn(base, 0.6, edit rng)
+  heavy = trial.passes.size - min(1 + rng.below(3), trial.passes.size)
+  light = List.filled_by(rng.below(4), at => heavy + at)
+  after = heavy + rng.below(light.size + 1)
+  seconds = samples.between(edit rng, -0.5, 2.0) * F64(trial.passes[heavy].entry_mm)
+  wait = Wait { after, seconds: seconds.to_int_clamped(0, 3000).round_up(step_s) }
+  route = try drawn(base, 0.6, edit rng, wait, light)
+  if not (1 <= after < route.passes.size) { return none }
+  route.staged(base, window_c, step_s, edit rng)
+}
+
+// A job in two stages that the route suits. It may ask for less reduction than the route gives, and
+// allow a longer wait.
+fn Route.staged(self, base: Job, window_c: F64, step_s: Int, edit rng: Rng) -> Known? {
+  (roughing, finishing) = (@passes[..@wait.after], @passes[@wait.after..])
   coldest = try roughing.min_by(rolled => rolled.entry_c)
   hottest = try finishing.max_by(rolled => rolled.entry_c)
   rough_min_c = coldest.entry_c - samples.between(edit rng, 0.0, window_c)
@@ -85,9 +112,8 @@ pub fn controlled(base: Job, window_c: F64, edit rng: Rng, step_s: Int = 1) -> K
   percent = 100 * (start - base.plate.thickness_mm.units) / start - [0, 5, 30][rng.below(3)]
   if rough_min_c <= resume_max_c or percent < 1 { return none }
 
-  given =
-    samples.controlling(route.held(base, window_c, edit rng), rough_min_c, resume_max_c, percent)
-  Known { given: samples.stepping(given, step_s), passes: route.passes.size }
+  given = samples.controlling(@held(base, window_c, edit rng), rough_min_c, resume_max_c, percent)
+  Known { given: samples.stepping(given, step_s), passes: @passes.size }
 }
 
 fn drawn_with_wait(base: Job, step_s: Int, edit rng: Rng) -> Route? {
@@ -104,7 +130,7 @@ fn drawn_with_wait(base: Job, step_s: Int, edit rng: Rng) -> Route? {
 
 fn Route.held(self, base: Job, window_c: F64, edit rng: Rng) -> Job {
   below_c = samples.between(edit rng, 0.0, window_c)
-  max_s = min(@wait.seconds + [0, 10, 3600][rng.below(3)], 3600)
+  max_s = (@wait.seconds + [0, 10, 3600][rng.below(3)]).clamp(1, 3600)
   side = if rng.below(2) == 0 { some(job.side_after(@wait.after)) } else { none }
   samples.holding(@ordered(base, below_c, window_c - below_c), max_s, side)
 }

@@ -133,6 +133,19 @@ pub fn random_job(edit rng: Rng) -> Job {
   }
 }
 
+// A job of 8 to 20 gauge steps, on the example's steel. Its window takes any finish.
+pub fn coarse_job(edit rng: Rng) -> Job {
+  step = [1000, 2000, 2500, 4000][rng.below(4)]
+  plate = rng.between(8000, 20_000).round_up(step)
+  slab = plate + step * rng.between(8, 20)
+  sample = order(Millimeters.units(slab), Millimeters.units(plate), Millimeters.units(step))
+  sized =
+    from_slab(sample, between(edit rng, 1200.0, 2400.0), between(edit rng, 2000.0, 6000.0), 1200.0)
+  milled =
+    on_mill(sized, 900.0, between(edit rng, 30_000.0, 60_000.0), between(edit rng, 4.0, 10.0))
+  finishing(milled, :runout, 0.0, 1600.0)
+}
+
 // A steel that's stronger when cold, and that hardens with strain and then may soften.
 fn random_table(edit rng: Rng) -> strength.Table {
   largest = between(edit rng, 0.3, 0.9)
