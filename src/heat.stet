@@ -50,8 +50,11 @@ pub fn after_bite(
   contact_s = arc_mm / 1000.0 / mill.speed_m_per_s
   exposure = 2000.0 / mean_thickness_mm * contact_s / heat_capacity(job)
   transfer = mill.roll_heat_transfer_kw_per_m2_k * 1000.0
-  decay(entry_c, mill.roll_temperature_c, transfer * exposure) + work_mpa * 1e6 / heat_capacity(job)
+  decay(entry_c, mill.roll_temperature_c, transfer * exposure) + gain_c(job, work_mpa)
 }
+
+// How much the work of rolling heats the steel, for an amount in MJ/m³.
+pub fn gain_c(job: Job, work_mpa: F64) -> F64 { work_mpa * 1e6 / heat_capacity(job) }
 
 // In J/(m³ K).
 fn heat_capacity(job: Job) -> F64 {

@@ -24,6 +24,15 @@ pub fn Table.coldest_c(self) -> F64 { @rows[0].temperature_c }
 pub fn Table.hottest_c(self) -> F64 { @rows[@rows.size - 1].temperature_c }
 pub fn Table.largest_strain(self) -> F64 { @strains[@strains.size - 1] }
 
+pub fn Table.strongest_mpa(self) -> F64 {
+  var most = 0.0
+  for row in @rows {
+    for mpa in row.mpa { most = max(most, mpa) }
+  }
+
+  most
+}
+
 // Interpolates the flow stress linearly. Beyond an edge of the table it gives the value at that
 // edge. That errs on the strong side for hotter steel and smaller strains. It would err on the weak
 // side for colder steel and larger strains, so no schedule may go there.

@@ -18,6 +18,8 @@ test "the table's own points come back exactly" {
   }
 }
 
+expect small_table().strongest_mpa() == 220.0
+
 test "strength is interpolated by temperature and by strain" {
   expect small_table().mpa_at(850.0, 0.1).is_near(145.0, 1e-9)
   expect small_table().mpa_at(1000.0, 0.6).is_near(112.5, 1e-9)

@@ -1,0 +1,253 @@
+// Follows the ways to roll a plate in two stages down a grid of thicknesses, one pass at a time.
+//
+// Routes that bring the steel to the same thickness at about the same temperature have about the
+// same future, so only the best of them goes on. A route may break the limits and the temperatures
+// a little, since one that nearly suits a coarse grid shows where to look on a finer one.
+
+import ./estimates { Estimates }
+import ./heat
+import ./hold { Wait }
+import ./job { Controlled, Job, Millimeters, Thickness, side_after }
+import ./pass { Stock }
+import ./pressure
+
+// A pass that's 1% over a limit counts for as much as missing a temperature by 2 °C.
+const overload_c = 200.0
+
+// Where one pass may end, in either stage. Finishing may follow a roughing pass that ends no
+// thicker than `thickest_start_mm`.
+pub data Lane {
+  roughing: List<Thickness> = [],
+  finishing: List<Thickness> = [],
+  thickest_start_mm: Millimeters = 0,
+}
+
+pub data Grid {
+  lanes: List<Lane>,
+  waits_s: List<Int>,  // from the shortest to the longest
+  ceiling: F64,        // the share of the limits that a pass may use
+  max_miss_c: F64,     // A route that misses by more is dropped.
+  bands: Int,          // how many ranges of temperature are kept apart at each thickness
+
+  // A pass of one gauge step may stay at the same thickness, where the lane skips the step above.
+  may_stay: Bool = false,
+}
+
+// Less is better, and the first field that differs decides.
+pub data Score {
+  miss_c: F64 = 0.0,  // how far the route is outside the limits and the temperatures, in all
+  start_mm: Millimeters = 0,  // where finishing starts, once it has
+  effort: F64 = 0.0,  // a sum over the passes that's least for an even load
+}
+
+pub fn Score.beats(self, other: Score) -> Bool {
+  (@miss_c, @start_mm, @effort) < (other.miss_c, other.start_mm, other.effort)
+}
+
+pub data Route { exits: List<Thickness>, wait: Wait, score: Score }
+
+// The end of a route so far. `trail` is where the walk has its thicknesses, or none at the slab.
+type Tip { stock: Stock, wait: Wait = Wait {}, score: Score = Score {}, trail: Int? = none }
+type Trail { exit_mm: Thickness, before: Int? }
+
+// Adds to the route's miss, if `by_c` is positive.
+fn Tip.missing(self, by_c: F64) -> Tip {
+  Tip { ..self, score: Score { ..@score, miss_c: @score.miss_c + max(by_c, 0.0) } }
+}
+
+// The steel as it enters the next pass, in groups of one thickness and rising temperature.
+type Front = List<List<Tip>>
+
+// The routes down a grid, after `done` of its passes.
+pub type Walk {
+  job: read Job,
+  stages: Controlled,
+  grid: read Grid,
+  done: Int = 0,
+  roughing: Front,
+  finishing: List<Front> = [],  // There's one for each pass with which finishing has started.
+  trails: List<Trail> = [],
+}
+
+pub fn Walk.new(job: Job, stages: Controlled, grid: Grid) -> Walk {
+  Walk { job, stages, grid, roughing: [[Tip { stock: pass.slab_stock(job) }]] }
+}
+
+// Takes the next pass. Returns the best route that ends with it for each start, earliest first.
+pub fn Walk.advance(edit self, edit known: Estimates) -> List<Route> {
+  lane = @grid.lanes[@done]
+  @done += 1
+
+  var found = List<Route>()
+  for front in replace(edit @finishing, []) {
+    var next = Front()
+    for exit_mm in lane.finishing {
+      left = @rolled(front, exit_mm, lane.finishing, edit known)
+      if exit_mm > @job.plate.thickness_mm {
+        next.push(@returned(@kept(left), edit known))
+      } else if side_after(@done) == @job.plate.side and @ended(left) is some(route) {
+        found.push(route)
+      }
+    }
+
+    if next.any(tips => not tips.is_empty()) { @finishing.push(next) }
+  }
+
+  var roughing = Front(), starting = Front()
+  for exit_mm in lane.roughing {
+    left = @kept(@rolled(@roughing, exit_mm, lane.roughing, edit known))
+    roughing.push(@returned(left, edit known))
+    if exit_mm <= lane.thickest_start_mm { starting.push(@waited(left, edit known)) }
+  }
+
+  @roughing = roughing
+  @finishing.push(starting)
+  found
+}
+
+// Every way to get to a thickness in one pass, with the steel as it leaves the rolls.
+fn Walk.rolled(
+  self,
+  front: Front,
+  exit_mm: Thickness,
+  lane: [Thickness],
+  edit known: Estimates,
+) -> List<Tip> {
+  above_mm = exit_mm + @job.mill.gauge_step_mm
+  may_stay = @grid.may_stay and lane.all(other_mm => other_mm != above_mm)
+  var left = List<Tip>()
+  for tips in front {
+    for tip in reverse tips {
+      var stock = tip.stock
+      if may_stay and stock.thickness_mm == exit_mm { stock.thickness_mm = above_mm }
+      if stock.thickness_mm <= exit_mm { break }
+
+      // If this is far too hard, so is the rest of its group, which is colder.
+      effect = known.effect(@job, stock, exit_mm) else break
+      over_c = overload_c * (effect.load - @grid.ceiling)
+      if over_c > @grid.max_miss_c { break }
+
+      var next = tip.missing(over_c).missing(@job.steel.strength.coldest_c() - effect.exit_c)
+      next.stock = Stock { thickness_mm: exit_mm, temperature_c: effect.exit_c }
+      next.score.effort += effect.load.powi(8)
+      if @is_near(next) { left.push(next) }
+    }
+  }
+
+  left
+}
+
+// The steel as it comes back for another pass of the same stage.
+fn Walk.returned(self, left: [Tip], edit known: Estimates) -> List<Tip> {
+  first = left.first() else return []
+  floor_c = if first.wait.after == 0 {
+    @stages.rough_min_c
+  } else {
+    coldest_finishing_c(@job, first.stock.thickness_mm)
+  }
+
+  left.map(tip => @entering(tip, floor_c, edit known)).filter(tip => @is_near(tip))
+}
+
+// The steel as it comes back for finishing, after each wait that's allowed.
+fn Walk.waited(self, left: [Tip], edit known: Estimates) -> List<Tip> {
+  first = left.first() else return []
+  start_mm = first.stock.thickness_mm
+  floor_c = coldest_finishing_c(@job, start_mm)
+  waits_s = @grid.waits_s.filter(seconds => seconds <= hold.longest_s(@job, @done))
+  var tips = List<Tip>()
+  for tip in left {
+    for seconds in waits_s {
+      waiting = Tip {
+        ..tip,
+        wait: Wait { after: @done, seconds },
+        score: Score { ..tip.score, start_mm },
+      }
+
+      next = @entering(waiting, floor_c, edit known)
+      if @is_near(next) { tips.push(next) }
+      if next.stock.temperature_c < floor_c { break }
+    }
+  }
+
+  @thinned(tips)
+}
+
+// Cools the steel until the next pass, which it should enter at or above `floor_c`.
+fn Walk.entering(self, left: Tip, floor_c: F64, edit known: Estimates) -> Tip {
+  entry_c = known.returns_at_c(@job, left.stock, left.wait.seconds_after(@done))
+  tip = Tip { ..left, stock: Stock { ..left.stock, temperature_c: entry_c } }.missing(
+    floor_c - entry_c
+  )
+  if tip.wait.after == 0 { tip } else { tip.missing(entry_c - @stages.resume_max_c) }
+}
+
+// Steel that's colder than this is outside the strength table, or can't be warmed into the window
+// by the work that's left.
+fn coldest_finishing_c(job: Job, thickness_mm: Thickness) -> F64 {
+  strain = pressure.strain_between(F64(thickness_mm), F64(job.plate.thickness_mm))
+  gain_c = heat.gain_c(job, strain * job.steel.strength.strongest_mpa())
+  max(job.steel.strength.coldest_c(), job.plate.finish_min_c - gain_c)
+}
+
+fn Walk.is_near(self, tip: Tip) -> Bool { tip.score.miss_c <= @grid.max_miss_c }
+
+// Thins the routes that a pass has left, and adds that pass to their trails.
+fn Walk.kept(edit self, left: [Tip]) -> List<Tip> {
+  var tips = @thinned(left)
+  for edit tip in tips {
+    @trails.push(Trail { exit_mm: tip.stock.thickness_mm, before: tip.trail })
+    tip.trail = @trails.size - 1
+  }
+
+  tips
+}
+
+// The best in each band of temperature. The coldest and the warmest of those that miss least are
+// kept too, as a job that only just works needs one of them.
+fn Walk.thinned(self, tips: [Tip]) -> List<Tip> {
+  if tips.is_empty() { return [] }
+
+  var coldest = tips[0], warmest = tips[0], low_c = F64.infinity(), high_c = -F64.infinity()
+  for tip in tips {
+    (miss_c, at_c) = (tip.score.miss_c, tip.stock.temperature_c)
+    if (miss_c, at_c) < (coldest.score.miss_c, coldest.stock.temperature_c) { coldest = tip }
+    if (miss_c, -at_c) < (warmest.score.miss_c, -warmest.stock.temperature_c) { warmest = tip }
+    low_c = min(low_c, at_c)
+    high_c = max(high_c, at_c)
+  }
+
+  var bands = List<Tip?>.filled(@grid.bands, none)
+  for tip in tips {
+    share = if high_c > low_c { (tip.stock.temperature_c - low_c) / (high_c - low_c) } else { 0.0 }
+    edit band = bands[(share * F64(bands.size)).to_int_clamped(0, bands.size - 1)]
+    if band is some(rival) and not tip.score.beats(rival.score) { continue }
+    band = tip
+  }
+
+  var kept = bands.filter_map(band => band)
+  kept.push_unique(coldest)
+  kept.push_unique(warmest)
+  kept.sorted_by(tip => tip.stock.temperature_c)
+}
+
+// The best of the routes that have reached the ordered thickness.
+fn Walk.ended(self, left: [Tip]) -> Route? {
+  plate = @job.plate
+  var best: Tip? = none
+  for tip in left {
+    finish_c = tip.stock.temperature_c
+    ended = tip.missing(plate.finish_min_c - finish_c).missing(finish_c - plate.finish_max_c)
+    if best is some(rival) and not ended.score.beats(rival.score) { continue }
+    if @is_near(ended) { best = ended }
+  }
+
+  last = try best
+  var exits: List<Thickness> = [plate.thickness_mm], trail = last.trail
+  while trail is some(at) {
+    exits.push(@trails[at].exit_mm)
+    trail = @trails[at].before
+  }
+
+  Route { exits: exits.reversed(), wait: last.wait, score: last.score }
+}
