@@ -1,12 +1,7 @@
 # Notes
 
 ## Open questions about the spec
-- **What if the wait, rounded up to the timer's steps, leaves the plate too cold or too hard?** We
-  keep it as late as `side` allows and plan the thicknesses afresh, for that wait or else for one
-  step less. If neither works, the plate waits earlier, where it's thicker and a step cools it less.
-  We take that to be better than more passes or a refusal.
-- **What if `max_s` isn't a whole number of steps?** We never round past it, so with steps of 30 s a
-  `max_s` of 200 allows 180 s. If it's less than one step, the job is read but the plate can't wait.
+There are none.
 
 ## Rules that must always hold
 1. The plate gets thinner on every pass, and ends at exactly the thickness that I ordered.
@@ -24,7 +19,10 @@
    temperatures, and every earlier rule holds with it.
 10. Without `controlled`, allowing a hold never costs a pass, or turns a schedule into a refusal.
 11. I can set every printed wait on my timer: it's a whole number of `step_s`.
-12. A job without `step_s`, or with a `step_s` of 1, gets the same answer as before there was a timer.
+12. Leaving `step_s` out is the same as giving 1.
+13. In controlled rolling, asking for less reduction, or allowing a longer wait, doesn't cost me passes
+    or the schedule, apart from the rare misses that README.md describes.
+14. A change to controlled rolling leaves the schedule of a job without `controlled` as it is.
 
 ## Other rules
 - The strength table must cover the slab's temperature. Steel that rolling heats above the hottest
@@ -41,11 +39,17 @@
 - The wait is the shortest that serves: with the printed thicknesses, one step less leaves the plate
   too hot. So a plate that waits finishes within a step's cooling of `finish_max_c`, or has a pass
   enter as near to `resume_max_c`.
+- If the wait, rounded up to the timer's steps, leaves the plate too cold or too hard, it stays as late
+  as `side` allows and the thicknesses are planned afresh, for that wait or else for one step less.
+  If neither works, the plate waits earlier.
+- A wait never rounds past `max_s`, so with steps of 30 s a `max_s` of 200 allows 180 s. If it's less
+  than one step, the job is read but the plate can't wait.
 - In controlled rolling, finishing starts as late and as thin as it can, even if that loads one stage
   harder than the other.
 - `side` binds only a wait, so with no wait the stages may meet on either side.
 - In controlled rolling, finishing takes more than its reduction if roughing can't get that thin
-  while it's hot, or if the plate would otherwise finish too cold.
+  while it's hot, or if that's what saves passes or brings the plate into its window.
+- Passes of a single gauge step may be used in either stage, to let the plate cool.
 - Controlled rolling with a `resume_max_c` that isn't above the strength table's coldest row is
   refused, with exit code 1.
 - A name that a job doesn't have is refused, and so is a number far outside any mill's range.

@@ -10,11 +10,15 @@ part of search
 // earlier ones have more cold passes, and so do no better.
 const max_splits = 3
 
-// Returns the first attempt that keeps every rule, or else the best reason that none does.
+// Returns the best attempt that keeps every rule, or else the best reason that none does.
 fn nearest_in_stages(job: Job, stages: Controlled) -> Attempt {
   claim is_sound(job, result)
 
   closest = closest_in_stages(job, stages)
+  var known = Estimates()
+  shortest = shortened(job, stages, closest.attempt, edit known)
+  if judge(job, shortest) == :inside { return shortest }
+
   if closest.attempt is :too_thick and (closest.too_hot else closest.too_cold) is some(block) {
     return :blocked(block)
   }
@@ -32,8 +36,11 @@ fn nearest_in_stages(job: Job, stages: Controlled) -> Attempt {
 fn needs_longer_wait(job: Job, stages: Controlled) -> Bool {
   allowed = job.hold else panic("controlled rolling has a hold")
   patient = Job { ..job, hold: Hold { ..allowed, max_s: longest_wait_s } }
-  allowed.max_s < longest_wait_s
-    and judge(patient, closest_in_stages(patient, stages).attempt) == :inside
+  if allowed.max_s == longest_wait_s { return false }
+
+  var known = Estimates()
+  judge(patient, closest_in_stages(patient, stages).attempt) == :inside
+    or judge(patient, shortened(patient, stages, :too_thick, edit known)) == :inside
 }
 
 fn closest_in_stages(job: Job, stages: Controlled) -> Closest {

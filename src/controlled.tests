@@ -73,6 +73,12 @@ test "a full-size plate takes no more passes than it does with more reduction, o
   expect checked_plan(controlling(held, 940.0, 910.0, 66)).passes.size <= 11
 }
 
+test "a short wait serves if finishing starts from thicker plate" {
+  set_time_limit(240s)
+  thin = holding(finishing(order(220, 12, 0.5), :runout, 880.0, 910.0), 30, :furnace)
+  expect checked_plan(controlling(thin, 1000.0, 950.0, 50)).passes.size <= 13
+}
+
 fn refusal_of(given: Job) -> Text {
   _ = plan(given) catch refusal {
     return report.refusal_text(given, refusal).trim_prefix("no schedule found: ")
@@ -104,7 +110,7 @@ test "a wait that's too short is named, though more roughing passes cool the pla
   expect refusal_of(tough_plate(50)).contains("max_s")
 
   // Here they cool it too much, or are too cold themselves.
-  thin = holding(finishing(order(220, 12, 0.5), :runout, 880.0, 910.0), 30, :furnace)
+  thin = holding(finishing(order(220, 12, 0.5), :runout, 880.0, 910.0), 10, :furnace)
   expect refusal_of(controlling(thin, 1000.0, 950.0, 50)).contains("max_s")
   thick = holding(finishing(order(220, 60, 0.5), :furnace, 830.0, 890.0), 30)
   expect refusal_of(controlling(thick, 1050.0, 1000.0, 70)).contains("max_s")

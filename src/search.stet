@@ -6,15 +6,19 @@
 // was too hot and none was inside the window, it sweeps a ladder of thicknesses before it gives up.
 //
 // A job with a hold is searched in waiting.stet, or in controlled.stet if it has two stages.
-// timer.stet fits either search to a timer that counts in steps.
+// timer.stet fits either search to a timer that counts in steps. survey.stet then looks for a
+// better schedule in two stages.
 
-part controlled, timer, waiting
+part controlled, grids, survey, timer, waiting
 
 import ./bisect
 import ./drafting { Aim, Attempt, Block }
+import ./estimates { Estimates }
 import ./hold { Wait }
-import ./job { Controlled, Hold, Job, Plate, Thickness, longest_wait_s }
-import ./pass { Pass }
+import ./job { Controlled, Hold, Job, Plate, Thickness, longest_wait_s, side_after }
+import ./limits
+import ./pass { Pass, Stock }
+import ./routes { Grid, Lane, Route, Walk }
 import ./rules
 import ./sweep
 import ./warmest

@@ -1,0 +1,163 @@
+// The grids that a survey walks: a coarse one over the whole job, and finer ones around a route.
+
+part of search
+
+// An order of up to this many gauge steps has every step and every wait on its coarse grid.
+const max_small_steps = 48
+
+// Otherwise it has this many thicknesses for each of the heaviest passes, and each wait is about
+// this share longer than the one before.
+const rungs_per_pass = 4
+const wait_spacing = 1.0 / 16.0
+
+// A small order may have just one schedule, so its temperatures are kept further apart.
+const usual_bands = 24
+const small_bands = 2048
+
+// How far a route may miss on the coarse grid, and how much further than before on a finer one.
+const coarse_miss_c = 40.0
+const added_miss_c = 5.0
+
+// The furthest gauge step that each number of passes can reach: `thinnest` in roughing, down from
+// the slab, and `thickest` in finishing, back from the plate. The steel is as hot as its stage
+// allows.
+data Reach { thinnest: List<Int>, thickest: List<Int> }
+
+fn Reach.of(job: Job, goal: Goal) -> Reach {
+  (plate, slab) = (drafting.ordered_step(job), thickest_step(job, 0))
+  var thinnest: List<Int> = [slab], thickest: List<Int> = [plate]
+  for index in 0..goal.most {
+    (from, to) = (thinnest[index], thickest[index])
+    thinnest.push(
+      bisect.least(plate, from, step => goal.fits(job, from, step, job.slab.temperature_c))
+    )
+    too_thick =
+      bisect.least(to + 1, slab, step => not goal.fits(job, step, to, goal.stages.resume_max_c))
+    thickest.push(too_thick - 1)
+  }
+
+  Reach { thinnest, thickest }
+}
+
+// Whether a pass between two gauge steps keeps to the ceiling. The slab counts as the top step.
+fn Goal.fits(self, job: Job, from: Int, to: Int, temperature_c: F64) -> Bool {
+  is_slab = from == thickest_step(job, 0)
+  thickness_mm = if is_slab { job.slab.thickness_mm } else { drafting.thickness_at(job, from) }
+  pass.solve(job, Stock { thickness_mm, temperature_c }, drafting.thickness_at(job, to))
+      is some(next)
+    and limits.peak_load(job, next) <= @ceiling
+}
+
+// Returns none if the stages can't reach each other, which settles most ordinary jobs at once.
+fn coarse_grid(job: Job, goal: Goal) -> Grid? {
+  if goal.most <= goal.earliest { return none }
+
+  (reach, reduced) = (Reach.of(job, goal), thinnest_step(job, goal.stages))
+  latest = try List
+    .filled_by(goal.most - goal.earliest, at => goal.earliest + at)
+    .last_where(after => max(reach.thinnest[after], reduced) <= reach.thickest[goal.most - after])
+
+  is_small = drafting.most_passes(job) <= max_small_steps
+  rungs = if is_small {
+    List.filled_by(drafting.most_passes(job), at => drafting.ordered_step(job) + at)
+  } else {
+    rungs_between((reach.thinnest + reach.thickest + [reduced]).sorted())
+  }
+
+  lanes = List.filled_by(goal.most, index => {
+    done = index + 1
+    steps = rungs.filter(step => reach.thinnest[done] <= step <= thickest_step(job, done))
+    thickest = reach.thickest[goal.most - done]
+    Lane {
+      roughing: thicknesses(job, steps.filter(step => step >= reduced and done <= latest)),
+      finishing: thicknesses(job, steps.filter(step => step <= thickest)),
+      thickest_start_mm: if done < goal.earliest {
+        0
+      } else {
+        drafting.thickness_at(job, thickest)
+      },
+    }
+  })
+
+  Grid {
+    lanes,
+    waits_s: spaced_waits_s(job, if is_small { 0.0 } else { wait_spacing }),
+    ceiling: goal.ceiling,
+    max_miss_c: coarse_miss_c,
+    bands: if is_small { small_bands } else { usual_bands },
+    may_stay: not is_small,
+  }
+}
+
+// Evenly spaced gauge steps from each mark up to the next.
+fn rungs_between(marks: [Int]) -> List<Int> {
+  var rungs = List<Int>()
+  for at in 1..marks.size {
+    for piece in 0..rungs_per_pass {
+      rungs.push_unique(marks[at - 1] + (marks[at] - marks[at - 1]) * piece / rungs_per_pass)
+    }
+  }
+
+  rungs
+}
+
+// The timer's settings from none to the longest, each about a share longer than the one before.
+fn spaced_waits_s(job: Job, share: F64) -> List<Int> {
+  var waits_s = List<Int>(), seconds = 0
+  while seconds < hold.longest_setting_s(job) {
+    waits_s.push(seconds)
+    seconds += wait_stride_s(job, seconds, share)
+  }
+
+  waits_s + [hold.longest_setting_s(job)]
+}
+
+// The first whole number of the timer's steps that's more than a share of a wait.
+fn wait_stride_s(job: Job, seconds: Int, share: F64) -> Int {
+  steps = (share * F64(seconds / job.step_s())).to_int() else panic("a share is a number")
+  (steps + 1) * job.step_s()
+}
+
+// Keeps a route's passes and stages, and lets each thickness move by up to two strides of about a
+// share of itself.
+fn grid_around(job: Job, goal: Goal, route: Route, share: F64) -> Grid {
+  (count, after) = (route.exits.size, route.wait.after)
+  (plate, reduced) = (drafting.ordered_step(job), thinnest_step(job, goal.stages))
+  lanes = List.filled_by(count, index => {
+    (done, step) = (index + 1, drafting.step_at(job, route.exits[index]))
+
+    // A power of two is the same for a run of light passes, so that they can move together.
+    var stride = 1
+    while F64(2 * stride) <= share * F64(step) { stride *= 2 }
+
+    lowest = if done <= after { reduced + after - done } else { plate + count - done }
+    highest = if done < count { thickest_step(job, done) } else { plate }
+    exits = thicknesses(job, around(step, stride, 2, lowest, highest))
+    if done > after { return Lane { finishing: exits } }
+    Lane {
+      roughing: exits,
+      thickest_start_mm: if done < after { 0 } else { job.slab.thickness_mm },
+    }
+  })
+
+  stride_s = wait_stride_s(job, route.wait.seconds, share / 2.0)
+  Grid {
+    lanes,
+    waits_s: around(route.wait.seconds, stride_s, 8, 0, hold.longest_s(job, after)),
+    ceiling: goal.ceiling,
+    max_miss_c: route.score.miss_c + added_miss_c,
+    bands: usual_bands,
+  }
+}
+
+// The numbers within some strides of `center`. Those outside the range are moved to its ends.
+fn around(center: Int, stride: Int, strides: Int, lowest: Int, highest: Int) -> List<Int> {
+  var numbers =
+    List.filled_by(2 * strides + 1, at => (center + (at - strides) * stride).clamp(lowest, highest))
+  numbers.dedup()
+  numbers
+}
+
+fn thicknesses(job: Job, steps: [Int]) -> List<Thickness> {
+  steps.map(step => drafting.thickness_at(job, step))
+}

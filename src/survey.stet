@@ -1,0 +1,119 @@
+// Looks for a better schedule in two stages than spreading and shifting the load has found.
+//
+// Those keep to smooth loads, and start finishing as thin as the reduction allows. Some jobs need
+// light passes that let the plate cool, or a thicker start whose heavy passes warm it again. So
+// this walks a coarse grid of all the ways down, and refines each route that comes near on ever
+// finer grids around it. The routes are only estimates, and are rolled under the proved checks.
+
+part of search
+
+// Schedules with more passes than this aren't surveyed.
+const max_surveyed_passes = 60
+
+// A route's thicknesses are moved by this share at first, and by no less than this at last.
+const widest_share = 0.04
+const finest_share = 0.0005
+
+// Once moves of 1% have stopped helping, smaller ones won't make up for a miss of over 3 °C.
+const mendable_c = 300.0
+
+// What's wanted of a schedule: at most `most` passes, at least `earliest` of them in roughing, and
+// none that uses more than the share `ceiling` of a limit.
+data Goal { stages: Controlled, most: Int, earliest: Int = 1, ceiling: F64 = 1.0 }
+
+// A schedule with fewer passes than an attempt, or any schedule if the attempt isn't one.
+fn shortened(job: Job, stages: Controlled, start: Attempt, edit known: Estimates) -> Attempt {
+  claim if is_sound(job, start) { is_sound(job, result) }
+
+  most = if start is :rolled(passes, _) and judge(job, start) == :inside {
+    passes.size - 2
+  } else {
+    drafting.most_passes(job)
+  }
+
+  surveyed(job, Goal { stages, most: min(most, max_surveyed_passes) }, edit known) else start
+}
+
+// The largest share of a limit that any of some passes uses.
+fn hardest(job: Job, passes: [Pass]) -> F64 {
+  passes.map(rolled => limits.peak_load(job, rolled)).max_by(load => load)
+    else panic("there is a pass")
+}
+
+// The schedule with the fewest passes that meets a goal, and of those the one that starts earliest.
+fn surveyed(job: Job, goal: Goal, edit known: Estimates) -> Attempt? {
+  claim if result is some(found) { is_sound(job, found) }
+
+  grid = try coarse_grid(job, goal)
+  var walk = Walk(job, goal.stages, grid)
+  for _ in grid.lanes {
+    for route in walk.advance(edit known) {
+      if refined(job, goal, route, edit known) is some(found) { return found }
+    }
+  }
+
+  none
+}
+
+// Moves a route until it suits the job, then until finishing starts as thin as it can, and then
+// toward an even load. The moves get smaller whenever they stop gaining much.
+fn refined(job: Job, goal: Goal, coarse: Route, edit known: Estimates) -> Attempt? {
+  claim if result is some(attempt) { is_sound(job, attempt) }
+
+  var route = without_stays(job, coarse), share = widest_share
+  var found = checked(job, goal, route)
+  while share >= finest_share {
+    before = route.score
+    if moved(job, goal, route, share, edit known) is some(next) and next.score.beats(before) {
+      route = next
+      if checked(job, goal, route) is some(attempt) { found = attempt }
+    }
+
+    now = route.score
+    is_thinner = now.miss_c == 0.0 and now.start_mm < before.start_mm
+    if now.miss_c < 0.9 * before.miss_c or is_thinner { continue }
+    if now.miss_c > mendable_c * share { break }
+    share /= 2.0
+  }
+
+  found
+}
+
+// The best route on a grid around this one.
+fn moved(job: Job, goal: Goal, route: Route, share: F64, edit known: Estimates) -> Route? {
+  grid = grid_around(job, goal, route, share)
+  var walk = Walk(job, goal.stages, grid), found = List<Route>()
+  for _ in grid.lanes { found.append(walk.advance(edit known)) }
+  found.pop()
+}
+
+// Gives each pass that stayed at one thickness its gauge step. The route's score then no longer
+// holds, so any other beats it.
+fn without_stays(job: Job, coarse: Route) -> Route {
+  var route = copy coarse
+  for index in reverse 0..route.exits.size - 1 {
+    if route.exits[index] <= route.exits[index + 1] {
+      route.exits[index] = route.exits[index + 1] + job.mill.gauge_step_mm
+      route.score.miss_c = F64.infinity()
+    }
+  }
+
+  route
+}
+
+// The schedule that a route really gives, with its shortest wait, if that meets the goal.
+fn checked(job: Job, goal: Goal, route: Route) -> Attempt? {
+  claim if result is some(attempt) { is_sound(job, attempt) }
+
+  if side_after(route.exits.size) != job.plate.side {
+    panic("a walk ends on the side that's ordered")
+  }
+
+  attempt = retimed(job, roll_to(job, route.exits, route.wait))
+  :rolled(passes, _) = attempt else return none
+  if judge(job, attempt) == :inside and hardest(job, passes) <= goal.ceiling {
+    attempt
+  } else {
+    none
+  }
+}
