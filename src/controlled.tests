@@ -79,6 +79,23 @@ test "a short wait serves if finishing starts from thicker plate" {
   expect checked_plan(controlling(thin, 1000.0, 950.0, 50)).passes.size <= 13
 }
 
+test "finishing doesn't start early if that takes roughing to the mill's limit" {
+  set_time_limit(120s)
+  held = holding(finishing(order(220, 15, 0.1), :runout, 860.0, 940.0), 900, :furnace)
+  schedule = checked_plan(samples.stepping(controlling(held, 1090.0, 940.0, 30), 5))
+  expect schedule.passes.size == 9 and schedule.wait == Wait { after: 8, seconds: 45 }
+  expect schedule.passes[8].entry_mm == 21.5
+}
+
+test "the plate doesn't wait for an earlier start whose hardest pass is harder" {
+  set_time_limit(120s)
+  var sample = on_mill(from_slab(order(220, 8, 1), 2000.0, 2000.0, 1200.0), 1200.0, 60_000.0, 4.0)
+  sample.mill.max_torque_knm = 3000.0
+  held = holding(finishing(sample, :furnace, 970.0, 1000.0), 120, :furnace)
+  schedule = checked_plan(samples.stepping(controlling(held, 1080.0, 1050.0, 30), 15))
+  expect schedule.passes.size == 12 and schedule.wait == Wait { after: 11, seconds: 0 }
+}
+
 fn refusal_of(given: Job) -> Text {
   _ = plan(given) catch refusal {
     return report.refusal_text(given, refusal).trim_prefix("no schedule found: ")

@@ -482,3 +482,25 @@ test "finishing takes more than its reduction if that saves passes" with scenari
   held = holding(finishing(sample, :furnace, 920.5, 980.0), 60, :runout)
   expect_output(controlling(held, 980.0, 950.0, 50), expected)
 }
+
+test "a later start wins if its hardest pass is as hard as an earlier one's" with scenarios {
+  expected = """
+    50 mm to 10 mm in 5 passes, ending on the runout side.
+    Finishes at 969.7 °C, inside the window of 940 to 970 °C.
+    Waits 14 s after pass 4, at 15 mm on the furnace side.
+    Finishing starts with pass 5, and takes 33.3% off the thickness.
+    Takes 66 s from the first pass to the last.
+
+    Pass  To       Thickness    Gap  Force  Torque  Peak  Flat R      In     Out  Limit   Used
+                          mm     mm     kN     kNm   MPa      mm      °C      °C             %
+       1  runout        47.5  46.83   4691   139.3   104     411  1150.0  1149.0  strain    10
+       2  furnace       40.0  38.58   9915   491.9   143     408  1128.8  1128.6  strain    33
+       3  runout        25.0  22.21  19540  1350.1   233     408  1105.5  1110.1  strain    90
+       4  furnace       15.0  12.08  20412  1136.0   320     412  1072.6  1077.5  strain    98
+       5  runout        10.0   7.02  20857   807.2   469     424   964.7   969.7  strain    78
+
+    """
+  sample = on_mill(from_slab(order(50, 10, 2.5), 1600.0, 4000.0, 1150.0), 800.0, 60_000.0, 10.0)
+  held = holding(finishing(sample, :runout, 940.0, 970.0), 900, :furnace)
+  expect_output(controlling(held, 1072.0, 1000.0, 30), expected)
+}
