@@ -1,5 +1,5 @@
 import random
-import ./planned { checked_plan, load_spread }
+import ./planned { checked_plan, hardest_percent, load_spread }
 import ./report
 import ./rivals
 import ./samples { controlling, finishing, from_slab, holding, on_mill, order }
@@ -140,7 +140,7 @@ test "on any mill and steel, it needs no more passes than a drawn schedule in tw
   while compared < 20 {
     base = samples.random_job(edit rng)
     known = rivals.controlled(base, 30.0, edit rng) else continue
-    expect checked_plan(known.given).passes.size <= known.passes
+    expect checked_plan(known.given).passes.size <= known.route.passes.size
     compared += 1
   }
 }
@@ -148,7 +148,7 @@ test "on any mill and steel, it needs no more passes than a drawn schedule in tw
 // Each job has little to spare for some drawn schedule, but may ask for less reduction than that
 // gives, and allow a longer wait. The search doesn't promise this for every job, so they're a fixed
 // sample.
-test "a job that some schedule only just suits is planned, in no more passes" {
+test "a job that some schedule only just suits gets that one's passes and start, or better" {
   set_time_limit(480s)
   (is_small, jobs, spare_c) = each((true, 120, 1.0), (false, 18, 2.0))
   var rng = random.new(12), compared = 0
@@ -156,7 +156,12 @@ test "a job that some schedule only just suits is planned, in no more passes" {
     base = if is_small { samples.coarse_job(edit rng) } else { samples.random_job(edit rng) }
     step_s = if compared % 4 == 3 { 10 } else { 1 }
     known = rivals.dawdling(base, spare_c, edit rng, step_s) else continue
-    expect checked_plan(known.given).passes.size <= known.passes
+    (schedule, rival) = (checked_plan(known.given), known.route)
+    expect schedule.passes.size <= rival.passes.size
+    if schedule.passes.size == rival.passes.size and schedule.wait.after < rival.wait.after {
+      expect hardest_percent(base, schedule.passes) < hardest_percent(base, rival.passes)
+    }
+
     compared += 1
   }
 }

@@ -13,6 +13,14 @@ pub fn load_spread(given: Job, passes: [Pass]) -> F64 {
   loads[loads.size - 1] - loads[0]
 }
 
+// The largest figure in the table's last column.
+pub fn hardest_percent(given: Job, passes: [Pass]) -> Int {
+  passes
+      .map(rolled => (100.0 * limits.peak_load(given, rolled)).round().to_int_clamped(0, 100))
+      .max()
+    else panic("there should be a pass")
+}
+
 // Plans a job that has a schedule. The wait has to serve, and one step less must not.
 pub fn checked_plan(given: Job) -> Schedule {
   schedule = search.plan(given)

@@ -70,15 +70,15 @@ pub fn drawn(
   route
 }
 
-// A job with a hold, and how many passes are known to be enough for it.
-pub data Known { given: Job, passes: Int }
+// A job with a hold, and a route that's known to suit it.
+pub data Known { given: Job, route: Route }
 
 // Draws a route that waits after any of its passes, and a job that the route just suits. Its window
 // is `window_c` wide.
 pub fn waiting(base: Job, window_c: F64, edit rng: Rng, step_s: Int = 1) -> Known? {
   route = try drawn_with_wait(base, step_s, edit rng)
   given = samples.stepping(route.held(base, window_c, edit rng), step_s)
-  Known { given, passes: route.passes.size }
+  Known { given, route }
 }
 
 // The same for controlled rolling. The route keeps each of its temperatures by up to `window_c`.
@@ -113,7 +113,7 @@ fn Route.staged(self, base: Job, window_c: F64, step_s: Int, edit rng: Rng) -> K
   if rough_min_c <= resume_max_c or percent < 1 { return none }
 
   given = samples.controlling(@held(base, window_c, edit rng), rough_min_c, resume_max_c, percent)
-  Known { given: samples.stepping(given, step_s), passes: @passes.size }
+  Known { given: samples.stepping(given, step_s), route: self }
 }
 
 fn drawn_with_wait(base: Job, step_s: Int, edit rng: Rng) -> Route? {

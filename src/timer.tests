@@ -67,7 +67,7 @@ test "on any mill and steel, it needs no more passes than a drawn schedule that 
     }
 
     known = drawn else continue
-    expect checked_plan(known.given).passes.size <= known.passes
+    expect checked_plan(known.given).passes.size <= known.route.passes.size
     compared += 1
   }
 }

@@ -58,7 +58,7 @@ test "on any mill and steel, it needs no more passes than a drawn schedule that 
   while compared < 20 {
     base = samples.random_job(edit rng)
     known = rivals.waiting(base, 10.0, edit rng) else continue
-    expect checked_plan(known.given).passes.size <= known.passes
+    expect checked_plan(known.given).passes.size <= known.route.passes.size
     compared += 1
   }
 }
