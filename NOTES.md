@@ -1,7 +1,9 @@
 # Notes
 
 ## Open questions about the spec
-There are none.
+- **Must finishing start earlier whenever that makes the hardest pass lighter?** We take "may start
+  earlier" to allow that, and not to ask for it. So a late start that the search has found stays, even
+  with a pass at 100% of a limit, and we don't look for a lighter, earlier one.
 
 ## Rules that must always hold
 1. The plate gets thinner on every pass, and ends at exactly the thickness that I ordered.
@@ -22,7 +24,8 @@ There are none.
 12. Leaving `step_s` out is the same as giving 1.
 13. In controlled rolling, asking for less reduction, or allowing a longer wait, doesn't cost me passes
     or the schedule, apart from the rare misses that README.md describes.
-14. A change to controlled rolling leaves the schedule of a job without `controlled` as it is.
+14. With as many passes, a later start to finishing wins unless its hardest pass is nearer a limit.
+15. A change to controlled rolling leaves the schedule of a job without `controlled` as it is.
 
 ## Other rules
 - The strength table must cover the slab's temperature. Steel that rolling heats above the hottest
@@ -45,7 +48,9 @@ There are none.
 - A wait never rounds past `max_s`, so with steps of 30 s a `max_s` of 200 allows 180 s. If it's less
   than one step, the job is read but the plate can't wait.
 - In controlled rolling, finishing starts as late and as thin as it can, even if that loads one stage
-  harder than the other.
+  harder than the other. It may start earlier, or the plate wait, to keep the load even.
+- Two starts' hardest passes are compared as they're printed, to the whole percent, and a tie goes to
+  the later start.
 - `side` binds only a wait, so with no wait the stages may meet on either side.
 - In controlled rolling, finishing takes more than its reduction if roughing can't get that thin
   while it's hot, or if that's what saves passes or brings the plate into its window.

@@ -17,7 +17,7 @@ fn nearest_in_stages(job: Job, stages: Controlled) -> Attempt {
   closest = closest_in_stages(job, stages)
   var known = Estimates()
   shortest = shortened(job, stages, closest.attempt, edit known)
-  if judge(job, shortest) == :inside { return shortest }
+  if judge(job, shortest) == :inside { return started_later(job, stages, shortest, edit known) }
 
   if closest.attempt is :too_thick and (closest.too_hot else closest.too_cold) is some(block) {
     return :blocked(block)

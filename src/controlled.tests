@@ -158,10 +158,9 @@ test "a job that some schedule only just suits gets that one's passes and start,
     known = rivals.dawdling(base, spare_c, edit rng, step_s) else continue
     (schedule, rival) = (checked_plan(known.given), known.route)
     expect schedule.passes.size <= rival.passes.size
-    if schedule.passes.size == rival.passes.size and schedule.wait.after < rival.wait.after {
-      expect hardest_percent(base, schedule.passes) < hardest_percent(base, rival.passes)
-    }
-
+    expect schedule.passes.size < rival.passes.size
+      or schedule.wait.after >= rival.wait.after
+      or hardest_percent(base, schedule.passes) < hardest_percent(base, rival.passes)
     compared += 1
   }
 }

@@ -34,6 +34,21 @@ fn shortened(job: Job, stages: Controlled, start: Attempt, edit known: Estimates
   surveyed(job, Goal { stages, most: min(most, max_surveyed_passes) }, edit known) else start
 }
 
+// With as many passes, a later start wins unless its hardest pass is nearer a limit.
+fn started_later(job: Job, stages: Controlled, start: Attempt, edit known: Estimates) -> Attempt {
+  claim if is_sound(job, start) { is_sound(job, result) }
+
+  var best = copy start
+  while copy best is :rolled(passes, wait) and passes.size <= max_surveyed_passes {
+    // The loads are compared as they're printed, to the whole percent.
+    ceiling = min(((100.0 * hardest(job, passes)).round() + 0.499) / 100.0, 1.0)
+    goal = Goal { stages, most: passes.size, earliest: wait.after + 1, ceiling }
+    best = surveyed(job, goal, edit known) else break
+  }
+
+  best
+}
+
 // The largest share of a limit that any of some passes uses.
 fn hardest(job: Job, passes: [Pass]) -> F64 {
   passes.map(rolled => limits.peak_load(job, rolled)).max_by(load => load)
