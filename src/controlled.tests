@@ -119,7 +119,7 @@ test coarse {
   900, none, 1000.0, 920.0, 800.0     => "planned"
   900, none, 1000.0, 750.0, 700.0     => "the strength table stops at 750 °C, and needs a colder row for the resume_max_c of 750 °C"
   900, :furnace, 1145.0, 920.0, 800.0 => "at 80 mm and 1143.1 °C, the next roughing pass is colder than the rough_min_c of 1145 °C"
-  900, none, 1000.0, 920.0, 960.0     => "the nearest, in 3 passes, finishes at 930.1 °C, below the window of 960 to 1000 °C"
+  900, none, 1000.0, 920.0, 960.0     => "the nearest, in 3 passes, finishes at 930.1 °C, below the window of 960 to 1000 °C, and finish_min_c is above the resume_max_c of 920 °C"
 }
 
 test "a wait that's too short is named, though more roughing passes cool the plate" {
@@ -131,6 +131,14 @@ test "a wait that's too short is named, though more roughing passes cool the pla
   expect refusal_of(controlling(thin, 1000.0, 950.0, 50)).contains("max_s")
   thick = holding(finishing(order(220, 60, 0.5), :furnace, 830.0, 890.0), 30)
   expect refusal_of(controlling(thick, 1050.0, 1000.0, 70)).contains("max_s")
+}
+
+test "a full-size plate whose window is above resume_max_c is told so, and not of its timer" {
+  set_time_limit(480s)
+  held = holding(finishing(order(220, 20, 0.1), :runout, 950.0, 1000.0), 900)
+  expect refusal_of(samples.stepping(controlling(held, 1000.0, 900.0, 60), 10))
+    == "the nearest, in 11 passes, finishes at 877.5 °C, below the window of 950 to 1000 °C, "
+      + "and finish_min_c is above the resume_max_c of 900 °C"
 }
 
 // The search doesn't promise this for every job, so the jobs are a fixed sample.

@@ -393,11 +393,35 @@ test "a window that lies between two of the timer's settings is refused" with sc
   )
 }
 
-test "a refusal doesn't blame the rounding of a wait that wasn't rounded" with scenarios {
+test "a plate that's too cold on any timer is refused for its resume_max_c" with scenarios {
+  (finish_min_c, resume_max_c, finish_c) = each((960.0, 920.0, "930.1"), (950.0, 900.0, "910.0"))
+  held = holding(three_passes(finish_min_c, 1000.0), 900)
   expect_refusal(
-    stepping(controlling(holding(three_passes(960.0, 1000.0), 900), 1000.0, 920.0, 50), 10),
-    "the nearest, in 3 passes, finishes at 930.1 °C, below the window of 960 to 1000 °C, "
-      + "after waiting 290 s with a step_s of 10 s",
+    stepping(controlling(held, 1000.0, resume_max_c, 50), 10),
+    "the nearest, in 3 passes, finishes at {finish_c} °C, below the window of {finish_min_c} to 1000 °C, "
+      + "and finish_min_c is above the resume_max_c of {resume_max_c} °C",
+  )
+}
+
+test "a refusal names step_s if the rounded wait is what overloads the mill" with scenarios {
+  expected = """
+    100 mm to 40 mm in 3 passes, ending on the runout side.
+    Finishes at 949.6 °C, inside the window of 900 to 950 °C.
+    Waits 187 s after pass 2, at 60 mm on the furnace side.
+    Takes 202 s from the first pass to the last.
+
+    Pass  To       Thickness    Gap  Force  Torque  Peak  Flat R      In     Out  Limit   Used
+                          mm     mm     kN     kNm   MPa      mm      °C      °C             %
+       1  runout        80.0  78.15  12969  1178.5   135     506  1150.0  1151.1  bite      47
+       2  furnace       60.0  57.96  14257  1290.4   154     507  1143.1  1144.8  strain    55
+       3  runout        40.0  36.09  27372  2414.3   324     513   940.2   949.6  force    100
+
+    """
+  held = holding(on_mill(three_passes(900.0, 950.0), 1000.0, 27_450.0, 6.0), 900)
+  expect_output(stepping(held, 1), expected)
+  expect_refusal(
+    stepping(held, 10),
+    "at 60 mm and 937.8 °C, even one gauge step exceeds the force limit, though a step_s of 1 gives a schedule",
   )
 }
 
