@@ -99,6 +99,8 @@ fn wait_text(schedule: Schedule) -> Text {
 }
 
 pub fn refusal_text(job: Job, refusal: Refusal) -> Text {
+  claim if search.is_timer_to_blame(job) { result.contains("step_s") }
+
   reason = match refusal {
     :outside_window(nearest) => window_text(job, nearest)
     :blocked(block) => block_text(job, block)

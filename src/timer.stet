@@ -24,6 +24,13 @@ fn on_timer(job: Job, search: fn(Job) -> Attempt) -> Attempt {
   search(job)
 }
 
+// Whether a job that was refused would get a schedule with a `step_s` of 1.
+pub fn is_timer_to_blame(job: Job) -> Bool {
+  allowed = job.hold else return false
+  allowed.step_s > 1
+    and planned_passes(Job { ..job, hold: Hold { ..allowed, step_s: 1 } }) is not none
+}
+
 // The job with any whole number of seconds allowed, up to the timer's longest setting.
 fn by_the_second(job: Job) -> Job {
   allowed = job.hold else return job
