@@ -25,7 +25,8 @@
 13. In controlled rolling, asking for less reduction, or allowing a longer wait, doesn't cost me passes
     or the schedule, apart from the rare misses that README.md describes.
 14. With as many passes, a later start to finishing wins unless its hardest pass is nearer a limit.
-15. A change to controlled rolling leaves the schedule of a job without `controlled` as it is.
+15. If only my timer's steps keep me from a schedule, the refusal names `step_s`.
+16. A change to controlled rolling leaves the schedule of a job without `controlled` as it is.
 
 ## Other rules
 - The strength table must cover the slab's temperature. Steel that rolling heats above the hottest

@@ -101,8 +101,9 @@ fn wait_text(schedule: Schedule) -> Text {
 pub fn refusal_text(job: Job, refusal: Refusal) -> Text {
   claim if search.is_timer_to_blame(job) { result.contains("step_s") }
 
+  blames_timer = search.is_timer_to_blame(job)
   reason = match refusal {
-    :outside_window(nearest) => window_text(job, nearest)
+    :outside_window(nearest) => window_text(job, nearest, blames_timer)
     :blocked(block) => block_text(job, block)
     :wrong_side => side_text(job)
     :too_thin => {
@@ -113,19 +114,25 @@ pub fn refusal_text(job: Job, refusal: Refusal) -> Text {
     :resumes_below_table => table_text(job, "the resume_max_c of {stages_of(job).resume_max_c} °C")
   }
 
-  "no schedule found: {reason}"
+  text = "no schedule found: {reason}"
+  if blames_timer and not text.contains("step_s") {
+    "{text}, though a step_s of 1 gives a schedule"
+  } else {
+    text
+  }
 }
 
 fn table_text(job: Job, colder: Str) -> Text {
   "the strength table stops at {job.steel.strength.coldest_c()} °C, and needs a colder row for {colder}"
 }
 
-fn window_text(job: Job, nearest: Schedule) -> Text {
+fn window_text(job: Job, nearest: Schedule, blames_timer: Bool) -> Text {
   finish = "the nearest, in {pass_count(nearest)}, finishes at {degrees(nearest.finish_c())}"
   if nearest.finish_c() > job.plate.finish_max_c {
     "{finish}, above the window of {window(job)}{longest_wait_text(job, nearest)}"
   } else {
-    "{finish}, below the window of {window(job)}{rounded_wait_text(job, nearest)}"
+    timer = if blames_timer { rounded_wait_text(job, nearest) } else { "" }
+    "{finish}, below the window of {window(job)}{timer}{resume_text(job)}"
   }
 }
 
@@ -147,8 +154,15 @@ fn longest_wait_text(job: Job, nearest: Schedule) -> Text {
 
 // A plate that's too cold may be so because its wait was rounded up.
 fn rounded_wait_text(job: Job, nearest: Schedule) -> Text {
-  if job.step_s() == 1 or nearest.wait.seconds == 0 { return "" }
+  if nearest.wait.seconds == 0 { return "" }
   ", after waiting {nearest.wait.seconds} s with a step_s of {job.step_s()} s"
+}
+
+// Only the heat of the last pass can bring the plate to a window above `resume_max_c`.
+fn resume_text(job: Job) -> Text {
+  stages = job.stages() else return ""
+  if job.plate.finish_min_c <= stages.resume_max_c { return "" }
+  ", and finish_min_c is above the resume_max_c of {stages.resume_max_c} °C"
 }
 
 fn block_text(job: Job, block: Block) -> Text {
