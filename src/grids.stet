@@ -2,17 +2,15 @@
 
 part of search
 
-// An order of up to this many gauge steps has every step and every wait on its coarse grid.
+// An order of up to this many gauge steps has every step on its coarse grid. A larger one has this
+// many thicknesses for each of the heaviest passes.
 const max_small_steps = 48
-
-// Otherwise it has this many thicknesses for each of the heaviest passes, and each wait is about
-// this share longer than the one before.
 const rungs_per_pass = 4
-const wait_spacing = 1.0 / 16.0
 
-// A small order may have just one schedule, so its temperatures are kept further apart.
+// An order of few gauge steps may have just one schedule, so it gets more bands of temperature.
 const usual_bands = 24
-const small_bands = 2048
+const most_bands = 2048
+const most_banded_steps = 20
 
 // How far a route may miss on the coarse grid, and how much further than before on a finer one.
 const coarse_miss_c = 40.0
@@ -79,14 +77,22 @@ fn coarse_grid(job: Job, goal: Goal) -> Grid? {
     }
   })
 
+  // Waits that are closer than this would mostly share a band.
+  bands = if is_small { small_bands(rungs.size) } else { usual_bands }
   Grid {
     lanes,
-    waits_s: spaced_waits_s(job, if is_small { 0.0 } else { wait_spacing }),
+    waits_s: spaced_waits_s(job, 1.5 / F64(bands)),
     ceiling: goal.ceiling,
     max_miss_c: coarse_miss_c,
-    bands: if is_small { small_bands } else { usual_bands },
+    bands,
     may_stay: not is_small,
   }
+}
+
+// A walk has about as many passes, starts, thicknesses and drafts as there are gauge steps, so its
+// work stays level if the bands fall with their fourth power.
+fn small_bands(steps: Int) -> Int {
+  most_bands * most_banded_steps.pow(4) / max(steps, most_banded_steps).pow(4)
 }
 
 // Evenly spaced gauge steps from each mark up to the next.

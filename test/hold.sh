@@ -46,6 +46,12 @@ job 220 20 0.1 800 860 "\"max_s\": 900, \"step_s\": 60, $stages" | timeout 10 "$
 grep -q '^220 mm to 20 mm in 9 passes' out
 grep -q '^Waits 240 s after pass 5, at 50 mm' out
 
+# Heavy plate with just few enough gauge steps for the survey to try each, and with the longest wait.
+code=0
+job 300 60 5 950 1000 "\"max_s\": 3600, $stages" | timeout 20 "$PROGRAM" - > out 2> err || code=$?
+[ "$code" = 1 ]
+grep -q 'finish_min_c is above the resume_max_c' err
+
 # These are far larger than a mill's: a thick slab, a gauge step of one micron and the longest wait.
 start=$(date +%s)
 job 600 150 0.001 800 805 '"max_s": 3600' | "$PROGRAM" - > out
