@@ -31,6 +31,16 @@ pub fn is_timer_to_blame(job: Job) -> Bool {
     and planned_passes(Job { ..job, hold: Hold { ..allowed, step_s: 1 } }) is not none
 }
 
+// The timer is blamed whenever its steps are all that keeps a job from a schedule.
+pub proof fn coarse_timer_is_blamed(job: Job, allowed: Hold) {
+  require identical(job.hold, some(allowed)) and allowed.step_s > 1
+
+  claim if planned_passes(Job { ..job, hold: Hold { ..allowed, step_s: 1 } }) returns some(_)
+      and is_timer_to_blame(job) returns is_blamed {
+    is_blamed
+  }
+}
+
 // The job with any whole number of seconds allowed, up to the timer's longest setting.
 fn by_the_second(job: Job) -> Job {
   allowed = job.hold else return job
