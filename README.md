@@ -74,12 +74,15 @@ isn't rounded. All that's printed is for the wait as it's set, in controlled rol
 
 One step can take thin plate right across its window. The thicknesses are then planned afresh, and if
 that isn't enough, the plate waits earlier, while it's thicker. So a coarse timer can cost an even
-load, some passes or the schedule.
+load, some passes or the schedule. If a `step_s` of 1 would get the job a schedule, the refusal names
+`step_s`. Otherwise, one for finishing too cold doesn't.
 
 ### Controlled rolling
 With `controlled`, every roughing pass enters at or above `rough_min_c`, and every finishing pass at
 or below `resume_max_c`. Finishing takes at least `min_reduction_percent` off the thickness at which
-it starts. The plate can wait only between the stages, and each aims for an even load of its own.
+it starts. The plate can wait only between the stages, and each aims for an even load of its own,
+though some passes may be very light to let the plate cool. With as many passes, a later start to
+finishing wins unless its hardest pass is nearer a limit, going by the Used column.
 `rough_min_c` must be above `resume_max_c`, and no higher than the slab's temperature.
 
 This is the example, ordered at 20 mm and 800 to 860 °C:
@@ -99,7 +102,8 @@ Takes 294 s from the first pass to the last.
 ```
 
 A refusal names `max_s` if the longest wait leaves the plate too hot, and `min_reduction_percent` if
-the slab is too thin to give it.
+the slab is too thin to give it. One for finishing too cold names `resume_max_c` if `finish_min_c` is
+above it.
 
 ## The model
 - **Pressure:** von Karman's equation along the arc, with sliding or sticking friction, hardening
@@ -121,13 +125,19 @@ job as if it had no hold, and takes that if it has fewer passes. In controlled r
 finishing as late and as thin as it can. With a timer's steps, it finds the wait to the second, and
 then plans the thicknesses for the setting above that, or else the one below.
 
+Controlled rolling is then surveyed for a schedule with fewer passes, or for any if there's none
+yet, and for a later start. The survey follows the ways down a grid of thicknesses and waits, with
+up to 60 passes, and refines each that comes near on ever finer grids. If the slab is within 48
+gauge steps of the order, the first grid has every step.
+
 An ordinary job takes under a second, and a sweep takes up to about five. A job of a hundred passes
 or more takes several seconds to plan, and a few times as long to refuse.
 
-With a hold, an ordinary job takes about a second, and a refusal up to about 20 s. Without
-`controlled`, it's never quicker than the same job with no hold. One that still takes a hundred
-passes can take half a minute to plan, and over a minute to refuse. A `step_s` above 1 can make a job
-take a few times as long.
+With a hold, an ordinary job takes about a second, and one that only the survey can plan up to about
+10 s. A refusal usually takes under 30 s. Without `controlled`, it's never quicker than the same job
+with no hold. One that still takes a hundred passes can take half a minute to plan, and over a
+minute to refuse. A `step_s` above 1 can make a job take a few times as long, and a refused one is
+then planned again with a `step_s` of 1, which can take it past a minute.
 
 ## What's proved, and what's tested
 ### Proved
@@ -150,8 +160,10 @@ with 1 or 2.
   Roughing passes enter at or above `rough_min_c`, and finishing passes at or below `resume_max_c`.
   Finishing takes at least `min_reduction_percent`.
 
-It's also proved that adding a hold without `controlled` never costs a pass, or turns a schedule into
-a refusal, so long as the search runs to its end.
+It's also proved that adding a hold without `controlled` never costs a pass, or turns a schedule
+into a refusal, and that a refusal names `step_s` if that's above 1 and the same job with a `step_s`
+of 1 gets a schedule. Both hold so long as the search runs to its end. That the command prints those
+words is only tested.
 
 The limits, the strength table's edges, the flattening, the window, the wait and the stages are
 checked on every run. What's proved is that a schedule that fails a check is never printed.
@@ -179,20 +191,32 @@ The rules are in [src/rules.stet](src/rules.stet), with formulas of their own.
   jobs of thin plate near the limits, it plans every 10 °C window that some sequence finishes well
   inside, and the line above the table is checked against even passes.
 - **The wait.** That it's the shortest and the latest, that the load is even, the lines above the
-  table and the reason for a refusal are only tested. On 300 small jobs with a hold, the search
+  table and the rest of a refusal's reason are only tested. On 300 small jobs with a hold, the search
   matches [trying everything](src/exhaustive.tests). On 40 full-size ones, it needs no more passes
   than a drawn schedule that waits, and one second less of its wait breaks a rule.
 - **The timer.** That one step less leaves the plate too hot is only tested. On 300 small jobs with
   steps, the search takes as few passes as trying everything, and without `controlled` it waits as
   late. On 20 [full-size ones](src/timer.tests), it needs no more passes than a drawn schedule. That
-  a step of 1 changes nothing is tested by the cases from before there was a timer.
+  leaving `step_s` out is the same as giving 1 is tested too. On 100 small jobs, each refusal's
+  [words](src/report.tests) are checked against the same job with a `step_s` of 1.
+- **Controlled rolling's passes and start.** On 120 small jobs and 18 full-size ones, which a [drawn
+  schedule](src/controlled.tests) suits with only a degree or two to spare, the search needs no more
+  passes than that. With as many, it starts finishing no earlier, unless its hardest pass is
+  lighter. The jobs may ask for less reduction than the drawn schedule gives, and allow a longer
+  wait.
 
 ### What the search can miss
 - Rarely, a window of about 5 °C or less for thin plate, near the coldest that it can be rolled. The
   job is then refused, though a schedule exists.
 - The fewest passes, when the window only reaches a few degrees past the coldest finish that they
   allow, or rarely on a coarse gauge. It then takes more passes than it needs, usually two.
-- Rarely, controlled rolling that only just works: when `max_s` has no second to spare, or the
-  window reaches only a few degrees above the strength table's coldest row. The job is then refused.
-- Rarely, controlled rolling on a timer whose step cools the plate by far more than the window is
-  wide, or on a coarse gauge near the mill's limits. The job then takes more passes, or is refused.
+
+In controlled rolling, it can miss these. The job then starts finishing earlier, takes more passes or
+is refused, and asking for more reduction or a shorter wait may happen to find what was missed.
+- Rarely, a schedule that only just works, with about a degree or 1% of a limit to spare. That's
+  likelier if several things are that tight at once, if a step of the timer cools the plate by more
+  than there is to spare, or on a coarse gauge with more than 20 steps from the slab to the order.
+- A schedule of more than 60 passes, unless an even or a shifted load finds it.
+- One that needs the steel to be hotter than the slab in roughing, or to get softer as it cools. The
+  survey rules out passes that are too heavy at the slab's temperature, or in finishing at
+  `resume_max_c`.

@@ -3,6 +3,7 @@
 //
 // Roughing gets as many of the passes as it can, and goes as thin as the reduction allows, which is
 // where the plate cools soonest. It's balanced as an order of its own, and finishing follows it.
+// survey.stet then looks for what that misses.
 
 part of search
 
