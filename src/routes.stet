@@ -4,7 +4,7 @@
 // same future, so only the best of them goes on. A route may break the limits and the temperatures
 // a little, since one that nearly suits a coarse grid shows where to look on a finer one.
 
-import ./estimates { Estimates }
+import ./estimates { Effect, Estimates }
 import ./heat
 import ./hold { Wait }
 import ./job { Controlled, Job, Millimeters, Thickness, side_after }
@@ -117,17 +117,25 @@ fn Walk.rolled(
   may_stay = @grid.may_stay and lane.all(other_mm => other_mm != above_mm)
   var left = List<Tip>()
   for tips in front {
+    first = tips.first() else continue
+    var thickness_mm = first.stock.thickness_mm
+    if may_stay and thickness_mm == exit_mm { thickness_mm = above_mm }
+    if thickness_mm <= exit_mm { continue }
+
+    // Most drafts are far too heavy even for the stage's hottest steel, which is soon known.
+    temperature_c = if first.wait.after == 0 {
+      @job.slab.temperature_c
+    } else {
+      @stages.resume_max_c
+    }
+
+    if @near_effect(Stock { thickness_mm, temperature_c }, exit_mm, edit known) is none { continue }
+
     for tip in reverse tips {
-      var stock = tip.stock
-      if may_stay and stock.thickness_mm == exit_mm { stock.thickness_mm = above_mm }
-      if stock.thickness_mm <= exit_mm { break }
-
       // If this is far too hard, so is the rest of its group, which is colder.
-      effect = known.effect(@job, stock, exit_mm) else break
-      over_c = overload_c * (effect.load - @grid.ceiling)
-      if over_c > @grid.max_miss_c { break }
-
-      var next = tip.missing(over_c).missing(@job.steel.strength.coldest_c() - effect.exit_c)
+      effect = @near_effect(Stock { ..tip.stock, thickness_mm }, exit_mm, edit known) else break
+      var next =
+        tip.missing(@over_c(effect)).missing(@job.steel.strength.coldest_c() - effect.exit_c)
       next.stock = Stock { thickness_mm: exit_mm, temperature_c: effect.exit_c }
       next.score.effort += effect.load.powi(8)
       if @is_near(next) { left.push(next) }
@@ -136,6 +144,14 @@ fn Walk.rolled(
 
   left
 }
+
+// Returns none if the pass doesn't settle, or is too far over the limits for any route.
+fn Walk.near_effect(self, stock: Stock, exit_mm: Thickness, edit known: Estimates) -> Effect? {
+  effect = try known.effect(@job, stock, exit_mm)
+  if @over_c(effect) <= @grid.max_miss_c { effect } else { none }
+}
+
+fn Walk.over_c(self, effect: Effect) -> F64 { overload_c * (effect.load - @grid.ceiling) }
 
 // The steel as it comes back for another pass of the same stage.
 fn Walk.returned(self, left: [Tip], edit known: Estimates) -> List<Tip> {
