@@ -528,3 +528,122 @@ test "a later start wins if its hardest pass is as hard as an earlier one's" wit
   held = holding(finishing(sample, :runout, 940.0, 970.0), 900, :furnace)
   expect_output(controlling(held, 1072.0, 1000.0, 30), expected)
 }
+
+test "the load is moved forward for a plate that's too hot, and the table says so" with scenarios {
+  expected = """
+    220 mm to 12 mm in 9 passes, ending on the runout side.
+    Finishes at 999.0 °C, inside the window of 900 to 1000 °C.
+    The load is shifted, as even passes would leave the plate too hot.
+
+    Pass  To       Thickness     Gap  Force  Torque  Peak  Flat R      In     Out  Limit   Used
+                          mm      mm     kN     kNm   MPa      mm      °C      °C             %
+       1  runout       186.2  181.09  35738  4238.9   135     505  1150.0  1151.2  torque    96
+       2  furnace      152.6  147.62  34869  4117.3   135     505  1147.7  1149.2  torque    94
+       3  runout       118.9  114.06  33913  4008.7   133     505  1144.9  1147.0  torque    91
+       4  furnace       87.7   82.79  34394  3895.9   144     505  1141.3  1144.0  torque    89
+       5  runout        60.0   54.91  35640  3779.2   168     506  1135.7  1139.3  torque    86
+       6  furnace       38.9   33.91  34946  3218.1   202     508  1125.8  1129.6  strain    83
+       7  runout        25.6   21.04  31918  2315.4   246     512  1105.4  1108.3  strain    81
+       8  furnace       17.1   12.58  31605  1814.2   317     518  1065.6  1068.1  strain    78
+       9  runout        12.0    7.51  31416  1380.1   410     530   996.9   999.0  force     75
+
+    """
+  expect_output(finishing(samples.plate_job(), :runout, 900.0, 1000.0), expected)
+}
+
+test "the warmest way on a coarse gauge is printed as a shifted load" with scenarios {
+  expected = """
+    220 mm to 7 mm in 10 passes, ending on the furnace side.
+    Finishes at 872.1 °C, inside the window of 850 to 900 °C.
+    The load is shifted, as even passes would leave the plate too cold.
+
+    Pass  To       Thickness     Gap  Force  Torque  Peak  Flat R      In     Out  Limit   Used
+                          mm      mm     kN     kNm   MPa      mm      °C      °C             %
+       1  runout       212.0  209.51  17402  1049.2   122     511  1150.0  1149.7  force     41
+       2  furnace      177.0  171.80  36431  4390.8   137     505  1146.7  1148.1  torque   100
+       3  runout       141.0  135.87  35884  4387.4   134     505  1144.4  1146.4  torque   100
+       4  furnace      105.0   99.86  36000  4389.0   139     505  1141.7  1144.5  torque   100
+       5  runout        72.0   66.63  37611  4362.2   160     506  1137.9  1141.7  torque    99
+       6  furnace       43.0   37.29  39997  4329.5   196     507  1131.1  1136.7  strain    99
+       7  runout        26.0   20.86  36005  2954.1   248     510  1115.3  1119.6  strain    97
+       8  furnace       16.0   10.97  35191  2187.4   333     517  1076.7  1080.3  strain    93
+       9  runout        10.0    4.42  39086  1845.1   494     531   998.9  1003.2  force     93
+      10  furnace        7.0    1.07  41523  1349.7   722     567   867.3   872.1  force     99
+
+    """
+  expect_output(finishing(order(220, 7, 1), :furnace, 850.0, 900.0), expected)
+}
+
+test "a gauge step of three decimal places is printed in full" with scenarios {
+  expected = """
+    30.3 mm to 25.125 mm in 2 passes, ending on the furnace side.
+    Finishes at 1124.9 °C, inside the window of 750 to 1200 °C.
+    The passes aim for an even load.
+
+    Pass  To       Thickness      Gap  Force  Torque  Peak  Flat R      In     Out  Limit  Used
+                          mm       mm     kN     kNm   MPa      mm      °C      °C            %
+       1  runout      27.500  26.2277   8906   303.4   125     515  1150.0  1148.0  force    21
+       2  furnace     25.125  23.9020   8561   268.4   130     517  1126.9  1124.9  force    20
+
+    """
+  expect_output(finishing(order(30.3, 25.125, 0.125), :furnace, 750.0, 1200.0), expected)
+}
+
+test "the table is for the earlier wait, if no setting suits the latest place" with scenarios {
+  expected = """
+    100 mm to 40 mm in 3 passes, ending on the runout side.
+    Finishes at 940.7 °C, inside the window of 940 to 945 °C.
+    Waits 270 s after pass 1, at 80 mm on the runout side.
+    Takes 285 s from the first pass to the last.
+
+    Pass  To       Thickness    Gap  Force  Torque  Peak  Flat R      In     Out  Limit   Used
+                          mm     mm     kN     kNm   MPa      mm      °C      °C             %
+       1  runout        80.0  78.15  12969  1178.5   135     506  1150.0  1151.1  bite      47
+       2  furnace       60.0  56.51  24422  2184.1   265     512   930.7   937.1  force     58
+       3  runout        40.0  36.00  28003  2468.4   332     514   930.9   940.7  strain    78
+
+    """
+  expect_output(stepping(holding(three_passes(940.0, 945.0), 900), 30), expected)
+}
+
+test "a full-size plate in two stages waits for a whole number of steps" with scenarios {
+  expected = """
+    220 mm to 20 mm in 9 passes, ending on the runout side.
+    Finishes at 841.8 °C, inside the window of 800 to 860 °C.
+    Waits 240 s after pass 5, at 50 mm on the runout side.
+    Finishing starts with pass 6, and takes 60.0% off the thickness.
+    Takes 324 s from the first pass to the last.
+
+    Pass  To       Thickness     Gap  Force  Torque  Peak  Flat R      In     Out  Limit   Used
+                          mm      mm     kN     kNm   MPa      mm      °C      °C             %
+       1  runout       185.6  180.45  36053  4312.2   136     505  1150.0  1151.2  torque    98
+       2  furnace      150.2  145.11  35661  4323.8   134     505  1147.7  1149.4  torque    98
+       3  runout       113.9  108.86  35257  4322.7   134     505  1145.0  1147.6  torque    98
+       4  furnace       80.2   74.94  36850  4322.9   152     505  1141.5  1145.0  torque    98
+       5  runout        50.0   44.43  38977  4316.5   182     506  1135.7  1140.6  torque    98
+       6  furnace       40.6   35.10  38531  2357.3   307     520   868.8   873.2  force     92
+       7  runout        32.4   26.87  38729  2202.9   340     523   862.3   867.2  force     92
+       8  furnace       25.6   20.13  38314  1973.7   381     527   852.2   857.3  force     91
+       9  runout        20.0   14.46  38763  1798.6   438     533   836.4   841.8  force     92
+
+    """
+  held = holding(finishing(order(220, 20, 0.1), :runout, 800.0, 860.0), 900)
+  expect_output(stepping(controlling(held, 1000.0, 900.0, 60), 60), expected)
+}
+
+test "roughing that gets too cold before the plate may wait is refused" with scenarios {
+  expect_refusal(
+    controlling(holding(three_passes(800.0, 1000.0), 900, :furnace), 1145.0, 920.0, 30),
+    "at 80 mm and 1143.1 °C, the next roughing pass is colder than the rough_min_c of 1145 °C",
+  )
+}
+
+test "a misspelled setting exits with 2" with scenarios {
+  with_tool(() => {
+    expect run_command("-", input: plate_json_with(": 42000", `: 42000, "fricton": 0.2`))
+      == CommandResult {
+        exit_code: 2,
+        stderr: "passes: \"mill\": line 6: fricton isn't allowed here. Did you mean friction?\n",
+      }
+  })
+}
