@@ -1,25 +1,11 @@
 // Rolls the slab in a set number of passes, each as heavy as its aim and the limits allow.
 
+import ./attempts { Attempt, Block, Obstacle }
 import ./hold { Wait }
 import ./job { Job, Millimeters, Thickness }
-import ./limits { Limit }
+import ./limits
 import ./pass { Pass, Stock }
 import ./rules
-
-pub type Obstacle =
-  | over(Limit)
-  | unsettled
-  | colder_than_table
-  | colder_than_roughing
-  | hotter_than_finishing  // The plate has waited for as long as it may.
-
-// The steel reached a state from which it can't be rolled any further.
-pub data Block { stock: Stock, obstacle: Obstacle }
-
-pub type Attempt =
-  | rolled(List<Pass>, Wait)
-  | too_thick  // The passes ran out before the ordered thickness.
-  | blocked(Block)
 
 // The number of passes if each goes down by just one gauge step.
 pub fn most_passes(job: Job) -> Int {

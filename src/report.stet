@@ -1,12 +1,12 @@
 // Puts a schedule, or the reason that there's none, into words.
 
 import unicode
-import ./drafting { Block }
+import ./attempts { Block, Verdict }
 import ./hold
 import ./job { Controlled, Job, Thickness }
 import ./limits
 import ./pass { Pass }
-import ./search { Refusal, Schedule, Verdict }
+import ./search { Refusal, Schedule }
 
 table Column | heading: Str | unit: Str | align: unicode.Align {
   number     | "Pass"       | ""        | :right

@@ -1,4 +1,5 @@
 import random
+import ./drafting
 import ./rivals
 import ./samples { finishing, order, plate_job, stepping }
 

@@ -11,8 +11,9 @@
 
 part controlled, grids, survey, timer, waiting
 
+import ./attempts { Attempt, Block, Verdict, finish_c, is_sound, judge, miss_c, nearer }
 import ./bisect
-import ./drafting { Aim, Attempt, Block }
+import ./drafting { Aim }
 import ./estimates { Estimates }
 import ./hold { Wait }
 import ./job { Controlled, Hold, Job, Plate, Thickness, longest_wait_s, side_after }
@@ -50,8 +51,6 @@ pub data Schedule { passes: List<Pass>, wait: Wait, if_even: Verdict? = none }
 
 pub fn Schedule.finish_c(self) -> F64 { finish_c(@passes) }
 
-fn finish_c(passes: [Pass]) -> F64 { passes[passes.size - 1].exit_c }
-
 // Why no schedule was found.
 pub type Refusal =
   | outside_window(Schedule)  // This is the one that came nearest.
@@ -60,20 +59,6 @@ pub type Refusal =
   | below_table  // The window is colder than the steel may be rolled.
   | resumes_below_table  // So is finishing.
   | too_thin  // The slab leaves no room for roughing before the reduction.
-
-// How an attempt compares with the order. Steel that's blocked counts as too cold, since it can
-// only help to get there warmer.
-pub type Verdict = too_thick | too_hot | inside | too_cold
-
-// If the attempt reached the ordered thickness, it kept every rule but perhaps the window and
-// the stages.
-spec fn is_sound(job: Job, attempt: Attempt) -> Bool {
-  if attempt is :rolled(passes, wait) {
-    rules.rolls_to_order(job, passes, wait) and rules.ends_on_side(job, passes.size)
-  } else {
-    true
-  }
-}
 
 pub fn plan(job: Job) -> Schedule {
   claim if succeeds { rules.rolls_to_order(job, result.passes, result.wait) }
@@ -350,43 +335,4 @@ fn nudge(job: Job, count: Int, start: Attempt) -> Attempt {
   }
 
   nearest
-}
-
-fn judge(job: Job, attempt: Attempt) -> Verdict {
-  match attempt {
-    :too_thick => :too_thick
-    :blocked(_) => :too_cold
-    :rolled(passes, wait) => {
-      if hold.too_hot_to_finish(job, passes, wait.after) is not none { return :too_hot }
-      if job.plate.accepts(finish_c(passes)) and hold.keeps_roughing(job, passes, wait.after) {
-        return :inside
-      }
-
-      if finish_c(passes) > job.plate.finish_max_c { :too_hot } else { :too_cold }
-    }
-  }
-}
-
-// How far outside the window an attempt finishes. One that doesn't finish is furthest, but a block
-// says more about why than running out of passes does. In controlled rolling, it adds how far
-// finishing enters too hot, and roughing has to be right to count at all.
-fn miss_c(job: Job, attempt: Attempt) -> F64 {
-  match attempt {
-    :too_thick => F64.infinity()
-    :blocked(_) => F64.max_value()
-    :rolled(passes, wait) => {
-      if not hold.keeps_roughing(job, passes, wait.after) { return F64.infinity() }
-
-      finish = finish_c(passes)
-      outside_c = max(max(job.plate.finish_min_c - finish, finish - job.plate.finish_max_c), 0.0)
-      (some(stages), some(hottest)) =
-        (job.stages(), hold.too_hot_to_finish(job, passes, wait.after)) else return outside_c
-      outside_c + (hottest.entry_c - stages.resume_max_c)
-    }
-  }
-}
-
-// A tie goes to the later attempt, which in a bisection has less tilt.
-fn nearer(job: Job, earlier: Attempt, later: Attempt) -> Attempt {
-  if miss_c(job, later) <= miss_c(job, earlier) { later } else { earlier }
 }
