@@ -127,9 +127,13 @@ fn Roughings.extend_below(edit self, job: Job, stages: Controlled, count: Int) -
 }
 
 fn heaviest_roughing(job: Job, stages: Controlled, passes: Int) -> Attempt {
-  step = bisect.least(thinnest_step(job, stages), thickest_step(job, passes), step => {
-    drafting.roll(roughing_order(job, step), passes, _ => Aim {}) is not :too_thick
-  })
+  step = bisect.least(
+    gauge.thinnest_start(job, stages),
+    gauge.thickest_after(job, passes),
+    step => {
+      drafting.roll(roughing_order(job, step), passes, _ => Aim {}) is not :too_thick
+    },
+  )
 
   kept_hot(stages, drafting.roll(roughing_order(job, step), passes, _ => Aim {}))
 }
@@ -137,9 +141,11 @@ fn heaviest_roughing(job: Job, stages: Controlled, passes: Int) -> Attempt {
 // Roughing whose last passes are the heaviest gets thinnest before it's too cold. If that has heat
 // to spare, the load is moved forward until it has none.
 fn barely_hot_roughing(job: Job, stages: Controlled, passes: Int) -> Attempt {
-  step = bisect.least(thinnest_step(job, stages), thickest_step(job, passes), step => {
-    roughed(job, stages, passes, step, -1.0) is :rolled(..)
-  })
+  step = bisect.least(
+    gauge.thinnest_start(job, stages),
+    gauge.thickest_after(job, passes),
+    step => { roughed(job, stages, passes, step, -1.0) is :rolled(..) },
+  )
 
   var coldest = roughed(job, stages, passes, step, -1.0), hot_enough = -1.0, too_much = 1.0
   for _ in 0..tilt_halvings {
@@ -210,7 +216,7 @@ fn Split.evened(self, job: Job) -> Attempt {
   claim if rules.ends_on_side(job, @count) { is_sound(job, result) }
 
   var nearest = Attempt.too_thick
-  _ = bisect.least(@lowest_step(job), thickest_step(job, @after()) + 1, step => {
+  _ = bisect.least(@lowest_step(job), gauge.thickest_after(job, @after()) + 1, step => {
     :rolled(roughing, _) = roughed(job, @stages, @after(), step, 0.0) else return false
     attempt = tilted(job, @count, :finishing(roughing), 0.0)
     nearest = nearer(job, nearest, attempt)
@@ -249,31 +255,21 @@ fn Split.shifted_afresh(self, job: Job) -> Attempt {
 // The thinnest that roughing can go, and still leave a gauge step for each finishing pass.
 fn Split.lowest_step(self, job: Job) -> Int {
   max(
-    drafting.step_at(job, @coldest[@after() - 1].exit_mm),
-    drafting.ordered_step(job) + @count - @after(),
+    gauge.step_at(job, @coldest[@after() - 1].exit_mm),
+    gauge.ordered_step(job) + @count - @after(),
   )
 }
 
 fn roughing_order(job: Job, step: Int) -> Job {
   Job {
     ..job,
-    plate: Plate { ..job.plate, thickness_mm: drafting.thickness_at(job, step) },
+    plate: Plate { ..job.plate, thickness_mm: gauge.thickness_at(job, step) },
     hold: none,
   }
 }
 
-// The thinnest gauge step from which finishing takes its reduction.
-fn thinnest_step(job: Job, stages: Controlled) -> Int {
-  (100 * drafting.ordered_step(job)).ceil_div(100 - stages.min_reduction_percent)
-}
-
-// Where some passes end if each goes down by just one gauge step.
-fn thickest_step(job: Job, passes: Int) -> Int {
-  drafting.ordered_step(job) + drafting.most_passes(job) - passes
-}
-
 fn most_roughing(job: Job, stages: Controlled) -> Int {
-  thickest_step(job, 0) - thinnest_step(job, stages)
+  gauge.slab_step(job) - gauge.thinnest_start(job, stages)
 }
 
 // Whether the reduction leaves too few gauge steps for roughing to get to where the plate may wait.

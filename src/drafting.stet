@@ -1,31 +1,15 @@
 // Rolls the slab in a set number of passes, each as heavy as its aim and the limits allow.
 
 import ./attempts { Attempt, Block, Obstacle }
+import ./gauge
 import ./hold { Wait }
 import ./job { Job, Millimeters, Thickness }
 import ./limits
 import ./pass { Pass, Stock }
 import ./rules
 
-// The number of passes if each goes down by just one gauge step.
-pub fn most_passes(job: Job) -> Int {
-  step_below(job, job.slab.thickness_mm) - ordered_step(job) + 1
-}
-
-// Gauge steps are numbered up from a thickness of zero.
-pub fn step_at(job: Job, thickness_mm: Millimeters) -> Int {
-  thickness_mm.units / job.mill.gauge_step_mm.units
-}
-
-pub fn ordered_step(job: Job) -> Int { step_at(job, job.plate.thickness_mm) }
-
-fn step_below(job: Job, thickness_mm: Thickness) -> Int {
-  (thickness_mm.units - 1) / job.mill.gauge_step_mm.units
-}
-
-pub fn thickness_at(job: Job, step: Int) -> Thickness {
-  Millimeters.units(step * job.mill.gauge_step_mm.units)
-}
+// Every pass takes at least one gauge step.
+pub fn most_passes(job: Job) -> Int { gauge.step_count(job) }
 
 // How far a pass tries to go: down to a thickness, but using no more than a share of the limits.
 pub data Aim { exit_mm: Millimeters = 0, share: F64 = 1.0 }
@@ -53,7 +37,7 @@ pub fn roll(job: Job, count: Int, aim_for: fn(Int) -> Aim, wait: Wait = Wait {})
 
     aim = aim_for(index)
     later_passes = count - 1 - index
-    lowest_step = max(step_at(job, aim.exit_mm), ordered_step(job) + later_passes)
+    lowest_step = max(gauge.step_at(job, aim.exit_mm), gauge.ordered_step(job) + later_passes)
     next = heaviest_pass(job, stock, lowest_step, aim.share) catch obstacle {
       return :blocked(Block { stock, obstacle })
     }
@@ -84,14 +68,15 @@ fn heaviest_pass(job: Job, stock: Stock, lowest_step: Int, share: F64) -> Pass {
     rules.is_on_gauge_step(job, result) and limits.exceeded(job, result) is none
   }
 
-  var fitting_step = step_below(job, stock.thickness_mm), too_low_step = lowest_step - 1
-  var best = pass.solve(job, stock, thickness_at(job, fitting_step)) else fail Obstacle.unsettled
+  var fitting_step = gauge.step_below(job, stock.thickness_mm), too_low_step = lowest_step - 1
+  var best =
+    pass.solve(job, stock, gauge.thickness_at(job, fitting_step)) else fail Obstacle.unsettled
   if limits.exceeded(job, best) is some(limit) { fail Obstacle.over(limit) }
   if limits.peak_load(job, best) > share { return best }
 
   var step = lowest_step  // This comes first, because it often fits.
   while fitting_step - too_low_step > 1 {
-    if pass.solve(job, stock, thickness_at(job, step)) is some(heavier)
+    if pass.solve(job, stock, gauge.thickness_at(job, step)) is some(heavier)
         and limits.exceeded(job, heavier) is none
         and limits.peak_load(job, heavier) <= share {
       best = heavier

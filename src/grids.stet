@@ -22,7 +22,7 @@ const added_miss_c = 5.0
 data Reach { thinnest: List<Int>, thickest: List<Int> }
 
 fn Reach.of(job: Job, goal: Goal) -> Reach {
-  (plate, slab) = (drafting.ordered_step(job), thickest_step(job, 0))
+  (plate, slab) = (gauge.ordered_step(job), gauge.slab_step(job))
   var thinnest: List<Int> = [slab], thickest: List<Int> = [plate]
   for index in 0..goal.most {
     (from, to) = (thinnest[index], thickest[index])
@@ -39,10 +39,9 @@ fn Reach.of(job: Job, goal: Goal) -> Reach {
 
 // Whether a pass between two gauge steps keeps to the ceiling. The slab counts as the top step.
 fn Goal.fits(self, job: Job, from: Int, to: Int, temperature_c: F64) -> Bool {
-  is_slab = from == thickest_step(job, 0)
-  thickness_mm = if is_slab { job.slab.thickness_mm } else { drafting.thickness_at(job, from) }
-  pass.solve(job, Stock { thickness_mm, temperature_c }, drafting.thickness_at(job, to))
-      is some(next)
+  is_slab = from == gauge.slab_step(job)
+  thickness_mm = if is_slab { job.slab.thickness_mm } else { gauge.thickness_at(job, from) }
+  pass.solve(job, Stock { thickness_mm, temperature_c }, gauge.thickness_at(job, to)) is some(next)
     and limits.peak_load(job, next) <= @ceiling
 }
 
@@ -50,30 +49,26 @@ fn Goal.fits(self, job: Job, from: Int, to: Int, temperature_c: F64) -> Bool {
 fn coarse_grid(job: Job, goal: Goal) -> Grid? {
   if goal.most <= goal.earliest { return none }
 
-  (reach, reduced) = (Reach.of(job, goal), thinnest_step(job, goal.stages))
+  (reach, reduced) = (Reach.of(job, goal), gauge.thinnest_start(job, goal.stages))
   latest = try List
     .filled_by(goal.most - goal.earliest, at => goal.earliest + at)
     .last_where(after => max(reach.thinnest[after], reduced) <= reach.thickest[goal.most - after])
 
-  is_small = drafting.most_passes(job) <= max_small_steps
+  is_small = gauge.step_count(job) <= max_small_steps
   rungs = if is_small {
-    List.filled_by(drafting.most_passes(job), at => drafting.ordered_step(job) + at)
+    List.filled_by(gauge.step_count(job), at => gauge.ordered_step(job) + at)
   } else {
     rungs_between((reach.thinnest + reach.thickest + [reduced]).sorted())
   }
 
   lanes = List.filled_by(goal.most, index => {
     done = index + 1
-    steps = rungs.filter(step => reach.thinnest[done] <= step <= thickest_step(job, done))
+    steps = rungs.filter(step => reach.thinnest[done] <= step <= gauge.thickest_after(job, done))
     thickest = reach.thickest[goal.most - done]
     Lane {
       roughing: thicknesses(job, steps.filter(step => step >= reduced and done <= latest)),
       finishing: thicknesses(job, steps.filter(step => step <= thickest)),
-      thickest_start_mm: if done < goal.earliest {
-        0
-      } else {
-        drafting.thickness_at(job, thickest)
-      },
+      thickest_start_mm: if done < goal.earliest { 0 } else { gauge.thickness_at(job, thickest) },
     }
   })
 
@@ -128,16 +123,16 @@ fn wait_stride_s(job: Job, seconds: Int, share: F64) -> Int {
 // share of itself.
 fn grid_around(job: Job, goal: Goal, route: Route, share: F64) -> Grid {
   (count, after) = (route.exits.size, route.wait.after)
-  (plate, reduced) = (drafting.ordered_step(job), thinnest_step(job, goal.stages))
+  (plate, reduced) = (gauge.ordered_step(job), gauge.thinnest_start(job, goal.stages))
   lanes = List.filled_by(count, index => {
-    (done, step) = (index + 1, drafting.step_at(job, route.exits[index]))
+    (done, step) = (index + 1, gauge.step_at(job, route.exits[index]))
 
     // A power of two is the same for a run of light passes, so that they can move together.
     var stride = 1
     while F64(2 * stride) <= share * F64(step) { stride *= 2 }
 
     lowest = if done <= after { reduced + after - done } else { plate + count - done }
-    highest = if done < count { thickest_step(job, done) } else { plate }
+    highest = if done < count { gauge.thickest_after(job, done) } else { plate }
     exits = thicknesses(job, around(step, stride, 2, lowest, highest))
     if done > after { return Lane { finishing: exits } }
     Lane {
@@ -165,5 +160,5 @@ fn around(center: Int, stride: Int, strides: Int, lowest: Int, highest: Int) -> 
 }
 
 fn thicknesses(job: Job, steps: [Int]) -> List<Thickness> {
-  steps.map(step => drafting.thickness_at(job, step))
+  steps.map(step => gauge.thickness_at(job, step))
 }

@@ -1,5 +1,5 @@
 import random
-import ./drafting
+import ./gauge
 import ./rivals
 import ./samples { finishing, order, plate_job, stepping }
 
@@ -47,7 +47,7 @@ test outcome {
 fn touchy_job(edit rng: random.Rng) -> Job {
   loop {
     base = samples.coarse_job(edit rng)
-    if drafting.most_passes(base) > 10 { continue }
+    if gauge.step_count(base) > 10 { continue }
 
     is_controlled = rng.below(2) == 0
     drawn = if is_controlled {

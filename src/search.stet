@@ -15,6 +15,7 @@ import ./attempts { Attempt, Block, Verdict, finish_c, is_sound, judge, miss_c, 
 import ./bisect
 import ./drafting { Aim }
 import ./estimates { Estimates }
+import ./gauge
 import ./hold { Wait }
 import ./job { Controlled, Hold, Job, Plate, Thickness, longest_wait_s, side_after }
 import ./limits

@@ -5,7 +5,7 @@
 // coarse gauge it finds schedules that tilting misses, since a pass that's one step heavier can
 // leave the steel too cold for the next to take as many steps.
 
-import ./drafting
+import ./gauge
 import ./job { Job, Thickness }
 import ./limits
 import ./pass { Stock }
@@ -21,7 +21,7 @@ type Route { exits: List<Thickness>, stock: Stock }
 pub fn exits(job: Job) -> List<Thickness>? {
   claim if result is some(found) { rules.ends_on_side(job, found.size) }
 
-  steps = drafting.most_passes(job)
+  steps = gauge.step_count(job)
   if steps > max_steps { return none }
 
   // The routes that have got to each side of the mill, thickest first.
