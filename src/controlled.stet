@@ -47,8 +47,10 @@ fn needs_longer_wait(job: Job, stages: Controlled) -> Bool {
 fn closest_in_stages(job: Job, stages: Controlled) -> Closest {
   claim is_sound(job, result.attempt)
 
+  // Where the plate waits isn't known yet, so only the thickness can tell that passes are too few.
+  first = counts.first(job, count => tilting.heaviest(job, count) is :too_thick)
   var closest = Closest {}, misses = 0, roughings = Roughings {}
-  for count in first_count(job)..=drafting.most_passes(job) by 2 {
+  for count in first..=drafting.most_passes(job) by 2 {
     for block in roughings.extend_below(job, stages, count) {
       closest.consider(job, :blocked(block))
     }
@@ -131,11 +133,11 @@ fn heaviest_roughing(job: Job, stages: Controlled, passes: Int) -> Attempt {
     gauge.thinnest_start(job, stages),
     gauge.thickest_after(job, passes),
     step => {
-      drafting.roll(roughing_order(job, step), passes, _ => Aim {}) is not :too_thick
+      tilting.heaviest(roughing_order(job, step), passes) is not :too_thick
     },
   )
 
-  kept_hot(stages, drafting.roll(roughing_order(job, step), passes, _ => Aim {}))
+  kept_hot(stages, tilting.heaviest(roughing_order(job, step), passes))
 }
 
 // Roughing whose last passes are the heaviest gets thinnest before it's too cold. If that has heat

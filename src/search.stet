@@ -13,6 +13,7 @@ part controlled, grids, survey, timer, waiting
 
 import ./attempts { Attempt, Block, Verdict, finish_c, is_sound, judge, miss_c, nearer }
 import ./bisect
+import ./counts
 import ./drafting { Aim }
 import ./estimates { Estimates }
 import ./gauge
@@ -23,20 +24,8 @@ import ./pass { Pass, Stock }
 import ./routes { Grid, Lane, Route, Walk }
 import ./rules
 import ./sweep
+import ./tilting { balance, least_tilt, nudge, tilt_halvings }
 import ./warmest
-
-// How finely the passes' share of the limits is found.
-const share_tolerance = 1e-4
-
-// How many times the range of tilts is halved.
-const tilt_halvings = 12
-
-// How many single steps a schedule may be moved from its tilt.
-const max_nudges = 16
-
-// Each move rolls the whole schedule again. One that's longer than this has only some of its passes
-// moved, so that it costs no more.
-const fully_nudged_passes = 64
 
 // A window can lie between schedules that are too hot and steel that's too cold to roll. More
 // passes don't mend that, so the search gives up once this many numbers of passes have straddled
@@ -145,7 +134,9 @@ fn nearest_attempt(job: Job) -> Attempt {
   claim is_sound(job, result)
 
   var nearest = Attempt.too_thick, straddles = 0
-  for count in first_count(job)..=drafting.most_passes(job) by 2 {
+  for count in counts.first(job, passes => is_too_few(job, passes))..=drafting.most_passes(
+    job
+  ) by 2 {
     even = balance(job, count, 0.0)
     verdict = judge(job, even)
     if verdict == :too_thick { continue }
@@ -158,14 +149,21 @@ fn nearest_attempt(job: Job) -> Attempt {
       // If the warmest way is too cold, more passes would only cool it further.
       if verdict == :too_cold { break }
     } else {
-      least = least_tilt(job, count, even, steepest, steepest_tilt(verdict))
-      nearest = nearer(job, nearest, nudge(job, count, least))
+      least =
+        least_tilt(job, even, steepest, steepest_tilt(verdict), tilt => balance(job, count, tilt))
+      nearest = nearer(job, nearest, nudge(job, count, least, moved => moved))
       straddles += 1
       if judge(job, nearest) == :inside or straddles == max_straddles { break }
     }
   }
 
   nearest
+}
+
+fn is_too_few(job: Job, count: Int) -> Bool {
+  require 1 <= count <= drafting.most_passes(job)
+
+  counts.are_too_few(job, tilting.heaviest(job, count), () => balance(job, count, 0.0))
 }
 
 // Before a plate is refused, this tries the slower searches that could still reach its window.
@@ -176,7 +174,7 @@ fn rescued(job: Job, nearest: Attempt) -> Attempt {
   exits = warmest.exits(job) else return nearest
   attempt = roll_to(job, exits)
   if judge(job, attempt) != :too_hot { return nearer(job, attempt, nearest) }
-  swept(job, nearer(job, nudge(job, exits.size, attempt), nearest))
+  swept(job, nearer(job, nudge(job, exits.size, attempt, moved => moved), nearest))
 }
 
 // If an attempt misses the window, this sweeps for a schedule with up to two more passes.
@@ -196,144 +194,7 @@ fn roll_to(job: Job, exits: [Thickness], wait: Wait = Wait {}) -> Attempt {
   drafting.roll(job, exits.size, index => Aim { exit_mm: exits[index] }, wait)
 }
 
-// Skips the numbers of passes that are plainly too few, by strides that double and then halve. It
-// returns the last of them, whose finish may turn out to be the nearest miss.
-fn first_count(job: Job) -> Int {
-  claim result >= 1 and rules.ends_on_side(job, result)
-
-  var count = if job.plate.side == :runout { 1 } else { 2 }
-  var pairs = 1, is_doubling = true
-  while pairs > 0 {
-    further = count + 2 * pairs
-    if further <= drafting.most_passes(job) and is_too_few(job, further) {
-      count = further
-    } else {
-      is_doubling = false
-    }
-
-    pairs = if is_doubling { pairs * 2 } else { pairs / 2 }
-  }
-
-  count
-}
-
-fn is_too_few(job: Job, count: Int) -> Bool {
-  require 1 <= count <= drafting.most_passes(job)
-
-  // Where controlled rolling waits isn't known yet, so only the thickness can tell.
-  if job.stages() is not none { return drafting.roll(job, count, _ => Aim {}) is :too_thick }
-
-  // A wait that's rounded up makes the steel harder than it has to be.
-  (exact, after) = (by_the_second(job), hold.latest_place(job, count))
-  match judge(job, heaviest_with_wait(exact, count, after)) {
-    :too_thick => true
-    :too_hot => judge(job, balance_with_wait(exact, count, 0.0, after)) == :too_hot
-    :inside | :too_cold => false
-  }
-}
-
-// Spreads the work over `count` passes, by finding the smallest share of the limits with which they
-// still reach the ordered thickness.
-//
-// `tilt` is how much less of the limits each pass may use than the one before. At 1, the first
-// passes are as heavy as they can be and the rest are one gauge step each. At -1 it's the reverse.
-// The first passes keep the thicknesses of any that are `fixed`, and aren't part of the spread.
-fn balance(job: Job, count: Int, tilt: F64, wait: Wait = Wait {}, fixed: [Pass] = []) -> Attempt {
-  require 1 <= count <= drafting.most_passes(job)
-
-  claim if rules.ends_on_side(job, count) { is_sound(job, result) }
-
-  var best = drafting.roll(job, count, index => aim(fixed, index, 1.0), wait)
-  if best is :too_thick { return best }
-
-  // The share is the middle pass's. At these two ends, every pass has none or all of the limits.
-  middle = F64(count - fixed.size - 1) / 2.0
-  var too_low = -tilt.abs() * middle, enough = 1.0 + tilt.abs() * middle
-  while enough - too_low > share_tolerance {
-    share = (too_low + enough) / 2.0
-    attempt = drafting.roll(
-      job,
-      count,
-      index => aim(fixed, index, share - tilt * (F64(index - fixed.size) - middle)),
-      wait,
-    )
-    if attempt is :too_thick {
-      too_low = share
-    } else {
-      // Lighter passes keep the plate thick, and so warm, for longer, which may get past a block.
-      enough = share
-      if attempt is :rolled(..) { best = attempt }
-    }
-  }
-
-  best
-}
-
-fn aim(fixed: [Pass], index: Int, share: F64) -> Aim {
-  if fixed.get(index) is some(done) { Aim { exit_mm: done.exit_mm } } else { Aim { share } }
-}
-
 // The tilt that does most to correct an even load that's too hot or too cold.
 fn steepest_tilt(if_even: Verdict) -> F64 {
   if if_even == :too_hot { 1.0 } else { -1.0 }
-}
-
-// Bisects between an even load that misses the window, and the attempt at `full_tilt`, which
-// reaches or overshoots it.
-fn least_tilt(
-  job: Job,
-  count: Int,
-  even: Attempt,
-  steepest: Attempt,
-  full_tilt: F64,
-  scope: Scope = :whole(0),
-) -> Attempt {
-  require 1 <= count <= drafting.most_passes(job)
-  proved require rules.ends_on_side(job, count) and is_sound(job, even) and is_sound(job, steepest)
-
-  claim is_sound(job, result)
-
-  var nearest = nearer(job, even, steepest)
-  var too_little = 0.0, enough = full_tilt
-  for _ in 0..tilt_halvings {
-    tilt = (too_little + enough) / 2.0
-    attempt = tilted(job, count, scope, tilt)
-    if judge(job, attempt) == judge(job, even) { too_little = tilt } else { enough = tilt }
-
-    nearest = nearer(job, nearest, attempt)
-  }
-
-  nearest
-}
-
-// Gauge steps make the finish jump as the tilt changes, and it can jump over a narrow window. This
-// moves one pass at a time by one step, for as long as that brings the finish nearer.
-fn nudge(job: Job, count: Int, start: Attempt) -> Attempt {
-  require 1 <= count <= drafting.most_passes(job)
-  proved require rules.ends_on_side(job, count) and is_sound(job, start)
-
-  claim is_sound(job, result)
-
-  stride = (count * count).ceil_div(fully_nudged_passes * fully_nudged_passes)
-  var nearest = start
-  for _ in 0..max_nudges {
-    :rolled(passes, wait) = copy nearest else break
-    before_c = miss_c(job, nearest)
-    if before_c == 0.0 { break }
-
-    for moved in 0..count - 1 by stride {
-      for steps in [-1, 1] {
-        shift_mm = job.mill.gauge_step_mm * steps
-        attempt = drafting.roll(job, count, index => {
-          Aim { exit_mm: passes[index].exit_mm + if index == moved { shift_mm } else { 0 } }
-        }, wait)
-
-        nearest = nearer(job, nearest, retimed(job, attempt))
-      }
-    }
-
-    if miss_c(job, nearest) == before_c { break }
-  }
-
-  nearest
 }

@@ -87,7 +87,8 @@ test "a plate that can't be rolled at all is refused" {
 test "a window that the tilt jumps over is reached by moving single steps" {
   sample = finishing(order(220, 12, 0.5), :runout, 1000.0, 1002.0)
   even = balance(sample, 9, 0.0)
-  expect miss_c(sample, least_tilt(sample, 9, even, balance(sample, 9, 1.0), 1.0)) > 0.0
+  least = least_tilt(sample, even, balance(sample, 9, 1.0), 1.0, tilt => balance(sample, 9, tilt))
+  expect miss_c(sample, least) > 0.0
   schedule = plan(sample)
   expect schedule.passes.size == 9 and 1000.0 <= schedule.finish_c() <= 1002.0
 }
@@ -141,7 +142,7 @@ test "on a coarse gauge, a window that needs several passes moved at once is rea
 test "skipping ahead stops at the last number of passes that's too few" {
   side = each(job.Side.all)
   sample = finishing(order(110, 100, 0.1), side, 900.0, each(960.0, 1040.0, 1100.0, 1130.0))
-  count = first_count(sample)
+  count = counts.first(sample, passes => is_too_few(sample, passes))
   expect job.side_after(count) == side
   expect is_too_few(sample, count) and not is_too_few(sample, count + 2)
 }

@@ -14,14 +14,26 @@ fn nearest_with_wait(job: Job) -> Attempt {
   claim is_sound(job, result)
 
   var nearest = Attempt.too_thick, misses = 0
-  for count in first_count(job)..=drafting.most_passes(job) by 2 {
+  for count in counts.first(
+    job,
+    passes => is_too_few_with_wait(job, passes),
+  )..=drafting.most_passes(job) by 2 {
     nearest = nearer(job, nearest, waiting_late(job, count))
     if judge(job, nearest) == :inside { break }
-    if not is_too_few(job, count) { misses += 1 }
+    if not is_too_few_with_wait(job, count) { misses += 1 }
     if misses == max_straddles { break }
   }
 
   nearest
+}
+
+fn is_too_few_with_wait(job: Job, count: Int) -> Bool {
+  require 1 <= count <= drafting.most_passes(job)
+
+  // A wait that's rounded up makes the steel harder than it has to be.
+  (exact, after) = (by_the_second(job), hold.latest_place(job, count))
+  heaviest = heaviest_with_wait(exact, count, after)
+  counts.are_too_few(job, heaviest, () => balance_with_wait(exact, count, 0.0, after))
 }
 
 // A step of the timer cools thick plate less. So if the steps are all that's wrong with the latest
@@ -91,7 +103,8 @@ fn shifted(job: Job, count: Int, scope: Scope) -> Attempt {
     verdict = judge(job, steepest)
     nearest = nearer(job, nearest, steepest)
     if verdict != :too_thick and verdict != judge(job, even) {
-      nearest = nearer(job, nearest, least_tilt(job, count, even, steepest, full_tilt, scope))
+      least = least_tilt(job, even, steepest, full_tilt, tilt => tilted(job, count, scope, tilt))
+      nearest = nearer(job, nearest, least)
     }
   }
 
@@ -104,7 +117,8 @@ fn nudge_if_near(job: Job, count: Int, start: Attempt) -> Attempt {
 
   claim is_sound(job, result)
 
-  if miss_c(job, start) <= max_nudged_c { nudge(job, count, start) } else { start }
+  if miss_c(job, start) > max_nudged_c { return start }
+  nudge(job, count, start, moved => retimed(job, moved))
 }
 
 fn balance_with_wait(
@@ -121,18 +135,12 @@ fn balance_with_wait(
   settle_wait(job, after, roughing, wait => balance(job, count, tilt, wait, roughing))
 }
 
-// Each pass is as heavy as it can be, which leaves the plate thinnest and coldest.
 fn heaviest_with_wait(job: Job, count: Int, after: Int, roughing: [Pass] = []) -> Attempt {
   require 0 <= after < count <= drafting.most_passes(job)
 
   claim if rules.ends_on_side(job, count) { is_sound(job, result) }
 
-  settle_wait(
-    job,
-    after,
-    roughing,
-    wait => drafting.roll(job, count, index => aim(roughing, index, 1.0), wait),
-  )
+  settle_wait(job, after, roughing, wait => tilting.heaviest(job, count, wait, roughing))
 }
 
 // Looks for the wait that's needed by the passes that were planned for it. If the steel can't be
