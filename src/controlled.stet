@@ -11,6 +11,9 @@ part of search
 // earlier ones have more cold passes, and so do no better.
 const max_splits = 3
 
+// The search gives up once this many numbers of passes have had a split to try, and none served.
+const max_split_counts = 4
+
 // Returns the best attempt that keeps every rule, or else the best reason that none does.
 fn nearest_in_stages(job: Job, stages: Controlled) -> Attempt {
   claim is_sound(job, result)
@@ -49,7 +52,7 @@ fn closest_in_stages(job: Job, stages: Controlled) -> Closest {
 
   // Where the plate waits isn't known yet, so only the thickness can tell that passes are too few.
   first = counts.first(job, count => tilting.heaviest(job, count) is :too_thick)
-  var closest = Closest {}, misses = 0, roughings = Roughings {}
+  var closest = Closest {}, split_counts = 0, roughings = Roughings {}
   for count in first..=drafting.most_passes(job) by 2 {
     for block in roughings.extend_below(job, stages, count) {
       closest.consider(job, :blocked(block))
@@ -70,8 +73,8 @@ fn closest_in_stages(job: Job, stages: Controlled) -> Closest {
     }
 
     closest.consider(job, nearest_split(job, splits))
-    if not splits.is_empty() { misses += 1 }
-    if judge(job, closest.attempt) == :inside or misses == max_straddles { break }
+    if not splits.is_empty() { split_counts += 1 }
+    if judge(job, closest.attempt) == :inside or split_counts == max_split_counts { break }
   }
 
   closest

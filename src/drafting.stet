@@ -1,6 +1,6 @@
 // Rolls the slab in a set number of passes, each as heavy as its aim and the limits allow.
 
-import ./attempts { Attempt, Block, Obstacle }
+import ./attempts { Attempt, Block, Obstacle, is_sound }
 import ./gauge
 import ./hold { Wait }
 import ./job { Job, Millimeters, Thickness }
@@ -51,6 +51,13 @@ pub fn roll(job: Job, count: Int, aim_for: fn(Int) -> Aim, wait: Wait = Wait {})
   }
 
   if stock.thickness_mm == job.plate.thickness_mm { :rolled(passes, wait) } else { :too_thick }
+}
+
+// Some searches only propose thicknesses, and this rolls them under the proved checks.
+pub fn roll_to(job: Job, exits: [Thickness], wait: Wait = Wait {}) -> Attempt {
+  claim if rules.ends_on_side(job, exits.size) { is_sound(job, result) }
+
+  roll(job, exits.size, index => Aim { exit_mm: exits[index] }, wait)
 }
 
 // Loads rise with the draft, so this bisects between one step's draft and `lowest_step`.

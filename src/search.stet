@@ -1,10 +1,6 @@
 // Searches for a short schedule that ends on the right side and inside the temperature window.
 //
-// For each number of passes, it first shares the load evenly. Thin plate cools fastest, so if that
-// finishes too hot it tilts the load toward the first passes, and if too cold toward the last.
-// If that's still too cold, it tries the warmest way that the gauge steps allow. If some way
-// was too hot and none was inside the window, it sweeps a ladder of thicknesses before it gives up.
-//
+// A job with no hold is searched in unheld.stet.
 // A job with a hold is searched in waiting.stet, or in controlled.stet if it has two stages.
 // timer.stet fits either search to a timer that counts in steps. survey.stet then looks for a
 // better schedule in two stages.
@@ -14,7 +10,7 @@ part controlled, grids, survey, timer, waiting
 import ./attempts { Attempt, Block, Verdict, finish_c, is_sound, judge, miss_c, nearer }
 import ./bisect
 import ./counts
-import ./drafting { Aim }
+import ./drafting
 import ./estimates { Estimates }
 import ./gauge
 import ./hold { Wait }
@@ -23,17 +19,8 @@ import ./limits
 import ./pass { Pass, Stock }
 import ./routes { Grid, Lane, Route, Walk }
 import ./rules
-import ./sweep
 import ./tilting { balance, least_tilt, nudge, tilt_halvings }
-import ./warmest
-
-// A window can lie between schedules that are too hot and steel that's too cold to roll. More
-// passes don't mend that, so the search gives up once this many numbers of passes have straddled
-// it.
-const max_straddles = 4
-
-// A schedule that's longer than this has passes too light for the sweep's ladder.
-const max_swept_passes = 30
+import ./unheld
 
 // `if_even` is how as many passes do with an even load. If that's `inside`, these are those passes.
 // It's none for a job with a hold.
@@ -69,11 +56,11 @@ pub fn plan(job: Job) -> Schedule {
 
   // Neither search tries everything, so the job is also planned as if it had no hold.
   held = nearest_with_wait(job)
-  unheld = plan_without_hold(Job { ..job, hold: none }) catch _ { return accepted(job, held) }
-  if is_preferred(job, held, unheld) {
+  without = plan_without_hold(Job { ..job, hold: none }) catch _ { return accepted(job, held) }
+  if is_preferred(job, held, without) {
     accepted(job, held)
   } else {
-    Schedule { ..unheld, if_even: none }
+    Schedule { ..without, if_even: none }
   }
 }
 
@@ -97,7 +84,7 @@ fn planned_passes(job: Job) -> Int? {
 fn plan_without_hold(job: Job) -> Schedule {
   claim if succeeds { rules.keeps_every_rule(job, result.passes, result.wait) }
 
-  nearest = rescued(job, nearest_attempt(job))
+  nearest = unheld.nearest_attempt(job)
   :rolled(passes, _) = nearest else return accepted(job, nearest)
   even = balance(job, passes.size, 0.0)
   if_even = judge(job, even)
@@ -105,11 +92,11 @@ fn plan_without_hold(job: Job) -> Schedule {
 }
 
 // With as many passes, a wait is better than a load that was shifted to cool the plate.
-fn is_preferred(job: Job, held: Attempt, unheld: Schedule) -> Bool {
+fn is_preferred(job: Job, held: Attempt, without: Schedule) -> Bool {
   :rolled(passes, _) = held else return false
   if judge(job, held) != :inside { return false }
-  passes.size < unheld.passes.size
-    or (passes.size == unheld.passes.size and unheld.if_even == :too_hot)
+  passes.size < without.passes.size
+    or (passes.size == without.passes.size and without.if_even == :too_hot)
 }
 
 // The schedule that a search ended with, or the reason that it isn't one.
@@ -127,74 +114,4 @@ fn accepted(job: Job, nearest: Attempt) -> Schedule {
       schedule
     }
   }
-}
-
-// Returns the first attempt that finishes inside the window, or else the one that came nearest.
-fn nearest_attempt(job: Job) -> Attempt {
-  claim is_sound(job, result)
-
-  var nearest = Attempt.too_thick, straddles = 0
-  for count in counts.first(job, passes => is_too_few(job, passes))..=drafting.most_passes(
-    job
-  ) by 2 {
-    even = balance(job, count, 0.0)
-    verdict = judge(job, even)
-    if verdict == :too_thick { continue }
-    if verdict == :inside { return even }
-
-    steepest = balance(job, count, steepest_tilt(verdict))
-    if judge(job, steepest) == verdict {
-      nearest = nearer(job, nearest, nearer(job, even, steepest))
-
-      // If the warmest way is too cold, more passes would only cool it further.
-      if verdict == :too_cold { break }
-    } else {
-      least =
-        least_tilt(job, even, steepest, steepest_tilt(verdict), tilt => balance(job, count, tilt))
-      nearest = nearer(job, nearest, nudge(job, count, least, moved => moved))
-      straddles += 1
-      if judge(job, nearest) == :inside or straddles == max_straddles { break }
-    }
-  }
-
-  nearest
-}
-
-fn is_too_few(job: Job, count: Int) -> Bool {
-  require 1 <= count <= drafting.most_passes(job)
-
-  counts.are_too_few(job, tilting.heaviest(job, count), () => balance(job, count, 0.0))
-}
-
-// Before a plate is refused, this tries the slower searches that could still reach its window.
-fn rescued(job: Job, nearest: Attempt) -> Attempt {
-  claim if is_sound(job, nearest) { is_sound(job, result) }
-
-  if judge(job, nearest) is :inside | :too_hot { return swept(job, nearest) }
-  exits = warmest.exits(job) else return nearest
-  attempt = roll_to(job, exits)
-  if judge(job, attempt) != :too_hot { return nearer(job, attempt, nearest) }
-  swept(job, nearer(job, nudge(job, exits.size, attempt, moved => moved), nearest))
-}
-
-// If an attempt misses the window, this sweeps for a schedule with up to two more passes.
-fn swept(job: Job, nearest: Attempt) -> Attempt {
-  claim if is_sound(job, nearest) { is_sound(job, result) }
-
-  :rolled(passes, _) = nearest else return nearest
-  if judge(job, nearest) == :inside or passes.size > max_swept_passes { return nearest }
-  exits = sweep.exits(job, passes.size + 2) else return nearest
-  nearer(job, nearest, roll_to(job, exits))
-}
-
-// The other searches only propose thicknesses, and this rolls them under the proved checks.
-fn roll_to(job: Job, exits: [Thickness], wait: Wait = Wait {}) -> Attempt {
-  claim if rules.ends_on_side(job, exits.size) { is_sound(job, result) }
-
-  drafting.roll(job, exits.size, index => Aim { exit_mm: exits[index] }, wait)
-}
-
-// The tilt that does most to correct an even load that's too hot or too cold.
-fn steepest_tilt(if_even: Verdict) -> F64 {
-  if if_even == :too_hot { 1.0 } else { -1.0 }
 }

@@ -124,7 +124,7 @@ fn checked(job: Job, goal: Goal, route: Route) -> Attempt? {
     panic("a walk ends on the side that's ordered")
   }
 
-  attempt = retimed(job, roll_to(job, route.exits, route.wait))
+  attempt = retimed(job, drafting.roll_to(job, route.exits, route.wait))
   :rolled(passes, _) = attempt else return none
   if judge(job, attempt) == :inside and hardest(job, passes) <= goal.ceiling {
     attempt

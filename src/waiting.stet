@@ -6,6 +6,9 @@
 
 part of search
 
+// The search gives up once this many numbers of passes weren't too few, and yet missed the window.
+const max_missed_counts = 4
+
 // Single steps aren't tried on an attempt that's further than this from the window.
 const max_nudged_c = 10.0
 
@@ -21,7 +24,7 @@ fn nearest_with_wait(job: Job) -> Attempt {
     nearest = nearer(job, nearest, waiting_late(job, count))
     if judge(job, nearest) == :inside { break }
     if not is_too_few_with_wait(job, count) { misses += 1 }
-    if misses == max_straddles { break }
+    if misses == max_missed_counts { break }
   }
 
   nearest
@@ -183,7 +186,7 @@ fn retimed(job: Job, start: Attempt) -> Attempt {
   while copy attempt is :rolled(passes, wait) {
     needed = Wait { ..wait, seconds: hold.shortest_s(job, passes, wait.after) }
     if needed == wait { break }
-    attempt = roll_to(job, passes.map(rolled => rolled.exit_mm), needed)
+    attempt = drafting.roll_to(job, passes.map(rolled => rolled.exit_mm), needed)
   }
 
   attempt

@@ -1,10 +1,12 @@
 import random
+import ./attempts { Block, finish_c, miss_c }
 import ./job { Millimeters }
 import ./limits
 import ./pass { Stock }
 import ./report
 import ./rivals
 import ./samples { finishing, order, plate_job }
+import ./search { Refusal, Schedule, plan }
 
 test "the side decides between an odd and an even number of passes" {
   expect plan(finishing(plate_job(), :runout, 750.0, 1100.0)).passes.size == 9
@@ -125,7 +127,7 @@ test "on a coarse gauge, a plate that every tilt leaves too cold is rolled the w
     (finishing(order(200, 6, 1), :furnace, 750.0, 900.0), 10),  // Every tilt is blocked.
     (finishing(order(220, 7, 1), :furnace, 865.0, 872.0), 10),  // The warmest way is too hot.
   )
-  expect judge(sample, nearest_attempt(sample)) == :too_cold
+  expect judge(sample, nearest_by_tilting(sample)) == :too_cold
   expect plan(sample).passes.size == count
 }
 

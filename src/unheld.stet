@@ -1,0 +1,91 @@
+// Searches for a schedule in which the plate doesn't wait.
+//
+// For each number of passes, it first shares the load evenly. Thin plate cools fastest, so if that
+// finishes too hot it tilts the load toward the first passes, and if too cold toward the last.
+// If that's still too cold, it tries the warmest way that the gauge steps allow. If some way
+// was too hot and none was inside the window, it sweeps a ladder of thicknesses before it gives up.
+
+import ./attempts { Attempt, Verdict, is_sound, judge, nearer }
+import ./counts
+import ./drafting
+import ./job { Job }
+import ./sweep
+import ./tilting { balance, least_tilt, nudge }
+import ./warmest
+
+// A window can lie between schedules that are too hot and steel that's too cold to roll. More
+// passes don't mend that, so the search gives up once this many numbers of passes have straddled
+// it.
+const max_straddles = 4
+
+// A schedule that's longer than this has passes too light for the sweep's ladder.
+const max_swept_passes = 30
+
+// Returns the first attempt that finishes inside the window, or else the one that came nearest.
+pub fn nearest_attempt(job: Job) -> Attempt {
+  claim is_sound(job, result)
+
+  rescued(job, nearest_by_tilting(job))
+}
+
+fn nearest_by_tilting(job: Job) -> Attempt {
+  claim is_sound(job, result)
+
+  var nearest = Attempt.too_thick, straddles = 0
+  for count in counts.first(job, passes => is_too_few(job, passes))..=drafting.most_passes(
+    job
+  ) by 2 {
+    even = balance(job, count, 0.0)
+    verdict = judge(job, even)
+    if verdict == :too_thick { continue }
+    if verdict == :inside { return even }
+
+    steepest = balance(job, count, steepest_tilt(verdict))
+    if judge(job, steepest) == verdict {
+      nearest = nearer(job, nearest, nearer(job, even, steepest))
+
+      // If the warmest way is too cold, more passes would only cool it further.
+      if verdict == :too_cold { break }
+    } else {
+      least =
+        least_tilt(job, even, steepest, steepest_tilt(verdict), tilt => balance(job, count, tilt))
+      nearest = nearer(job, nearest, nudge(job, count, least, moved => moved))
+      straddles += 1
+      if judge(job, nearest) == :inside or straddles == max_straddles { break }
+    }
+  }
+
+  nearest
+}
+
+fn is_too_few(job: Job, count: Int) -> Bool {
+  require 1 <= count <= drafting.most_passes(job)
+
+  counts.are_too_few(job, tilting.heaviest(job, count), () => balance(job, count, 0.0))
+}
+
+// The tilt that does most to correct an even load that's too hot or too cold.
+fn steepest_tilt(if_even: Verdict) -> F64 {
+  if if_even == :too_hot { 1.0 } else { -1.0 }
+}
+
+// Before a plate is refused, this tries the slower searches that could still reach its window.
+fn rescued(job: Job, nearest: Attempt) -> Attempt {
+  claim if is_sound(job, nearest) { is_sound(job, result) }
+
+  if judge(job, nearest) is :inside | :too_hot { return swept(job, nearest) }
+  exits = warmest.exits(job) else return nearest
+  attempt = drafting.roll_to(job, exits)
+  if judge(job, attempt) != :too_hot { return nearer(job, attempt, nearest) }
+  swept(job, nearer(job, nudge(job, exits.size, attempt, moved => moved), nearest))
+}
+
+// If an attempt misses the window, this sweeps for a schedule with up to two more passes.
+fn swept(job: Job, nearest: Attempt) -> Attempt {
+  claim if is_sound(job, nearest) { is_sound(job, result) }
+
+  :rolled(passes, _) = nearest else return nearest
+  if judge(job, nearest) == :inside or passes.size > max_swept_passes { return nearest }
+  exits = sweep.exits(job, passes.size + 2) else return nearest
+  nearer(job, nearest, drafting.roll_to(job, exits))
+}
