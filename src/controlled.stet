@@ -223,7 +223,7 @@ fn Split.evened(self, job: Job) -> Attempt {
   var nearest = Attempt.too_thick
   _ = bisect.least(@lowest_step(job), gauge.thickest_after(job, @after()) + 1, step => {
     :rolled(roughing, _) = roughed(job, @stages, @after(), step, 0.0) else return false
-    attempt = tilted(job, @count, :finishing(roughing), 0.0)
+    attempt = @finished(job, roughing, 0.0)
     nearest = nearer(job, nearest, attempt)
     judge(job, attempt) != :too_cold
   })
@@ -239,13 +239,13 @@ fn Split.shifted(self, job: Job, even: Attempt) -> Attempt {
 
   var nearest = copy even
   if not (even is :rolled(..) and judge(job, even) == :too_cold) {
-    scope = Scope.roughing(@stages, @after(), @lowest_step(job))
-    nearest = nearer(job, nearest, shifted(job, @count, scope))
+    in_roughing = settling.shifted(job, @count, tilt => @with_tilted_roughing(job, tilt))
+    nearest = nearer(job, nearest, in_roughing)
     if judge(job, nearest) == :inside { return nearest }
   }
 
   roughing = if nearest is :rolled(passes, _) { passes[..@after()] } else { @coldest[..] }
-  nearer(job, nearest, shifted(job, @count, :finishing(roughing)))
+  nearer(job, nearest, settling.shifted(job, @count, tilt => @finished(job, roughing, tilt)))
 }
 
 // Each of a timer's settings has an even load of its own to start from.
@@ -255,6 +255,24 @@ fn Split.shifted_afresh(self, job: Job) -> Attempt {
   claim is_sound(job, result)
 
   @shifted(job, @evened(job))
+}
+
+// Roughing goes as thin as it can, and finishing has an even load.
+fn Split.with_tilted_roughing(self, job: Job, tilt: F64) -> Attempt {
+  claim if rules.ends_on_side(job, @count) { is_sound(job, result) }
+
+  match roughed(job, @stages, @after(), @lowest_step(job), tilt) {
+    :too_thick => :too_thick
+    :blocked(block) => :blocked(block)
+    :rolled(roughing, _) => @finished(job, roughing, 0.0)
+  }
+}
+
+// Keeps the thicknesses of `roughing`, and plans the wait and the passes that follow it.
+fn Split.finished(self, job: Job, roughing: [Pass], tilt: F64) -> Attempt {
+  claim if rules.ends_on_side(job, @count) { is_sound(job, result) }
+
+  balance_with_wait(job, @count, tilt, @after(), roughing)
 }
 
 // The thinnest that roughing can go, and still leave a gauge step for each finishing pass.

@@ -5,9 +5,9 @@
 // timer.stet fits either search to a timer that counts in steps. survey.stet then looks for a
 // better schedule in two stages.
 
-part controlled, grids, survey, timer, waiting
+part controlled, grids, survey
 
-import ./attempts { Attempt, Block, Verdict, finish_c, is_sound, judge, miss_c, nearer }
+import ./attempts { Attempt, Block, Verdict, finish_c, is_sound, judge, nearer }
 import ./bisect
 import ./counts
 import ./drafting
@@ -19,8 +19,11 @@ import ./limits
 import ./pass { Pass, Stock }
 import ./routes { Grid, Lane, Route, Walk }
 import ./rules
-import ./tilting { balance, least_tilt, nudge, tilt_halvings }
+import ./settling { balance_with_wait, heaviest_with_wait, retimed }
+import ./tilting { balance, tilt_halvings }
+import ./timer { on_timer }
 import ./unheld
+import ./waiting
 
 // `if_even` is how as many passes do with an even load. If that's `inside`, these are those passes.
 // It's none for a job with a hold.
@@ -55,7 +58,7 @@ pub fn plan(job: Job) -> Schedule {
   }
 
   // Neither search tries everything, so the job is also planned as if it had no hold.
-  held = nearest_with_wait(job)
+  held = waiting.nearest_attempt(job)
   without = plan_without_hold(Job { ..job, hold: none }) catch _ { return accepted(job, held) }
   if is_preferred(job, held, without) {
     accepted(job, held)
@@ -77,6 +80,23 @@ pub proof fn hold_costs_nothing(job: Job) {
 fn planned_passes(job: Job) -> Int? {
   schedule = plan(job) catch _ { return none }
   schedule.passes.size
+}
+
+// Whether a job that was refused would get a schedule with a `step_s` of 1.
+pub fn is_timer_to_blame(job: Job) -> Bool {
+  allowed = job.hold else return false
+  allowed.step_s > 1
+    and planned_passes(Job { ..job, hold: Hold { ..allowed, step_s: 1 } }) is not none
+}
+
+// The timer is blamed whenever its steps are all that keeps a job from a schedule.
+pub proof fn coarse_timer_is_blamed(job: Job, allowed: Hold) {
+  require identical(job.hold, some(allowed)) and allowed.step_s > 1
+
+  claim if planned_passes(Job { ..job, hold: Hold { ..allowed, step_s: 1 } }) returns some(_)
+      and is_timer_to_blame(job) returns is_blamed {
+    is_blamed
+  }
 }
 
 // The even load is rolled afresh, since how the search got to its passes doesn't say what it would

@@ -4,11 +4,13 @@
 // finish. Here it may add a whole step to the wait, which can take the plate right across its
 // window. So they're held to one setting of the timer at a time.
 
-part of search
+import ./attempts { Attempt, judge }
+import ./hold
+import ./job { Hold, Job }
 
 // Finds the wait that `search` would take to the second. Then it plans the thicknesses afresh for
 // the setting that this goes up to, or else for the one before.
-fn on_timer(job: Job, search: fn(Job) -> Attempt) -> Attempt {
+pub fn on_timer(job: Job, search: fn(Job) -> Attempt) -> Attempt {
   step_s = job.step_s()
   if step_s == 1 { return search(job) }
 
@@ -24,25 +26,8 @@ fn on_timer(job: Job, search: fn(Job) -> Attempt) -> Attempt {
   search(job)
 }
 
-// Whether a job that was refused would get a schedule with a `step_s` of 1.
-pub fn is_timer_to_blame(job: Job) -> Bool {
-  allowed = job.hold else return false
-  allowed.step_s > 1
-    and planned_passes(Job { ..job, hold: Hold { ..allowed, step_s: 1 } }) is not none
-}
-
-// The timer is blamed whenever its steps are all that keeps a job from a schedule.
-pub proof fn coarse_timer_is_blamed(job: Job, allowed: Hold) {
-  require identical(job.hold, some(allowed)) and allowed.step_s > 1
-
-  claim if planned_passes(Job { ..job, hold: Hold { ..allowed, step_s: 1 } }) returns some(_)
-      and is_timer_to_blame(job) returns is_blamed {
-    is_blamed
-  }
-}
-
 // The job with any whole number of seconds allowed, up to the timer's longest setting.
-fn by_the_second(job: Job) -> Job {
+pub fn by_the_second(job: Job) -> Job {
   allowed = job.hold else return job
   max_s = hold.longest_setting_s(job)
   if max_s == 0 { job } else { Job { ..job, hold: Hold { ..allowed, max_s, step_s: 1 } } }

@@ -1,7 +1,9 @@
 import random
+import ./hold { Wait }
 import ./planned { checked_plan, load_spread }
 import ./rivals
 import ./samples { controlling, finishing, holding, order, stepping }
+import ./search { plan }
 
 test "a window that's wider than a step's cooling keeps its even load and its late wait" {
   step_s = each(2, 10, 30)

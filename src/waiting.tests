@@ -2,6 +2,7 @@ import random
 import ./planned { checked_plan, load_spread }
 import ./rivals
 import ./samples { finishing, holding, order, plate_job }
+import ./search { Schedule, plan }
 
 test "a wait takes the place of passes that only kill time, and the load stays even" {
   (side, after) = each((job.Side.furnace, 6), (job.Side.runout, 5))
