@@ -5,7 +5,20 @@
 // where the plate cools soonest. It's balanced as an order of its own, and finishing follows it.
 // survey.stet then looks for what that misses.
 
-part of search
+import ./attempts { Attempt, Block, is_sound, judge, nearer }
+import ./bisect
+import ./counts
+import ./drafting
+import ./estimates { Estimates }
+import ./gauge
+import ./hold
+import ./job { Controlled, Hold, Job, Plate, longest_wait_s }
+import ./pass { Pass }
+import ./rules
+import ./settling { balance_with_wait, heaviest_with_wait }
+import ./survey { shortened, started_later }
+import ./tilting { balance, tilt_halvings }
+import ./timer { on_timer }
 
 // For each number of passes, only this many of the latest places to start finishing are tried. The
 // earlier ones have more cold passes, and so do no better.
@@ -15,7 +28,7 @@ const max_splits = 3
 const max_split_counts = 4
 
 // Returns the best attempt that keeps every rule, or else the best reason that none does.
-fn nearest_in_stages(job: Job, stages: Controlled) -> Attempt {
+pub fn nearest_attempt(job: Job, stages: Controlled) -> Attempt {
   claim is_sound(job, result)
 
   closest = closest_in_stages(job, stages)
@@ -296,6 +309,6 @@ fn most_roughing(job: Job, stages: Controlled) -> Int {
 }
 
 // Whether the reduction leaves too few gauge steps for roughing to get to where the plate may wait.
-fn is_too_thin(job: Job, stages: Controlled) -> Bool {
+pub fn is_too_thin(job: Job, stages: Controlled) -> Bool {
   most_roughing(job, stages) < if hold.is_place(job, 1) { 1 } else { 2 }
 }

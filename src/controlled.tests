@@ -1,8 +1,10 @@
 import random
+import ./hold { Wait }
 import ./planned { checked_plan, hardest_percent, load_spread }
 import ./report
 import ./rivals
 import ./samples { controlling, finishing, from_slab, holding, on_mill, order }
+import ./search { plan }
 
 // The example, rolled to 20 mm with 60% of finishing.
 fn tough_plate(max_s: Int, side: job.Side? = none) -> Job {

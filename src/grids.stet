@@ -1,6 +1,12 @@
 // The grids that a survey walks: a coarse one over the whole job, and finer ones around a route.
 
-part of search
+import ./bisect
+import ./gauge
+import ./hold
+import ./job { Controlled, Job, Thickness }
+import ./limits
+import ./pass { Stock }
+import ./routes { Grid, Lane, Route }
 
 // An order of up to this many gauge steps has every step on its coarse grid. A larger one has this
 // many thicknesses for each of the heaviest passes.
@@ -15,6 +21,10 @@ const most_banded_steps = 20
 // How far a route may miss on the coarse grid, and how much further than before on a finer one.
 const coarse_miss_c = 40.0
 const added_miss_c = 5.0
+
+// What's wanted of a schedule: at most `most` passes, at least `earliest` of them in roughing, and
+// none that uses more than the share `ceiling` of a limit.
+pub data Goal { stages: Controlled, most: Int, earliest: Int = 1, ceiling: F64 = 1.0 }
 
 // The furthest gauge step that each number of passes can reach: `thinnest` in roughing, down from
 // the slab, and `thickest` in finishing, back from the plate. The steel is as hot as its stage
@@ -46,7 +56,7 @@ fn Goal.fits(self, job: Job, from: Int, to: Int, temperature_c: F64) -> Bool {
 }
 
 // Returns none if the stages can't reach each other, which settles most ordinary jobs at once.
-fn coarse_grid(job: Job, goal: Goal) -> Grid? {
+pub fn coarse_grid(job: Job, goal: Goal) -> Grid? {
   if goal.most <= goal.earliest { return none }
 
   (reach, reduced) = (Reach.of(job, goal), gauge.thinnest_start(job, goal.stages))
@@ -121,7 +131,7 @@ fn wait_stride_s(job: Job, seconds: Int, share: F64) -> Int {
 
 // Keeps a route's passes and stages, and lets each thickness move by up to two strides of about a
 // share of itself.
-fn grid_around(job: Job, goal: Goal, route: Route, share: F64) -> Grid {
+pub fn grid_around(job: Job, goal: Goal, route: Route, share: F64) -> Grid {
   (count, after) = (route.exits.size, route.wait.after)
   (plate, reduced) = (gauge.ordered_step(job), gauge.thinnest_start(job, goal.stages))
   lanes = List.filled_by(count, index => {

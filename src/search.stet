@@ -1,27 +1,15 @@
-// Searches for a short schedule that ends on the right side and inside the temperature window.
+// Plans a job, with whichever search suits its hold.
 //
-// A job with no hold is searched in unheld.stet.
-// A job with a hold is searched in waiting.stet, or in controlled.stet if it has two stages.
-// timer.stet fits either search to a timer that counts in steps. survey.stet then looks for a
-// better schedule in two stages.
+// A job with no hold is searched in unheld.stet, one that may wait in waiting.stet, and one in two
+// stages in controlled.stet. None of those three uses another.
 
-part controlled, grids, survey
-
-import ./attempts { Attempt, Block, Verdict, finish_c, is_sound, judge, nearer }
-import ./bisect
-import ./counts
-import ./drafting
-import ./estimates { Estimates }
-import ./gauge
+import ./attempts { Attempt, Block, Verdict, finish_c, is_sound, judge }
+import ./controlled
 import ./hold { Wait }
-import ./job { Controlled, Hold, Job, Plate, Thickness, longest_wait_s, side_after }
-import ./limits
-import ./pass { Pass, Stock }
-import ./routes { Grid, Lane, Route, Walk }
+import ./job { Hold, Job }
+import ./pass { Pass }
 import ./rules
-import ./settling { balance_with_wait, heaviest_with_wait, retimed }
-import ./tilting { balance, tilt_halvings }
-import ./timer { on_timer }
+import ./tilting
 import ./unheld
 import ./waiting
 
@@ -52,8 +40,8 @@ pub fn plan(job: Job) -> Schedule {
   if job.stages() is some(stages) {
     if stages.resume_max_c <= job.steel.strength.coldest_c() { fail Refusal.resumes_below_table }
 
-    nearest = nearest_in_stages(job, stages)
-    if nearest is :too_thick and is_too_thin(job, stages) { fail Refusal.too_thin }
+    nearest = controlled.nearest_attempt(job, stages)
+    if nearest is :too_thick and controlled.is_too_thin(job, stages) { fail Refusal.too_thin }
     return accepted(job, nearest)
   }
 
@@ -106,7 +94,7 @@ fn plan_without_hold(job: Job) -> Schedule {
 
   nearest = unheld.nearest_attempt(job)
   :rolled(passes, _) = nearest else return accepted(job, nearest)
-  even = balance(job, passes.size, 0.0)
+  even = tilting.balance(job, passes.size, 0.0)
   if_even = judge(job, even)
   Schedule { ..accepted(job, if if_even == :inside { even } else { nearest }), if_even }
 }

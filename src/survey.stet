@@ -5,7 +5,15 @@
 // this walks a coarse grid of all the ways down, and refines each route that comes near on ever
 // finer grids around it. The routes are only estimates, and are rolled under the proved checks.
 
-part of search
+import ./attempts { Attempt, is_sound, judge }
+import ./drafting
+import ./estimates { Estimates }
+import ./grids { Goal, coarse_grid, grid_around }
+import ./job { Controlled, Job, side_after }
+import ./limits
+import ./pass { Pass }
+import ./routes { Route, Walk }
+import ./settling { retimed }
 
 // Schedules with more passes than this aren't surveyed.
 const max_surveyed_passes = 60
@@ -17,12 +25,8 @@ const finest_share = 0.0005
 // Once moves of 1% have stopped helping, smaller ones won't make up for a miss of over 3 °C.
 const mendable_c = 300.0
 
-// What's wanted of a schedule: at most `most` passes, at least `earliest` of them in roughing, and
-// none that uses more than the share `ceiling` of a limit.
-data Goal { stages: Controlled, most: Int, earliest: Int = 1, ceiling: F64 = 1.0 }
-
 // A schedule with fewer passes than an attempt, or any schedule if the attempt isn't one.
-fn shortened(job: Job, stages: Controlled, start: Attempt, edit known: Estimates) -> Attempt {
+pub fn shortened(job: Job, stages: Controlled, start: Attempt, edit known: Estimates) -> Attempt {
   claim if is_sound(job, start) { is_sound(job, result) }
 
   most = if start is :rolled(passes, _) and judge(job, start) == :inside {
@@ -35,7 +39,12 @@ fn shortened(job: Job, stages: Controlled, start: Attempt, edit known: Estimates
 }
 
 // With as many passes, a later start wins unless its hardest pass is nearer a limit.
-fn started_later(job: Job, stages: Controlled, start: Attempt, edit known: Estimates) -> Attempt {
+pub fn started_later(
+  job: Job,
+  stages: Controlled,
+  start: Attempt,
+  edit known: Estimates,
+) -> Attempt {
   claim if is_sound(job, start) { is_sound(job, result) }
 
   var best = copy start
