@@ -18,7 +18,7 @@ import ./rules
 import ./settling { balance_with_wait, heaviest_with_wait }
 import ./survey { shortened, started_later }
 import ./tilting { balance, tilt_halvings }
-import ./timer { on_timer }
+import ./timer
 
 // For each number of passes, only this many of the latest places to start finishing are tried. The
 // earlier ones have more cold passes, and so do no better.
@@ -207,7 +207,7 @@ fn nearest_split(job: Job, splits: [Split]) -> Attempt {
   for split in splits {
     invariant every done in evens { is_sound(job, done) }
 
-    even = on_timer(job, timed => split.evened(timed))
+    even = timer.fitted(job, timed => split.evened(timed)) else split.evened(job)
     if judge(job, even) == :inside { return even }
     evens.push(even)
   }
@@ -216,12 +216,9 @@ fn nearest_split(job: Job, splits: [Split]) -> Attempt {
   for at, split in splits {
     invariant is_sound(job, nearest)
 
-    attempt = if job.step_s() == 1 {
-      split.shifted(job, evens[at])
-    } else {
-      on_timer(job, timed => split.shifted_afresh(timed))
-    }
-
+    // Each of a timer's settings has an even load of its own to start from.
+    attempt = timer.fitted(job, timed => split.shifted(timed, split.evened(timed)))
+      else split.shifted(job, evens[at])
     nearest = nearer(job, nearest, attempt)
     if judge(job, nearest) == :inside { break }
   }
@@ -259,15 +256,6 @@ fn Split.shifted(self, job: Job, even: Attempt) -> Attempt {
 
   roughing = if nearest is :rolled(passes, _) { passes[..@after()] } else { @coldest[..] }
   nearer(job, nearest, settling.shifted(job, @count, tilt => @finished(job, roughing, tilt)))
-}
-
-// Each of a timer's settings has an even load of its own to start from.
-fn Split.shifted_afresh(self, job: Job) -> Attempt {
-  proved require rules.ends_on_side(job, @count)
-
-  claim is_sound(job, result)
-
-  @shifted(job, @evened(job))
 }
 
 // Roughing goes as thin as it can, and finishing has an even load.

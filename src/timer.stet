@@ -9,10 +9,11 @@ import ./hold
 import ./job { Hold, Job }
 
 // Finds the wait that `search` would take to the second. Then it plans the thicknesses afresh for
-// the setting that this goes up to, or else for the one before.
-pub fn on_timer(job: Job, search: fn(Job) -> Attempt) -> Attempt {
+// the setting that this goes up to, or else for the one before. Returns none if neither gives a
+// schedule, or if there are no steps to fit.
+pub fn fitted(job: Job, search: fn(Job) -> Attempt) -> Attempt? {
   step_s = job.step_s()
-  if step_s == 1 { return search(job) }
+  if step_s == 1 { return none }
 
   exact = search(by_the_second(job))
   if exact is :rolled(_, wait) and judge(job, exact) == :inside {
@@ -23,7 +24,7 @@ pub fn on_timer(job: Job, search: fn(Job) -> Attempt) -> Attempt {
     }
   }
 
-  search(job)
+  none
 }
 
 // The job with any whole number of seconds allowed, up to the timer's longest setting.

@@ -7,7 +7,7 @@ import ./hold
 import ./job { Job }
 import ./rules
 import ./settling { balance_with_wait, heaviest_with_wait }
-import ./timer { by_the_second, on_timer }
+import ./timer { by_the_second }
 
 // The search gives up once this many numbers of passes weren't too few, and yet missed the window.
 const max_missed_counts = 4
@@ -47,18 +47,28 @@ fn waiting_late(job: Job, count: Int) -> Attempt {
   claim is_sound(job, result)
 
   latest = hold.latest_place(job, count)
-  nearest = on_timer(job, timed => waiting_after(timed, count, latest))
+  nearest = on_timer(job, count, latest)
   if job.step_s() == 1 or judge(job, nearest) == :inside { return nearest }
 
   for after in reverse 1..latest {
     if not hold.is_place(job, after) { continue }
     if judge(job, waiting_after(by_the_second(job), count, after)) != :inside { break }
 
-    earlier = on_timer(job, timed => waiting_after(timed, count, after))
+    earlier = on_timer(job, count, after)
     if judge(job, earlier) == :inside { return earlier }
   }
 
   nearest
+}
+
+fn on_timer(job: Job, count: Int, after: Int) -> Attempt {
+  require 1 <= count <= drafting.most_passes(job)
+  proved require rules.ends_on_side(job, count)
+
+  claim is_sound(job, result)
+
+  timer.fitted(job, timed => waiting_after(timed, count, after))
+    else waiting_after(job, count, after)
 }
 
 fn waiting_after(job: Job, count: Int, after: Int) -> Attempt {
