@@ -10,8 +10,7 @@ pub type Obstacle =
   | over(Limit)
   | unsettled
   | colder_than_table
-  | colder_than_roughing
-  | hotter_than_finishing  // The plate has waited for as long as it may.
+  | colder_than_roughing(rough_min_c: F64)
 
 // The steel reached a state from which it can't be rolled any further.
 pub data Block { stock: Stock, obstacle: Obstacle }

@@ -12,8 +12,8 @@ import ./drafting
 import ./estimates { Estimates }
 import ./gauge
 import ./hold
-import ./job { Controlled, Hold, Job, Plate, longest_wait_s }
-import ./pass { Pass }
+import ./job { Controlled, Job, Plate }
+import ./pass { Pass, Stock }
 import ./rules
 import ./settling { balance_with_wait, heaviest_with_wait }
 import ./survey { shortened, started_later }
@@ -27,50 +27,32 @@ const max_splits = 3
 // The search gives up once this many numbers of passes have had a split to try, and none served.
 const max_split_counts = 4
 
-// Returns the best attempt that keeps every rule, or else the best reason that none does.
-pub fn nearest_attempt(job: Job, stages: Controlled) -> Attempt {
-  claim is_sound(job, result)
+// The result's attempt is the best that keeps every rule, if any was found.
+pub fn closest_attempt(job: Job, stages: Controlled) -> Closest {
+  claim is_sound(job, result.attempt)
 
-  closest = closest_in_stages(job, stages)
+  tilted = closest_by_tilting(job, stages)
   var known = Estimates()
-  shortest = shortened(job, stages, closest.attempt, edit known)
-  if judge(job, shortest) == :inside { return started_later(job, stages, shortest, edit known) }
-
-  if closest.attempt is :too_thick and (closest.too_hot else closest.too_cold) is some(block) {
-    return :blocked(block)
-  }
-
-  // The passes that were added to make up for a short wait may be why the plate ends too cold.
-  if judge(job, closest.attempt) == :too_cold
-      and closest.too_hot is some(block)
-      and needs_longer_wait(job, stages) {
-    return :blocked(block)
-  }
-
-  closest.attempt
+  shortest = shortened(job, stages, tilted.attempt, edit known)
+  if judge(job, shortest) != :inside { return tilted }
+  Closest { attempt: started_later(job, stages, shortest, edit known) }
 }
 
-fn needs_longer_wait(job: Job, stages: Controlled) -> Bool {
-  allowed = job.hold else panic("controlled rolling has a hold")
-  patient = Job { ..job, hold: Hold { ..allowed, max_s: longest_wait_s } }
-  if allowed.max_s == longest_wait_s { return false }
-
+// Whether `closest_attempt` would find a schedule. This stops at the first, so it's quicker.
+pub fn has_schedule(job: Job, stages: Controlled) -> Bool {
   var known = Estimates()
-  judge(patient, closest_in_stages(patient, stages).attempt) == :inside
-    or judge(patient, shortened(patient, stages, :too_thick, edit known)) == :inside
+  judge(job, closest_by_tilting(job, stages).attempt) == :inside
+    or judge(job, shortened(job, stages, :too_thick, edit known)) == :inside
 }
 
-fn closest_in_stages(job: Job, stages: Controlled) -> Closest {
+fn closest_by_tilting(job: Job, stages: Controlled) -> Closest {
   claim is_sound(job, result.attempt)
 
   // Where the plate waits isn't known yet, so only the thickness can tell that passes are too few.
   first = counts.first(job, count => tilting.heaviest(job, count) is :too_thick)
   var closest = Closest {}, split_counts = 0, roughings = Roughings {}
   for count in first..=drafting.most_passes(job) by 2 {
-    for block in roughings.extend_below(job, stages, count) {
-      closest.consider(job, :blocked(block))
-    }
-
+    roughings.extend_below(job, stages, count, edit closest)
     if roughings.usable.is_empty() and roughings.is_complete(job, stages) { break }
 
     // If the heaviest passes leave the plate too thick or too hot, so do any others.
@@ -95,16 +77,19 @@ fn closest_in_stages(job: Job, stages: Controlled) -> Closest {
 
 // The nearest attempt that got past both of the stages' temperatures, and the last that each
 // stopped.
-data Closest { attempt: Attempt = :too_thick, too_hot: Block? = none, too_cold: Block? = none }
+pub data Closest {
+  attempt: Attempt = :too_thick,
+  too_hot_to_finish: Stock? = none,  // after waiting for as long as it may
+  too_cold_to_rough: Block? = none,
+}
 
 fn Closest.consider(edit self, job: Job, attempt: Attempt) {
   claim if is_sound(job, old @attempt) and is_sound(job, attempt) { is_sound(job, @attempt) }
 
   match attempt {
-    :blocked(block) if block.obstacle == :hotter_than_finishing => @too_hot = block
-    :blocked(block) if block.obstacle == :colder_than_roughing => @too_cold = block
+    :blocked(block) if block.obstacle is :colder_than_roughing(_) => @too_cold_to_rough = block
     :rolled(passes, wait) if hold.too_hot_to_finish(job, passes, wait.after) is some(hottest) => {
-      @too_hot = Block { stock: hottest.entry(), obstacle: :hotter_than_finishing }
+      @too_hot_to_finish = hottest.entry()
     }
     :rolled(passes, wait) if not hold.keeps_roughing(job, passes, wait.after) => {}
     else => @attempt = nearer(job, @attempt, attempt)
@@ -120,9 +105,16 @@ fn Roughings.is_complete(self, job: Job, stages: Controlled) -> Bool {
   @too_cold == 2 or @tried >= most_roughing(job, stages)
 }
 
-// Returns what stopped those that aren't usable.
-fn Roughings.extend_below(edit self, job: Job, stages: Controlled, count: Int) -> List<Block> {
-  var blocks = List<Block>()
+// Tells `closest` what stopped those that aren't usable.
+fn Roughings.extend_below(
+  edit self,
+  job: Job,
+  stages: Controlled,
+  count: Int,
+  edit closest: Closest,
+) {
+  claim if is_sound(job, old closest.attempt) { is_sound(job, closest.attempt) }
+
   while @tried + 1 < count and not @is_complete(job, stages) {
     @tried += 1
     var coldest = heaviest_roughing(job, stages, @tried)
@@ -131,17 +123,15 @@ fn Roughings.extend_below(edit self, job: Job, stages: Controlled, count: Int) -
       coldest = barely_hot_roughing(job, stages, @tried)
     }
 
-    if coldest is :blocked(block) { blocks.push(block) }
+    if coldest is :blocked(_) { closest.consider(job, coldest) }
     :rolled(passes, _) = coldest else continue
     stock = passes[@tried - 1].next_stock(job, hold.longest_s(job, @tried))
     if stock.temperature_c <= stages.resume_max_c {
       @usable.push(passes)
     } else if hold.is_place(job, @tried) {
-      blocks.push(Block { stock, obstacle: :hotter_than_finishing })
+      closest.too_hot_to_finish = stock
     }
   }
-
-  blocks
 }
 
 fn heaviest_roughing(job: Job, stages: Controlled, passes: Int) -> Attempt {
@@ -189,7 +179,7 @@ fn roughed(job: Job, stages: Controlled, passes: Int, step: Int, tilt: F64) -> A
 fn kept_hot(stages: Controlled, roughing: Attempt) -> Attempt {
   :rolled(passes, _) = roughing else return roughing
   cold = passes.first_where(rolled => rolled.entry_c < stages.rough_min_c) else return roughing
-  :blocked(Block { stock: cold.entry(), obstacle: :colder_than_roughing })
+  :blocked(Block { stock: cold.entry(), obstacle: :colder_than_roughing(stages.rough_min_c) })
 }
 
 // Of `count` passes, roughing has as many as `coldest`.

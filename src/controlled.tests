@@ -1,6 +1,7 @@
 import random
 import ./hold { Wait }
 import ./planned { checked_plan, hardest_percent, load_spread }
+import ./refusals
 import ./report
 import ./rivals
 import ./samples { controlling, finishing, from_slab, holding, on_mill, order }
@@ -99,8 +100,9 @@ test "the plate doesn't wait for an earlier start whose hardest pass is harder" 
 }
 
 fn refusal_of(given: Job) -> Text {
-  _ = plan(given) catch refusal {
-    return report.refusal_text(given, refusal).trim_prefix("no schedule found: ")
+  _ = plan(given) catch miss {
+    return report.refusal_text(given, refusals.explain(given, miss))
+      .trim_prefix("no schedule found: ")
   }
 
   "planned"

@@ -6,6 +6,7 @@ import cli
 import io
 import system
 import ./job
+import ./refusals
 import ./report
 import ./rules
 import ./search
@@ -37,7 +38,8 @@ fn main() -> u8 {
 
   options = cli.read<Options>("passes") catch e { return cli.report(e) }
   given = read_job(options.file) catch e { return io.report(2, "passes: {e}") }
-  schedule = search.plan(given) catch refusal {
+  schedule = search.plan(given) catch miss {
+    refusal = refusals.explain(given, miss)
     return io.report(1, "passes: {system.unquoted_line(report.refusal_text(given, refusal))}")
   }
 

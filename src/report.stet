@@ -1,12 +1,13 @@
 // Puts a schedule, or the reason that there's none, into words.
 
 import unicode
-import ./attempts { Block, Verdict }
+import ./attempts { Obstacle, Verdict, finish_c }
 import ./hold
-import ./job { Controlled, Job, Thickness }
+import ./job { Job, Thickness }
 import ./limits
-import ./pass { Pass }
-import ./search { Refusal, Schedule }
+import ./pass { Pass, Stock }
+import ./refusals { Cause, Chill, Refusal, WaitLimit }
+import ./search { Schedule }
 
 table Column | heading: Str | unit: Str | align: unicode.Align {
   number     | "Pass"       | ""        | :right
@@ -62,7 +63,7 @@ pub fn schedule_text(job: Job, schedule: Schedule) -> Text {
     hold_text(job, schedule)
   }
 
-  "{sizes} in {pass_count(schedule)}, ending on the {job.plate.side.name} side.\n"
+  "{sizes} in {pass_count(schedule.passes)}, ending on the {job.plate.side.name} side.\n"
     + "Finishes at {degrees(schedule.finish_c())}, inside the window of {window(job)}.\n"
     + "{method}\n\n"
     + unicode.format_table(rows, Column.all.map(column => column.align))
@@ -99,92 +100,92 @@ fn wait_text(schedule: Schedule) -> Text {
 }
 
 pub fn refusal_text(job: Job, refusal: Refusal) -> Text {
-  claim if search.is_timer_to_blame(job) { result.contains("step_s") }
+  claim if refusal.is_timer_to_blame { result.contains("step_s") }
 
-  blames_timer = search.is_timer_to_blame(job)
-  reason = match refusal {
-    :outside_window(nearest) => window_text(job, nearest, blames_timer)
-    :blocked(block) => block_text(job, block)
-    :wrong_side => side_text(job)
-    :too_thin => {
-      percent = stages_of(job).min_reduction_percent
-      "the slab is too thin for roughing and then the min_reduction_percent of {percent}"
-    }
-    :below_table => table_text(job, "the window of {window(job)}")
-    :resumes_below_table => table_text(job, "the resume_max_c of {stages_of(job).resume_max_c} °C")
-  }
-
-  text = "no schedule found: {reason}"
-  if blames_timer and not text.contains("step_s") {
+  text = "no schedule found: {cause_text(job, refusal.cause)}"
+  if refusal.is_timer_to_blame and not names_timer(job, refusal.cause) {
     "{text}, though a step_s of 1 gives a schedule"
   } else {
     text
   }
 }
 
-fn table_text(job: Job, colder: Str) -> Text {
-  "the strength table stops at {job.steel.strength.coldest_c()} °C, and needs a colder row for {colder}"
-}
-
-fn window_text(job: Job, nearest: Schedule, blames_timer: Bool) -> Text {
-  finish = "the nearest, in {pass_count(nearest)}, finishes at {degrees(nearest.finish_c())}"
-  if nearest.finish_c() > job.plate.finish_max_c {
-    "{finish}, above the window of {window(job)}{longest_wait_text(job, nearest)}"
-  } else {
-    timer = if blames_timer { rounded_wait_text(job, nearest) } else { "" }
-    "{finish}, below the window of {window(job)}{timer}{resume_text(job)}"
+// Whether a cause's own words speak of `step_s`.
+fn names_timer(job: Job, cause: Cause) -> Bool {
+  match cause {
+    :too_hot(_, limit) => limit is :below_one_step(_) | :last_step_within(..)
+    :too_cold(_, chill) => chill.rounded_wait_s is not none
+    :too_hot_to_finish(..) => job.step_s() > 1
+    :blocked(_) | :wrong_side | :window_below_table | :finishing_below_table(_) | :too_thin(_) =>
+      false
   }
 }
 
-// Why a plate that's too hot didn't wait for longer.
-fn longest_wait_text(job: Job, nearest: Schedule) -> Text {
-  max_s = job.hold?.max_s else return ""
-  (waited_s, step_s) = (nearest.wait.seconds, job.step_s())
-  if max_s < step_s {
-    return ", and the max_s of {max_s} s is less than the step_s of {step_s} s"
+fn cause_text(job: Job, cause: Cause) -> Text {
+  match cause {
+    :too_hot(nearest, limit) =>
+      "{nearest_text(nearest)}, above the window of {window(job)}{wait_limit_text(job, limit)}"
+    :too_cold(nearest, chill) =>
+      "{nearest_text(nearest)}, below the window of {window(job)}{chill_text(job, chill)}"
+    :blocked(block) => "{stock_text(block.stock)}, {obstacle_text(job, block.obstacle)}"
+    :wrong_side => side_text(job)
+    :window_below_table => table_text(job, "the window of {window(job)}")
+    :finishing_below_table(resume_max_c) => table_text(job, "the resume_max_c of {resume_max_c} °C")
+    :too_hot_to_finish(stock, resume_max_c) => {
+      settings = if job.step_s() == 1 { "max_s and side" } else { "max_s, step_s and side" }
+      "{stock_text(stock)}, the longest wait that {settings} allow leaves the plate above the resume_max_c of {resume_max_c} °C"
+    }
+    :too_thin(percent) =>
+      "the slab is too thin for roughing and then the min_reduction_percent of {percent}"
+  }
+}
+
+fn nearest_text(passes: [Pass]) -> Text {
+  "the nearest, in {pass_count(passes)}, finishes at {degrees(finish_c(passes))}"
+}
+
+fn wait_limit_text(job: Job, limit: WaitLimit) -> Text {
+  match limit {
+    :no_hold => ""
+    :below_one_step(max_s) =>
+      ", and the max_s of {max_s} s is less than the step_s of {job.step_s()} s"
+    :no_place(max_s) => ", and has nowhere to wait for the max_s of {max_s} s"
+    :all_of(max_s) => ", even after waiting for the max_s of {max_s} s"
+    :last_step_within(max_s, waited_s) =>
+      ", even after waiting {waited_s} s, as another step_s would go over the max_s of {max_s} s"
+  }
+}
+
+fn chill_text(job: Job, chill: Chill) -> Text {
+  var text = ""
+  if chill.rounded_wait_s is some(seconds) {
+    text.add(", after waiting {seconds} s with a step_s of {job.step_s()} s")
   }
 
-  if waited_s == 0 {
-    return ", and has nowhere to wait for the max_s of {max_s} s"
+  if chill.resume_max_c is some(resume_max_c) {
+    text.add(", and finish_min_c is above the resume_max_c of {resume_max_c} °C")
   }
 
-  if max_s % step_s == 0 { return ", even after waiting for the max_s of {max_s} s" }
-  ", even after waiting {waited_s} s, as another step_s would go over the max_s of {max_s} s"
+  text
 }
 
-// A plate that's too cold may be so because its wait was rounded up.
-fn rounded_wait_text(job: Job, nearest: Schedule) -> Text {
-  if nearest.wait.seconds == 0 { return "" }
-  ", after waiting {nearest.wait.seconds} s with a step_s of {job.step_s()} s"
+fn stock_text(stock: Stock) -> Text {
+  "at {millimeters(stock.thickness_mm)} and {degrees(stock.temperature_c)}"
 }
 
-// Only the heat of the last pass can bring the plate to a window above `resume_max_c`.
-fn resume_text(job: Job) -> Text {
-  stages = job.stages() else return ""
-  if job.plate.finish_min_c <= stages.resume_max_c { return "" }
-  ", and finish_min_c is above the resume_max_c of {stages.resume_max_c} °C"
-}
-
-fn block_text(job: Job, block: Block) -> Text {
-  trouble = match block.obstacle {
+fn obstacle_text(job: Job, obstacle: Obstacle) -> Text {
+  match obstacle {
     :over(limit) => "even one gauge step exceeds {limit.description}"
     :unsettled => "the force and the rolls' flattening don't settle, even for one gauge step"
-    :colder_than_table => {
+    :colder_than_table =>
       "the next pass is colder than the strength table's {job.steel.strength.coldest_c()} °C"
-    }
-    :colder_than_roughing =>
-      "the next roughing pass is colder than the rough_min_c of {stages_of(job).rough_min_c} °C"
-    :hotter_than_finishing => {
-      settings = if job.step_s() == 1 { "max_s and side" } else { "max_s, step_s and side" }
-      "the longest wait that {settings} allow leaves the plate above the resume_max_c of {stages_of(job).resume_max_c} °C"
-    }
+    :colder_than_roughing(rough_min_c) =>
+      "the next roughing pass is colder than the rough_min_c of {rough_min_c} °C"
   }
-
-  "at {millimeters(block.stock.thickness_mm)} and {degrees(block.stock.temperature_c)}, {trouble}"
 }
 
-fn stages_of(job: Job) -> Controlled {
-  job.stages() else panic("only controlled rolling is refused for this")
+fn table_text(job: Job, colder: Str) -> Text {
+  "the strength table stops at {job.steel.strength.coldest_c()} °C, and needs a colder row for {colder}"
 }
 
 fn side_text(job: Job) -> Text {
@@ -193,7 +194,7 @@ fn side_text(job: Job) -> Text {
     + "and gauge steps of {millimeters(job.mill.gauge_step_mm)} are too coarse for that"
 }
 
-fn pass_count(schedule: Schedule) -> Text { schedule.passes.size.with_noun("pass", "passes") }
+fn pass_count(passes: [Pass]) -> Text { passes.size.with_noun("pass", "passes") }
 
 fn millimeters(thickness_mm: Thickness) -> Text {
   "{thickness_mm.text().without_trailing_zeros()} mm"

@@ -4,7 +4,10 @@ import ./rivals
 import ./samples { finishing, order, plate_job, stepping }
 
 fn outcome(given: Job) -> Text {
-  schedule = search.plan(given) catch refusal { return refusal_text(given, refusal) }
+  schedule = search.plan(given) catch miss {
+    return refusal_text(given, refusals.explain(given, miss))
+  }
+
   schedule_text(given, schedule)
 }
 

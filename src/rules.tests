@@ -1,6 +1,8 @@
 // Plans generated jobs, and rolls each schedule again from its thicknesses alone. A refusal,
 // or a number of passes, is set beside what steady reductions can do.
+import ./attempts { finish_c }
 import ./job { Millimeters, Side }
+import ./refusals { Cause }
 import ./rivals
 import ./samples
 import ./search
@@ -48,9 +50,9 @@ test "a schedule can be rolled again, and a refusal gives a true reason" (order:
   set_time_limit(120s)
   given = order.job()
   fewest = fewest_steady_passes(given)
-  schedule = search.plan(given) catch refusal {
+  schedule = search.plan(given) catch miss {
     expect fewest is none
-    expect_true_reason(given, refusal)
+    expect_true_reason(given, refusals.explain(given, miss).cause)
     return
   }
 
@@ -70,12 +72,16 @@ fn fewest_steady_passes(given: Job) -> Int? {
     .min()
 }
 
-fn expect_true_reason(given: Job, refusal: search.Refusal) {
+fn expect_true_reason(given: Job, cause: Cause) {
   step_mm = given.mill.gauge_step_mm
-  match refusal {
-    :outside_window(nearest) => {
-      expect_replay(given, nearest.passes)
-      expect not (given.plate.finish_min_c <= nearest.finish_c() <= given.plate.finish_max_c)
+  match cause {
+    :too_hot(nearest, limit) => {
+      expect_replay(given, nearest)
+      expect finish_c(nearest) > given.plate.finish_max_c and limit == :no_hold
+    }
+    :too_cold(nearest, _) => {
+      expect_replay(given, nearest)
+      expect finish_c(nearest) < given.plate.finish_min_c
     }
     :blocked(block) => {
       exit_mm =
@@ -89,11 +95,12 @@ fn expect_true_reason(given: Job, refusal: search.Refusal) {
 
         // No pass on this mill chills the steel by 50 °C.
         :colder_than_table => { expect block.stock.temperature_c < 750.0 + 50.0 }
-        :colder_than_roughing | :hotter_than_finishing => panic("the job has no hold")
+        :colder_than_roughing(_) => panic("the job has no hold")
       }
     }
-    :too_thin | :resumes_below_table => panic("the job has no hold")
-    :below_table => { expect given.plate.finish_max_c <= 750.0 }
+    :too_thin(_) | :finishing_below_table(_) | :too_hot_to_finish(..) =>
+      panic("the job has no hold")
+    :window_below_table => { expect given.plate.finish_max_c <= 750.0 }
     :wrong_side => {
       expect given.slab.thickness_mm - given.plate.thickness_mm <= step_mm
       expect given.plate.side == :furnace

@@ -3,10 +3,10 @@
 // A job with no hold is searched in unheld.stet, one that may wait in waiting.stet, and one in two
 // stages in controlled.stet. None of those three uses another.
 
-import ./attempts { Attempt, Block, Verdict, finish_c, is_sound, judge }
-import ./controlled
+import ./attempts { Attempt, Verdict, finish_c, is_sound, judge }
+import ./controlled { Closest }
 import ./hold { Wait }
-import ./job { Hold, Job }
+import ./job { Controlled, Job }
 import ./pass { Pass }
 import ./rules
 import ./tilting
@@ -19,14 +19,12 @@ pub data Schedule { passes: List<Pass>, wait: Wait, if_even: Verdict? = none }
 
 pub fn Schedule.finish_c(self) -> F64 { finish_c(@passes) }
 
-// Why no schedule was found.
-pub type Refusal =
-  | outside_window(Schedule)  // This is the one that came nearest.
-  | blocked(Block)
-  | wrong_side  // There are too few gauge steps for a number of passes that ends on that side.
-  | below_table  // The window is colder than the steel may be rolled.
-  | resumes_below_table  // So is finishing.
-  | too_thin  // The slab leaves no room for roughing before the reduction.
+// Where the search stopped, if it found no schedule. refusals.stet works out the cause.
+pub type Miss =
+  | window_below_table  // Nothing was tried, as the steel may not be rolled that cold.
+  | finishing_below_table(Controlled)
+  | nearest(Attempt)
+  | in_stages(Controlled, Closest)
 
 pub fn plan(job: Job) -> Schedule {
   claim if succeeds { rules.rolls_to_order(job, result.passes, result.wait) }
@@ -35,14 +33,15 @@ pub fn plan(job: Job) -> Schedule {
   claim if succeeds { rules.keeps_stages(job, result.passes, result.wait.after) }
   claim if succeeds { rules.has_fine_grain(job, result.passes) }
 
-  if job.plate.finish_max_c <= job.steel.strength.coldest_c() { fail Refusal.below_table }
+  if job.plate.finish_max_c <= job.steel.strength.coldest_c() { fail Miss.window_below_table }
   if job.hold is none { return plan_without_hold(job) }
   if job.stages() is some(stages) {
-    if stages.resume_max_c <= job.steel.strength.coldest_c() { fail Refusal.resumes_below_table }
+    if stages.resume_max_c <= job.steel.strength.coldest_c() {
+      fail Miss.finishing_below_table(stages)
+    }
 
-    nearest = controlled.nearest_attempt(job, stages)
-    if nearest is :too_thick and controlled.is_too_thin(job, stages) { fail Refusal.too_thin }
-    return accepted(job, nearest)
+    closest = controlled.closest_attempt(job, stages)
+    return accepted(job, closest.attempt) catch _ { fail Miss.in_stages(stages, closest) }
   }
 
   // Neither search tries everything, so the job is also planned as if it had no hold.
@@ -65,26 +64,9 @@ pub proof fn hold_costs_nothing(job: Job) {
   }
 }
 
-fn planned_passes(job: Job) -> Int? {
+pub fn planned_passes(job: Job) -> Int? {
   schedule = plan(job) catch _ { return none }
   schedule.passes.size
-}
-
-// Whether a job that was refused would get a schedule with a `step_s` of 1.
-pub fn is_timer_to_blame(job: Job) -> Bool {
-  allowed = job.hold else return false
-  allowed.step_s > 1
-    and planned_passes(Job { ..job, hold: Hold { ..allowed, step_s: 1 } }) is not none
-}
-
-// The timer is blamed whenever its steps are all that keeps a job from a schedule.
-pub proof fn coarse_timer_is_blamed(job: Job, allowed: Hold) {
-  require identical(job.hold, some(allowed)) and allowed.step_s > 1
-
-  claim if planned_passes(Job { ..job, hold: Hold { ..allowed, step_s: 1 } }) returns some(_)
-      and is_timer_to_blame(job) returns is_blamed {
-    is_blamed
-  }
 }
 
 // The even load is rolled afresh, since how the search got to its passes doesn't say what it would
@@ -107,19 +89,15 @@ fn is_preferred(job: Job, held: Attempt, without: Schedule) -> Bool {
     or (passes.size == without.passes.size and without.if_even == :too_hot)
 }
 
-// The schedule that a search ended with, or the reason that it isn't one.
+// The schedule that a search ended with. This fails if it isn't one.
 fn accepted(job: Job, nearest: Attempt) -> Schedule {
   proved require is_sound(job, nearest)
 
   claim if succeeds { rules.keeps_every_rule(job, result.passes, result.wait) }
 
-  match nearest {
-    :too_thick => fail Refusal.wrong_side
-    :blocked(block) => fail Refusal.blocked(block)
-    :rolled(passes, wait) => {
-      schedule = Schedule { passes, wait }
-      if judge(job, nearest) != :inside { fail Refusal.outside_window(schedule) }
-      schedule
-    }
+  if nearest is :rolled(passes, wait) and judge(job, nearest) == :inside {
+    return Schedule { passes, wait }
   }
+
+  fail Miss.nearest(nearest)
 }

@@ -3,10 +3,11 @@ import ./attempts { Block, finish_c, miss_c }
 import ./job { Millimeters }
 import ./limits
 import ./pass { Stock }
+import ./refusals { Cause }
 import ./report
 import ./rivals
 import ./samples { finishing, order, plate_job }
-import ./search { Refusal, Schedule, plan }
+import ./search { Schedule, plan }
 
 test "the side decides between an odd and an even number of passes" {
   expect plan(finishing(plate_job(), :runout, 750.0, 1100.0)).passes.size == 9
@@ -52,25 +53,26 @@ test "tilting gets past steel that even passes would cool below the table" {
   expect plan(sample).passes.size == 11
 }
 
-fn refusal_of(given: Job) -> Refusal {
-  _ = plan(given) catch refusal { return refusal }
+fn refusal_of(given: Job) -> Cause {
+  _ = plan(given) catch miss { return refusals.explain(given, miss).cause }
   panic("the job should be refused")
 }
 
 test "a plate that would finish too cold is refused" {
-  expect refusal_of(finishing(plate_job(), :runout, 1100.0, 1150.0)) is :outside_window(nearest)
-    and nearest.passes.size == 9
-    and nearest.finish_c() < 1100.0
+  expect refusal_of(finishing(plate_job(), :runout, 1100.0, 1150.0)) is :too_cold(nearest, _)
+    and nearest.size == 9
+    and finish_c(nearest) < 1100.0
 }
 
 test "a plate that's still too hot with a pass for each gauge step is refused" {
-  expect refusal_of(finishing(order(100, 95, 1), :runout, 800.0, 900.0)) is :outside_window(nearest)
-    and nearest.passes.size == 5
-    and nearest.finish_c() > 900.0
+  expect refusal_of(finishing(order(100, 95, 1), :runout, 800.0, 900.0)) is :too_hot(nearest, _)
+    and nearest.size == 5
+    and finish_c(nearest) > 900.0
 }
 
 test "a window below the strength table is refused, and one that reaches into it is planned" {
-  expect refusal_of(finishing(plate_job(), :runout, 700.0, each(740.0, 750.0))) is :below_table
+  expect refusal_of(finishing(plate_job(), :runout, 700.0, each(740.0, 750.0)))
+    is :window_below_table
   expect plan(finishing(plate_job(), :runout, 700.0, 755.0)).finish_c() >= 750.0
 }
 
@@ -163,7 +165,7 @@ test "the search gives up on a window in which the plate is too hard to roll" {
     roll_modulus_gpa: 48.0,
   }
 
-  expect refusal_of(sample) is :outside_window(nearest) and nearest.finish_c() > 907.0
+  expect refusal_of(sample) is :too_hot(nearest, _) and finish_c(nearest) > 907.0
 }
 
 // Plans a job, and checks the line above its table against as many even passes.
