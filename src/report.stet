@@ -57,10 +57,9 @@ pub fn schedule_text(job: Job, schedule: Schedule) -> Text {
   }
 
   sizes = "{millimeters(job.slab.thickness_mm)} to {millimeters(job.plate.thickness_mm)}"
-  method = if schedule.if_even is some(if_even) {
-    Text(load_text(if_even))
-  } else {
-    hold_text(job, schedule)
+  method = match schedule.method {
+    :without_hold(if_even) => Text(load_text(if_even))
+    :with_hold => hold_text(job, schedule)
   }
 
   "{sizes} in {pass_count(schedule.passes)}, ending on the {job.plate.side.name} side.\n"

@@ -13,9 +13,10 @@ import ./tilting
 import ./unheld
 import ./waiting
 
+pub data Schedule { passes: List<Pass>, wait: Wait, method: Method }
+
 // `if_even` is how as many passes do with an even load. If that's `inside`, these are those passes.
-// It's none for a job with a hold.
-pub data Schedule { passes: List<Pass>, wait: Wait, if_even: Verdict? = none }
+pub type Method = without_hold(if_even: Verdict) | with_hold
 
 pub fn Schedule.finish_c(self) -> F64 { finish_c(@passes) }
 
@@ -41,16 +42,21 @@ pub fn plan(job: Job) -> Schedule {
     }
 
     closest = controlled.closest_attempt(job, stages)
-    return accepted(job, closest.attempt) catch _ { fail Miss.in_stages(stages, closest) }
+    return accepted(job, closest.attempt, :with_hold) catch _ {
+      fail Miss.in_stages(stages, closest)
+    }
   }
 
   // Neither search tries everything, so the job is also planned as if it had no hold.
   held = waiting.nearest_attempt(job)
-  without = plan_without_hold(Job { ..job, hold: none }) catch _ { return accepted(job, held) }
+  without = plan_without_hold(Job { ..job, hold: none }) catch _ {
+    return accepted(job, held, :with_hold)
+  }
+
   if is_preferred(job, held, without) {
-    accepted(job, held)
+    accepted(job, held, :with_hold)
   } else {
-    Schedule { ..without, if_even: none }
+    Schedule { ..without, method: :with_hold }
   }
 }
 
@@ -75,10 +81,10 @@ fn plan_without_hold(job: Job) -> Schedule {
   claim if succeeds { rules.keeps_every_rule(job, result.passes, result.wait) }
 
   nearest = unheld.nearest_attempt(job)
-  :rolled(passes, _) = nearest else return accepted(job, nearest)
+  :rolled(passes, _) = nearest else fail Miss.nearest(nearest)
   even = tilting.balance(job, passes.size, 0.0)
   if_even = judge(job, even)
-  Schedule { ..accepted(job, if if_even == :inside { even } else { nearest }), if_even }
+  accepted(job, if if_even == :inside { even } else { nearest }, :without_hold(if_even))
 }
 
 // With as many passes, a wait is better than a load that was shifted to cool the plate.
@@ -86,17 +92,17 @@ fn is_preferred(job: Job, held: Attempt, without: Schedule) -> Bool {
   :rolled(passes, _) = held else return false
   if judge(job, held) != :inside { return false }
   passes.size < without.passes.size
-    or (passes.size == without.passes.size and without.if_even == :too_hot)
+    or (passes.size == without.passes.size and without.method == :without_hold(:too_hot))
 }
 
 // The schedule that a search ended with. This fails if it isn't one.
-fn accepted(job: Job, nearest: Attempt) -> Schedule {
+fn accepted(job: Job, nearest: Attempt, method: Method) -> Schedule {
   proved require is_sound(job, nearest)
 
   claim if succeeds { rules.keeps_every_rule(job, result.passes, result.wait) }
 
   if nearest is :rolled(passes, wait) and judge(job, nearest) == :inside {
-    return Schedule { passes, wait }
+    return Schedule { passes, wait, method }
   }
 
   fail Miss.nearest(nearest)

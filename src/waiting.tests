@@ -21,7 +21,7 @@ test "a wait is preferred to a shifted load" {
 
 test "a plate that isn't too hot gets the schedule that it would without a hold" {
   sample = finishing(plate_job(), :runout, each(880.0, 1030.0), 1050.0)
-  expect plan(holding(sample, 900)) == Schedule { ..plan(sample), if_even: none }
+  expect plan(holding(sample, 900)) == Schedule { ..plan(sample), method: :with_hold }
 }
 
 // Only the sweep finds these.
