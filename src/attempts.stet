@@ -22,8 +22,8 @@ pub type Attempt =
 
 // If the attempt reached the ordered thickness, it kept every rule but perhaps the window and
 // the stages.
-pub spec fn is_sound(job: Job, attempt: Attempt) -> Bool {
-  if attempt is :rolled(passes, wait) {
+pub spec fn is_sound(job: Job, attempt: Attempt?) -> Bool {
+  if attempt is some(:rolled(passes, wait)) {
     rules.rolls_to_order(job, passes, wait) and rules.ends_on_side(job, passes.size)
   } else {
     true
@@ -51,6 +51,11 @@ pub fn judge(job: Job, attempt: Attempt) -> Verdict {
   }
 }
 
+// Whether something has been tried, and keeps every rule.
+pub fn is_schedule(job: Job, attempt: Attempt?) -> Bool {
+  attempt is some(tried) and judge(job, tried) == :inside
+}
+
 // How far outside the window an attempt finishes. One that doesn't finish is furthest, but a block
 // says more about why than running out of passes does. In controlled rolling, it adds how far
 // finishing enters too hot, and roughing has to be right to count at all.
@@ -70,7 +75,9 @@ pub fn miss_c(job: Job, attempt: Attempt) -> F64 {
   }
 }
 
-// A tie goes to the later attempt, which in a bisection has less tilt.
-pub fn nearer(job: Job, earlier: Attempt, later: Attempt) -> Attempt {
-  if miss_c(job, later) <= miss_c(job, earlier) { later } else { earlier }
+// `earlier` is none if nothing has been tried yet. A tie goes to the later attempt, which in a
+// bisection has less tilt.
+pub fn nearer(job: Job, earlier: Attempt?, later: Attempt) -> Attempt {
+  rival = earlier else return later
+  if miss_c(job, later) <= miss_c(job, rival) { later } else { rival }
 }

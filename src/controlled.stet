@@ -5,7 +5,7 @@
 // where the plate cools soonest. It's balanced as an order of its own, and finishing follows it.
 // survey.stet then looks for what that misses.
 
-import ./attempts { Attempt, Block, is_sound, judge, nearer }
+import ./attempts { Attempt, Block, is_schedule, is_sound, judge, nearer }
 import ./bisect
 import ./counts
 import ./drafting
@@ -33,16 +33,15 @@ pub fn closest_attempt(job: Job, stages: Controlled) -> Closest {
 
   tilted = closest_by_tilting(job, stages)
   var known = Estimates()
-  shortest = shortened(job, stages, tilted.attempt, edit known)
-  if judge(job, shortest) != :inside { return tilted }
+  shortest = shortened(job, stages, tilted.attempt, edit known) else return tilted
   Closest { attempt: started_later(job, stages, shortest, edit known) }
 }
 
 // Whether `closest_attempt` would find a schedule. This stops at the first, so it's quicker.
 pub fn has_schedule(job: Job, stages: Controlled) -> Bool {
   var known = Estimates()
-  judge(job, closest_by_tilting(job, stages).attempt) == :inside
-    or judge(job, shortened(job, stages, :too_thick, edit known)) == :inside
+  is_schedule(job, closest_by_tilting(job, stages).attempt)
+    or shortened(job, stages, none, edit known) is not none
 }
 
 fn closest_by_tilting(job: Job, stages: Controlled) -> Closest {
@@ -67,9 +66,12 @@ fn closest_by_tilting(job: Job, stages: Controlled) -> Closest {
       }
     }
 
-    closest.consider(job, nearest_split(job, splits))
-    if not splits.is_empty() { split_counts += 1 }
-    if judge(job, closest.attempt) == :inside or split_counts == max_split_counts { break }
+    if nearest_split(job, splits) is some(attempt) {
+      closest.consider(job, attempt)
+      split_counts += 1
+    }
+
+    if is_schedule(job, closest.attempt) or split_counts == max_split_counts { break }
   }
 
   closest
@@ -78,7 +80,7 @@ fn closest_by_tilting(job: Job, stages: Controlled) -> Closest {
 // The nearest attempt that got past both of the stages' temperatures, and the last that each
 // stopped.
 pub data Closest {
-  attempt: Attempt = :too_thick,
+  attempt: Attempt? = none,
   too_hot_to_finish: Stock? = none,  // after waiting for as long as it may
   too_cold_to_rough: Block? = none,
 }
@@ -188,21 +190,22 @@ data Split { stages: Controlled, count: Int, coldest: List<Pass> }
 fn Split.after(self) -> Int { @coldest.size }
 
 // An even load with any of the splits is better than a shifted one, and then the first is best.
-fn nearest_split(job: Job, splits: [Split]) -> Attempt {
+// Returns none if there are no splits.
+fn nearest_split(job: Job, splits: [Split]) -> Attempt? {
   proved require every split in splits { rules.ends_on_side(job, split.count) }
 
   claim is_sound(job, result)
 
-  var evens = List<Attempt>()
+  var evens = List<Attempt?>()
   for split in splits {
     invariant every done in evens { is_sound(job, done) }
 
     even = timer.fitted(job, timed => split.evened(timed)) else split.evened(job)
-    if judge(job, even) == :inside { return even }
+    if is_schedule(job, even) { return even }
     evens.push(even)
   }
 
-  var nearest = Attempt.too_thick
+  var nearest: Attempt? = none
   for at, split in splits {
     invariant is_sound(job, nearest)
 
@@ -210,17 +213,18 @@ fn nearest_split(job: Job, splits: [Split]) -> Attempt {
     attempt = timer.fitted(job, timed => split.shifted(timed, split.evened(timed)))
       else split.shifted(job, evens[at])
     nearest = nearer(job, nearest, attempt)
-    if judge(job, nearest) == :inside { break }
+    if is_schedule(job, nearest) { break }
   }
 
   nearest
 }
 
-// If either stage gets too cold, finishing starts from thicker plate, which cools less.
-fn Split.evened(self, job: Job) -> Attempt {
+// If either stage gets too cold, finishing starts from thicker plate, which cools less. Returns
+// none if no even roughing can be rolled.
+fn Split.evened(self, job: Job) -> Attempt? {
   claim if rules.ends_on_side(job, @count) { is_sound(job, result) }
 
-  var nearest = Attempt.too_thick
+  var nearest: Attempt? = none
   _ = bisect.least(@lowest_step(job), gauge.thickest_after(job, @after()) + 1, step => {
     :rolled(roughing, _) = roughed(job, @stages, @after(), step, 0.0) else return false
     attempt = @finished(job, roughing, 0.0)
@@ -232,17 +236,18 @@ fn Split.evened(self, job: Job) -> Attempt {
 }
 
 // Shifts the load in roughing, unless the plate is already cool enough, and then in finishing.
-fn Split.shifted(self, job: Job, even: Attempt) -> Attempt {
+fn Split.shifted(self, job: Job, even: Attempt?) -> Attempt {
   proved require rules.ends_on_side(job, @count) and is_sound(job, even)
 
   claim is_sound(job, result)
 
-  var nearest = copy even
-  if not (even is :rolled(..) and judge(job, even) == :too_cold) {
-    in_roughing = settling.shifted(job, @count, tilt => @with_tilted_roughing(job, tilt))
-    nearest = nearer(job, nearest, in_roughing)
-    if judge(job, nearest) == :inside { return nearest }
+  nearest = if even is some(cold) and cold is :rolled(..) and judge(job, cold) == :too_cold {
+    cold
+  } else {
+    nearer(job, even, settling.shifted(job, @count, tilt => @with_tilted_roughing(job, tilt)))
   }
+
+  if is_schedule(job, nearest) { return nearest }
 
   roughing = if nearest is :rolled(passes, _) { passes[..@after()] } else { @coldest[..] }
   nearer(job, nearest, settling.shifted(job, @count, tilt => @finished(job, roughing, tilt)))

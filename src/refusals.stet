@@ -77,8 +77,8 @@ fn needs_longer_wait(job: Job, stages: Controlled) -> Bool {
 fn stage_cause(job: Job, stages: Controlled, closest: Closest) -> Cause? {
   too_hot =
     closest.too_hot_to_finish.map(stock => Cause.too_hot_to_finish(stock, stages.resume_max_c))
-  match judge(job, closest.attempt) {
-    :too_thick => {
+  match closest.attempt.map(attempt => judge(job, attempt)) {
+    none | some(:too_thick) => {
       if too_hot is not none { return too_hot }
       if closest.too_cold_to_rough is some(block) { return :blocked(block) }
       if controlled.is_too_thin(job, stages) {
@@ -89,16 +89,20 @@ fn stage_cause(job: Job, stages: Controlled, closest: Closest) -> Cause? {
     }
 
     // The passes that were added to make up for a short wait may be why the plate ends too cold.
-    :too_cold => if too_hot is not none and needs_longer_wait(job, stages) { too_hot } else { none }
-    :too_hot | :inside => none
+    some(:too_cold) => if too_hot is not none and needs_longer_wait(job, stages) {
+      too_hot
+    } else {
+      none
+    }
+    some(:too_hot | :inside) => none
   }
 }
 
-fn attempt_cause(job: Job, nearest: Attempt, is_timer_to_blame: Bool) -> Cause {
+fn attempt_cause(job: Job, nearest: Attempt?, is_timer_to_blame: Bool) -> Cause {
   match nearest {
-    :too_thick => :wrong_side
-    :blocked(block) => :blocked(block)
-    :rolled(passes, wait) => if finish_c(passes) > job.plate.finish_max_c {
+    none | some(:too_thick) => :wrong_side
+    some(:blocked(block)) => :blocked(block)
+    some(:rolled(passes, wait)) => if finish_c(passes) > job.plate.finish_max_c {
       :too_hot(passes, wait_limit(job, wait))
     } else {
       :too_cold(passes, chill(job, wait, is_timer_to_blame))

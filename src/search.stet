@@ -3,7 +3,7 @@
 // A job with no hold is searched in unheld.stet, one that may wait in waiting.stet, and one in two
 // stages in controlled.stet. None of those three uses another.
 
-import ./attempts { Attempt, Verdict, finish_c, is_sound, judge }
+import ./attempts { Attempt, Verdict, finish_c, is_schedule, is_sound, judge }
 import ./controlled { Closest }
 import ./hold { Wait }
 import ./job { Controlled, Job }
@@ -24,7 +24,7 @@ pub fn Schedule.finish_c(self) -> F64 { finish_c(@passes) }
 pub type Miss =
   | window_below_table  // Nothing was tried, as the steel may not be rolled that cold.
   | finishing_below_table(Controlled)
-  | nearest(Attempt)
+  | nearest(Attempt?)  // It's none if no number of passes could be tried.
   | in_stages(Controlled, Closest)
 
 pub fn plan(job: Job) -> Schedule {
@@ -81,27 +81,27 @@ fn plan_without_hold(job: Job) -> Schedule {
   claim if succeeds { rules.keeps_every_rule(job, result.passes, result.wait) }
 
   nearest = unheld.nearest_attempt(job)
-  :rolled(passes, _) = nearest else fail Miss.nearest(nearest)
+  some(:rolled(passes, _)) = nearest else fail Miss.nearest(nearest)
   even = tilting.balance(job, passes.size, 0.0)
   if_even = judge(job, even)
   accepted(job, if if_even == :inside { even } else { nearest }, :without_hold(if_even))
 }
 
 // With as many passes, a wait is better than a load that was shifted to cool the plate.
-fn is_preferred(job: Job, held: Attempt, without: Schedule) -> Bool {
-  :rolled(passes, _) = held else return false
-  if judge(job, held) != :inside { return false }
+fn is_preferred(job: Job, held: Attempt?, without: Schedule) -> Bool {
+  some(:rolled(passes, _)) = held else return false
+  if not is_schedule(job, held) { return false }
   passes.size < without.passes.size
     or (passes.size == without.passes.size and without.method == :without_hold(:too_hot))
 }
 
 // The schedule that a search ended with. This fails if it isn't one.
-fn accepted(job: Job, nearest: Attempt, method: Method) -> Schedule {
+fn accepted(job: Job, nearest: Attempt?, method: Method) -> Schedule {
   proved require is_sound(job, nearest)
 
   claim if succeeds { rules.keeps_every_rule(job, result.passes, result.wait) }
 
-  if nearest is :rolled(passes, wait) and judge(job, nearest) == :inside {
+  if nearest is some(:rolled(passes, wait)) and is_schedule(job, nearest) {
     return Schedule { passes, wait, method }
   }
 

@@ -45,7 +45,7 @@ fn settle_wait(
   roughing: [Pass],
   attempt_with: fn(Wait) -> Attempt,
 ) -> Attempt {
-  var nearest = Attempt.too_thick, stopped = Attempt.too_thick
+  var nearest: Attempt? = none, stopped: Attempt? = none
   step_s = job.step_s()
   var steps = hold.resuming_s(job, roughing) / step_s
   var too_short = steps - 1, too_long = hold.longest_s(job, after) / step_s + 1
@@ -65,7 +65,10 @@ fn settle_wait(
     steps = if too_short < needed < too_long { needed } else { (too_short + too_long) / 2 }
   }
 
-  if nearest is :rolled(..) { nearest } else { stopped }
+  if nearest is some(found) and found is :rolled(..) { return found }
+
+  // If nothing was stopped, each plan fell short of the order once it had the wait that it needs.
+  stopped else :too_thick
 }
 
 // Gives an attempt the shortest wait for its thicknesses. The colder steel may keep a pass from

@@ -5,7 +5,7 @@
 // this walks a coarse grid of all the ways down, and refines each route that comes near on ever
 // finer grids around it. The routes are only estimates, and are rolled under the proved checks.
 
-import ./attempts { Attempt, is_sound, judge }
+import ./attempts { Attempt, is_schedule, is_sound }
 import ./drafting
 import ./estimates { Estimates }
 import ./grids { Goal, coarse_grid, grid_around }
@@ -25,17 +25,19 @@ const finest_share = 0.0005
 // Once moves of 1% have stopped helping, smaller ones won't make up for a miss of over 3 °C.
 const mendable_c = 300.0
 
-// A schedule with fewer passes than an attempt, or any schedule if the attempt isn't one.
-pub fn shortened(job: Job, stages: Controlled, start: Attempt, edit known: Estimates) -> Attempt {
+// A schedule with fewer passes than `start`, or else `start`. If that isn't a schedule, this
+// returns any that it finds.
+pub fn shortened(job: Job, stages: Controlled, start: Attempt?, edit known: Estimates) -> Attempt? {
   claim if is_sound(job, start) { is_sound(job, result) }
 
-  most = if start is :rolled(passes, _) and judge(job, start) == :inside {
+  schedule = if is_schedule(job, start) { start } else { none }
+  most = if schedule is some(:rolled(passes, _)) {
     passes.size - 2
   } else {
     drafting.most_passes(job)
   }
 
-  surveyed(job, Goal { stages, most: min(most, max_surveyed_passes) }, edit known) else start
+  surveyed(job, Goal { stages, most: min(most, max_surveyed_passes) }, edit known) else schedule
 }
 
 // With as many passes, a later start wins unless its hardest pass is nearer a limit.
@@ -66,7 +68,7 @@ fn hardest(job: Job, passes: [Pass]) -> F64 {
 
 // The schedule with the fewest passes that meets a goal, and of those the one that starts earliest.
 fn surveyed(job: Job, goal: Goal, edit known: Estimates) -> Attempt? {
-  claim if result is some(found) { is_sound(job, found) }
+  claim is_sound(job, result)
 
   grid = try coarse_grid(job, goal)
   var walk = Walk(job, goal.stages, grid)
@@ -82,7 +84,7 @@ fn surveyed(job: Job, goal: Goal, edit known: Estimates) -> Attempt? {
 // Moves a route until it suits the job, then until finishing starts as thin as it can, and then
 // toward an even load. The moves get smaller whenever they stop gaining much.
 fn refined(job: Job, goal: Goal, coarse: Route, edit known: Estimates) -> Attempt? {
-  claim if result is some(attempt) { is_sound(job, attempt) }
+  claim is_sound(job, result)
 
   var route = without_stays(job, coarse), share = widest_share
   var found = checked(job, goal, route)
@@ -127,7 +129,7 @@ fn without_stays(job: Job, coarse: Route) -> Route {
 
 // The schedule that a route really gives, with its shortest wait, if that meets the goal.
 fn checked(job: Job, goal: Goal, route: Route) -> Attempt? {
-  claim if result is some(attempt) { is_sound(job, attempt) }
+  claim is_sound(job, result)
 
   if side_after(route.exits.size) != job.plate.side {
     panic("a walk ends on the side that's ordered")
@@ -135,9 +137,5 @@ fn checked(job: Job, goal: Goal, route: Route) -> Attempt? {
 
   attempt = retimed(job, drafting.roll_to(job, route.exits, route.wait))
   :rolled(passes, _) = attempt else return none
-  if judge(job, attempt) == :inside and hardest(job, passes) <= goal.ceiling {
-    attempt
-  } else {
-    none
-  }
+  if is_schedule(job, attempt) and hardest(job, passes) <= goal.ceiling { attempt } else { none }
 }

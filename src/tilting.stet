@@ -107,7 +107,12 @@ pub fn least_tilt(
 // Gauge steps make the finish jump as the tilt changes, and it can jump over a narrow window. This
 // moves one pass at a time by one step, for as long as that brings the finish nearer. `adjusted` is
 // given each moved schedule before it's compared.
-pub fn nudge(job: Job, count: Int, start: Attempt, adjusted: fn(Attempt) -> Attempt) -> Attempt {
+pub fn nudge(
+  job: Job,
+  count: Int,
+  take start: Attempt,
+  adjusted: fn(Attempt) -> Attempt,
+) -> Attempt {
   require 1 <= count <= drafting.most_passes(job)
   proved require rules.ends_on_side(job, count) and is_sound(job, start)
 

@@ -4,23 +4,23 @@
 // finish. Here it may add a whole step to the wait, which can take the plate right across its
 // window. So they're held to one setting of the timer at a time.
 
-import ./attempts { Attempt, judge }
+import ./attempts { Attempt, is_schedule }
 import ./hold
 import ./job { Hold, Job }
 
 // Finds the wait that `search` would take to the second. Then it plans the thicknesses afresh for
 // the setting that this goes up to, or else for the one before. Returns none if neither gives a
 // schedule, or if there are no steps to fit.
-pub fn fitted(job: Job, search: fn(Job) -> Attempt) -> Attempt? {
+pub fn fitted(job: Job, search: fn(Job) -> Attempt?) -> Attempt? {
   step_s = job.step_s()
   if step_s == 1 { return none }
 
   exact = search(by_the_second(job))
-  if exact is :rolled(_, wait) and judge(job, exact) == :inside {
+  if exact is some(:rolled(_, wait)) and is_schedule(job, exact) {
     above_s = wait.seconds.round_up(step_s)
     for setting_s in [above_s, above_s - step_s].filter(seconds => seconds >= 0) {
       attempt = search(shorter_than(job, setting_s + step_s))
-      if judge(job, attempt) == :inside { return attempt }
+      if is_schedule(job, attempt) { return attempt }
     }
   }
 

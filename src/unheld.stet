@@ -5,7 +5,7 @@
 // If that's still too cold, it tries the warmest way that the gauge steps allow. If some way
 // was too hot and none was inside the window, it sweeps a ladder of thicknesses before it gives up.
 
-import ./attempts { Attempt, Verdict, is_sound, judge, nearer }
+import ./attempts { Attempt, Verdict, is_schedule, is_sound, judge, nearer }
 import ./counts
 import ./drafting
 import ./job { Job }
@@ -22,23 +22,26 @@ const max_straddles = 4
 const max_swept_passes = 30
 
 // Returns the first attempt that finishes inside the window, or else the one that came nearest.
-pub fn nearest_attempt(job: Job) -> Attempt {
+// It's none if there are too few gauge steps for any number of passes that ends on the right side.
+pub fn nearest_attempt(job: Job) -> Attempt? {
   claim is_sound(job, result)
 
   rescued(job, nearest_by_tilting(job))
 }
 
-fn nearest_by_tilting(job: Job) -> Attempt {
+fn nearest_by_tilting(job: Job) -> Attempt? {
   claim is_sound(job, result)
 
-  var nearest = Attempt.too_thick, straddles = 0
-  for count in counts.first(job, passes => is_too_few(job, passes))..=drafting.most_passes(
-    job
-  ) by 2 {
+  first = counts.first(job, count => is_too_few(job, count))
+  var nearest: Attempt? = none, straddles = 0
+  for count in first..=drafting.most_passes(job) by 2 {
     even = balance(job, count, 0.0)
     verdict = judge(job, even)
-    if verdict == :too_thick { continue }
     if verdict == :inside { return even }
+    if verdict == :too_thick {
+      nearest = nearer(job, nearest, even)
+      continue
+    }
 
     steepest = balance(job, count, steepest_tilt(verdict))
     if judge(job, steepest) == verdict {
@@ -51,7 +54,7 @@ fn nearest_by_tilting(job: Job) -> Attempt {
         least_tilt(job, even, steepest, steepest_tilt(verdict), tilt => balance(job, count, tilt))
       nearest = nearer(job, nearest, nudge(job, count, least, moved => moved))
       straddles += 1
-      if judge(job, nearest) == :inside or straddles == max_straddles { break }
+      if is_schedule(job, nearest) or straddles == max_straddles { break }
     }
   }
 
@@ -70,14 +73,19 @@ fn steepest_tilt(if_even: Verdict) -> F64 {
 }
 
 // Before a plate is refused, this tries the slower searches that could still reach its window.
-fn rescued(job: Job, nearest: Attempt) -> Attempt {
-  claim if is_sound(job, nearest) { is_sound(job, result) }
+fn rescued(job: Job, tilted: Attempt?) -> Attempt? {
+  claim if is_sound(job, tilted) { is_sound(job, result) }
 
-  if judge(job, nearest) is :inside | :too_hot { return swept(job, nearest) }
-  exits = warmest.exits(job) else return nearest
-  attempt = drafting.roll_to(job, exits)
-  if judge(job, attempt) != :too_hot { return nearer(job, attempt, nearest) }
-  swept(job, nearer(job, nudge(job, exits.size, attempt, moved => moved), nearest))
+  if tilted is some(attempt) and judge(job, attempt) is :inside | :too_hot {
+    return swept(job, attempt)
+  }
+
+  exits = warmest.exits(job) else return tilted
+  var nearest = drafting.roll_to(job, exits)
+  is_too_hot = judge(job, nearest) == :too_hot
+  if is_too_hot { nearest = nudge(job, exits.size, nearest, moved => moved) }
+  if tilted is some(attempt) { nearest = nearer(job, nearest, attempt) }
+  if is_too_hot { swept(job, nearest) } else { nearest }
 }
 
 // If an attempt misses the window, this sweeps for a schedule with up to two more passes.
@@ -85,7 +93,7 @@ fn swept(job: Job, nearest: Attempt) -> Attempt {
   claim if is_sound(job, nearest) { is_sound(job, result) }
 
   :rolled(passes, _) = nearest else return nearest
-  if judge(job, nearest) == :inside or passes.size > max_swept_passes { return nearest }
+  if is_schedule(job, nearest) or passes.size > max_swept_passes { return nearest }
   exits = sweep.exits(job, passes.size + 2) else return nearest
   nearer(job, nearest, drafting.roll_to(job, exits))
 }

@@ -129,7 +129,7 @@ test "on a coarse gauge, a plate that every tilt leaves too cold is rolled the w
     (finishing(order(200, 6, 1), :furnace, 750.0, 900.0), 10),  // Every tilt is blocked.
     (finishing(order(220, 7, 1), :furnace, 865.0, 872.0), 10),  // The warmest way is too hot.
   )
-  expect judge(sample, nearest_by_tilting(sample)) == :too_cold
+  expect nearest_by_tilting(sample) is some(tilted) and judge(sample, tilted) == :too_cold
   expect plan(sample).passes.size == count
 }
 

@@ -1,6 +1,6 @@
 // Searches for a schedule in which the plate may wait, as late as it can.
 
-import ./attempts { Attempt, is_sound, judge, nearer }
+import ./attempts { Attempt, is_schedule, is_sound, judge, nearer }
 import ./counts
 import ./drafting
 import ./hold
@@ -13,15 +13,15 @@ import ./timer { by_the_second }
 const max_missed_counts = 4
 
 // Returns the first attempt that finishes inside the window, or else the one that came nearest.
-pub fn nearest_attempt(job: Job) -> Attempt {
+// It's none if there are too few gauge steps for any number of passes that ends on the right side.
+pub fn nearest_attempt(job: Job) -> Attempt? {
   claim is_sound(job, result)
 
-  var nearest = Attempt.too_thick, misses = 0
-  for count in counts.first(job, passes => is_too_few(job, passes))..=drafting.most_passes(
-    job
-  ) by 2 {
+  first = counts.first(job, count => is_too_few(job, count))
+  var nearest: Attempt? = none, misses = 0
+  for count in first..=drafting.most_passes(job) by 2 {
     nearest = nearer(job, nearest, waiting_late(job, count))
-    if judge(job, nearest) == :inside { break }
+    if is_schedule(job, nearest) { break }
     if not is_too_few(job, count) { misses += 1 }
     if misses == max_missed_counts { break }
   }
@@ -48,14 +48,14 @@ fn waiting_late(job: Job, count: Int) -> Attempt {
 
   latest = hold.latest_place(job, count)
   nearest = on_timer(job, count, latest)
-  if job.step_s() == 1 or judge(job, nearest) == :inside { return nearest }
+  if job.step_s() == 1 or is_schedule(job, nearest) { return nearest }
 
   for after in reverse 1..latest {
     if not hold.is_place(job, after) { continue }
     if judge(job, waiting_after(by_the_second(job), count, after)) != :inside { break }
 
     earlier = on_timer(job, count, after)
-    if judge(job, earlier) == :inside { return earlier }
+    if is_schedule(job, earlier) { return earlier }
   }
 
   nearest
