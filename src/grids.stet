@@ -75,10 +75,11 @@ pub fn coarse_grid(job: Job, goal: Goal) -> Grid? {
     done = index + 1
     steps = rungs.filter(step => reach.thinnest[done] <= step <= gauge.thickest_after(job, done))
     thickest = reach.thickest[goal.most - done]
+    roughing = steps.filter(step => step >= reduced and done <= latest)
     Lane {
-      roughing: thicknesses(job, steps.filter(step => step >= reduced and done <= latest)),
+      roughing: thicknesses(job, roughing),
+      starts: thicknesses(job, roughing.filter(step => step <= thickest and done >= goal.earliest)),
       finishing: thicknesses(job, steps.filter(step => step <= thickest)),
-      thickest_start_mm: if done < goal.earliest { 0 } else { gauge.thickness_at(job, thickest) },
     }
   })
 
@@ -132,7 +133,7 @@ fn wait_stride_s(job: Job, seconds: Int, share: F64) -> Int {
 // Keeps a route's passes and stages, and lets each thickness move by up to two strides of about a
 // share of itself.
 pub fn grid_around(job: Job, goal: Goal, route: Route, share: F64) -> Grid {
-  (count, after) = (route.exits.size, route.wait.after)
+  (count, after) = (route.exits.size, route.roughing_passes)
   (plate, reduced) = (gauge.ordered_step(job), gauge.thinnest_start(job, goal.stages))
   lanes = List.filled_by(count, index => {
     (done, step) = (index + 1, gauge.step_at(job, route.exits[index]))
@@ -145,16 +146,13 @@ pub fn grid_around(job: Job, goal: Goal, route: Route, share: F64) -> Grid {
     highest = if done < count { gauge.thickest_after(job, done) } else { plate }
     exits = thicknesses(job, around(step, stride, 2, lowest, highest))
     if done > after { return Lane { finishing: exits } }
-    Lane {
-      roughing: exits,
-      thickest_start_mm: if done < after { 0 } else { job.slab.thickness_mm },
-    }
+    Lane { roughing: exits, starts: if done == after { exits } else { [] } }
   })
 
-  stride_s = wait_stride_s(job, route.wait.seconds, share / 2.0)
+  stride_s = wait_stride_s(job, route.wait_s, share / 2.0)
   Grid {
     lanes,
-    waits_s: around(route.wait.seconds, stride_s, 8, 0, hold.longest_s(job, after)),
+    waits_s: around(route.wait_s, stride_s, 8, 0, hold.longest_s(job, after)),
     ceiling: goal.ceiling,
     max_miss_c: route.score.miss_c + added_miss_c,
     bands: usual_bands,

@@ -6,20 +6,24 @@
 
 import ./estimates { Effect, Estimates }
 import ./heat
-import ./hold { Wait }
+import ./hold
 import ./job { Controlled, Job, Millimeters, Thickness, side_after }
 import ./pass { Stock }
 import ./pressure
 
 // A pass that's 1% over a limit counts for as much as missing a temperature by 2 °C.
-const overload_c = 200.0
+const overload_c_per_share = 200.0
 
-// Where one pass may end, in either stage. Finishing may follow a roughing pass that ends no
-// thicker than `thickest_start_mm`.
+// A route's effort is the sum of its loads to this power. That's high enough for the heaviest
+// passes to decide it, while the lighter ones still count.
+const effort_power = 8
+
+// Where one pass may end, in either stage. Finishing may follow a roughing pass that ends at one of
+// the `starts`.
 pub data Lane {
   roughing: List<Thickness> = [],
+  starts: List<Thickness> = [],
   finishing: List<Thickness> = [],
-  thickest_start_mm: Millimeters = 0,
 }
 
 pub data Grid {
@@ -44,10 +48,12 @@ pub fn Score.beats(self, other: Score) -> Bool {
   (@miss_c, @start_mm, @effort) < (other.miss_c, other.start_mm, other.effort)
 }
 
-pub data Route { exits: List<Thickness>, wait: Wait, score: Score }
+pub data Route { exits: List<Thickness>, roughing_passes: Int, wait_s: Int, score: Score }
+
+type Stage = roughing | finishing
 
 // The end of a route so far. `trail` is where the walk has its thicknesses, or none at the slab.
-type Tip { stock: Stock, wait: Wait = Wait {}, score: Score = Score {}, trail: Int? = none }
+type Tip { stock: Stock, wait_s: Int = 0, score: Score = Score {}, trail: Int? = none }
 type Trail { exit_mm: Thickness, before: Int? }
 
 // Adds to the route's miss, if `by_c` is positive.
@@ -58,6 +64,9 @@ fn Tip.missing(self, by_c: F64) -> Tip {
 // The steel as it enters the next pass, in groups of one thickness and rising temperature.
 type Front = List<List<Tip>>
 
+// The routes that started finishing after the same number of passes.
+type Finishing { roughing_passes: Int, front: Front }
+
 // The routes down a grid, after `done` of its passes.
 pub type Walk {
   job: read Job,
@@ -65,7 +74,7 @@ pub type Walk {
   grid: read Grid,
   done: Int = 0,
   roughing: Front,
-  finishing: List<Front> = [],  // There's one for each pass with which finishing has started.
+  finishing: List<Finishing> = [],  // The earliest start is first.
   trails: List<Trail> = [],
 }
 
@@ -77,72 +86,103 @@ pub fn Walk.new(job: Job, stages: Controlled, grid: Grid) -> Walk {
 pub fn Walk.advance(edit self, edit known: Estimates) -> List<Route> {
   lane = @grid.lanes[@done]
   @done += 1
+  found = @advance_finishing(lane, edit known)
+  @advance_roughing(lane, edit known)
+  found
+}
 
+fn Walk.advance_finishing(edit self, lane: Lane, edit known: Estimates) -> List<Route> {
   var found = List<Route>()
-  for front in replace(edit @finishing, []) {
-    var next = Front()
+  for started in replace(edit @finishing, []) {
+    var front = Front()
     for exit_mm in lane.finishing {
-      left = @rolled(front, exit_mm, lane.finishing, edit known)
+      left = @rolled(started.front, :finishing, exit_mm, lane.finishing, edit known)
       if exit_mm > @job.plate.thickness_mm {
-        next.push(@returned(@kept(left), edit known))
-      } else if side_after(@done) == @job.plate.side and @ended(left) is some(route) {
-        found.push(route)
+        front.push(@returned(@kept(left), :finishing, edit known))
+      } else if side_after(@done) == @job.plate.side and @ended(left) is some(last) {
+        found.push(@route_to(last, started.roughing_passes))
       }
     }
 
-    if next.any(tips => not tips.is_empty()) { @finishing.push(next) }
+    if front.any(tips => not tips.is_empty()) {
+      @finishing.push(Finishing { roughing_passes: started.roughing_passes, front })
+    }
   }
 
+  found
+}
+
+fn Walk.advance_roughing(edit self, lane: Lane, edit known: Estimates) {
   var roughing = Front(), starting = Front()
   for exit_mm in lane.roughing {
-    left = @kept(@rolled(@roughing, exit_mm, lane.roughing, edit known))
-    roughing.push(@returned(left, edit known))
-    if exit_mm <= lane.thickest_start_mm { starting.push(@waited(left, edit known)) }
+    left = @kept(@rolled(@roughing, :roughing, exit_mm, lane.roughing, edit known))
+    roughing.push(@returned(left, :roughing, edit known))
+    if lane.starts.has(exit_mm) { starting.push(@waited(left, edit known)) }
   }
 
   @roughing = roughing
-  @finishing.push(starting)
-  found
+  @finishing.push(Finishing { roughing_passes: @done, front: starting })
 }
 
 // Every way to get to a thickness in one pass, with the steel as it leaves the rolls.
 fn Walk.rolled(
   self,
   front: Front,
+  stage: Stage,
   exit_mm: Thickness,
   lane: [Thickness],
   edit known: Estimates,
 ) -> List<Tip> {
-  above_mm = exit_mm + @job.mill.gauge_step_mm
-  may_stay = @grid.may_stay and lane.all(other_mm => other_mm != above_mm)
   var left = List<Tip>()
   for tips in front {
     first = tips.first() else continue
-    var thickness_mm = first.stock.thickness_mm
-    if may_stay and thickness_mm == exit_mm { thickness_mm = above_mm }
-    if thickness_mm <= exit_mm { continue }
-
-    // Most drafts are far too heavy even for the stage's hottest steel, which is soon known.
-    temperature_c = if first.wait.after == 0 {
-      @job.slab.temperature_c
-    } else {
-      @stages.resume_max_c
-    }
-
-    if @near_effect(Stock { thickness_mm, temperature_c }, exit_mm, edit known) is none { continue }
+    thickness_mm = @entry_mm(first.stock.thickness_mm, exit_mm, lane) else continue
+    if @is_too_heavy(stage, thickness_mm, exit_mm, edit known) { continue }
 
     for tip in reverse tips {
       // If this is far too hard, so is the rest of its group, which is colder.
       effect = @near_effect(Stock { ..tip.stock, thickness_mm }, exit_mm, edit known) else break
-      var next =
-        tip.missing(@over_c(effect)).missing(@job.steel.strength.coldest_c() - effect.exit_c)
-      next.stock = Stock { thickness_mm: exit_mm, temperature_c: effect.exit_c }
-      next.score.effort += effect.load.powi(8)
+      next = @scored(tip, exit_mm, effect)
       if @is_near(next) { left.push(next) }
     }
   }
 
   left
+}
+
+// The thickness from which steel at `at_mm` is rolled to `exit_mm`, or none if it can't be. A pass
+// that stays at its thickness is taken to come from the gauge step above.
+fn Walk.entry_mm(self, at_mm: Thickness, exit_mm: Thickness, lane: [Thickness]) -> Thickness? {
+  if at_mm > exit_mm { return at_mm }
+
+  above_mm = exit_mm + @job.mill.gauge_step_mm
+  stays = at_mm == exit_mm and @grid.may_stay and lane.all(other_mm => other_mm != above_mm)
+  if stays { Thickness(above_mm) } else { none }
+}
+
+// Most drafts are far too heavy even for the stage's hottest steel, which is soon known.
+fn Walk.is_too_heavy(
+  self,
+  stage: Stage,
+  thickness_mm: Thickness,
+  exit_mm: Thickness,
+  edit known: Estimates,
+) -> Bool {
+  temperature_c = match stage {
+    :roughing => @job.slab.temperature_c
+    :finishing => @stages.resume_max_c
+  }
+
+  @near_effect(Stock { thickness_mm, temperature_c }, exit_mm, edit known) is none
+}
+
+// The route after one more pass, which adds to its effort, and to its miss if the pass is over a
+// limit or leaves the steel colder than the strength table.
+fn Walk.scored(self, tip: Tip, exit_mm: Thickness, effect: Effect) -> Tip {
+  var next = tip.missing(@over_c(effect)).missing(@job.steel.strength.coldest_c() - effect.exit_c)
+  next.stock = Stock { thickness_mm: exit_mm, temperature_c: effect.exit_c }
+  next.score.effort += effect.load.powi(effort_power)
+  next
 }
 
 // Returns none if the pass doesn't settle, or is too far over the limits for any route.
@@ -151,18 +191,17 @@ fn Walk.near_effect(self, stock: Stock, exit_mm: Thickness, edit known: Estimate
   if @over_c(effect) <= @grid.max_miss_c { effect } else { none }
 }
 
-fn Walk.over_c(self, effect: Effect) -> F64 { overload_c * (effect.load - @grid.ceiling) }
+fn Walk.over_c(self, effect: Effect) -> F64 { overload_c_per_share * (effect.load - @grid.ceiling) }
 
 // The steel as it comes back for another pass of the same stage.
-fn Walk.returned(self, left: [Tip], edit known: Estimates) -> List<Tip> {
+fn Walk.returned(self, left: [Tip], stage: Stage, edit known: Estimates) -> List<Tip> {
   first = left.first() else return []
-  floor_c = if first.wait.after == 0 {
-    @stages.rough_min_c
-  } else {
-    coldest_finishing_c(@job, first.stock.thickness_mm)
+  floor_c = match stage {
+    :roughing => F64(@stages.rough_min_c)
+    :finishing => coldest_finishing_c(@job, first.stock.thickness_mm)
   }
 
-  left.map(tip => @entering(tip, floor_c, edit known)).filter(tip => @is_near(tip))
+  left.map(tip => @entering(tip, stage, 0, floor_c, edit known)).filter(tip => @is_near(tip))
 }
 
 // The steel as it comes back for finishing, after each wait that's allowed.
@@ -173,14 +212,9 @@ fn Walk.waited(self, left: [Tip], edit known: Estimates) -> List<Tip> {
   waits_s = @grid.waits_s.filter(seconds => seconds <= hold.longest_s(@job, @done))
   var tips = List<Tip>()
   for tip in left {
-    for seconds in waits_s {
-      waiting = Tip {
-        ..tip,
-        wait: Wait { after: @done, seconds },
-        score: Score { ..tip.score, start_mm },
-      }
-
-      next = @entering(waiting, floor_c, edit known)
+    for wait_s in waits_s {
+      starting = Tip { ..tip, wait_s, score: Score { ..tip.score, start_mm } }
+      next = @entering(starting, :finishing, wait_s, floor_c, edit known)
       if @is_near(next) { tips.push(next) }
       if next.stock.temperature_c < floor_c { break }
     }
@@ -190,12 +224,21 @@ fn Walk.waited(self, left: [Tip], edit known: Estimates) -> List<Tip> {
 }
 
 // Cools the steel until the next pass, which it should enter at or above `floor_c`.
-fn Walk.entering(self, left: Tip, floor_c: F64, edit known: Estimates) -> Tip {
-  entry_c = known.returns_at_c(@job, left.stock, left.wait.seconds_after(@done))
-  tip = Tip { ..left, stock: Stock { ..left.stock, temperature_c: entry_c } }.missing(
-    floor_c - entry_c
-  )
-  if tip.wait.after == 0 { tip } else { tip.missing(entry_c - @stages.resume_max_c) }
+fn Walk.entering(
+  self,
+  left: Tip,
+  stage: Stage,
+  wait_s: Int,
+  floor_c: F64,
+  edit known: Estimates,
+) -> Tip {
+  entry_c = known.returns_at_c(@job, left.stock, wait_s)
+  cooled = Tip { ..left, stock: Stock { ..left.stock, temperature_c: entry_c } }
+  tip = cooled.missing(floor_c - entry_c)
+  match stage {
+    :roughing => tip
+    :finishing => tip.missing(entry_c - @stages.resume_max_c)
+  }
 }
 
 // Steel that's colder than this is outside the strength table, or can't be warmed into the window
@@ -248,7 +291,7 @@ fn Walk.thinned(self, tips: [Tip]) -> List<Tip> {
 }
 
 // The best of the routes that have reached the ordered thickness.
-fn Walk.ended(self, left: [Tip]) -> Route? {
+fn Walk.ended(self, left: [Tip]) -> Tip? {
   plate = @job.plate
   var best: Tip? = none
   for tip in left {
@@ -258,12 +301,16 @@ fn Walk.ended(self, left: [Tip]) -> Route? {
     if @is_near(ended) { best = ended }
   }
 
-  last = try best
-  var exits: List<Thickness> = [plate.thickness_mm], trail = last.trail
+  best
+}
+
+// Follows a trail back from the ordered thickness to the slab.
+fn Walk.route_to(self, last: Tip, roughing_passes: Int) -> Route {
+  var exits: List<Thickness> = [@job.plate.thickness_mm], trail = last.trail
   while trail is some(at) {
     exits.push(@trails[at].exit_mm)
     trail = @trails[at].before
   }
 
-  Route { exits: exits.reversed(), wait: last.wait, score: last.score }
+  Route { exits: exits.reversed(), roughing_passes, wait_s: last.wait_s, score: last.score }
 }

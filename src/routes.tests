@@ -2,7 +2,7 @@ import ./samples { controlling, holding, three_passes }
 
 // Every pass may end at 80, 60 or 40 mm, in either stage.
 fn open_grid(waits_s: [Int], ceiling: F64 = 1.0, may_stay: Bool = false) -> Grid {
-  lane = Lane { roughing: [60, 80], finishing: [40, 60], thickest_start_mm: 80 }
+  lane = Lane { roughing: [60, 80], starts: [60, 80], finishing: [40, 60] }
   Grid { lanes: List.filled(5, lane), waits_s, ceiling, max_miss_c: 20.0, bands: 24, may_stay }
 }
 
@@ -19,8 +19,7 @@ fn staged(finish_min_c: F64, side: job.Side? = none) -> Job {
 test "each start has its own best route, which waits only where it may" {
   grid = open_grid([0, 100, 220, 290, 400])
   found = walked(staged(900.0), grid)
-  expect found.map(route => route.wait)
-    == [Wait { after: 1, seconds: 290 }, Wait { after: 2, seconds: 220 }]
+  expect found.map(route => (route.roughing_passes, route.wait_s)) == [(1, 290), (2, 220)]
   expect found.all(route => route.exits == [80, 60, 40] and route.score.miss_c == 0.0)
   expect walked(staged(900.0, :furnace), grid) == found[1..]
 }

@@ -9,6 +9,7 @@ import ./attempts { Attempt, is_schedule, is_sound }
 import ./drafting
 import ./estimates { Estimates }
 import ./grids { Goal, coarse_grid, grid_around }
+import ./hold { Wait }
 import ./job { Controlled, Job, side_after }
 import ./limits
 import ./pass { Pass }
@@ -135,7 +136,8 @@ fn checked(job: Job, goal: Goal, route: Route) -> Attempt? {
     panic("a walk ends on the side that's ordered")
   }
 
-  attempt = retimed(job, drafting.roll_to(job, route.exits, route.wait))
+  wait = Wait { after: route.roughing_passes, seconds: route.wait_s }
+  attempt = retimed(job, drafting.roll_to(job, route.exits, wait))
   :rolled(passes, _) = attempt else return none
   if is_schedule(job, attempt) and hardest(job, passes) <= goal.ceiling { attempt } else { none }
 }
