@@ -41,8 +41,8 @@ pub fn judge(job: Job, attempt: Attempt) -> Verdict {
     :too_thick => :too_thick
     :blocked(_) => :too_cold
     :rolled(passes, wait) => {
-      if hold.too_hot_to_finish(job, passes, wait.after) is not none { return :too_hot }
-      if job.plate.accepts(finish_c(passes)) and hold.keeps_roughing(job, passes, wait.after) {
+      if hold.too_hot_to_finish(job, passes, wait.place) is not none { return :too_hot }
+      if job.plate.accepts(finish_c(passes)) and hold.keeps_roughing(job, passes, wait.place) {
         return :inside
       }
 
@@ -64,12 +64,12 @@ pub fn miss_c(job: Job, attempt: Attempt) -> F64 {
     :too_thick => F64.infinity()
     :blocked(_) => F64.max_value()
     :rolled(passes, wait) => {
-      if not hold.keeps_roughing(job, passes, wait.after) { return F64.infinity() }
+      if not hold.keeps_roughing(job, passes, wait.place) { return F64.infinity() }
 
       finish = finish_c(passes)
       outside_c = max(max(job.plate.finish_min_c - finish, finish - job.plate.finish_max_c), 0.0)
       (some(stages), some(hottest)) =
-        (job.stages(), hold.too_hot_to_finish(job, passes, wait.after)) else return outside_c
+        (job.stages(), hold.too_hot_to_finish(job, passes, wait.place)) else return outside_c
       outside_c + (hottest.entry_c - stages.resume_max_c)
     }
   }

@@ -59,7 +59,7 @@ fn closest_by_tilting(job: Job, stages: Controlled) -> Closest {
     for coldest in reverse roughings.usable {
       if splits.size == max_splits { break }
 
-      heaviest = heaviest_with_wait(job, count, coldest.size, coldest)
+      heaviest = heaviest_with_wait(job, count, :between_stages(coldest.size), coldest)
       closest.consider(job, heaviest)
       if judge(job, heaviest) is :inside | :too_cold {
         splits.push(Split { stages, count, coldest })
@@ -90,10 +90,10 @@ fn Closest.consider(edit self, job: Job, attempt: Attempt) {
 
   match attempt {
     :blocked(block) if block.obstacle is :colder_than_roughing(_) => @too_cold_to_rough = block
-    :rolled(passes, wait) if hold.too_hot_to_finish(job, passes, wait.after) is some(hottest) => {
+    :rolled(passes, wait) if hold.too_hot_to_finish(job, passes, wait.place) is some(hottest) => {
       @too_hot_to_finish = hottest.entry()
     }
-    :rolled(passes, wait) if not hold.keeps_roughing(job, passes, wait.after) => {}
+    :rolled(passes, wait) if not hold.keeps_roughing(job, passes, wait.place) => {}
     else => @attempt = nearer(job, @attempt, attempt)
   }
 }
@@ -127,10 +127,10 @@ fn Roughings.extend_below(
 
     if coldest is :blocked(_) { closest.consider(job, coldest) }
     :rolled(passes, _) = coldest else continue
-    stock = passes[@tried - 1].next_stock(job, hold.longest_s(job, @tried))
+    stock = passes[@tried - 1].next_stock(job, hold.longest_s(job, :between_stages(@tried)))
     if stock.temperature_c <= stages.resume_max_c {
       @usable.push(passes)
-    } else if hold.is_place(job, @tried) {
+    } else if hold.may_wait_after(job, @tried) {
       closest.too_hot_to_finish = stock
     }
   }
@@ -187,7 +187,7 @@ fn kept_hot(stages: Controlled, roughing: Attempt) -> Attempt {
 // Of `count` passes, roughing has as many as `coldest`.
 data Split { stages: Controlled, count: Int, coldest: List<Pass> }
 
-fn Split.after(self) -> Int { @coldest.size }
+fn Split.roughing_passes(self) -> Int { @coldest.size }
 
 // An even load with any of the splits is better than a shifted one, and then the first is best.
 // Returns none if there are no splits.
@@ -225,8 +225,8 @@ fn Split.evened(self, job: Job) -> Attempt? {
   claim if rules.ends_on_side(job, @count) { is_sound(job, result) }
 
   var nearest: Attempt? = none
-  _ = bisect.least(@lowest_step(job), gauge.thickest_after(job, @after()) + 1, step => {
-    :rolled(roughing, _) = roughed(job, @stages, @after(), step, 0.0) else return false
+  _ = bisect.least(@lowest_step(job), gauge.thickest_after(job, @roughing_passes()) + 1, step => {
+    :rolled(roughing, _) = roughed(job, @stages, @roughing_passes(), step, 0.0) else return false
     attempt = @finished(job, roughing, 0.0)
     nearest = nearer(job, nearest, attempt)
     judge(job, attempt) != :too_cold
@@ -249,7 +249,7 @@ fn Split.shifted(self, job: Job, even: Attempt?) -> Attempt {
 
   if is_schedule(job, nearest) { return nearest }
 
-  roughing = if nearest is :rolled(passes, _) { passes[..@after()] } else { @coldest[..] }
+  roughing = if nearest is :rolled(passes, _) { passes[..@roughing_passes()] } else { @coldest[..] }
   nearer(job, nearest, settling.shifted(job, @count, tilt => @finished(job, roughing, tilt)))
 }
 
@@ -257,7 +257,7 @@ fn Split.shifted(self, job: Job, even: Attempt?) -> Attempt {
 fn Split.with_tilted_roughing(self, job: Job, tilt: F64) -> Attempt {
   claim if rules.ends_on_side(job, @count) { is_sound(job, result) }
 
-  match roughed(job, @stages, @after(), @lowest_step(job), tilt) {
+  match roughed(job, @stages, @roughing_passes(), @lowest_step(job), tilt) {
     :too_thick => :too_thick
     :blocked(block) => :blocked(block)
     :rolled(roughing, _) => @finished(job, roughing, 0.0)
@@ -268,14 +268,14 @@ fn Split.with_tilted_roughing(self, job: Job, tilt: F64) -> Attempt {
 fn Split.finished(self, job: Job, roughing: [Pass], tilt: F64) -> Attempt {
   claim if rules.ends_on_side(job, @count) { is_sound(job, result) }
 
-  balance_with_wait(job, @count, tilt, @after(), roughing)
+  balance_with_wait(job, @count, tilt, :between_stages(@roughing_passes()), roughing)
 }
 
 // The thinnest that roughing can go, and still leave a gauge step for each finishing pass.
 fn Split.lowest_step(self, job: Job) -> Int {
   max(
-    gauge.step_at(job, @coldest[@after() - 1].exit_mm),
-    gauge.ordered_step(job) + @count - @after(),
+    gauge.step_at(job, @coldest[@roughing_passes() - 1].exit_mm),
+    gauge.ordered_step(job) + @count - @roughing_passes(),
   )
 }
 
@@ -293,5 +293,5 @@ fn most_roughing(job: Job, stages: Controlled) -> Int {
 
 // Whether the reduction leaves too few gauge steps for roughing to get to where the plate may wait.
 pub fn is_too_thin(job: Job, stages: Controlled) -> Bool {
-  most_roughing(job, stages) < if hold.is_place(job, 1) { 1 } else { 2 }
+  most_roughing(job, stages) < if hold.may_wait_after(job, 1) { 1 } else { 2 }
 }

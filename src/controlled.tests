@@ -1,6 +1,6 @@
 import random
 import ./hold { Wait }
-import ./planned { checked_plan, hardest_percent, load_spread }
+import ./planned { checked_plan, hardest_percent, load_spread, passes_before }
 import ./refusals
 import ./report
 import ./rivals
@@ -16,20 +16,21 @@ fn tough_plate(max_s: Int, side: job.Side? = none) -> Job {
 test "each stage has an even load, and roughing goes as thin as the reduction allows" {
   sample = tough_plate(900)
   schedule = checked_plan(sample)
-  (passes, after) = (schedule.passes, schedule.wait.after)
+  (passes, after) = (schedule.passes, passes_before(schedule.wait))
   expect passes.size == 9 and after == 5 and passes[after].entry_mm == 50
   expect load_spread(sample, passes[..after]) < 0.03 and load_spread(sample, passes[after..]) < 0.03
 }
 
 test "the stages meet on the side where the plate may wait" {
   side = each(job.Side.all)
-  expect job.side_after(checked_plan(tough_plate(900, side)).wait.after) == side
+  expect job.side_after(passes_before(checked_plan(tough_plate(900, side)).wait)) == side
 }
 
 test "thin plate that cools enough between passes needs no wait, on either side" {
   sample = finishing(order(220, 12, 0.1), :runout, 880.0, 1050.0)
   schedule = checked_plan(controlling(holding(sample, 900, each(job.Side.all)), 1030.0, 1025.0, 25))
-  expect schedule.passes.size == 9 and schedule.wait == Wait { after: 8, seconds: 0 }
+  expect schedule.passes.size == 9
+    and schedule.wait == Wait { place: :between_stages(8), seconds: 0 }
 }
 
 test "when the longest wait isn't enough, roughing is shifted, and then gets more passes" {
@@ -41,7 +42,7 @@ test "when the longest wait isn't enough, roughing is shifted, and then gets mor
 test "roughing stops short of the reduction's thickness if it would get too cold" {
   sample = finishing(order(220, 12, 0.1), :runout, 800.0, 1000.0)
   schedule = checked_plan(controlling(holding(sample, 900), 1120.0, 1000.0, 10))
-  expect schedule.passes[schedule.wait.after].entry_mm > 20
+  expect schedule.passes[passes_before(schedule.wait)].entry_mm > 20
 }
 
 test "finishing takes more than its reduction if that's what warms it into the window" {
@@ -52,7 +53,7 @@ test "finishing takes more than its reduction if that's what warms it into the w
     2,
   )
   schedule = checked_plan(sample)
-  expect schedule.wait.after == 6 and schedule.passes[6].entry_mm > 65
+  expect schedule.wait.place == :between_stages(6) and schedule.passes[6].entry_mm > 65
 }
 
 test "a full-size plate isn't refused for its wait if a shorter one serves" {
@@ -86,7 +87,8 @@ test "finishing doesn't start early if that takes roughing to the mill's limit" 
   set_time_limit(120s)
   held = holding(finishing(order(220, 15, 0.1), :runout, 860.0, 940.0), 900, :furnace)
   schedule = checked_plan(samples.stepping(controlling(held, 1090.0, 940.0, 30), 5))
-  expect schedule.passes.size == 9 and schedule.wait == Wait { after: 8, seconds: 45 }
+  expect schedule.passes.size == 9
+    and schedule.wait == Wait { place: :between_stages(8), seconds: 45 }
   expect schedule.passes[8].entry_mm == 21.5
 }
 
@@ -96,7 +98,8 @@ test "the plate doesn't wait for an earlier start whose hardest pass is harder" 
   sample.mill.max_torque_knm = 3000.0
   held = holding(finishing(sample, :furnace, 970.0, 1000.0), 120, :furnace)
   schedule = checked_plan(samples.stepping(controlling(held, 1080.0, 1050.0, 30), 15))
-  expect schedule.passes.size == 12 and schedule.wait == Wait { after: 11, seconds: 0 }
+  expect schedule.passes.size == 12
+    and schedule.wait == Wait { place: :between_stages(11), seconds: 0 }
 }
 
 fn refusal_of(given: Job) -> Text {
@@ -171,7 +174,7 @@ test "a job that some schedule only just suits gets that one's passes and start,
     (schedule, rival) = (checked_plan(known.given), known.route)
     expect schedule.passes.size <= rival.passes.size
     expect schedule.passes.size < rival.passes.size
-      or schedule.wait.after >= rival.wait.after
+      or passes_before(schedule.wait) >= passes_before(rival.wait)
       or hardest_percent(base, schedule.passes) < hardest_percent(base, rival.passes)
     compared += 1
   }

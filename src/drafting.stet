@@ -18,7 +18,7 @@ pub data Aim { exit_mm: Millimeters = 0, share: F64 = 1.0 }
 // gauge step, leaves one for each later pass, and stays within the limits.
 pub fn roll(job: Job, count: Int, aim_for: fn(Int) -> Aim, wait: Wait = Wait {}) -> Attempt {
   require 1 <= count <= most_passes(job)
-  require 0 <= wait.after < count and 0 <= wait.seconds <= hold.longest_s(job, wait.after)
+  require wait.place.fits(count) and 0 <= wait.seconds <= hold.longest_s(job, wait.place)
   require wait.seconds % job.step_s() == 0
 
   claim if result is :rolled(passes, waited) {

@@ -57,7 +57,7 @@ test "a wait is added to the time after one pass, and the others cool as usual" 
   (sample, seconds) =
     each((order(60, 40, 5), 100), (order(20, 8, 2), 9), (order(600, 596, 1), 3600))
   :rolled(passes, _) = roll(samples.holding(sample, seconds), 4, _ => Aim {}, Wait {
-    after: 2,
+    place: :after(2),
     seconds,
   }) else panic("that can be rolled")
 

@@ -127,7 +127,7 @@ test "with a timer's steps, it finds as few passes and as late a wait as trying 
       schedule = planned.checked_plan(given)
       expect schedule.passes.size == fewest
       if schedule.wait.seconds > 0 and not is_controlled {
-        expect_no_later_wait(given, fewest, schedule.wait.after)
+        expect_no_later_wait(given, fewest, planned.passes_before(schedule.wait))
       }
 
       possible += 1

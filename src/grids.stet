@@ -152,7 +152,7 @@ pub fn grid_around(job: Job, goal: Goal, route: Route, share: F64) -> Grid {
   stride_s = wait_stride_s(job, route.wait_s, share / 2.0)
   Grid {
     lanes,
-    waits_s: around(route.wait_s, stride_s, 8, 0, hold.longest_s(job, after)),
+    waits_s: around(route.wait_s, stride_s, 8, 0, hold.longest_s(job, :between_stages(after))),
     ceiling: goal.ceiling,
     max_miss_c: route.score.miss_c + added_miss_c,
     bands: usual_bands,

@@ -1,5 +1,6 @@
 // Checks on the schedule of a job with a hold.
 
+import ./hold { Wait }
 import ./job { Job }
 import ./limits
 import ./pass { Pass }
@@ -21,6 +22,11 @@ pub fn hardest_percent(given: Job, passes: [Pass]) -> Int {
     else panic("there should be a pass")
 }
 
+// How many passes come before a wait that has a place.
+pub fn passes_before(wait: Wait) -> Int {
+  wait.place.passes_before() else panic("the wait should have a place")
+}
+
 // Plans a job that has a schedule. The wait has to serve, and one step less must not.
 pub fn checked_plan(given: Job) -> Schedule {
   schedule = search.plan(given)
@@ -37,13 +43,13 @@ fn replayed(given: Job, schedule: Schedule, seconds: Int) -> List<Pass>? {
   var passes = List<Pass>(), stock = pass.slab_stock(given)
   for planned in schedule.passes {
     next = try limits.allowed_pass(given, stock, planned.exit_mm)
-    is_finishing = passes.size >= schedule.wait.after
+    is_finishing = schedule.wait.place is :between_stages(roughing) and passes.size >= roughing
     if is_finishing and given.stages() is some(stages) and next.entry_c > stages.resume_max_c {
       return none
     }
 
     passes.push(next)
-    stock = next.next_stock(given, if passes.size == schedule.wait.after { seconds } else { 0 })
+    stock = next.next_stock(given, Wait { ..schedule.wait, seconds }.seconds_after(passes.size))
   }
 
   finish_c = passes[passes.size - 1].exit_c

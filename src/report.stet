@@ -77,25 +77,29 @@ table load_text(if_even: Verdict) -> Str {
 
 fn hold_text(job: Job, schedule: Schedule) -> Text {
   var lines: List<Text> = [wait_text(schedule)]
-  if job.stages() is not none { lines.push(finishing_text(job, schedule)) }
+  if schedule.wait.place is :between_stages(roughing_passes) {
+    lines.push(finishing_text(job, schedule, roughing_passes))
+  }
 
   total_s = hold.total_s(job, schedule.passes, schedule.wait)
   lines.push("Takes {total_s.round().to_fixed(0)} s from the first pass to the last.")
   lines.join("\n")
 }
 
-fn finishing_text(job: Job, schedule: Schedule) -> Text {
-  start_mm = schedule.passes[schedule.wait.after].entry_mm
+fn finishing_text(job: Job, schedule: Schedule, roughing_passes: Int) -> Text {
+  start_mm = schedule.passes[roughing_passes].entry_mm
   percent = 100.0 * F64((start_mm - job.plate.thickness_mm).units) / F64(start_mm.units)
-  "Finishing starts with pass {schedule.wait.after + 1}, and takes {percent.to_fixed(1)}% off the thickness."
+  "Finishing starts with pass {roughing_passes + 1}, and takes {percent.to_fixed(1)}% off the thickness."
 }
 
 fn wait_text(schedule: Schedule) -> Text {
   wait = schedule.wait
-  if wait.seconds == 0 { return "No wait is needed." }
-  thickness = millimeters(schedule.passes[wait.after - 1].exit_mm)
-  side = job.side_after(wait.after).name
-  "Waits {wait.seconds} s after pass {wait.after}, at {thickness} on the {side} side."
+  if wait.seconds > 0 and wait.place.passes_before() is some(after) {
+    thickness = millimeters(schedule.passes[after - 1].exit_mm)
+    "Waits {wait.seconds} s after pass {after}, at {thickness} on the {job.side_after(after).name} side."
+  } else {
+    "No wait is needed."
+  }
 }
 
 pub fn refusal_text(job: Job, refusal: Refusal) -> Text {

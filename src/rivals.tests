@@ -7,6 +7,7 @@ import ./hold { Wait }
 import ./job { Job, Millimeters, Thickness }
 import ./limits
 import ./pass { Pass, Stock }
+import ./planned { passes_before }
 import ./samples
 
 // Passes from the slab, all within the limits.
@@ -94,7 +95,7 @@ pub fn dawdling(base: Job, window_c: F64, edit rng: Rng, step_s: Int = 1) -> Kno
   light = List.filled_by(rng.below(4), at => heavy + at)
   after = heavy + rng.below(light.size + 1)
   seconds = samples.between(edit rng, -0.5, 2.0) * F64(trial.passes[heavy].entry_mm)
-  wait = Wait { after, seconds: seconds.to_int_clamped(0, 3000).round_up(step_s) }
+  wait = Wait { place: :after(after), seconds: seconds.to_int_clamped(0, 3000).round_up(step_s) }
   route = try drawn(base, 0.6, edit rng, wait, light)
   if not (1 <= after < route.passes.size) { return none }
   route.staged(base, window_c, step_s, edit rng)
@@ -103,7 +104,7 @@ pub fn dawdling(base: Job, window_c: F64, edit rng: Rng, step_s: Int = 1) -> Kno
 // A job in two stages that the route suits. It may ask for less reduction than the route gives, and
 // allow a longer wait.
 fn Route.staged(self, base: Job, window_c: F64, step_s: Int, edit rng: Rng) -> Known? {
-  (roughing, finishing) = (@passes[..@wait.after], @passes[@wait.after..])
+  (roughing, finishing) = (@passes[..passes_before(@wait)], @passes[passes_before(@wait)..])
   coldest = try roughing.min_by(rolled => rolled.entry_c)
   hottest = try finishing.max_by(rolled => rolled.entry_c)
   rough_min_c = coldest.entry_c - samples.between(edit rng, 0.0, window_c)
@@ -123,7 +124,7 @@ fn drawn_with_wait(base: Job, step_s: Int, edit rng: Rng) -> Route? {
 
   // Steel cools by about 50 °C if it waits a second for each millimeter.
   seconds = samples.between(edit rng, 0.0, 5.0) * F64(trial.passes[after - 1].exit_mm)
-  wait = Wait { after, seconds: seconds.to_int_clamped(1, 3600).round_up(step_s) }
+  wait = Wait { place: :after(after), seconds: seconds.to_int_clamped(1, 3600).round_up(step_s) }
   route = try drawn(base, least_share, edit rng, wait)
   if route.passes.size > after { route } else { none }
 }
@@ -131,7 +132,7 @@ fn drawn_with_wait(base: Job, step_s: Int, edit rng: Rng) -> Route? {
 fn Route.held(self, base: Job, window_c: F64, edit rng: Rng) -> Job {
   below_c = samples.between(edit rng, 0.0, window_c)
   max_s = (@wait.seconds + [0, 10, 3600][rng.below(3)]).clamp(1, 3600)
-  side = if rng.below(2) == 0 { some(job.side_after(@wait.after)) } else { none }
+  side = if rng.below(2) == 0 { some(job.side_after(passes_before(@wait))) } else { none }
   samples.holding(@ordered(base, below_c, window_c - below_c), max_s, side)
 }
 

@@ -209,7 +209,8 @@ fn Walk.waited(self, left: [Tip], edit known: Estimates) -> List<Tip> {
   first = left.first() else return []
   start_mm = first.stock.thickness_mm
   floor_c = coldest_finishing_c(@job, start_mm)
-  waits_s = @grid.waits_s.filter(seconds => seconds <= hold.longest_s(@job, @done))
+  longest_s = hold.longest_s(@job, :between_stages(@done))
+  waits_s = @grid.waits_s.filter(seconds => seconds <= longest_s)
   var tips = List<Tip>()
   for tip in left {
     for wait_s in waits_s {

@@ -4,7 +4,7 @@
 // can't change them too. Keep them apart, however alike they look.
 
 import math { pi }
-import ./hold { Wait }
+import ./hold { Place, Wait }
 import ./job { Job }
 import ./pass { Pass }
 
@@ -19,7 +19,11 @@ pub spec fn thins_from_slab(job: Job, passes: [Pass]) -> Bool {
 // The temperature at which the steel comes to the next pass, after those that are `done`.
 pub spec fn arrives_at(job: Job, done: [Pass], wait: Wait, temperature_c: F64) -> Bool {
   if done.is_empty() { return identical(temperature_c, F64(job.slab.temperature_c)) }
-  wait_s = if done.size == wait.after { wait.seconds } else { 0 }
+  wait_s = match wait.place {
+    :after(passes) | :between_stages(passes) if passes == done.size => wait.seconds
+    else => 0
+  }
+
   identical(temperature_c, returns_at_c(job, done[done.size - 1], wait_s))
 }
 
@@ -145,16 +149,18 @@ pub spec fn is_allowed(job: Job, pass: Pass) -> Bool {
 // and the timer can be set to it.
 pub spec fn waits_as_allowed(job: Job, count: Int, wait: Wait) -> Bool {
   if wait.seconds == 0 { return true }
-  job.hold is some(hold)
+  wait.place is :after(after) | :between_stages(after)
+    and job.hold is some(hold)
     and 1 <= wait.seconds <= hold.max_s
     and wait.seconds % hold.step_s == 0
-    and 1 <= wait.after < count
-    and (hold.side is none or (hold.side == :runout) == (wait.after % 2 == 1))
+    and 1 <= after < count
+    and (hold.side is none or (hold.side == :runout) == (after % 2 == 1))
 }
 
-// Roughing is the first `after` passes, and finishing is the rest.
-pub spec fn keeps_stages(job: Job, passes: [Pass], after: Int) -> Bool {
+// The wait's place is between the stages. Roughing comes before it, and finishing is the rest.
+pub spec fn keeps_stages(job: Job, passes: [Pass], place: Place) -> Bool {
   stages = job.hold?.controlled else return true
+  :between_stages(after) = place else return false
   1 <= after < passes.size
     and (every i in 0..after { passes[i].entry_c >= stages.rough_min_c })
     and (every i in after..passes.size { passes[i].entry_c <= stages.resume_max_c })
@@ -189,6 +195,6 @@ pub spec fn keeps_every_rule(job: Job, passes: [Pass], wait: Wait) -> Bool {
   rolls_to_order(job, passes, wait)
     and ends_on_side(job, passes.size)
     and finishes_in_window(job, passes)
-    and keeps_stages(job, passes, wait.after)
+    and keeps_stages(job, passes, wait.place)
     and has_fine_grain(job, passes)
 }

@@ -31,7 +31,7 @@ pub fn plan(job: Job) -> Schedule {
   claim if succeeds { rules.rolls_to_order(job, result.passes, result.wait) }
   claim if succeeds { rules.ends_on_side(job, result.passes.size) }
   claim if succeeds { rules.finishes_in_window(job, result.passes) }
-  claim if succeeds { rules.keeps_stages(job, result.passes, result.wait.after) }
+  claim if succeeds { rules.keeps_stages(job, result.passes, result.wait.place) }
   claim if succeeds { rules.has_fine_grain(job, result.passes) }
 
   if job.plate.finish_max_c <= job.steel.strength.coldest_c() { fail Miss.window_below_table }

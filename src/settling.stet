@@ -6,7 +6,7 @@
 
 import ./attempts { Attempt, is_sound, judge, miss_c, nearer }
 import ./drafting
-import ./hold { Wait }
+import ./hold { Place, Wait }
 import ./job { Job }
 import ./pass { Pass }
 import ./rules
@@ -19,38 +19,38 @@ pub fn balance_with_wait(
   job: Job,
   count: Int,
   tilt: F64,
-  after: Int,
+  place: Place,
   roughing: [Pass] = [],
 ) -> Attempt {
-  require 0 <= after < count <= drafting.most_passes(job)
+  require 1 <= count <= drafting.most_passes(job) and place.fits(count)
 
   claim if rules.ends_on_side(job, count) { is_sound(job, result) }
 
-  settle_wait(job, after, roughing, wait => tilting.balance(job, count, tilt, wait, roughing))
+  settle_wait(job, place, roughing, wait => tilting.balance(job, count, tilt, wait, roughing))
 }
 
-pub fn heaviest_with_wait(job: Job, count: Int, after: Int, roughing: [Pass] = []) -> Attempt {
-  require 0 <= after < count <= drafting.most_passes(job)
+pub fn heaviest_with_wait(job: Job, count: Int, place: Place, roughing: [Pass] = []) -> Attempt {
+  require 1 <= count <= drafting.most_passes(job) and place.fits(count)
 
   claim if rules.ends_on_side(job, count) { is_sound(job, result) }
 
-  settle_wait(job, after, roughing, wait => tilting.heaviest(job, count, wait, roughing))
+  settle_wait(job, place, roughing, wait => tilting.heaviest(job, count, wait, roughing))
 }
 
 // Looks for the wait that's needed by the passes that were planned for it. If the steel can't be
 // rolled once it's cool enough, this gives what stopped it after the shortest such wait.
 fn settle_wait(
   job: Job,
-  after: Int,
+  place: Place,
   roughing: [Pass],
   attempt_with: fn(Wait) -> Attempt,
 ) -> Attempt {
   var nearest: Attempt? = none, stopped: Attempt? = none
   step_s = job.step_s()
   var steps = hold.resuming_s(job, roughing) / step_s
-  var too_short = steps - 1, too_long = hold.longest_s(job, after) / step_s + 1
+  var too_short = steps - 1, too_long = hold.longest_s(job, place) / step_s + 1
   while too_long - too_short > 1 {
-    attempt = attempt_with(Wait { after, seconds: steps * step_s })
+    attempt = attempt_with(Wait { place, seconds: steps * step_s })
     :rolled(passes, _) = attempt else {
       stopped = attempt
       too_long = steps
@@ -59,7 +59,7 @@ fn settle_wait(
     }
 
     nearest = nearer(job, nearest, retimed(job, attempt))
-    needed = hold.shortest_s(job, passes, after) / step_s
+    needed = hold.shortest_s(job, passes, place) / step_s
     if needed == steps { break }
     if needed > steps { too_short = steps } else { too_long = steps }
     steps = if too_short < needed < too_long { needed } else { (too_short + too_long) / 2 }
@@ -78,7 +78,7 @@ pub fn retimed(job: Job, start: Attempt) -> Attempt {
 
   var attempt = copy start
   while copy attempt is :rolled(passes, wait) {
-    needed = Wait { ..wait, seconds: hold.shortest_s(job, passes, wait.after) }
+    needed = Wait { ..wait, seconds: hold.shortest_s(job, passes, wait.place) }
     if needed == wait { break }
     attempt = drafting.roll_to(job, passes.map(rolled => rolled.exit_mm), needed)
   }

@@ -51,10 +51,12 @@ pub fn started_later(
   claim if is_sound(job, start) { is_sound(job, result) }
 
   var best = copy start
-  while copy best is :rolled(passes, wait) and passes.size <= max_surveyed_passes {
+  while copy best is :rolled(passes, wait)
+      and wait.place is :between_stages(roughing_passes)
+      and passes.size <= max_surveyed_passes {
     // The loads are compared as they're printed, to the whole percent.
     ceiling = min(((100.0 * hardest(job, passes)).round() + 0.499) / 100.0, 1.0)
-    goal = Goal { stages, most: passes.size, earliest: wait.after + 1, ceiling }
+    goal = Goal { stages, most: passes.size, earliest: roughing_passes + 1, ceiling }
     best = surveyed(job, goal, edit known) else break
   }
 
@@ -136,7 +138,7 @@ fn checked(job: Job, goal: Goal, route: Route) -> Attempt? {
     panic("a walk ends on the side that's ordered")
   }
 
-  wait = Wait { after: route.roughing_passes, seconds: route.wait_s }
+  wait = Wait { place: :between_stages(route.roughing_passes), seconds: route.wait_s }
   attempt = retimed(job, drafting.roll_to(job, route.exits, wait))
   :rolled(passes, _) = attempt else return none
   if is_schedule(job, attempt) and hardest(job, passes) <= goal.ceiling { attempt } else { none }

@@ -9,7 +9,7 @@ test "a window that's wider than a step's cooling keeps its even load and its la
   step_s = each(2, 10, 30)
   sample = stepping(holding(finishing(order(220, 40, 0.1), :runout, 830.0, 880.0), 900), step_s)
   schedule = checked_plan(sample)
-  expect schedule.passes.size == 7 and schedule.wait.after == 6
+  expect schedule.passes.size == 7 and schedule.wait.place == :after(6)
   expect load_spread(sample, schedule.passes) < 0.03
 }
 
@@ -21,12 +21,13 @@ test "the thicknesses are planned afresh for a setting, before any passes are ad
     (finishing(order(220, 8, 0.1), :runout, 860.0, 865.0), 10, 9, 10),
   )
   schedule = checked_plan(stepping(holding(sample, 900), step_s))
-  expect schedule.passes.size == count and schedule.wait == Wait { after: count - 1, seconds }
+  expect schedule.passes.size == count
+    and schedule.wait == Wait { place: :after(count - 1), seconds }
 }
 
 test "if no setting suits the latest place, the plate waits at the latest one that some does" {
   schedule = checked_plan(stepping(holding(samples.three_passes(940.0, 945.0), 900), 30))
-  expect schedule.wait == Wait { after: 1, seconds: 270 }
+  expect schedule.wait == Wait { place: :after(1), seconds: 270 }
 
   // That's never on a side that isn't allowed.
   expect plan(stepping(holding(samples.three_passes(940.0, 945.0), 900, :furnace), 30)) fails _
@@ -43,7 +44,8 @@ test "finishing starts as thin as the timer's settings allow" {
   sample = finishing(order(220, 30, 0.1), :furnace, 850.0, 855.0)
   held = controlling(holding(sample, 900, :runout), 1010.0, 930.0, 30)
   schedule = checked_plan(stepping(held, 60))
-  expect schedule.wait == Wait { after: 5, seconds: 240 } and schedule.passes[5].entry_mm < 50
+  expect schedule.wait == Wait { place: :between_stages(5), seconds: 240 }
+    and schedule.passes[5].entry_mm < 50
 }
 
 test "roughing is shifted to cool the plate, if that saves a step that would leave it too cold" {
@@ -51,7 +53,8 @@ test "roughing is shifted to cool the plate, if that saves a step that would lea
   sample.mill.max_force_kn = 53_000.0
   held = controlling(holding(sample, 49, :runout), 1025.0, 854.2, 7)
   schedule = checked_plan(stepping(held, 15))
-  expect schedule.passes.size == 4 and schedule.wait == Wait { after: 3, seconds: 30 }
+  expect schedule.passes.size == 4
+    and schedule.wait == Wait { place: :between_stages(3), seconds: 30 }
 }
 
 // The search doesn't promise this for every job, so the jobs are a fixed sample.

@@ -1,9 +1,9 @@
 // Searches for a schedule in which the plate may wait, as late as it can.
 
-import ./attempts { Attempt, is_schedule, is_sound, judge, nearer }
+import ./attempts { Attempt, is_schedule, is_sound, nearer }
 import ./counts
 import ./drafting
-import ./hold
+import ./hold { Place }
 import ./job { Job }
 import ./rules
 import ./settling { balance_with_wait, heaviest_with_wait }
@@ -33,9 +33,9 @@ fn is_too_few(job: Job, count: Int) -> Bool {
   require 1 <= count <= drafting.most_passes(job)
 
   // A wait that's rounded up makes the steel harder than it has to be.
-  (exact, after) = (by_the_second(job), hold.latest_place(job, count))
-  heaviest = heaviest_with_wait(exact, count, after)
-  counts.are_too_few(job, heaviest, () => balance_with_wait(exact, count, 0.0, after))
+  (exact, place) = (by_the_second(job), hold.latest_place(job, count))
+  heaviest = heaviest_with_wait(exact, count, place)
+  counts.are_too_few(job, heaviest, () => balance_with_wait(exact, count, 0.0, place))
 }
 
 // A step of the timer cools thick plate less. So if the steps are all that's wrong with the latest
@@ -50,32 +50,32 @@ fn waiting_late(job: Job, count: Int) -> Attempt {
   nearest = on_timer(job, count, latest)
   if job.step_s() == 1 or is_schedule(job, nearest) { return nearest }
 
-  for after in reverse 1..latest {
-    if not hold.is_place(job, after) { continue }
-    if judge(job, waiting_after(by_the_second(job), count, after)) != :inside { break }
+  :after(latest_after) = latest else return nearest
+  for after in reverse 1..latest_after {
+    if not hold.may_wait_after(job, after) { continue }
+    if not is_schedule(job, waiting_at(by_the_second(job), count, :after(after))) { break }
 
-    earlier = on_timer(job, count, after)
+    earlier = on_timer(job, count, :after(after))
     if is_schedule(job, earlier) { return earlier }
   }
 
   nearest
 }
 
-fn on_timer(job: Job, count: Int, after: Int) -> Attempt {
+fn on_timer(job: Job, count: Int, place: Place) -> Attempt {
   require 1 <= count <= drafting.most_passes(job)
   proved require rules.ends_on_side(job, count)
 
   claim is_sound(job, result)
 
-  timer.fitted(job, timed => waiting_after(timed, count, after))
-    else waiting_after(job, count, after)
+  timer.fitted(job, timed => waiting_at(timed, count, place)) else waiting_at(job, count, place)
 }
 
-fn waiting_after(job: Job, count: Int, after: Int) -> Attempt {
+fn waiting_at(job: Job, count: Int, place: Place) -> Attempt {
   require 1 <= count <= drafting.most_passes(job)
   proved require rules.ends_on_side(job, count)
 
   claim is_sound(job, result)
 
-  settling.shifted(job, count, tilt => balance_with_wait(job, count, tilt, after))
+  settling.shifted(job, count, tilt => balance_with_wait(job, count, tilt, place))
 }

@@ -8,14 +8,16 @@ test "a wait takes the place of passes that only kill time, and the load stays e
   (side, after) = each((job.Side.furnace, 6), (job.Side.runout, 5))
   sample = holding(finishing(order(220, 40, 0.1), :runout, 830.0, 880.0), 900, side)
   schedule = checked_plan(sample)
-  expect schedule.passes.size == 7 and schedule.wait.after == after
+  expect schedule.passes.size == 7 and schedule.wait.place == :after(after)
   expect load_spread(sample, schedule.passes) < 0.03
 }
 
 test "a wait is preferred to a shifted load" {
   sample = holding(finishing(plate_job(), :runout, 900.0, 1000.0), 900)
   schedule = checked_plan(sample)
-  expect schedule.passes.size == 9 and schedule.wait.after == 8 and schedule.wait.seconds > 0
+  expect schedule.passes.size == 9
+    and schedule.wait.place == :after(8)
+    and schedule.wait.seconds > 0
   expect load_spread(sample, schedule.passes) < 0.05
 }
 
