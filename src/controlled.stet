@@ -9,7 +9,7 @@ import ./attempts { Attempt, Block, is_schedule, is_sound, judge, nearer }
 import ./bisect
 import ./counts
 import ./drafting
-import ./estimates { Estimates }
+import ./estimates { EstimateCache }
 import ./gauge
 import ./hold
 import ./job { Controlled, Job, Plate }
@@ -32,16 +32,16 @@ pub fn closest_attempt(job: Job, stages: Controlled) -> Closest {
   claim is_sound(job, result.attempt)
 
   tilted = closest_by_tilting(job, stages)
-  var known = Estimates()
-  shortest = shortened(job, stages, tilted.attempt, edit known) else return tilted
-  Closest { attempt: started_later(job, stages, shortest, edit known) }
+  var cache = EstimateCache()
+  shortest = shortened(job, stages, tilted.attempt, edit cache) else return tilted
+  Closest { attempt: started_later(job, stages, shortest, edit cache) }
 }
 
 // Whether `closest_attempt` would find a schedule. This stops at the first, so it's quicker.
 pub fn has_schedule(job: Job, stages: Controlled) -> Bool {
-  var known = Estimates()
+  var cache = EstimateCache()
   is_schedule(job, closest_by_tilting(job, stages).attempt)
-    or shortened(job, stages, none, edit known) is not none
+    or shortened(job, stages, none, edit cache) is not none
 }
 
 fn closest_by_tilting(job: Job, stages: Controlled) -> Closest {

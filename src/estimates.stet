@@ -19,15 +19,15 @@ type Sample { exit_c: F64, draft_load: F64, mill_load: F64 }
 
 // What has been solved so far, for one job. Each key ends with a knot, which is a temperature in
 // units of the spacing.
-pub type Estimates {
+pub type EstimateCache {
   passes: Map<(Thickness, Thickness, Int), Sample?>,
   coolings: Map<(Thickness, Int, Int), F64>,
 }
 
-pub fn Estimates.new() -> Estimates { Estimates { passes: Map(), coolings: Map() } }
+pub fn EstimateCache.new() -> EstimateCache { EstimateCache { passes: Map(), coolings: Map() } }
 
 // Returns none if the pass doesn't settle.
-pub fn Estimates.effect(edit self, job: Job, stock: Stock, exit_mm: Thickness) -> Effect? {
+pub fn EstimateCache.effect(edit self, job: Job, stock: Stock, exit_mm: Thickness) -> Effect? {
   require exit_mm < stock.thickness_mm
 
   (knot, fraction) = locate(stock.temperature_c / pass_spacing_c)
@@ -41,13 +41,13 @@ pub fn Estimates.effect(edit self, job: Job, stock: Stock, exit_mm: Thickness) -
 
 // The temperature at which steel that has `left` the rolls comes back, after the usual time and any
 // wait.
-pub fn Estimates.returns_at_c(edit self, job: Job, left: Stock, wait_s: Int) -> F64 {
+pub fn EstimateCache.returns_at_c(edit self, job: Job, left: Stock, wait_s: Int) -> F64 {
   (knot, fraction) = locate(left.temperature_c / cooling_spacing_c)
   colder_c = @cooled_c(job, left.thickness_mm, wait_s, knot)
   blend(colder_c, @cooled_c(job, left.thickness_mm, wait_s, knot + 1), fraction)
 }
 
-fn Estimates.solved(
+fn EstimateCache.solved(
   edit self,
   job: Job,
   entry_mm: Thickness,
@@ -68,7 +68,13 @@ fn Estimates.solved(
   })
 }
 
-fn Estimates.cooled_c(edit self, job: Job, thickness_mm: Thickness, wait_s: Int, knot: Int) -> F64 {
+fn EstimateCache.cooled_c(
+  edit self,
+  job: Job,
+  thickness_mm: Thickness,
+  wait_s: Int,
+  knot: Int,
+) -> F64 {
   @coolings.get_or_insert_by((thickness_mm, wait_s, knot), () => {
     seconds = heat.seconds_between_passes(job, F64(thickness_mm)) + F64(wait_s)
     heat.after_air(job, F64(thickness_mm), F64(knot) * cooling_spacing_c, seconds)

@@ -22,6 +22,20 @@ const most_banded_steps = 20
 const coarse_miss_c = 40.0
 const added_miss_c = 5.0
 
+// On the coarse grid, each wait is longer than the last by this many bands' share of it. Waits that
+// are closer would mostly share a band.
+const bands_between_waits = 1.5
+
+// How many strides a thickness may move either way on a finer grid. The walk tries every pair of
+// thicknesses for each pass, so its work grows with the square of their number.
+const thickness_strides = 2
+
+// The same for the wait, which is tried only once in a route, and so can have more and finer
+// strides. With these, it reaches twice as far as a thickness, by share, to make up for their
+// moves.
+const wait_strides = 8
+const wait_stride_ratio = 0.5  // to the share by which a thickness strides
+
 // What's wanted of a schedule: at most `most` passes, at least `earliest` of them in roughing, and
 // none that uses more than the share `ceiling` of a limit.
 pub data Goal { stages: Controlled, most: Int, earliest: Int = 1, ceiling: F64 = 1.0 }
@@ -83,11 +97,10 @@ pub fn coarse_grid(job: Job, goal: Goal) -> Grid? {
     }
   })
 
-  // Waits that are closer than this would mostly share a band.
   bands = if is_small { small_bands(rungs.size) } else { usual_bands }
   Grid {
     lanes,
-    waits_s: spaced_waits_s(job, 1.5 / F64(bands)),
+    waits_s: spaced_waits_s(job, bands_between_waits / F64(bands)),
     ceiling: goal.ceiling,
     max_miss_c: coarse_miss_c,
     bands,
@@ -130,7 +143,7 @@ fn wait_stride_s(job: Job, seconds: Int, share: F64) -> Int {
   (steps + 1) * job.step_s()
 }
 
-// Keeps a route's passes and stages, and lets each thickness move by up to two strides of about a
+// Keeps a route's passes and stages, and lets each thickness move in strides of about a
 // share of itself.
 pub fn grid_around(job: Job, goal: Goal, route: Route, share: F64) -> Grid {
   (count, after) = (route.exits.size, route.roughing_passes)
@@ -144,15 +157,21 @@ pub fn grid_around(job: Job, goal: Goal, route: Route, share: F64) -> Grid {
 
     lowest = if done <= after { reduced + after - done } else { plate + count - done }
     highest = if done < count { gauge.thickest_after(job, done) } else { plate }
-    exits = thicknesses(job, around(step, stride, 2, lowest, highest))
+    exits = thicknesses(job, around(step, stride, thickness_strides, lowest, highest))
     if done > after { return Lane { finishing: exits } }
     Lane { roughing: exits, starts: if done == after { exits } else { [] } }
   })
 
-  stride_s = wait_stride_s(job, route.wait_s, share / 2.0)
+  stride_s = wait_stride_s(job, route.wait_s, wait_stride_ratio * share)
   Grid {
     lanes,
-    waits_s: around(route.wait_s, stride_s, 8, 0, hold.longest_s(job, :between_stages(after))),
+    waits_s: around(
+      route.wait_s,
+      stride_s,
+      wait_strides,
+      0,
+      hold.longest_s(job, :between_stages(after)),
+    ),
     ceiling: goal.ceiling,
     max_miss_c: route.score.miss_c + added_miss_c,
     bands: usual_bands,

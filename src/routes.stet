@@ -4,7 +4,7 @@
 // same future, so only the best of them goes on. A route may break the limits and the temperatures
 // a little, since one that nearly suits a coarse grid shows where to look on a finer one.
 
-import ./estimates { Effect, Estimates }
+import ./estimates { Effect, EstimateCache }
 import ./heat
 import ./hold
 import ./job { Controlled, Job, Millimeters, Thickness, side_after }
@@ -83,22 +83,22 @@ pub fn Walk.new(job: Job, stages: Controlled, grid: Grid) -> Walk {
 }
 
 // Takes the next pass. Returns the best route that ends with it for each start, earliest first.
-pub fn Walk.advance(edit self, edit known: Estimates) -> List<Route> {
+pub fn Walk.advance(edit self, edit cache: EstimateCache) -> List<Route> {
   lane = @grid.lanes[@done]
   @done += 1
-  found = @advance_finishing(lane, edit known)
-  @advance_roughing(lane, edit known)
+  found = @advance_finishing(lane, edit cache)
+  @advance_roughing(lane, edit cache)
   found
 }
 
-fn Walk.advance_finishing(edit self, lane: Lane, edit known: Estimates) -> List<Route> {
+fn Walk.advance_finishing(edit self, lane: Lane, edit cache: EstimateCache) -> List<Route> {
   var found = List<Route>()
   for started in replace(edit @finishing, []) {
     var front = Front()
     for exit_mm in lane.finishing {
-      left = @rolled(started.front, :finishing, exit_mm, lane.finishing, edit known)
+      left = @rolled(started.front, :finishing, exit_mm, lane.finishing, edit cache)
       if exit_mm > @job.plate.thickness_mm {
-        front.push(@returned(@kept(left), :finishing, edit known))
+        front.push(@returned(@kept(left), :finishing, edit cache))
       } else if side_after(@done) == @job.plate.side and @ended(left) is some(last) {
         found.push(@route_to(last, started.roughing_passes))
       }
@@ -112,12 +112,12 @@ fn Walk.advance_finishing(edit self, lane: Lane, edit known: Estimates) -> List<
   found
 }
 
-fn Walk.advance_roughing(edit self, lane: Lane, edit known: Estimates) {
+fn Walk.advance_roughing(edit self, lane: Lane, edit cache: EstimateCache) {
   var roughing = Front(), starting = Front()
   for exit_mm in lane.roughing {
-    left = @kept(@rolled(@roughing, :roughing, exit_mm, lane.roughing, edit known))
-    roughing.push(@returned(left, :roughing, edit known))
-    if lane.starts.has(exit_mm) { starting.push(@waited(left, edit known)) }
+    left = @kept(@rolled(@roughing, :roughing, exit_mm, lane.roughing, edit cache))
+    roughing.push(@returned(left, :roughing, edit cache))
+    if lane.starts.has(exit_mm) { starting.push(@waited(left, edit cache)) }
   }
 
   @roughing = roughing
@@ -131,17 +131,17 @@ fn Walk.rolled(
   stage: Stage,
   exit_mm: Thickness,
   lane: [Thickness],
-  edit known: Estimates,
+  edit cache: EstimateCache,
 ) -> List<Tip> {
   var left = List<Tip>()
   for tips in front {
     first = tips.first() else continue
     thickness_mm = @entry_mm(first.stock.thickness_mm, exit_mm, lane) else continue
-    if @is_too_heavy(stage, thickness_mm, exit_mm, edit known) { continue }
+    if @is_too_heavy(stage, thickness_mm, exit_mm, edit cache) { continue }
 
     for tip in reverse tips {
       // If this is far too hard, so is the rest of its group, which is colder.
-      effect = @near_effect(Stock { ..tip.stock, thickness_mm }, exit_mm, edit known) else break
+      effect = @near_effect(Stock { ..tip.stock, thickness_mm }, exit_mm, edit cache) else break
       next = @scored(tip, exit_mm, effect)
       if @is_near(next) { left.push(next) }
     }
@@ -166,14 +166,14 @@ fn Walk.is_too_heavy(
   stage: Stage,
   thickness_mm: Thickness,
   exit_mm: Thickness,
-  edit known: Estimates,
+  edit cache: EstimateCache,
 ) -> Bool {
   temperature_c = match stage {
     :roughing => @job.slab.temperature_c
     :finishing => @stages.resume_max_c
   }
 
-  @near_effect(Stock { thickness_mm, temperature_c }, exit_mm, edit known) is none
+  @near_effect(Stock { thickness_mm, temperature_c }, exit_mm, edit cache) is none
 }
 
 // The route after one more pass, which adds to its effort, and to its miss if the pass is over a
@@ -186,26 +186,26 @@ fn Walk.scored(self, tip: Tip, exit_mm: Thickness, effect: Effect) -> Tip {
 }
 
 // Returns none if the pass doesn't settle, or is too far over the limits for any route.
-fn Walk.near_effect(self, stock: Stock, exit_mm: Thickness, edit known: Estimates) -> Effect? {
-  effect = try known.effect(@job, stock, exit_mm)
+fn Walk.near_effect(self, stock: Stock, exit_mm: Thickness, edit cache: EstimateCache) -> Effect? {
+  effect = try cache.effect(@job, stock, exit_mm)
   if @over_c(effect) <= @grid.max_miss_c { effect } else { none }
 }
 
 fn Walk.over_c(self, effect: Effect) -> F64 { overload_c_per_share * (effect.load - @grid.ceiling) }
 
 // The steel as it comes back for another pass of the same stage.
-fn Walk.returned(self, left: [Tip], stage: Stage, edit known: Estimates) -> List<Tip> {
+fn Walk.returned(self, left: [Tip], stage: Stage, edit cache: EstimateCache) -> List<Tip> {
   first = left.first() else return []
   floor_c = match stage {
     :roughing => F64(@stages.rough_min_c)
     :finishing => coldest_finishing_c(@job, first.stock.thickness_mm)
   }
 
-  left.map(tip => @entering(tip, stage, 0, floor_c, edit known)).filter(tip => @is_near(tip))
+  left.map(tip => @entering(tip, stage, 0, floor_c, edit cache)).filter(tip => @is_near(tip))
 }
 
 // The steel as it comes back for finishing, after each wait that's allowed.
-fn Walk.waited(self, left: [Tip], edit known: Estimates) -> List<Tip> {
+fn Walk.waited(self, left: [Tip], edit cache: EstimateCache) -> List<Tip> {
   first = left.first() else return []
   start_mm = first.stock.thickness_mm
   floor_c = coldest_finishing_c(@job, start_mm)
@@ -215,7 +215,7 @@ fn Walk.waited(self, left: [Tip], edit known: Estimates) -> List<Tip> {
   for tip in left {
     for wait_s in waits_s {
       starting = Tip { ..tip, wait_s, score: Score { ..tip.score, start_mm } }
-      next = @entering(starting, :finishing, wait_s, floor_c, edit known)
+      next = @entering(starting, :finishing, wait_s, floor_c, edit cache)
       if @is_near(next) { tips.push(next) }
       if next.stock.temperature_c < floor_c { break }
     }
@@ -231,9 +231,9 @@ fn Walk.entering(
   stage: Stage,
   wait_s: Int,
   floor_c: F64,
-  edit known: Estimates,
+  edit cache: EstimateCache,
 ) -> Tip {
-  entry_c = known.returns_at_c(@job, left.stock, wait_s)
+  entry_c = cache.returns_at_c(@job, left.stock, wait_s)
   cooled = Tip { ..left, stock: Stock { ..left.stock, temperature_c: entry_c } }
   tip = cooled.missing(floor_c - entry_c)
   match stage {

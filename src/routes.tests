@@ -8,8 +8,8 @@ fn open_grid(waits_s: [Int], ceiling: F64 = 1.0, may_stay: Bool = false) -> Grid
 
 fn walked(given: Job, grid: Grid) -> List<Route> {
   stages = given.stages() else panic("the job should have stages")
-  var walk = Walk(given, stages, grid), known = Estimates()
-  grid.lanes.flat_map(_ => walk.advance(edit known))
+  var walk = Walk(given, stages, grid), cache = EstimateCache()
+  grid.lanes.flat_map(_ => walk.advance(edit cache))
 }
 
 fn staged(finish_min_c: F64, side: job.Side? = none) -> Job {
