@@ -3,7 +3,7 @@
 
 import ./heat
 import ./job { Job, Thickness }
-import ./limits
+import ./limits { Limit }
 import ./pass { Stock }
 
 // These put an estimate within 0.05 °C and 0.5% of the load, and usually far closer.
@@ -57,14 +57,13 @@ fn EstimateCache.solved(
   @passes.get_or_insert_by((entry_mm, exit_mm, knot), () => {
     stock = Stock { thickness_mm: entry_mm, temperature_c: F64(knot) * pass_spacing_c }
     next = try pass.solve(job, stock, exit_mm)
-    Sample {
-      exit_c: next.exit_c,
-      draft_load: max(limits.load(job, next, :bite), limits.load(job, next, :strain)),
-      mill_load: max(
-        limits.load(job, next, :force),
-        max(limits.load(job, next, :torque), limits.load(job, next, :stretch)),
-      ),
+    var sample = Sample { exit_c: next.exit_c, draft_load: 0.0, mill_load: 0.0 }
+    for limit in Limit.all {
+      edit peak = if limit.varies_with_temperature { sample.mill_load } else { sample.draft_load }
+      peak = max(peak, limits.load(job, next, limit))
     }
+
+    sample
   })
 }
 

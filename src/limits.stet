@@ -4,12 +4,13 @@ import ./job { Job, Mill, Thickness }
 import ./pass { Pass, Stock }
 import ./rules
 
-pub table Limit | description: Str {
-  force         | "the force limit"
-  torque        | "the torque limit"
-  bite          | "the angle at which the rolls can bite"
-  stretch       | "the stretch that closes the gap to zero"
-  strain        | "the largest strain in the strength table"
+// A limit that doesn't vary with the steel's temperature depends only on the pass's thicknesses.
+pub table Limit | varies_with_temperature: Bool | description: Str {
+  force         | true                          | "the force limit"
+  torque        | true                          | "the torque limit"
+  bite          | false                         | "the angle at which the rolls can bite"
+  stretch       | true                          | "the stretch that closes the gap to zero"
+  strain        | false                         | "the largest strain in the strength table"
 }
 
 // What a pass asks for and what there is, in the limit's own unit.

@@ -21,6 +21,12 @@ test limits_of {
   30, 17.8, 1250.0 => (:strain, :strain)
 }
 
+test "a limit's load changes with the temperature just if its row says so" {
+  (sample, limit) = (samples.plate_job(), each(Limit.all))
+  (cold, hot) = (samples.solved(sample, 30, 24, 900.0), samples.solved(sample, 30, 24, 1100.0))
+  expect (load(sample, cold, limit) != load(sample, hot, limit)) == limit.varies_with_temperature
+}
+
 test "the rolls bite up to the angle of friction" {
   angle = (0.3).atan()
   expect largest_bite_mm(samples.plate_job().mill).is_near(1000.0 * (1.0 - angle.cos()), 1e-9)
