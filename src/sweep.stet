@@ -1,12 +1,12 @@
 // The last resort: tries the ways down a ladder of thicknesses, one more pass at a time.
 //
 // When the last passes are near the limits, the finishes come in clusters, and getting from one to
-// another takes moving several passes at once. This finds those. Routes that bring the steel to the
-// same thickness, side and degree have about the same future, so it follows only the first.
+// another takes moving several passes at once. This finds those. Descents that bring the steel to
+// the same thickness, side and degree have about the same future, so it follows only the first.
 
+import ./descent { Descent }
 import ./job { Job, Side, Thickness, side_after }
 import ./limits
-import ./pass { Stock }
 import ./rules
 
 // The ladder has at most this many thicknesses, which is every gauge step on thin, coarse plate.
@@ -15,27 +15,26 @@ const max_rungs = 100
 // It gives up after solving this many passes, which takes a few seconds.
 const max_tries = 250_000
 
-// The thickness after each pass so far, and the steel as they leave it.
-type Route { exits: List<Thickness>, stock: Stock }
-
 // Returns the thicknesses of the shortest schedule that it finds for the order.
 pub fn exits(job: Job, max_passes: Int) -> List<Thickness>? {
   claim if result is some(found) { rules.ends_on_side(job, found.size) }
 
   rungs = ladder(job)
-  var routes = Deque<Route>(), reached = Set<(Thickness, Side, Int)>(), tries = 0
-  routes.push_back(Route { exits: [], stock: pass.slab_stock(job) })
-  while routes.pop_front() is some(route) and route.exits.size < max_passes and tries < max_tries {
-    side = side_after(route.exits.size + 1)
-    for exit_mm in rungs.filter(rung => rung < route.stock.thickness_mm) {
+  var descents = Deque<Descent>(), reached = Set<(Thickness, Side, Int)>(), tries = 0
+  descents.push_back(Descent.at_slab(job))
+  while descents.pop_front() is some(descent)
+      and descent.exits.size < max_passes
+      and tries < max_tries {
+    side = side_after(descent.exits.size + 1)
+    for exit_mm in rungs.filter(rung => rung < descent.stock.thickness_mm) {
       tries += 1
-      next = limits.allowed_pass(job, route.stock, exit_mm) else break
+      next = limits.allowed_pass(job, descent.stock, exit_mm) else break
       if exit_mm == job.plate.thickness_mm {
         if side == job.plate.side and job.plate.accepts(next.exit_c) {
-          return route.exits + [exit_mm]
+          return descent.exits + [exit_mm]
         }
       } else if reached.add((exit_mm, side, next.exit_c.to_int() else panic("it settled"))) {
-        routes.push_back(Route { exits: route.exits + [exit_mm], stock: next.next_stock(job) })
+        descents.push_back(descent.with_pass(job, next))
       }
     }
   }
