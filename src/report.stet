@@ -134,10 +134,8 @@ fn cause_text(job: Job, cause: Cause) -> Text {
     :wrong_side => side_text(job)
     :window_below_table => table_text(job, "the window of {window(job)}")
     :finishing_below_table(resume_max_c) => table_text(job, "the resume_max_c of {resume_max_c} °C")
-    :too_hot_to_finish(stock, resume_max_c) => {
-      settings = if job.step_s() == 1 { "max_s and side" } else { "max_s, step_s and side" }
-      "{stock_text(stock)}, the longest wait that {settings} allow leaves the plate above the resume_max_c of {resume_max_c} °C"
-    }
+    :too_hot_to_finish(stock, resume_max_c) =>
+      "{stock_text(stock)}, {short_wait_text(job, resume_max_c)}"
     :too_thin(percent) =>
       "the slab is too thin for roughing and then the min_reduction_percent of {percent}"
   }
@@ -185,6 +183,15 @@ fn obstacle_text(job: Job, obstacle: Obstacle) -> Text {
     :colder_than_roughing(rough_min_c) =>
       "the next roughing pass is colder than the rough_min_c of {rough_min_c} °C"
   }
+}
+
+fn short_wait_text(job: Job, resume_max_c: F64) -> Text {
+  outcome = "leaves the plate above the resume_max_c of {resume_max_c} °C"
+  if job.step_s() == 1 {
+    return "the longest wait that max_s and side allow {outcome}"
+  }
+
+  "the longest wait that max_s, step_s and side allow {outcome}"
 }
 
 fn table_text(job: Job, colder: Str) -> Text {

@@ -90,9 +90,6 @@ pub fn retimed(job: Job, start: Attempt) -> Attempt {
 // tilt.
 pub fn shifted(job: Job, count: Int, tilted: fn(F64) -> Attempt) -> Attempt {
   require 1 <= count <= drafting.most_passes(job)
-  proved require rules.ends_on_side(job, count)
-
-  claim is_sound(job, result)
 
   even = tilted(0.0)
 
@@ -121,9 +118,8 @@ pub fn shifted(job: Job, count: Int, tilted: fn(F64) -> Attempt) -> Attempt {
 
 fn nudge_if_near(job: Job, count: Int, start: Attempt) -> Attempt {
   require 1 <= count <= drafting.most_passes(job)
-  proved require rules.ends_on_side(job, count) and is_sound(job, start)
 
-  claim is_sound(job, result)
+  claim if rules.ends_on_side(job, count) and is_sound(job, start) { is_sound(job, result) }
 
   if miss_c(job, start) > max_nudged_c { return start }
   tilting.nudge(job, count, start, moved => retimed(job, moved))

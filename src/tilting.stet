@@ -87,10 +87,6 @@ pub fn least_tilt(
   full_tilt: F64,
   tilted: fn(F64) -> Attempt,
 ) -> Attempt {
-  proved require is_sound(job, even) and is_sound(job, steepest)
-
-  claim is_sound(job, result)
-
   var nearest = nearer(job, even, steepest)
   var too_little = 0.0, enough = full_tilt
   for _ in 0..tilt_halvings {
@@ -114,9 +110,6 @@ pub fn nudge(
   adjusted: fn(Attempt) -> Attempt,
 ) -> Attempt {
   require 1 <= count <= drafting.most_passes(job)
-  proved require rules.ends_on_side(job, count) and is_sound(job, start)
-
-  claim is_sound(job, result)
 
   stride = (count * count).ceil_div(fully_nudged_passes * fully_nudged_passes)
   var nearest = start

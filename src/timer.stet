@@ -4,7 +4,7 @@
 // finish. Here it may add a whole step to the wait, which can take the plate right across its
 // window. So they're held to one setting of the timer at a time.
 
-import ./attempts { Attempt, is_schedule }
+import ./attempts { Attempt, is_schedule, is_sound }
 import ./hold
 import ./job { Hold, Job }
 
@@ -36,6 +36,11 @@ pub fn by_the_second(job: Job) -> Job {
 
 // The job with its timer's settings from `too_long_s` on ruled out.
 fn shorter_than(job: Job, too_long_s: Int) -> Job {
+  // What's planned for fewer settings is allowed by the job itself.
+  claim every attempt: Attempt? {
+    if is_sound(result, attempt) { is_sound(job, attempt) }
+  }
+
   allowed = job.hold else return job
   Job { ..job, hold: Hold { ..allowed, max_s: min(too_long_s - 1, allowed.max_s) } }
 }

@@ -9,6 +9,7 @@ import ./attempts { Attempt, Verdict, is_schedule, is_sound, judge, nearer }
 import ./counts
 import ./drafting
 import ./job { Job }
+import ./rules
 import ./sweep
 import ./tilting { balance, least_tilt, nudge }
 import ./warmest
@@ -52,7 +53,7 @@ fn nearest_by_tilting(job: Job) -> Attempt? {
     } else {
       least =
         least_tilt(job, even, steepest, steepest_tilt(verdict), tilt => balance(job, count, tilt))
-      nearest = nearer(job, nearest, nudge(job, count, least, moved => moved))
+      nearest = nearer(job, nearest, nudged(job, count, least))
       straddles += 1
       if is_schedule(job, nearest) or straddles == max_straddles { break }
     }
@@ -72,6 +73,16 @@ fn steepest_tilt(if_even: Verdict) -> F64 {
   if if_even == :too_hot { 1.0 } else { -1.0 }
 }
 
+// With no wait, a schedule that's been moved has nothing to adjust.
+fn nudged(job: Job, count: Int, take start: Attempt) -> Attempt {
+  require 1 <= count <= drafting.most_passes(job)
+  proved require rules.ends_on_side(job, count) and is_sound(job, start)
+
+  claim is_sound(job, result)
+
+  nudge(job, count, start, moved => moved)
+}
+
 // Before a plate is refused, this tries the slower searches that could still reach its window.
 fn rescued(job: Job, tilted: Attempt?) -> Attempt? {
   claim if is_sound(job, tilted) { is_sound(job, result) }
@@ -83,7 +94,7 @@ fn rescued(job: Job, tilted: Attempt?) -> Attempt? {
   exits = warmest.exits(job) else return tilted
   var nearest = drafting.roll_to(job, exits)
   is_too_hot = judge(job, nearest) == :too_hot
-  if is_too_hot { nearest = nudge(job, exits.size, nearest, moved => moved) }
+  if is_too_hot { nearest = nudged(job, exits.size, nearest) }
   if tilted is some(attempt) { nearest = nearer(job, nearest, attempt) }
   if is_too_hot { swept(job, nearest) } else { nearest }
 }
