@@ -186,7 +186,13 @@ fn Walk.scored(self, tip: Tip, exit_mm: Thickness, effect: Effect) -> Tip {
 }
 
 // Returns none if the pass doesn't settle, or is too far over the limits for any route.
-fn Walk.near_effect(self, stock: Stock, exit_mm: Thickness, edit cache: EstimateCache) -> Effect? {
+// This and `entering` are inline because they run for every route on every pass.
+inline fn Walk.near_effect(
+  self,
+  stock: Stock,
+  exit_mm: Thickness,
+  edit cache: EstimateCache,
+) -> Effect? {
   effect = try cache.effect(@job, stock, exit_mm)
   if @over_c(effect) <= @grid.max_miss_c { effect } else { none }
 }
@@ -225,7 +231,7 @@ fn Walk.waited(self, left: [Tip], edit cache: EstimateCache) -> List<Tip> {
 }
 
 // Cools the steel until the next pass, which it should enter at or above `floor_c`.
-fn Walk.entering(
+inline fn Walk.entering(
   self,
   left: Tip,
   stage: Stage,
