@@ -1,9 +1,10 @@
+import ./helpers { exits_of, words }
 import ./plain
 import ./samples { order }
 
 fn exits(given: Job, count: Int, share: F64) -> Text {
   :rolled(passes, _) = roll(given, count, _ => Aim { share }) else return "not rolled"
-  passes.map(rolled => rolled.exit_mm.text().without_trailing_zeros()).join(" ")
+  words(exits_of(passes))
 }
 
 test "at full share, each pass is the heaviest that the limits allow" {

@@ -2,8 +2,8 @@
 // for the wait. It shares the program's passes and limits, but none of its search.
 
 import random { Rng }
+import ./helpers { replayed }
 import ./job { Job, Millimeters, Thickness }
-import ./limits
 import ./pass { Pass }
 import ./planned
 import ./samples
@@ -40,11 +40,11 @@ fn can_suit(given: Job, exits: [Thickness], after: Int) -> Bool {
     .filled_by(if may_wait { hold.max_s + 1 } else { 1 }, seconds => seconds)
     .filter(seconds => seconds % hold.step_s == 0)
   shortest = waits.partition_point(seconds => {
-    rolled(given, exits, after, seconds) is some(passes) and is_too_hot(given, passes, after)
+    replayed(given, exits, after, seconds) is some(passes) and is_too_hot(given, passes, after)
   })
 
   if shortest == waits.size { return false }
-  passes = rolled(given, exits, after, waits[shortest]) else return false
+  passes = replayed(given, exits, after, waits[shortest]) else return false
   if passes[passes.size - 1].exit_c < given.plate.finish_min_c { return false }
 
   stages = hold.controlled else return true
@@ -56,17 +56,6 @@ fn can_suit(given: Job, exits: [Thickness], after: Int) -> Bool {
 fn is_too_hot(given: Job, passes: [Pass], after: Int) -> Bool {
   if passes[passes.size - 1].exit_c > given.plate.finish_max_c { return true }
   given.stages() is some(stages) and passes[after..].any(done => done.entry_c > stages.resume_max_c)
-}
-
-fn rolled(given: Job, exits: [Thickness], after: Int, seconds: Int) -> List<Pass>? {
-  var passes = List<Pass>(), stock = pass.slab_stock(given)
-  for exit_mm in exits {
-    next = try limits.allowed_pass(given, stock, exit_mm)
-    passes.push(next)
-    stock = next.next_stock(given, if passes.size == after { seconds } else { 0 })
-  }
-
-  passes
 }
 
 // A job of up to eight gauge steps, which may or may not be possible.

@@ -1,14 +1,11 @@
 import random
+import ./helpers { is_within }
 import ./limits
 import ./plain
 import ./samples
 
 fn sample_pass(entry_mm: Thickness, exit_mm: Thickness, entry_c: F64) -> Pass {
   samples.solved(samples.plate_job(), entry_mm, exit_mm, entry_c)
-}
-
-fn is_within(value: F64, expected: F64, share: F64) -> Bool {
-  value.is_near(expected, share * expected)
 }
 
 // The sample's force and torque by another route, in SI units: by angle on a circular arc, in small

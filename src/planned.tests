@@ -1,5 +1,6 @@
 // Checks on the schedule of a job with a hold.
 
+import ./helpers { exits_of, replayed }
 import ./hold { Wait }
 import ./job { Job }
 import ./limits
@@ -30,26 +31,22 @@ pub fn passes_before(wait: Wait) -> Int {
 // Plans a job that has a schedule. The wait has to serve, and one step less must not.
 pub fn checked_plan(given: Job) -> Schedule {
   schedule = search.plan(given)
-  expect replayed(given, schedule, schedule.wait.seconds) == schedule.passes
+  expect with_wait(given, schedule, schedule.wait.seconds) == schedule.passes
   shorter_s = schedule.wait.seconds - (given.hold?.step_s else 1)
-  expect schedule.wait.seconds == 0 or replayed(given, schedule, shorter_s) is none
+  expect schedule.wait.seconds == 0 or with_wait(given, schedule, shorter_s) is none
   printed.expect_rules(given, report.schedule_text(given, schedule))
   schedule
 }
 
-// Rolls a schedule's thicknesses again with another wait, and gives the passes if they keep every
-// rule.
-fn replayed(given: Job, schedule: Schedule, seconds: Int) -> List<Pass>? {
-  var passes = List<Pass>(), stock = pass.slab_stock(given)
-  for planned in schedule.passes {
-    next = try limits.allowed_pass(given, stock, planned.exit_mm)
-    is_finishing = schedule.wait.place is :between_stages(roughing) and passes.size >= roughing
-    if is_finishing and given.stages() is some(stages) and next.entry_c > stages.resume_max_c {
-      return none
-    }
-
-    passes.push(next)
-    stock = next.next_stock(given, Wait { ..schedule.wait, seconds }.seconds_after(passes.size))
+// A schedule's passes with a wait of another length, if they keep every rule.
+fn with_wait(given: Job, schedule: Schedule, wait_s: Int) -> List<Pass>? {
+  passes =
+    try replayed(given, exits_of(schedule.passes), schedule.wait.place.passes_before(), wait_s)
+  if given.stages() is some(stages)
+      and passes[passes_before(schedule.wait)..].any(
+        rolled => rolled.entry_c > stages.resume_max_c
+      ) {
+    return none
   }
 
   finish_c = passes[passes.size - 1].exit_c

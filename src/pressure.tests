@@ -1,14 +1,12 @@
 // The solver is compared with the cases that have answers in closed form.
 
+import ./helpers { is_within }
+
 const flow = 100.0
 const plane = 115.470054  // the same strength in plane strain
 
 fn rigid_bite(entry_mm: F64, exit_mm: F64, friction: F64) -> Bite {
   Bite { entry_mm, exit_mm, arc_mm: (500.0 * (entry_mm - exit_mm)).sqrt(), friction }
-}
-
-fn is_within(value: F64, expected: F64, share: F64) -> Bool {
-  value.is_near(expected, share * expected)
 }
 
 test "steel that sticks to the rolls follows Sims's solution" {

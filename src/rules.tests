@@ -1,6 +1,7 @@
 // Plans generated jobs, and rolls each schedule again from its thicknesses alone. A refusal,
 // or a number of passes, is set beside what steady reductions can do.
 import ./attempts { finish_c }
+import ./helpers { exits_of, replayed }
 import ./job { Millimeters, Side }
 import ./refusals { Cause }
 import ./rivals
@@ -57,7 +58,7 @@ test "a schedule can be rolled again, and a refusal gives a true reason" (order:
   }
 
   if fewest is some(count) { expect schedule.passes.size <= count }
-  expect_replay(given, schedule.passes)
+  expect_true_passes(given, schedule.passes)
 }
 
 // Of the steady schedules that suit the order. The search may miss a window that's only grazed.
@@ -76,11 +77,11 @@ fn expect_true_reason(given: Job, cause: Cause) {
   step_mm = given.mill.gauge_step_mm
   match cause {
     :too_hot(nearest, limit) => {
-      expect_replay(given, nearest)
+      expect_true_passes(given, nearest)
       expect finish_c(nearest) > given.plate.finish_max_c and limit == :no_hold
     }
     :too_cold(nearest, _) => {
-      expect_replay(given, nearest)
+      expect_true_passes(given, nearest)
       expect finish_c(nearest) < given.plate.finish_min_c
     }
     :blocked(block) => {
@@ -108,14 +109,13 @@ fn expect_true_reason(given: Job, cause: Cause) {
   }
 }
 
-fn expect_replay(given: Job, passes: [Pass]) {
+// The passes reach the order, and are what their thicknesses give.
+fn expect_true_passes(given: Job, passes: [Pass]) {
   expect job.side_after(passes.size) == given.plate.side
   expect passes[passes.size - 1].exit_mm == given.plate.thickness_mm
-  var stock = pass.slab_stock(given)
+  expect replayed(given, exits_of(passes)) is some(again) and again == passes
   for planned in passes {
-    expect pass.solve(given, stock, planned.exit_mm) == planned
     expect planned.force_kn > 0.0 and planned.torque_knm > 0.0 and planned.gap_mm() >= 0.0
     expect planned.flattened_radius_mm > 500.0 and limits.peak_load(given, planned) <= 1.0
-    stock = planned.next_stock(given)
   }
 }

@@ -1,8 +1,5 @@
+import ./helpers { words }
 import ./samples { finishing, order, plate_job }
-
-fn words(thicknesses: [Thickness]) -> Text {
-  thicknesses.map(thickness_mm => thickness_mm.text().without_trailing_zeros()).join(" ")
-}
 
 fn route(given: Job, max_passes: Int) -> Text { words(exits(given, max_passes) else return "none") }
 

@@ -1,9 +1,7 @@
+import ./helpers { words }
 import ./samples { finishing, order, plate_job }
 
-fn route(given: Job) -> Text {
-  found = exits(given) else return "none"
-  found.map(exit_mm => exit_mm.text().without_trailing_zeros()).join(" ")
-}
+fn route(given: Job) -> Text { words(exits(given) else return "none") }
 
 test route {
   finishing(order(30, 25, 1), :runout, 750.0, 1200.0)    => "25"
