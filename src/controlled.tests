@@ -1,4 +1,4 @@
-import random
+import ./helpers { drawn_cases }
 import ./hold { Wait }
 import ./planned { checked_plan, hardest_percent, load_spread, passes_before }
 import ./refusals
@@ -148,34 +148,33 @@ test "a full-size plate whose window is above resume_max_c is told so, and not o
       + "and finish_min_c is above the resume_max_c of 900 °C"
 }
 
-// The search doesn't promise this for every job, so the jobs are a fixed sample.
 test "on any mill and steel, it needs no more passes than a drawn schedule in two stages" {
   set_time_limit(480s)
-  var rng = random.new(7), compared = 0
-  while compared < 20 {
+  cases = drawn_cases(seed: 7, count: 20, (edit rng, _) => {
     base = samples.random_job(edit rng)
-    known = rivals.controlled(base, 30.0, edit rng) else continue
+    rivals.controlled(base, window_c: 30.0, edit rng)
+  })
+
+  for known in cases {
     expect checked_plan(known.given).passes.size <= known.route.passes.size
-    compared += 1
   }
 }
 
 // Each job has little to spare for some drawn schedule, but may ask for less reduction than that
-// gives, and allow a longer wait. The search doesn't promise this for every job, so they're a fixed
-// sample.
+// gives, and allow a longer wait.
 test "a job that some schedule only just suits gets that one's passes and start, or better" {
   set_time_limit(480s)
-  (is_small, jobs, spare_c) = each((true, 120, 1.0), (false, 18, 2.0))
-  var rng = random.new(12), compared = 0
-  while compared < jobs {
+  (is_small, count, spare_c) = each((true, 120, 1.0), (false, 18, 2.0))
+  cases = drawn_cases(seed: 12, count, (edit rng, so_far) => {
     base = if is_small { samples.coarse_job(edit rng) } else { samples.random_job(edit rng) }
-    step_s = if compared % 4 == 3 { 10 } else { 1 }
-    known = rivals.dawdling(base, spare_c, edit rng, step_s) else continue
-    (schedule, rival) = (checked_plan(known.given), known.route)
+    rivals.dawdling(base, spare_c, edit rng, step_s: if so_far % 4 == 3 { 10 } else { 1 })
+  })
+
+  for known in cases {
+    (given, schedule, rival) = (known.given, checked_plan(known.given), known.route)
     expect schedule.passes.size <= rival.passes.size
     expect schedule.passes.size < rival.passes.size
       or passes_before(schedule.wait) >= passes_before(rival.wait)
-      or hardest_percent(base, schedule.passes) < hardest_percent(base, rival.passes)
-    compared += 1
+      or hardest_percent(given, schedule.passes) < hardest_percent(given, rival.passes)
   }
 }

@@ -89,29 +89,17 @@ fn small_job(is_controlled: Bool, edit rng: Rng) -> Job {
 }
 
 // The search doesn't promise this for every job, so the jobs are a fixed sample.
-test "on small jobs with a hold, it finds as few passes as trying everything does" {
+test "with a hold, it finds as few passes and as late a wait as trying everything does" {
   set_time_limit(480s)
   is_controlled = each(false, true)
-  var rng = random.new(8), possible = 0
+  (has_timer, seed, least_possible) = each((false, 8, 30), (true, 10, 20))
+  var rng = random.new(seed), possible = 0
   for _ in 0..150 {
-    given = small_job(is_controlled, edit rng)
-    if fewest_passes(given) is some(fewest) {
-      expect planned.checked_plan(given).passes.size == fewest
-      possible += 1
-    } else {
-      expect search.plan(given) fails _
+    var given = small_job(is_controlled, edit rng)
+    if has_timer {
+      given = samples.stepping(given, [5, 10, 15, 30, 60][rng.below(5)])
     }
-  }
 
-  expect 30 <= possible <= 120
-}
-
-test "with a timer's steps, it finds as few passes and as late a wait as trying everything does" {
-  set_time_limit(480s)
-  is_controlled = each(false, true)
-  var rng = random.new(10), possible = 0
-  for _ in 0..150 {
-    given = samples.stepping(small_job(is_controlled, edit rng), [5, 10, 15, 30, 60][rng.below(5)])
     if fewest_passes(given) is some(fewest) {
       schedule = planned.checked_plan(given)
       expect schedule.passes.size == fewest
@@ -125,7 +113,7 @@ test "with a timer's steps, it finds as few passes and as late a wait as trying 
     }
   }
 
-  expect 20 <= possible <= 120
+  expect least_possible <= possible <= 120
 }
 
 fn expect_no_later_wait(given: Job, count: Int, after: Int) {

@@ -1,5 +1,6 @@
 // Small tools that the tests share.
 
+import random { Rng }
 import ./job { Job, Thickness }
 import ./limits
 import ./pass { Pass }
@@ -31,4 +32,25 @@ pub fn replayed(
   }
 
   passes
+}
+
+// Draws until it has `count` cases. `draw` is told how many there are so far, and returns none for
+// a draw that's no use. The search doesn't promise to suit every job, so most seeds are fixed.
+pub fn drawn_cases<T: Copy>(seed: u32, count: Int, draw: fn(edit Rng, Int) -> T?) -> List<T> {
+  drawn_batches<T>(seed, count, (edit rng, so_far) => if draw(edit rng, so_far) is some(one) {
+    [one]
+  } else {
+    []
+  })
+}
+
+// The same when a draw can give several cases. All of the last one's are kept.
+pub fn drawn_batches<T: Copy>(
+  seed: u32,
+  count: Int,
+  draw: fn(edit Rng, Int) -> List<T>,
+) -> List<T> {
+  var rng = random.new(seed), cases = List<T>()
+  while cases.size < count { cases.append(draw(edit rng, cases.size)) }
+  cases
 }

@@ -1,7 +1,7 @@
 // These tests run the real main on a simulated machine.
 import json
-import random
 import server/scenarios { CommandResult, run_command }
+import ./helpers { drawn_cases }
 import ./printed
 import ./rivals
 import ./samples {
@@ -49,13 +49,13 @@ fn expect_good_table(given: job.Job) -> Text {
 
 test "on any mill and steel, the printed table keeps the rules" (seed: u32) with scenarios {
   set_time_limit(120s)
-  var rng = random.new(seed)
-  loop {
+  cases = drawn_cases(seed, count: 1, (edit rng, _) => {
     base = samples.random_job(edit rng)
-    known = rivals.drawn(base, 0.5, edit rng) else continue
-    with_tool(() => { _ = expect_good_table(known.ordered(base, 30.0, 30.0)) })
-    return
-  }
+    rivals.drawn(base, least_share: 0.5, edit rng)
+      .map(route => route.ordered(base, below_c: 30.0, above_c: 30.0))
+  })
+
+  with_tool(() => { _ = expect_good_table(cases[0]) })
 }
 
 test "the printed table keeps the rules when a pass uses all of a limit" with scenarios {

@@ -71,8 +71,12 @@ pub fn drawn(
   route
 }
 
-// A job with a hold, and a route that's known to suit it.
+// A job, and a route that's known to suit it.
 pub data Known { given: Job, route: Route }
+
+pub fn Route.known(self, base: Job, below_c: F64, above_c: F64) -> Known {
+  Known { given: @ordered(base, below_c, above_c), route: self }
+}
 
 // Draws a route that waits after any of its passes, and a job that the route just suits. Its window
 // is `window_c` wide.

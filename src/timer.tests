@@ -1,4 +1,4 @@
-import random
+import ./helpers { drawn_cases }
 import ./hold { Wait }
 import ./planned { checked_plan, load_spread }
 import ./rivals
@@ -57,22 +57,20 @@ test "roughing is shifted to cool the plate, if that saves a step that would lea
     and schedule.wait == Wait { place: :between_stages(3), seconds: 30 }
 }
 
-// The search doesn't promise this for every job, so the jobs are a fixed sample.
 test "on any mill and steel, it needs no more passes than a drawn schedule that waits in steps" {
   set_time_limit(480s)
   is_controlled = each(false, true)
-  var rng = random.new(9), compared = 0
-  while compared < 10 {
+  cases = drawn_cases(seed: 9, count: 10, (edit rng, so_far) => {
     base = samples.random_job(edit rng)
-    step_s = [10, 30, 60][compared % 3]
-    drawn = if is_controlled {
-      rivals.controlled(base, 30.0, edit rng, step_s)
+    step_s = [10, 30, 60][so_far % 3]
+    if is_controlled {
+      rivals.controlled(base, window_c: 30.0, edit rng, step_s)
     } else {
-      rivals.waiting(base, 10.0, edit rng, step_s)
+      rivals.waiting(base, window_c: 10.0, edit rng, step_s)
     }
+  })
 
-    known = drawn else continue
+  for known in cases {
     expect checked_plan(known.given).passes.size <= known.route.passes.size
-    compared += 1
   }
 }

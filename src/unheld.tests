@@ -1,5 +1,6 @@
 import random
 import ./attempts { Block, finish_c, miss_c }
+import ./helpers { drawn_batches, drawn_cases }
 import ./job { Millimeters }
 import ./limits
 import ./pass { Stock }
@@ -238,8 +239,7 @@ test "on small jobs, it finds as few passes as trying every sequence does" {
 // Thin, cool plate has its passes near the limits, and its finishes come in clusters.
 test "on a coarse gauge, a window that some sequence finishes well inside is planned and explained" {
   set_time_limit(480s)
-  var rng = random.new(5), compared = 0
-  while compared < 300 {
+  cases = drawn_batches(seed: 5, count: 300, (edit rng, _) => {
     var given = order(Millimeters(rng.between(16, 20)), Millimeters(rng.between(5, 7)), 1)
     given.slab.length_mm = samples.between(edit rng, 5000.0, 30_000.0)
     given.slab.temperature_c = samples.between(edit rng, 1000.0, 1150.0)
@@ -253,48 +253,50 @@ test "on a coarse gauge, a window that some sequence finishes well inside is pla
       }
     }
 
-    for (side, low_c) in windows {
-      expect_explained(finishing(given, side, F64(low_c), F64(low_c + 10)))
-      compared += 1
-    }
-  }
+    windows.map(((side, low_c)) => finishing(given, side, F64(low_c), F64(low_c + 10)))
+  })
+
+  for given in cases { expect_explained(given) }
 }
 
-// The tests below order a full-size plate that's known to be possible. Their jobs are fixed samples
-// too.
+// The tests below order a full-size plate that's known to be possible.
 
 test "a full-size slab gets as few passes as rolling it as hard as possible" {
   set_time_limit(120s)
-  var rng = random.new(2), compared = 0
-  while compared < 60 {
+  cases = drawn_cases(seed: 2, count: 60, (edit rng, _) => {
     base = samples.random_job(edit rng)
-    known = rivals.drawn(base, 1.0, edit rng) else continue
-    expect plan(known.ordered(base, 150.0, 150.0)).passes.size <= known.passes.size
-    compared += 1
+    rivals.drawn(base, least_share: 1.0, edit rng)
+      .map(route => route.known(base, below_c: 150.0, above_c: 150.0))
+  })
+
+  for known in cases {
+    expect plan(known.given).passes.size <= known.route.passes.size
   }
 }
 
 test "a full-size slab reaches a 10 °C window in as few passes as a drawn schedule does" {
   set_time_limit(480s)
-  var rng = random.new(3), compared = 0
-  while compared < 60 {
+  cases = drawn_cases<rivals.Known>(seed: 3, count: 60, (edit rng, _) => {
     base = samples.random_job(edit rng)
-    known = rivals.drawn(base, samples.between(edit rng, 0.3, 1.0), edit rng) else continue
+    route = try rivals.drawn(base, least_share: samples.between(edit rng, 0.3, 1.0), edit rng)
     below_c = samples.between(edit rng, 0.0, 10.0)
-    expect plan(known.ordered(base, below_c, 10.0 - below_c)).passes.size <= known.passes.size
-    compared += 1
+    route.known(base, below_c, above_c: 10.0 - below_c)
+  })
+
+  for known in cases {
+    expect plan(known.given).passes.size <= known.route.passes.size
   }
 }
 
 test "a full-size slab can finish within 5 °C of the warmest and coldest that a wider search finds" {
   set_time_limit(120s)
   is_warmest = each(true, false)
-  var rng = random.new(4), compared = 0
-  while compared < 20 {
+  cases = drawn_batches(seed: 4, count: 20, (edit rng, _) => {
     base = samples.random_job(edit rng)
-    for known in rivals.extremes(base, is_warmest) {
-      expect plan(known.ordered(base, 5.0, 5.0)).passes.size <= known.passes.size
-      compared += 1
-    }
+    rivals.extremes(base, is_warmest).map(route => route.known(base, below_c: 5.0, above_c: 5.0))
+  })
+
+  for known in cases {
+    expect plan(known.given).passes.size <= known.route.passes.size
   }
 }

@@ -1,4 +1,4 @@
-import random
+import ./helpers { drawn_cases }
 import ./planned { checked_plan, load_spread }
 import ./rivals
 import ./samples { finishing, holding, order, plate_job }
@@ -54,14 +54,14 @@ test "a window that one second jumps over is reached with a nearly even load" {
   expect schedule.passes.size == 9 and load_spread(sample, schedule.passes) < 0.15
 }
 
-// The search doesn't promise this for every job, so the jobs are a fixed sample.
 test "on any mill and steel, it needs no more passes than a drawn schedule that waits" {
   set_time_limit(240s)
-  var rng = random.new(6), compared = 0
-  while compared < 20 {
+  cases = drawn_cases(seed: 6, count: 20, (edit rng, _) => {
     base = samples.random_job(edit rng)
-    known = rivals.waiting(base, 10.0, edit rng) else continue
+    rivals.waiting(base, window_c: 10.0, edit rng)
+  })
+
+  for known in cases {
     expect checked_plan(known.given).passes.size <= known.route.passes.size
-    compared += 1
   }
 }
