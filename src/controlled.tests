@@ -1,17 +1,8 @@
 import ./helpers { drawn_cases }
 import ./hold { Wait }
 import ./planned { checked_plan, hardest_percent, load_spread, passes_before }
-import ./refusals
-import ./report
 import ./rivals
-import ./samples { controlling, finishing, from_slab, holding, on_mill, order }
-import ./search { plan }
-
-// The example, rolled to 20 mm with 60% of finishing.
-fn tough_plate(max_s: Int, side: job.Side? = none) -> Job {
-  sample = finishing(order(220, 20, 0.1), :runout, 800.0, 860.0)
-  controlling(holding(sample, max_s, side), 1000.0, 900.0, 60)
-}
+import ./samples { controlling, finishing, from_slab, holding, on_mill, order, tough_plate }
 
 test "each stage has an even load, and roughing goes as thin as the reduction allows" {
   sample = tough_plate(900)
@@ -100,52 +91,6 @@ test "the plate doesn't wait for an earlier start whose hardest pass is harder" 
   schedule = checked_plan(samples.stepping(controlling(held, 1080.0, 1050.0, 30), 15))
   expect schedule.passes.size == 12
     and schedule.wait == Wait { place: :between_stages(11), seconds: 0 }
-}
-
-fn refusal_of(given: Job) -> Text {
-  _ = plan(given) catch miss {
-    return report.refusal_text(given, refusals.explain(given, miss))
-      .trim_prefix("no schedule found: ")
-  }
-
-  "planned"
-}
-
-fn coarse(
-  max_s: Int,
-  side: job.Side?,
-  rough_min_c: F64,
-  resume_max_c: F64,
-  finish_min_c: F64,
-) -> Text {
-  sample = samples.three_passes(finish_min_c, 1000.0)
-  refusal_of(controlling(holding(sample, max_s, side), rough_min_c, resume_max_c, 30))
-}
-
-test coarse {
-  900, none, 1000.0, 920.0, 800.0     => "planned"
-  900, none, 1000.0, 750.0, 700.0     => "the strength table stops at 750 °C, and needs a colder row for the resume_max_c of 750 °C"
-  900, :furnace, 1145.0, 920.0, 800.0 => "at 80 mm and 1143.1 °C, the next roughing pass is colder than the rough_min_c of 1145 °C"
-  900, none, 1000.0, 920.0, 960.0     => "the nearest, in 3 passes, finishes at 930.1 °C, below the window of 960 to 1000 °C, and finish_min_c is above the resume_max_c of 920 °C"
-}
-
-test "a wait that's too short is named, though more roughing passes cool the plate" {
-  set_time_limit(240s)
-  expect refusal_of(tough_plate(50)).contains("max_s")
-
-  // Here they cool it too much, or are too cold themselves.
-  thin = holding(finishing(order(220, 12, 0.5), :runout, 880.0, 910.0), 10, :furnace)
-  expect refusal_of(controlling(thin, 1000.0, 950.0, 50)).contains("max_s")
-  thick = holding(finishing(order(220, 60, 0.5), :furnace, 830.0, 890.0), 30)
-  expect refusal_of(controlling(thick, 1050.0, 1000.0, 70)).contains("max_s")
-}
-
-test "a full-size plate whose window is above resume_max_c is told so, and not of its timer" {
-  set_time_limit(480s)
-  held = holding(finishing(order(220, 20, 0.1), :runout, 950.0, 1000.0), 900)
-  expect refusal_of(samples.stepping(controlling(held, 1000.0, 900.0, 60), 10))
-    == "the nearest, in 11 passes, finishes at 877.5 °C, below the window of 950 to 1000 °C, "
-      + "and finish_min_c is above the resume_max_c of 900 °C"
 }
 
 test "on any mill and steel, it needs no more passes than a drawn schedule in two stages" {

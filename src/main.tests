@@ -6,10 +6,10 @@ import ./printed
 import ./rivals
 import ./samples {
   controlling, finishing, from_slab, holding, on_mill, order, plate_json, plate_json_with, stepping,
-  three_passes,
+  thin_slab, three_passes,
 }
 
-fn with_tool(scene: fn()) {
+pub fn with_tool(scene: fn()) {
   files: [(Str, [u8])] = [("plate.json", plate_json)]
   scenarios.run(main, autostart: false, files: files, scene)
 }
@@ -110,16 +110,9 @@ test "a job that can't be read exits with 2" with scenarios {
   })
 }
 
-fn expect_output(given: job.Job, stdout: Str) {
+pub fn expect_output(given: job.Job, stdout: Str) {
   with_tool(() => {
     expect run_command("-", input: json.encode(given)) == CommandResult { stdout }
-  })
-}
-
-fn expect_refusal(given: job.Job, reason: Str) {
-  with_tool(() => {
-    expect run_command("-", input: json.encode(given))
-      == CommandResult { exit_code: 1, stderr: "passes: no schedule found: {reason}\n" }
   })
 }
 
@@ -174,19 +167,6 @@ test "a plate that's cool enough doesn't wait" with scenarios {
   expect_output(stepping(holding(three_passes(1000.0, 1200.0), 900), each(1, 30)), expected)
 }
 
-test "a plate that the longest wait leaves too hot is refused" with scenarios {
-  expect_refusal(
-    holding(three_passes(900.0, 950.0), 186),
-    "the nearest, in 3 passes, finishes at 950.4 °C, above the window of 900 to 950 °C, "
-      + "even after waiting for the max_s of 186 s",
-  )
-  expect_refusal(
-    holding(finishing(order(100, 95, 5), :runout, 800.0, 900.0), 900),
-    "the nearest, in 1 pass, finishes at 1149.3 °C, above the window of 800 to 900 °C, "
-      + "and has nowhere to wait for the max_s of 900 s",
-  )
-}
-
 test "controlled rolling waits until every finishing pass is cool enough" with scenarios {
   expected = """
     100 mm to 40 mm in 3 passes, ending on the runout side.
@@ -223,28 +203,6 @@ test "controlled rolling waits longer if the window needs it" with scenarios {
   expect_output(
     controlling(holding(three_passes(820.0, 870.0), 900, :furnace), 1000.0, 920.0, 30),
     expected,
-  )
-}
-
-test "controlled rolling is refused if the slab is too thin, or the wait too short" with scenarios {
-  sample = three_passes(800.0, 950.0)
-  expect_refusal(
-    controlling(holding(sample, 900), 1000.0, 920.0, 51),
-    "the slab is too thin for roughing and then the min_reduction_percent of 51",
-  )
-  expect_refusal(
-    controlling(holding(sample, 900, :furnace), 1000.0, 920.0, 50),
-    "the slab is too thin for roughing and then the min_reduction_percent of 50",
-  )
-
-  // The first finishing pass is cool enough, but it heats the plate.
-  expect_refusal(
-    controlling(holding(sample, 289), 1000.0, 920.0, 50),
-    "at 60 mm and 920.5 °C, the longest wait that max_s and side allow leaves the plate above the resume_max_c of 920 °C",
-  )
-  expect_refusal(
-    controlling(holding(sample, 100), 1000.0, 920.0, 50),
-    "at 80 mm and 1048.9 °C, the longest wait that max_s and side allow leaves the plate above the resume_max_c of 920 °C",
   )
 }
 
@@ -363,80 +321,7 @@ test "a job that leaves out step_s is the same job as with a step of 1" {
   expect without == stepping(without, 1)
 }
 
-test "the wait is never rounded up past max_s" with scenarios {
-  sample = three_passes(900.0, 950.0)
-  expect_refusal(
-    stepping(holding(sample, 189), 10),
-    "the nearest, in 3 passes, finishes at 955.0 °C, above the window of 900 to 950 °C, "
-      + "even after waiting 180 s, as another step_s would go over the max_s of 189 s",
-  )
-  expect_refusal(
-    stepping(holding(sample, 29), 30),
-    "the nearest, in 3 passes, finishes at 1137.0 °C, above the window of 900 to 950 °C, "
-      + "and the max_s of 29 s is less than the step_s of 30 s",
-  )
-}
-
-test "controlled rolling names max_s if too few steps fit in it" with scenarios {
-  (max_s, stock) = each((299, "80 mm and 948.8 °C"), (59, "80 mm and 1143.1 °C"))
-  expect_refusal(
-    stepping(controlling(holding(three_passes(800.0, 950.0), max_s), 1000.0, 920.0, 50), 60),
-    "at {stock}, the longest wait that max_s, step_s and side allow leaves the plate above the resume_max_c of 920 °C",
-  )
-}
-
-test "a window that lies between two of the timer's settings is refused" with scenarios {
-  expect_refusal(
-    stepping(holding(three_passes(945.0, 950.0), 900), 30),
-    "the nearest, in 3 passes, finishes at 932.6 °C, below the window of 945 to 950 °C, "
-      + "after waiting 210 s with a step_s of 30 s",
-  )
-}
-
-test "a plate that's too cold on any timer is refused for its resume_max_c" with scenarios {
-  (finish_min_c, resume_max_c, finish_c) = each((960.0, 920.0, "930.1"), (950.0, 900.0, "910.0"))
-  held = holding(three_passes(finish_min_c, 1000.0), 900)
-  expect_refusal(
-    stepping(controlling(held, 1000.0, resume_max_c, 50), 10),
-    "the nearest, in 3 passes, finishes at {finish_c} °C, below the window of {finish_min_c} to 1000 °C, "
-      + "and finish_min_c is above the resume_max_c of {resume_max_c} °C",
-  )
-}
-
-test "a refusal names step_s if the rounded wait is what overloads the mill" with scenarios {
-  expected = """
-    100 mm to 40 mm in 3 passes, ending on the runout side.
-    Finishes at 949.6 °C, inside the window of 900 to 950 °C.
-    Waits 187 s after pass 2, at 60 mm on the furnace side.
-    Takes 202 s from the first pass to the last.
-
-    Pass  To       Thickness    Gap  Force  Torque  Peak  Flat R      In     Out  Limit   Used
-                          mm     mm     kN     kNm   MPa      mm      °C      °C             %
-       1  runout        80.0  78.15  12969  1178.5   135     506  1150.0  1151.1  bite      47
-       2  furnace       60.0  57.96  14257  1290.4   154     507  1143.1  1144.8  strain    55
-       3  runout        40.0  36.09  27372  2414.3   324     513   940.2   949.6  force    100
-
-    """
-  held = holding(on_mill(three_passes(900.0, 950.0), 1000.0, 27_450.0, 6.0), 900)
-  expect_output(stepping(held, 1), expected)
-  expect_refusal(
-    stepping(held, 10),
-    "at 60 mm and 937.8 °C, even one gauge step exceeds the force limit, though a step_s of 1 gives a schedule",
-  )
-}
-
-// A small job that needs a wait of 29 s.
-fn thin_slab(max_s: Int) -> job.Job {
-  sample = on_mill(from_slab(order(46, 10, 2), 1600.0, 2800.0, 1200.0), 800.0, 60_000.0, 10.0)
-  controlling(
-    holding(finishing(sample, :furnace, 970.0, 1000.0), max_s, :furnace),
-    1080.0,
-    999.5,
-    50,
-  )
-}
-
-test "light roughing passes make up for a short wait, as far as they can" with scenarios {
+test "light roughing passes make up for a short wait" with scenarios {
   expected = """
     46 mm to 10 mm in 6 passes, ending on the furnace side.
     Finishes at 970.6 °C, inside the window of 970 to 1000 °C.
@@ -455,10 +340,6 @@ test "light roughing passes make up for a short wait, as far as they can" with s
 
     """
   expect_output(thin_slab(29), expected)
-  expect_refusal(
-    thin_slab(25),
-    "at 38 mm and 1057.0 °C, the longest wait that max_s and side allow leaves the plate above the resume_max_c of 999.5 °C",
-  )
 }
 
 test "finishing starts from thicker plate, whose heavy pass warms it into the window"
@@ -629,13 +510,6 @@ test "a full-size plate in two stages waits for a whole number of steps" with sc
     """
   held = holding(finishing(order(220, 20, 0.1), :runout, 800.0, 860.0), 900)
   expect_output(stepping(controlling(held, 1000.0, 900.0, 60), 60), expected)
-}
-
-test "roughing that gets too cold before the plate may wait is refused" with scenarios {
-  expect_refusal(
-    controlling(holding(three_passes(800.0, 1000.0), 900, :furnace), 1145.0, 920.0, 30),
-    "at 80 mm and 1143.1 °C, the next roughing pass is colder than the rough_min_c of 1145 °C",
-  )
 }
 
 test "a misspelled setting exits with 2" with scenarios {

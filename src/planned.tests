@@ -28,6 +28,17 @@ pub fn passes_before(wait: Wait) -> Int {
   wait.place.passes_before() else panic("the wait should have a place")
 }
 
+// The passes reach the order, and are what their thicknesses give.
+pub fn expect_true_passes(given: Job, passes: [Pass]) {
+  expect job.side_after(passes.size) == given.plate.side
+  expect passes[passes.size - 1].exit_mm == given.plate.thickness_mm
+  expect replayed(given, exits_of(passes)) is some(again) and again == passes
+  for planned in passes {
+    expect planned.force_kn > 0.0 and planned.torque_knm > 0.0 and planned.gap_mm() >= 0.0
+    expect planned.flattened_radius_mm > 500.0 and limits.peak_load(given, planned) <= 1.0
+  }
+}
+
 // Plans a job that has a schedule. The wait has to serve, and one step less must not.
 pub fn checked_plan(given: Job) -> Schedule {
   schedule = search.plan(given)

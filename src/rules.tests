@@ -1,13 +1,11 @@
 // Plans generated jobs, and rolls each schedule again from its thicknesses alone. A refusal,
 // or a number of passes, is set beside what steady reductions can do.
-import ./attempts { finish_c }
-import ./helpers { exits_of, replayed }
 import ./job { Millimeters, Side }
-import ./refusals { Cause }
+import ./planned { expect_true_passes }
+import ./refusals { expect_true_reason }
 import ./rivals
 import ./samples
 import ./search
-import ./limits
 
 type PlateSteps = Int where 4 <= it <= 400
 type Reduction = Int where 1 <= it <= 6000  // in hundredths of the plate's thickness
@@ -71,51 +69,4 @@ fn fewest_steady_passes(given: Job) -> Int? {
     .filter(route => route.finish_c() <= given.plate.finish_max_c - 2.5)
     .map(route => route.passes.size)
     .min()
-}
-
-fn expect_true_reason(given: Job, cause: Cause) {
-  step_mm = given.mill.gauge_step_mm
-  match cause {
-    :too_hot(nearest, limit) => {
-      expect_true_passes(given, nearest)
-      expect finish_c(nearest) > given.plate.finish_max_c and limit == :no_hold
-    }
-    :too_cold(nearest, _) => {
-      expect_true_passes(given, nearest)
-      expect finish_c(nearest) < given.plate.finish_min_c
-    }
-    :blocked(block) => {
-      exit_mm =
-        Millimeters.units((block.stock.thickness_mm.units - 1) / step_mm.units * step_mm.units)
-      lightest = pass.solve(given, block.stock, exit_mm)
-      match block.obstacle {
-        :unsettled => { expect lightest is none }
-        :over(limit) => {
-          expect lightest is some(next) and limits.load(given, next, limit) > 1.0
-        }
-
-        // No pass on this mill chills the steel by 50 °C.
-        :colder_than_table => { expect block.stock.temperature_c < 750.0 + 50.0 }
-        :colder_than_roughing(_) => panic("the job has no hold")
-      }
-    }
-    :too_thin(_) | :finishing_below_table(_) | :too_hot_to_finish(..) =>
-      panic("the job has no hold")
-    :window_below_table => { expect given.plate.finish_max_c <= 750.0 }
-    :wrong_side => {
-      expect given.slab.thickness_mm - given.plate.thickness_mm <= step_mm
-      expect given.plate.side == :furnace
-    }
-  }
-}
-
-// The passes reach the order, and are what their thicknesses give.
-fn expect_true_passes(given: Job, passes: [Pass]) {
-  expect job.side_after(passes.size) == given.plate.side
-  expect passes[passes.size - 1].exit_mm == given.plate.thickness_mm
-  expect replayed(given, exits_of(passes)) is some(again) and again == passes
-  for planned in passes {
-    expect planned.force_kn > 0.0 and planned.torque_knm > 0.0 and planned.gap_mm() >= 0.0
-    expect planned.flattened_radius_mm > 500.0 and limits.peak_load(given, planned) <= 1.0
-  }
 }

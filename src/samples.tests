@@ -71,6 +71,23 @@ pub fn three_passes(finish_min_c: F64, finish_max_c: F64) -> Job {
   sample
 }
 
+// The example, rolled to 20 mm with 60% of finishing.
+pub fn tough_plate(max_s: Int, side: job.Side? = none) -> Job {
+  sample = finishing(order(220, 20, 0.1), :runout, 800.0, 860.0)
+  controlling(holding(sample, max_s, side), 1000.0, 900.0, 60)
+}
+
+// A small job that needs a wait of 29 s.
+pub fn thin_slab(max_s: Int) -> Job {
+  sample = on_mill(from_slab(order(46, 10, 2), 1600.0, 2800.0, 1200.0), 800.0, 60_000.0, 10.0)
+  controlling(
+    holding(finishing(sample, :furnace, 970.0, 1000.0), max_s, :furnace),
+    1080.0,
+    999.5,
+    50,
+  )
+}
+
 // A job with a slab of another width, length and temperature.
 pub fn from_slab(given: Job, width_mm: F64, length_mm: F64, temperature_c: F64) -> Job {
   Job { ..given, slab: job.Slab { ..given.slab, width_mm, length_mm, temperature_c } }

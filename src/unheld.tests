@@ -1,10 +1,10 @@
 import random
-import ./attempts { Block, finish_c, miss_c }
+import ./attempts { finish_c, miss_c }
 import ./helpers { drawn_batches, drawn_cases }
 import ./job { Millimeters }
 import ./limits
 import ./pass { Stock }
-import ./refusals { Cause }
+import ./refusals { cause_of }
 import ./report
 import ./rivals
 import ./samples { finishing, order, plate_job }
@@ -52,41 +52,6 @@ test "tilting gets past steel that even passes would cool below the table" {
   sample = finishing(order(220, 6, 0.1), :runout, 750.0, 900.0)
   expect balance(sample, 11, 0.0) is :blocked(_)
   expect plan(sample).passes.size == 11
-}
-
-fn refusal_of(given: Job) -> Cause {
-  _ = plan(given) catch miss { return refusals.explain(given, miss).cause }
-  panic("the job should be refused")
-}
-
-test "a plate that would finish too cold is refused" {
-  expect refusal_of(finishing(plate_job(), :runout, 1100.0, 1150.0)) is :too_cold(nearest, _)
-    and nearest.size == 9
-    and finish_c(nearest) < 1100.0
-}
-
-test "a plate that's still too hot with a pass for each gauge step is refused" {
-  expect refusal_of(finishing(order(100, 95, 1), :runout, 800.0, 900.0)) is :too_hot(nearest, _)
-    and nearest.size == 5
-    and finish_c(nearest) > 900.0
-}
-
-test "a window below the strength table is refused, and one that reaches into it is planned" {
-  expect refusal_of(finishing(plate_job(), :runout, 700.0, each(740.0, 750.0)))
-    is :window_below_table
-  expect plan(finishing(plate_job(), :runout, 700.0, 755.0)).finish_c() >= 750.0
-}
-
-test "a side that the gauge steps can't reach is refused" {
-  expect refusal_of(finishing(order(30, 29, 1), :furnace, 750.0, 1200.0)) is :wrong_side
-
-  // One pass is too heavy, and there's no room for three.
-  expect refusal_of(finishing(order(210, 150, 30), :runout, 750.0, 1200.0)) is :wrong_side
-}
-
-test "a plate that can't be rolled at all is refused" {
-  expect refusal_of(order(220, 55, 55)) is :blocked(Block { obstacle: :over(:force), .. })
-  expect refusal_of(order(220, 3, 0.1)) is :blocked(_)
 }
 
 test "a window that the tilt jumps over is reached by moving single steps" {
@@ -166,7 +131,7 @@ test "the search gives up on a window in which the plate is too hard to roll" {
     roll_modulus_gpa: 48.0,
   }
 
-  expect refusal_of(sample) is :too_hot(nearest, _) and finish_c(nearest) > 907.0
+  expect cause_of(sample) is :too_hot(nearest, _) and finish_c(nearest) > 907.0
 }
 
 // Plans a job, and checks the line above its table against as many even passes.
