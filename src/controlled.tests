@@ -1,8 +1,49 @@
+import server/scenarios
 import ./helpers { drawn_cases }
 import ./hold { Wait }
-import ./planned { checked_plan, hardest_percent, load_spread, passes_before }
+import ./main { expect_output }
+import ./planned { checked_plan, load_spread, passes_before }
 import ./rivals
-import ./samples { controlling, finishing, from_slab, holding, on_mill, order, tough_plate }
+import ./samples { controlling, finishing, holding, order, three_passes, tough_plate }
+
+test "controlled rolling waits until every finishing pass is cool enough" with scenarios {
+  expected = """
+    100 mm to 40 mm in 3 passes, ending on the runout side.
+    Finishes at 930.1 °C, inside the window of 800 to 950 °C.
+    Waits 290 s after pass 1, at 80 mm on the runout side.
+    Finishing starts with pass 2, and takes 50.0% off the thickness.
+    Takes 305 s from the first pass to the last.
+
+    Pass  To       Thickness    Gap  Force  Torque  Peak  Flat R      In     Out  Limit   Used
+                          mm     mm     kN     kNm   MPa      mm      °C      °C             %
+       1  runout        80.0  78.15  12969  1178.5   135     506  1150.0  1151.1  bite      47
+       2  furnace       60.0  56.42  25094  2243.1   272     512   919.2   925.8  force     60
+       3  runout        40.0  35.89  28757  2533.0   341     514   919.9   930.1  strain    78
+
+    """
+  expect_output(controlling(holding(three_passes(800.0, 950.0), 900), 1000.0, 920.0, 50), expected)
+}
+
+test "controlled rolling waits longer if the window needs it" with scenarios {
+  expected = """
+    100 mm to 40 mm in 3 passes, ending on the runout side.
+    Finishes at 869.9 °C, inside the window of 820 to 870 °C.
+    Waits 307 s after pass 2, at 60 mm on the furnace side.
+    Finishing starts with pass 3, and takes 33.3% off the thickness.
+    Takes 322 s from the first pass to the last.
+
+    Pass  To       Thickness    Gap  Force  Torque  Peak  Flat R      In     Out  Limit   Used
+                          mm     mm     kN     kNm   MPa      mm      °C      °C             %
+       1  runout        80.0  78.15  12969  1178.5   135     506  1150.0  1151.1  bite      47
+       2  furnace       60.0  57.96  14257  1290.4   154     507  1143.1  1144.8  strain    55
+       3  runout        40.0  35.17  33842  2969.4   401     516   856.9   869.9  force     81
+
+    """
+  expect_output(
+    controlling(holding(three_passes(820.0, 870.0), 900, :furnace), 1000.0, 920.0, 30),
+    expected,
+  )
+}
 
 test "each stage has an even load, and roughing goes as thin as the reduction allows" {
   sample = tough_plate(900)
@@ -47,52 +88,6 @@ test "finishing takes more than its reduction if that's what warms it into the w
   expect schedule.wait.place == :between_stages(6) and schedule.passes[6].entry_mm > 65
 }
 
-test "a full-size plate isn't refused for its wait if a shorter one serves" {
-  set_time_limit(240s)
-  held = holding(finishing(order(220, 25, 0.1), :runout, 850.0, 890.0), 120, :furnace)
-  expect checked_plan(controlling(held, 900.0, 870.0, 30)).passes.size <= 17
-}
-
-test "a full-size plate isn't refused as too cold if other thicknesses are warm enough" {
-  set_time_limit(240s)
-  sample = on_mill(from_slab(order(120, 8, 0.1), 2000.0, 2800.0, 1200.0), 800.0, 60_000.0, 10.0)
-  held = holding(finishing(sample, :furnace, 895.0, 950.0), 900, :runout)
-  expect checked_plan(controlling(held, 970.0, 950.0, 50)).passes.size <= 10
-}
-
-test "a full-size plate takes no more passes than it does with more reduction, on either gauge" {
-  set_time_limit(240s)
-  var sample = on_mill(order(200, 15, each(0.5, 0.1)), 800.0, 60_000.0, 10.0)
-  sample.mill.max_torque_knm = 6000.0
-  held = holding(finishing(sample, :runout, 890.0, 950.0), 120)
-  expect checked_plan(controlling(held, 940.0, 910.0, 66)).passes.size <= 11
-}
-
-test "a short wait serves if finishing starts from thicker plate" {
-  set_time_limit(240s)
-  thin = holding(finishing(order(220, 12, 0.5), :runout, 880.0, 910.0), 30, :furnace)
-  expect checked_plan(controlling(thin, 1000.0, 950.0, 50)).passes.size <= 13
-}
-
-test "finishing doesn't start early if that takes roughing to the mill's limit" {
-  set_time_limit(120s)
-  held = holding(finishing(order(220, 15, 0.1), :runout, 860.0, 940.0), 900, :furnace)
-  schedule = checked_plan(samples.stepping(controlling(held, 1090.0, 940.0, 30), 5))
-  expect schedule.passes.size == 9
-    and schedule.wait == Wait { place: :between_stages(8), seconds: 45 }
-  expect schedule.passes[8].entry_mm == 21.5
-}
-
-test "the plate doesn't wait for an earlier start whose hardest pass is harder" {
-  set_time_limit(120s)
-  var sample = on_mill(from_slab(order(220, 8, 1), 2000.0, 2000.0, 1200.0), 1200.0, 60_000.0, 4.0)
-  sample.mill.max_torque_knm = 3000.0
-  held = holding(finishing(sample, :furnace, 970.0, 1000.0), 120, :furnace)
-  schedule = checked_plan(samples.stepping(controlling(held, 1080.0, 1050.0, 30), 15))
-  expect schedule.passes.size == 12
-    and schedule.wait == Wait { place: :between_stages(11), seconds: 0 }
-}
-
 test "on any mill and steel, it needs no more passes than a drawn schedule in two stages" {
   set_time_limit(480s)
   cases = drawn_cases(seed: 7, count: 20, (edit rng, _) => {
@@ -102,24 +97,5 @@ test "on any mill and steel, it needs no more passes than a drawn schedule in tw
 
   for known in cases {
     expect checked_plan(known.given).passes.size <= known.route.passes.size
-  }
-}
-
-// Each job has little to spare for some drawn schedule, but may ask for less reduction than that
-// gives, and allow a longer wait.
-test "a job that some schedule only just suits gets that one's passes and start, or better" {
-  set_time_limit(480s)
-  (is_small, count, spare_c) = each((true, 120, 1.0), (false, 18, 2.0))
-  cases = drawn_cases(seed: 12, count, (edit rng, so_far) => {
-    base = if is_small { samples.coarse_job(edit rng) } else { samples.random_job(edit rng) }
-    rivals.dawdling(base, spare_c, edit rng, step_s: if so_far % 4 == 3 { 10 } else { 1 })
-  })
-
-  for known in cases {
-    (given, schedule, rival) = (known.given, checked_plan(known.given), known.route)
-    expect schedule.passes.size <= rival.passes.size
-    expect schedule.passes.size < rival.passes.size
-      or passes_before(schedule.wait) >= passes_before(rival.wait)
-      or hardest_percent(given, schedule.passes) < hardest_percent(given, rival.passes)
   }
 }

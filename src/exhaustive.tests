@@ -1,13 +1,113 @@
-// Tries every way to roll a small job with a hold: every sequence of gauge steps, and every place
+// Tries every way to roll a small job: every sequence of gauge steps, and with a hold every place
 // for the wait. It shares the program's passes and limits, but none of its search.
 
 import random { Rng }
-import ./helpers { replayed }
+import ./attempts { finish_c }
+import ./helpers { drawn_batches, replayed }
 import ./job { Job, Millimeters, Thickness }
-import ./pass { Pass }
+import ./limits
+import ./pass { Pass, Stock }
 import ./planned
+import ./report
 import ./samples
 import ./search
+import ./tilting
+
+// Jobs with no hold
+
+type Ending { passes: Int, finish_c: F64 }
+
+// Tries every sequence of gauge steps from `stock`, and returns how each one that can be rolled
+// ends.
+fn every_ending(given: Job, stock: Stock, passes: Int) -> List<Ending> {
+  var endings = List<Ending>(), exit_mm = given.plate.thickness_mm
+  while exit_mm < stock.thickness_mm {
+    if pass.solve(given, stock, exit_mm) is some(next)
+        and limits.exceeded(given, next) is none
+        and limits.is_warm_enough(given, next) {
+      if exit_mm == given.plate.thickness_mm {
+        endings.push(Ending { passes: passes + 1, finish_c: next.exit_c })
+      } else {
+        endings.append(every_ending(given, next.next_stock(given), passes + 1))
+      }
+    }
+
+    exit_mm += given.mill.gauge_step_mm
+  }
+
+  endings
+}
+
+// The search doesn't promise this for every job, so the jobs are a fixed sample.
+test "with no hold, it finds as few passes as trying every sequence does" {
+  set_time_limit(120s)
+  var rng = random.new(1), compared = 0
+  for _ in 0..100 {
+    step = [100, 500, 1000, 2000, 4000][rng.below(5)]
+    plate = (5000 + rng.below(30_000)) / step * step
+    slab = plate + step * (5 + rng.below(6))
+    var given =
+      samples.order(Millimeters.units(slab), Millimeters.units(plate), Millimeters.units(step))
+    given.slab.length_mm = 3000.0 + F64(rng.below(20_000))
+    given.mill.max_force_kn = 12_000.0 + F64(rng.below(30_000))
+
+    // The window is 5 °C wide, around a finish that's known to be possible.
+    endings = every_ending(given, pass.slab_stock(given), 0)
+    known = rng.choice(endings) else continue
+    low_c = known.finish_c - 5.0 * rng.float()
+    fewest = endings
+      .filter(ending => ending.passes % 2 == known.passes % 2)
+      .filter(ending => low_c <= ending.finish_c <= low_c + 5.0)
+      .map(ending => ending.passes)
+      .min()
+    expect search.plan(
+      samples.finishing(given, job.side_after(known.passes), low_c, low_c + 5.0)
+    ).passes.size == fewest
+    compared += 1
+  }
+
+  expect compared >= 80
+}
+
+// Plans a job, and checks the line above its table against as many even passes.
+fn expect_explained(given: Job) {
+  schedule = search.plan(given)
+  line = Text(report.schedule_text(given, schedule).lines()[2])
+  match tilting.balance(given, schedule.passes.size, 0.0) {
+    :too_thick => { expect line.ends_with("too thick.") }
+    :blocked(_) => { expect line.ends_with("too cold.") }
+    :rolled(even, _) => {
+      expect line.ends_with("too hot.") == (finish_c(even) > given.plate.finish_max_c)
+      expect line.ends_with("too cold.") == (finish_c(even) < given.plate.finish_min_c)
+      expect line.ends_with("an even load.") == (schedule.passes == even)
+    }
+  }
+}
+
+// Thin, cool plate has its passes near the limits, and its finishes come in clusters.
+test "on a coarse gauge, a window that some sequence finishes well inside is planned and explained" {
+  set_time_limit(480s)
+  cases = drawn_batches(seed: 5, count: 300, (edit rng, _) => {
+    var given = samples.order(Millimeters(rng.between(16, 20)), Millimeters(rng.between(5, 7)), 1)
+    given.slab.length_mm = samples.between(edit rng, 5000.0, 30_000.0)
+    given.slab.temperature_c = samples.between(edit rng, 1000.0, 1150.0)
+    given.mill.max_force_kn = samples.between(edit rng, 25_000.0, 45_000.0)
+
+    var windows = Set<(job.Side, Int)>()
+    for ending in every_ending(given, pass.slab_stock(given), 0) {
+      degree = ending.finish_c.to_int_clamped(0, 1600)
+      if 1 <= degree % 10 <= 8 {
+        _ = windows.add((job.side_after(ending.passes), degree / 10 * 10))
+      }
+    }
+
+    windows.map(((side, low_c)) => samples.finishing(given, side, F64(low_c), F64(low_c + 10)))
+  })
+
+  for given in cases { expect_explained(given) }
+}
+
+// Jobs with a hold
 
 // Every way down the gauge steps that ends on the right side.
 fn every_sequence(given: Job) -> List<List<Thickness>> {

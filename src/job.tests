@@ -79,3 +79,8 @@ test problem_with_stages {
   "1000", "900", "100"  => `"hold.controlled.min_reduction_percent": must be 1 to 99`
   "1000", "900", "50.5" => `"hold.controlled.min_reduction_percent": must be a whole number`
 }
+
+test "a job that leaves out step_s is the same job as with a step of 1" {
+  without = read(samples.plate_json_with(`"mill":`, `"hold": {"max_s": 900}, "mill":`))
+  expect without == samples.stepping(without, 1)
+}

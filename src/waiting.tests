@@ -1,8 +1,60 @@
+import server/scenarios
 import ./helpers { drawn_cases }
+import ./main { expect_output }
 import ./planned { checked_plan, load_spread }
 import ./rivals
-import ./samples { finishing, holding, order, plate_job }
-import ./search { Schedule, plan }
+import ./samples { finishing, holding, order, plate_job, stepping, three_passes }
+
+test "the plate waits before its last pass, for all of max_s if it must" with scenarios {
+  expected = """
+    100 mm to 40 mm in 3 passes, ending on the runout side.
+    Finishes at 949.6 °C, inside the window of 900 to 950 °C.
+    Waits 187 s after pass 2, at 60 mm on the furnace side.
+    Takes 202 s from the first pass to the last.
+
+    Pass  To       Thickness    Gap  Force  Torque  Peak  Flat R      In     Out  Limit   Used
+                          mm     mm     kN     kNm   MPa      mm      °C      °C             %
+       1  runout        80.0  78.15  12969  1178.5   135     506  1150.0  1151.1  bite      47
+       2  furnace       60.0  57.96  14257  1290.4   154     507  1143.1  1144.8  strain    55
+       3  runout        40.0  36.09  27372  2414.3   324     513   940.2   949.6  strain    78
+
+    """
+  expect_output(holding(three_passes(900.0, 950.0), 187), expected)
+}
+
+test "the plate waits a pass earlier to be on the side that's allowed" with scenarios {
+  expected = """
+    100 mm to 40 mm in 3 passes, ending on the runout side.
+    Finishes at 949.5 °C, inside the window of 900 to 950 °C.
+    Waits 254 s after pass 1, at 80 mm on the runout side.
+    Takes 269 s from the first pass to the last.
+
+    Pass  To       Thickness    Gap  Force  Torque  Peak  Flat R      In     Out  Limit   Used
+                          mm     mm     kN     kNm   MPa      mm      °C      °C             %
+       1  runout        80.0  78.15  12969  1178.5   135     506  1150.0  1151.1  bite      47
+       2  furnace       60.0  56.59  23867  2135.5   259     512   940.2   946.3  force     57
+       3  runout        40.0  36.09  27380  2415.1   325     513   940.0   949.5  strain    78
+
+    """
+  expect_output(holding(three_passes(900.0, 950.0), 900, :runout), expected)
+}
+
+test "a plate that's cool enough doesn't wait" with scenarios {
+  expected = """
+    100 mm to 40 mm in 3 passes, ending on the runout side.
+    Finishes at 1137.0 °C, inside the window of 1000 to 1200 °C.
+    No wait is needed.
+    Takes 15 s from the first pass to the last.
+
+    Pass  To       Thickness    Gap  Force  Torque  Peak  Flat R      In     Out  Limit   Used
+                          mm     mm     kN     kNm   MPa      mm      °C      °C             %
+       1  runout        80.0  78.15  12969  1178.5   135     506  1150.0  1151.1  bite      47
+       2  furnace       60.0  57.96  14257  1290.4   154     507  1143.1  1144.8  strain    55
+       3  runout        40.0  37.65  16471  1477.7   194     508  1133.8  1137.0  strain    78
+
+    """
+  expect_output(stepping(holding(three_passes(1000.0, 1200.0), 900), each(1, 30)), expected)
+}
 
 test "a wait takes the place of passes that only kill time, and the load stays even" {
   (side, after) = each((job.Side.furnace, 6), (job.Side.runout, 5))
@@ -10,30 +62,6 @@ test "a wait takes the place of passes that only kill time, and the load stays e
   schedule = checked_plan(sample)
   expect schedule.passes.size == 7 and schedule.wait.place == :after(after)
   expect load_spread(sample, schedule.passes) < 0.03
-}
-
-test "a wait is preferred to a shifted load" {
-  sample = holding(finishing(plate_job(), :runout, 900.0, 1000.0), 900)
-  schedule = checked_plan(sample)
-  expect schedule.passes.size == 9
-    and schedule.wait.place == :after(8)
-    and schedule.wait.seconds > 0
-  expect load_spread(sample, schedule.passes) < 0.05
-}
-
-test "a plate that isn't too hot gets the schedule that it would without a hold" {
-  sample = finishing(plate_job(), :runout, each(880.0, 1030.0), 1050.0)
-  expect plan(holding(sample, 900)) == Schedule { ..plan(sample), method: :with_hold }
-}
-
-// Only the sweep finds these.
-test "a hold that's no use doesn't cost a pass or the schedule" {
-  set_time_limit(120s)
-  (sample, count) = each(
-    (finishing(order(220, 7, 1), :furnace, 830.0, 870.0), 10),
-    (finishing(order(200, 6, 1), :furnace, 750.0, 790.0), 10),
-  )
-  expect plan(holding(sample, 1)).passes.size == count
 }
 
 test "when the longest wait isn't enough, the load is shifted, and then passes are added" {

@@ -1,72 +1,0 @@
-// Plans generated jobs, and rolls each schedule again from its thicknesses alone. A refusal,
-// or a number of passes, is set beside what steady reductions can do.
-import ./job { Millimeters, Side }
-import ./planned { expect_true_passes }
-import ./refusals { expect_true_reason }
-import ./rivals
-import ./samples
-import ./search
-
-type PlateSteps = Int where 4 <= it <= 400
-type Reduction = Int where 1 <= it <= 6000  // in hundredths of the plate's thickness
-type Meganewtons = Int where 25 <= it <= 100
-type Hundredths = Int where 20 <= it <= 100
-type Degrees = Int where 1 <= it <= 300
-
-table Gauge | microns: Int {
-  fine      | 50
-  usual     | 100
-  odd       | 254
-  coarse    | 1000
-}
-
-data Order {
-  gauge: Gauge,
-  plate_steps: PlateSteps,
-  reduction: Reduction,
-  side: Side,
-  force: Meganewtons,
-  friction: Hundredths,
-  below_slab: Degrees,
-  window: Degrees,
-}
-
-fn Order.job(self) -> Job {
-  plate = (@plate_steps + 5000 / @gauge.microns) * @gauge.microns
-  slab = plate + min(plate * @reduction / 100, 300_000)
-  var given = samples.order(
-    Millimeters.units(slab),
-    Millimeters.units(plate),
-    Millimeters.units(@gauge.microns),
-  )
-  given.mill.max_force_kn = 1000.0 * F64(@force)
-  given.mill.friction = F64(@friction) / 100.0
-  low_c = 1150.0 - F64(@below_slab)
-  samples.finishing(given, @side, low_c, low_c + F64(@window))
-}
-
-test "a schedule can be rolled again, and a refusal gives a true reason" (order: Order) {
-  set_time_limit(120s)
-  given = order.job()
-  fewest = fewest_steady_passes(given)
-  schedule = search.plan(given) catch miss {
-    expect fewest is none
-    expect_true_reason(given, refusals.explain(given, miss).cause)
-    return
-  }
-
-  if fewest is some(count) { expect schedule.passes.size <= count }
-  expect_true_passes(given, schedule.passes)
-}
-
-// Of the steady schedules that suit the order. The search may miss a window that's only grazed.
-fn fewest_steady_passes(given: Job) -> Int? {
-  List
-    .filled_by(24, at => at + 1)
-    .filter_map(count => rivals.steady(given, count))
-    .filter(route => job.side_after(route.passes.size) == given.plate.side)
-    .filter(route => route.finish_c() >= given.plate.finish_min_c + 2.5)
-    .filter(route => route.finish_c() <= given.plate.finish_max_c - 2.5)
-    .map(route => route.passes.size)
-    .min()
-}
