@@ -4,7 +4,7 @@ import ./hold { Wait }
 import ./main { expect_output }
 import ./planned { checked_plan, load_spread, passes_before }
 import ./rivals
-import ./samples { controlling, finishing, holding, order, three_passes, tough_plate }
+import ./samples { job_with, three_passes, three_passes_in_stages, tough_plate }
 
 test "controlled rolling waits until every finishing pass is cool enough" with scenarios {
   expected = """
@@ -21,7 +21,7 @@ test "controlled rolling waits until every finishing pass is cool enough" with s
        3  runout        40.0  35.89  28757  2533.0   341     514   919.9   930.1  strain    78
 
     """
-  expect_output(controlling(holding(three_passes(800.0, 950.0), 900), 1000.0, 920.0, 50), expected)
+  expect_output(three_passes_in_stages(), expected)
 }
 
 test "controlled rolling waits longer if the window needs it" with scenarios {
@@ -39,14 +39,18 @@ test "controlled rolling waits longer if the window needs it" with scenarios {
        3  runout        40.0  35.17  33842  2969.4   401     516   856.9   869.9  force     81
 
     """
-  expect_output(
-    controlling(holding(three_passes(820.0, 870.0), 900, :furnace), 1000.0, 920.0, 30),
-    expected,
+  sample = job_with(
+    three_passes(),
+    window_c: (820.0, 870.0),
+    max_s: 900,
+    wait_side: :furnace,
+    controlled: Controlled { rough_min_c: 1000.0, resume_max_c: 920.0, min_reduction_percent: 30 },
   )
+  expect_output(sample, expected)
 }
 
 test "each stage has an even load, and roughing goes as thin as the reduction allows" {
-  sample = tough_plate(900)
+  sample = tough_plate()
   schedule = checked_plan(sample)
   (passes, after) = (schedule.passes, passes_before(schedule.wait))
   expect passes.size == 9 and after == 5 and passes[after].entry_mm == 50
@@ -55,34 +59,49 @@ test "each stage has an even load, and roughing goes as thin as the reduction al
 
 test "the stages meet on the side where the plate may wait" {
   side = each(job.Side.all)
-  expect job.side_after(passes_before(checked_plan(tough_plate(900, side)).wait)) == side
+  sample = job_with(tough_plate(), wait_side: side)
+  expect job.side_after(passes_before(checked_plan(sample).wait)) == side
 }
 
 test "thin plate that cools enough between passes needs no wait, on either side" {
-  sample = finishing(order(220, 12, 0.1), :runout, 880.0, 1050.0)
-  schedule = checked_plan(controlling(holding(sample, 900, each(job.Side.all)), 1030.0, 1025.0, 25))
+  sample = job_with(
+    slab_mm: 220,
+    plate_mm: 12,
+    window_c: (880.0, 1050.0),
+    max_s: 900,
+    wait_side: each(job.Side.all),
+    controlled: Controlled { rough_min_c: 1030.0, resume_max_c: 1025.0, min_reduction_percent: 25 },
+  )
+  schedule = checked_plan(sample)
   expect schedule.passes.size == 9
     and schedule.wait == Wait { place: :between_stages(8), seconds: 0 }
 }
 
 test "when the longest wait isn't enough, roughing is shifted, and then gets more passes" {
   (max_s, count) = each((190, 11), (150, 15))
-  schedule = checked_plan(tough_plate(max_s))
+  schedule = checked_plan(job_with(tough_plate(), max_s: max_s))
   expect schedule.passes.size == count and schedule.wait.seconds >= max_s - 1
 }
 
 test "roughing stops short of the reduction's thickness if it would get too cold" {
-  sample = finishing(order(220, 12, 0.1), :runout, 800.0, 1000.0)
-  schedule = checked_plan(controlling(holding(sample, 900), 1120.0, 1000.0, 10))
+  sample = job_with(
+    slab_mm: 220,
+    plate_mm: 12,
+    window_c: (800.0, 1000.0),
+    max_s: 900,
+    controlled: Controlled { rough_min_c: 1120.0, resume_max_c: 1000.0, min_reduction_percent: 10 },
+  )
+  schedule = checked_plan(sample)
   expect schedule.passes[passes_before(schedule.wait)].entry_mm > 20
 }
 
 test "finishing takes more than its reduction if that's what warms it into the window" {
-  sample = controlling(
-    holding(finishing(order(220, 60, 0.1), :runout, 903.0, 950.0), 900),
-    1000.0,
-    900.0,
-    2,
+  sample = job_with(
+    slab_mm: 220,
+    plate_mm: 60,
+    window_c: (903.0, 950.0),
+    max_s: 900,
+    controlled: Controlled { rough_min_c: 1000.0, resume_max_c: 900.0, min_reduction_percent: 2 },
   )
   schedule = checked_plan(sample)
   expect schedule.wait.place == :between_stages(6) and schedule.passes[6].entry_mm > 65

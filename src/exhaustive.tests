@@ -4,12 +4,12 @@
 import random { Rng }
 import ./attempts { finish_c }
 import ./helpers { drawn_batches, replayed }
-import ./job { Job, Millimeters, Thickness }
+import ./job { Controlled, Job, Millimeters, Thickness }
 import ./limits
 import ./pass { Pass, Stock }
 import ./planned
 import ./report
-import ./samples
+import ./samples { job_with }
 import ./search
 import ./tilting
 
@@ -46,8 +46,11 @@ test "with no hold, it finds as few passes as trying every sequence does" {
     step = [100, 500, 1000, 2000, 4000][rng.below(5)]
     plate = (5000 + rng.below(30_000)) / step * step
     slab = plate + step * (5 + rng.below(6))
-    var given =
-      samples.order(Millimeters.units(slab), Millimeters.units(plate), Millimeters.units(step))
+    var given = job_with(
+      slab_mm: Millimeters.units(slab),
+      plate_mm: Millimeters.units(plate),
+      gauge_mm: Millimeters.units(step),
+    )
     given.slab.length_mm = 3000.0 + F64(rng.below(20_000))
     given.mill.max_force_kn = 12_000.0 + F64(rng.below(30_000))
 
@@ -61,7 +64,7 @@ test "with no hold, it finds as few passes as trying every sequence does" {
       .map(ending => ending.passes)
       .min()
     expect search.plan(
-      samples.finishing(given, job.side_after(known.passes), low_c, low_c + 5.0)
+      job_with(given, side: job.side_after(known.passes), window_c: (low_c, low_c + 5.0))
     ).passes.size == fewest
     compared += 1
   }
@@ -88,7 +91,11 @@ fn expect_explained(given: Job) {
 test "on a coarse gauge, a window that some sequence finishes well inside is planned and explained" {
   set_time_limit(480s)
   cases = drawn_batches(seed: 5, count: 300, (edit rng, _) => {
-    var given = samples.order(Millimeters(rng.between(16, 20)), Millimeters(rng.between(5, 7)), 1)
+    var given = job_with(
+      slab_mm: Millimeters(rng.between(16, 20)),
+      plate_mm: Millimeters(rng.between(5, 7)),
+      gauge_mm: 1,
+    )
     given.slab.length_mm = samples.between(edit rng, 5000.0, 30_000.0)
     given.slab.temperature_c = samples.between(edit rng, 1000.0, 1150.0)
     given.mill.max_force_kn = samples.between(edit rng, 25_000.0, 45_000.0)
@@ -101,7 +108,9 @@ test "on a coarse gauge, a window that some sequence finishes well inside is pla
       }
     }
 
-    windows.map(((side, low_c)) => samples.finishing(given, side, F64(low_c), F64(low_c + 10)))
+    windows.map(
+      ((side, low_c)) => job_with(given, side: side, window_c: (F64(low_c), F64(low_c + 10)))
+    )
   })
 
   for given in cases { expect_explained(given) }
@@ -163,29 +172,35 @@ fn small_job(is_controlled: Bool, edit rng: Rng) -> Job {
   step = [1000, 2000, 5000, 10_000][rng.below(4)]
   plate = step * rng.between(4, 12)
   slab = plate + step * rng.between(2, 8)
-  var given =
-    samples.order(Millimeters.units(slab), Millimeters.units(plate), Millimeters.units(step))
+  var given = job_with(
+    slab_mm: Millimeters.units(slab),
+    plate_mm: Millimeters.units(plate),
+    gauge_mm: Millimeters.units(step),
+  )
   given.mill.max_force_kn = samples.between(edit rng, 25_000.0, 60_000.0)
   low_c = samples.between(edit rng, 780.0, 1000.0)
-  given = samples.finishing(
+  given = job_with(
     given,
-    job.Side.all[rng.below(2)],
-    low_c,
-    low_c + samples.between(edit rng, 5.0, 60.0),
+    side: job.Side.all[rng.below(2)],
+    window_c: (low_c, low_c + samples.between(edit rng, 5.0, 60.0)),
   )
 
   // Steel cools by about 50 °C if it waits a second for each millimeter.
   max_s = 1 + rng.below(10 * plate / 1000)
-  given = samples.holding(
+  given = job_with(
     given,
-    max_s,
-    [none, none, some(job.Side.furnace), some(job.Side.runout)][rng.below(4)],
+    max_s: max_s,
+    wait_side: [none, none, some(job.Side.furnace), some(job.Side.runout)][rng.below(4)],
   )
   if not is_controlled { return given }
 
   resume_max_c = low_c + samples.between(edit rng, 0.0, 100.0)
   rough_min_c = samples.between(edit rng, resume_max_c + 1.0, 1150.0)
-  samples.controlling(given, rough_min_c, resume_max_c, rng.between(1, 40))
+  job_with(given, controlled: Controlled {
+    rough_min_c,
+    resume_max_c,
+    min_reduction_percent: rng.between(1, 40),
+  })
 }
 
 // The search doesn't promise this for every job, so the jobs are a fixed sample.
@@ -197,7 +212,7 @@ test "with a hold, it finds as few passes and as late a wait as trying everythin
   for _ in 0..150 {
     var given = small_job(is_controlled, edit rng)
     if has_timer {
-      given = samples.stepping(given, [5, 10, 15, 30, 60][rng.below(5)])
+      given = job_with(given, step_s: [5, 10, 15, 30, 60][rng.below(5)])
     }
 
     if fewest_passes(given) is some(fewest) {

@@ -1,4 +1,4 @@
-import ./samples
+import ./samples { job_with }
 
 test "a job is read, with defaults for what it leaves out" {
   sample = samples.plate_job()
@@ -82,5 +82,5 @@ test problem_with_stages {
 
 test "a job that leaves out step_s is the same job as with a step of 1" {
   without = read(samples.plate_json_with(`"mill":`, `"hold": {"max_s": 900}, "mill":`))
-  expect without == samples.stepping(without, 1)
+  expect without == job_with(without, step_s: 1)
 }

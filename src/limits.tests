@@ -23,7 +23,10 @@ test limits_of {
 
 test "a limit's load changes with the temperature just if its row says so" {
   (sample, limit) = (samples.plate_job(), each(Limit.all))
-  (cold, hot) = (samples.solved(sample, 30, 24, 900.0), samples.solved(sample, 30, 24, 1100.0))
+  (cold, hot) = (
+    samples.solved(sample, entry_mm: 30, exit_mm: 24, entry_c: 900.0),
+    samples.solved(sample, entry_mm: 30, exit_mm: 24, entry_c: 1100.0),
+  )
   expect (load(sample, cold, limit) != load(sample, hot, limit)) == limit.varies_with_temperature
 }
 
@@ -34,7 +37,7 @@ test "the rolls bite up to the angle of friction" {
 
 test "a pass may use all of a limit, and no more" {
   var sample = samples.plate_job()
-  pass = samples.solved(sample, 15, 12, 950.0)
+  pass = samples.solved(sample, entry_mm: 15, exit_mm: 12, entry_c: 950.0)
   sample.mill.max_force_kn = pass.force_kn
   expect exceeded(sample, pass) is none and load(sample, pass, :force) == 1.0
   sample.mill.max_force_kn = pass.force_kn.nextafter(0.0)
@@ -43,11 +46,11 @@ test "a pass may use all of a limit, and no more" {
 
 test "steel has to be within the table both as it enters and as it leaves" {
   var sample = samples.plate_job()
-  expect is_warm_enough(sample, samples.solved(sample, 15, 14.9, 760.0))
+  expect is_warm_enough(sample, samples.solved(sample, entry_mm: 15, exit_mm: 14.9, entry_c: 760.0))
 
-  heated = samples.solved(sample, 100, 80, 749.0)
+  heated = samples.solved(sample, entry_mm: 100, exit_mm: 80, entry_c: 749.0)
   expect heated.exit_c > 750.0 and not is_warm_enough(sample, heated)
 
-  chilled = samples.solved(sample, 15, 14.9, 750.1)
+  chilled = samples.solved(sample, entry_mm: 15, exit_mm: 14.9, entry_c: 750.1)
   expect chilled.exit_c < 750.0 and not is_warm_enough(sample, chilled)
 }

@@ -3,7 +3,7 @@
 
 import json
 import server/scenarios { CommandResult, run_command }
-import ./samples { controlling, holding, plate_json, plate_json_with, three_passes }
+import ./samples { plate_json, plate_json_with, three_passes_in_stages }
 
 pub fn with_tool(scene: fn()) {
   files: [(Str, [u8])] = [("plate.json", plate_json)]
@@ -65,7 +65,7 @@ test "a job that can't be read exits with 2" with scenarios {
 }
 
 test "temperatures that leave no gap between the stages exit with 2" with scenarios {
-  given = json.encode(controlling(holding(three_passes(800.0, 950.0), 900), 1000.0, 920.0, 50))
+  given = json.encode(three_passes_in_stages())
   with_tool(() => {
     expect run_command("-", input: given.replace(`"rough_min_c":1000`, `"rough_min_c":920`))
       == CommandResult {

@@ -93,7 +93,10 @@ test "a flow curve that starts from zero doesn't hide a torque that's over the l
   sample.steel.strength = samples.rising_from_zero(sample.steel.strength, 0.002)
   expected = plain.roll(sample, 220.0, 184.0, 1150.0)
   sample.mill.max_torque_knm = 0.99 * expected.torque_knm
-  expect limits.exceeded(sample, samples.solved(sample, 220, 184, 1150.0)) == :torque
+  expect limits.exceeded(
+    sample,
+    samples.solved(sample, entry_mm: 220, exit_mm: 184, entry_c: 1150.0),
+  ) == :torque
 }
 
 type Entry = Int where 5 <= it <= 300

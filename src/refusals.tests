@@ -10,10 +10,7 @@ import ./main { expect_output, with_tool }
 import ./planned { expect_true_passes }
 import ./report
 import ./rivals
-import ./samples {
-  controlling, finishing, holding, on_mill, order, plate_job, stepping, thin_slab, three_passes,
-  tough_plate,
-}
+import ./samples { job_with, thin_slab, three_passes, three_passes_in_stages, tough_plate }
 
 fn refusal_of(given: Job) -> Refusal? {
   _ = search.plan(given) catch miss { return explain(given, miss) }
@@ -78,53 +75,58 @@ pub fn expect_true_reason(given: Job, cause: Cause) {
 // Jobs with no hold
 
 test reason {
-  finishing(order(100, 95, 5), :runout, 800.0, 900.0)   => "the nearest, in 1 pass, finishes at 1149.3 °C, above the window of 800 to 900 °C"
-  finishing(order(100, 95, 5), :runout, 1200.0, 1250.5) => "the nearest, in 1 pass, finishes at 1149.3 °C, below the window of 1200 to 1250.5 °C"
-  finishing(order(100, 95, 5), :furnace, 800.0, 1200.0) => "the furnace side takes an even number of passes, and gauge steps of 5 mm are too coarse for that"
-  finishing(order(100, 95, 5), :runout, 700.0, 750.0)   => "the strength table stops at 750 °C, and needs a colder row for the window of 700 to 750 °C"
-  order(0.02, 0.01, 0.01)                               => "at 0.02 mm and 1150.0 °C, the force and the rolls' flattening don't settle, even for one gauge step"
-  order(220, 3, 0.1)                                    => "at 7 mm and 718.2 °C, the next pass is colder than the strength table's 750 °C"
+  job_with(slab_mm: 100, plate_mm: 95, gauge_mm: 5, window_c: (800.0, 900.0)) => "the nearest, in 1 pass, finishes at 1149.3 °C, above the window of 800 to 900 °C"
+  job_with(slab_mm: 100, plate_mm: 95, gauge_mm: 5, window_c: (1200.0, 1250.5)) => "the nearest, in 1 pass, finishes at 1149.3 °C, below the window of 1200 to 1250.5 °C"
+  job_with(slab_mm: 100, plate_mm: 95, gauge_mm: 5, side: :furnace, window_c: (800.0, 1200.0)) => "the furnace side takes an even number of passes, and gauge steps of 5 mm are too coarse for that"
+  job_with(slab_mm: 100, plate_mm: 95, gauge_mm: 5, window_c: (700.0, 750.0)) => "the strength table stops at 750 °C, and needs a colder row for the window of 700 to 750 °C"
+  job_with(slab_mm: 0.02, plate_mm: 0.01, gauge_mm: 0.01)                     => "at 0.02 mm and 1150.0 °C, the force and the rolls' flattening don't settle, even for one gauge step"
+  job_with(slab_mm: 220, plate_mm: 3)                                         => "at 7 mm and 718.2 °C, the next pass is colder than the strength table's 750 °C"
 }
 
 test "a plate that would finish too cold is refused" {
-  expect cause_of(finishing(plate_job(), :runout, 1100.0, 1150.0)) is :too_cold(nearest, _)
+  expect cause_of(job_with(window_c: (1100.0, 1150.0))) is :too_cold(nearest, _)
     and nearest.size == 9
     and finish_c(nearest) < 1100.0
 }
 
 test "a plate that's still too hot with a pass for each gauge step is refused" {
-  expect cause_of(finishing(order(100, 95, 1), :runout, 800.0, 900.0)) is :too_hot(nearest, _)
+  sample = job_with(slab_mm: 100, plate_mm: 95, gauge_mm: 1, window_c: (800.0, 900.0))
+  expect cause_of(sample) is :too_hot(nearest, _)
     and nearest.size == 5
     and finish_c(nearest) > 900.0
 }
 
 test "a window below the strength table is refused, and one that reaches into it is planned" {
-  expect cause_of(finishing(plate_job(), :runout, 700.0, each(740.0, 750.0))) is :window_below_table
-  expect search.plan(finishing(plate_job(), :runout, 700.0, 755.0)).finish_c() >= 750.0
+  expect cause_of(job_with(window_c: (700.0, each(740.0, 750.0)))) is :window_below_table
+  expect search.plan(job_with(window_c: (700.0, 755.0))).finish_c() >= 750.0
 }
 
 test "a side that the gauge steps can't reach is refused" {
-  expect cause_of(finishing(order(30, 29, 1), :furnace, 750.0, 1200.0)) is :wrong_side
+  expect cause_of(
+    job_with(slab_mm: 30, plate_mm: 29, gauge_mm: 1, side: :furnace, window_c: (750.0, 1200.0))
+  ) is :wrong_side
 
   // One pass is too heavy, and there's no room for three.
-  expect cause_of(finishing(order(210, 150, 30), :runout, 750.0, 1200.0)) is :wrong_side
+  expect cause_of(job_with(slab_mm: 210, plate_mm: 150, gauge_mm: 30, window_c: (750.0, 1200.0)))
+    is :wrong_side
 }
 
 test "a plate that can't be rolled at all is refused" {
-  expect cause_of(order(220, 55, 55)) is :blocked(Block { obstacle: :over(:force), .. })
-  expect cause_of(order(220, 3, 0.1)) is :blocked(_)
+  expect cause_of(job_with(slab_mm: 220, plate_mm: 55, gauge_mm: 55))
+    is :blocked(Block { obstacle: :over(:force), .. })
+  expect cause_of(job_with(slab_mm: 220, plate_mm: 3)) is :blocked(_)
 }
 
 // Jobs that may wait
 
 test "a plate that the longest wait leaves too hot is refused" with scenarios {
   expect_refusal(
-    holding(three_passes(900.0, 950.0), 186),
+    job_with(three_passes(), window_c: (900.0, 950.0), max_s: 186),
     "the nearest, in 3 passes, finishes at 950.4 °C, above the window of 900 to 950 °C, "
       + "even after waiting for the max_s of 186 s",
   )
   expect_refusal(
-    holding(finishing(order(100, 95, 5), :runout, 800.0, 900.0), 900),
+    job_with(slab_mm: 100, plate_mm: 95, gauge_mm: 5, window_c: (800.0, 900.0), max_s: 900),
     "the nearest, in 1 pass, finishes at 1149.3 °C, above the window of 800 to 900 °C, "
       + "and has nowhere to wait for the max_s of 900 s",
   )
@@ -133,73 +135,110 @@ test "a plate that the longest wait leaves too hot is refused" with scenarios {
 // Controlled rolling
 
 test "controlled rolling is refused if the slab is too thin, or the wait too short" with scenarios {
-  sample = three_passes(800.0, 950.0)
   expect_refusal(
-    controlling(holding(sample, 900), 1000.0, 920.0, 51),
+    job_with(three_passes_in_stages(), controlled: Controlled {
+      rough_min_c: 1000.0,
+      resume_max_c: 920.0,
+      min_reduction_percent: 51,
+    }),
     "the slab is too thin for roughing and then the min_reduction_percent of 51",
   )
   expect_refusal(
-    controlling(holding(sample, 900, :furnace), 1000.0, 920.0, 50),
+    job_with(three_passes_in_stages(), wait_side: :furnace),
     "the slab is too thin for roughing and then the min_reduction_percent of 50",
   )
 
   // The first finishing pass is cool enough, but it heats the plate.
   expect_refusal(
-    controlling(holding(sample, 289), 1000.0, 920.0, 50),
+    job_with(three_passes_in_stages(), max_s: 289),
     "at 60 mm and 920.5 °C, the longest wait that max_s and side allow leaves the plate above the resume_max_c of 920 °C",
   )
   expect_refusal(
-    controlling(holding(sample, 100), 1000.0, 920.0, 50),
+    job_with(three_passes_in_stages(), max_s: 100),
     "at 80 mm and 1048.9 °C, the longest wait that max_s and side allow leaves the plate above the resume_max_c of 920 °C",
   )
 }
 
 test "roughing that gets too cold before the plate may wait is refused" with scenarios {
+  sample = job_with(
+    three_passes(),
+    window_c: (800.0, 1000.0),
+    max_s: 900,
+    wait_side: :furnace,
+    controlled: Controlled { rough_min_c: 1145.0, resume_max_c: 920.0, min_reduction_percent: 30 },
+  )
   expect_refusal(
-    controlling(holding(three_passes(800.0, 1000.0), 900, :furnace), 1145.0, 920.0, 30),
+    sample,
     "at 80 mm and 1143.1 °C, the next roughing pass is colder than the rough_min_c of 1145 °C",
   )
 }
 
 test "controlled rolling is refused if resume_max_c is too cold for the table or the window" {
-  sample = controlling(holding(three_passes(800.0, 1000.0), 900), 1000.0, 920.0, 30)
+  sample = job_with(three_passes(), window_c: (800.0, 1000.0), max_s: 900, controlled: Controlled {
+    rough_min_c: 1000.0,
+    resume_max_c: 920.0,
+    min_reduction_percent: 30,
+  })
+
   expect reason(sample) == "planned"
-  expect reason(controlling(finishing(sample, :runout, 700.0, 1000.0), 1000.0, 750.0, 30))
+  too_cold = job_with(sample, window_c: (700.0, 1000.0), controlled: Controlled {
+    rough_min_c: 1000.0,
+    resume_max_c: 750.0,
+    min_reduction_percent: 30,
+  })
+
+  expect reason(too_cold)
     == "the strength table stops at 750 °C, and needs a colder row for the resume_max_c of 750 °C"
-  expect reason(finishing(sample, :runout, 960.0, 1000.0))
+  expect reason(job_with(sample, window_c: (960.0, 1000.0)))
     == "the nearest, in 3 passes, finishes at 930.1 °C, below the window of 960 to 1000 °C, "
       + "and finish_min_c is above the resume_max_c of 920 °C"
 }
 
 test "light roughing passes can't make up for every short wait" with scenarios {
   expect_refusal(
-    thin_slab(25),
+    job_with(thin_slab(), max_s: 25),
     "at 38 mm and 1057.0 °C, the longest wait that max_s and side allow leaves the plate above the resume_max_c of 999.5 °C",
   )
 }
 
 test "a wait that's too short is named, though more roughing passes cool the plate" {
   set_time_limit(240s)
-  expect reason(tough_plate(50)).contains("max_s")
+  expect reason(job_with(tough_plate(), max_s: 50)).contains("max_s")
 
   // Here they cool it too much, or are too cold themselves.
-  thin = holding(finishing(order(220, 12, 0.5), :runout, 880.0, 910.0), 10, :furnace)
-  expect reason(controlling(thin, 1000.0, 950.0, 50)).contains("max_s")
-  thick = holding(finishing(order(220, 60, 0.5), :furnace, 830.0, 890.0), 30)
-  expect reason(controlling(thick, 1050.0, 1000.0, 70)).contains("max_s")
+  thin = job_with(
+    slab_mm: 220,
+    plate_mm: 12,
+    gauge_mm: 0.5,
+    window_c: (880.0, 910.0),
+    max_s: 10,
+    wait_side: :furnace,
+    controlled: Controlled { rough_min_c: 1000.0, resume_max_c: 950.0, min_reduction_percent: 50 },
+  )
+  expect reason(thin).contains("max_s")
+  thick = job_with(
+    slab_mm: 220,
+    plate_mm: 60,
+    gauge_mm: 0.5,
+    side: :furnace,
+    window_c: (830.0, 890.0),
+    max_s: 30,
+    controlled: Controlled { rough_min_c: 1050.0, resume_max_c: 1000.0, min_reduction_percent: 70 },
+  )
+  expect reason(thick).contains("max_s")
 }
 
 // The timer
 
 test "the wait is never rounded up past max_s" with scenarios {
-  sample = three_passes(900.0, 950.0)
+  sample = job_with(three_passes(), window_c: (900.0, 950.0))
   expect_refusal(
-    stepping(holding(sample, 189), 10),
+    job_with(sample, max_s: 189, step_s: 10),
     "the nearest, in 3 passes, finishes at 955.0 °C, above the window of 900 to 950 °C, "
       + "even after waiting 180 s, as another step_s would go over the max_s of 189 s",
   )
   expect_refusal(
-    stepping(holding(sample, 29), 30),
+    job_with(sample, max_s: 29, step_s: 30),
     "the nearest, in 3 passes, finishes at 1137.0 °C, above the window of 900 to 950 °C, "
       + "and the max_s of 29 s is less than the step_s of 30 s",
   )
@@ -208,14 +247,14 @@ test "the wait is never rounded up past max_s" with scenarios {
 test "controlled rolling names max_s if too few steps fit in it" with scenarios {
   (max_s, stock) = each((299, "80 mm and 948.8 °C"), (59, "80 mm and 1143.1 °C"))
   expect_refusal(
-    stepping(controlling(holding(three_passes(800.0, 950.0), max_s), 1000.0, 920.0, 50), 60),
+    job_with(three_passes_in_stages(), max_s: max_s, step_s: 60),
     "at {stock}, the longest wait that max_s, step_s and side allow leaves the plate above the resume_max_c of 920 °C",
   )
 }
 
 test "a window that lies between two of the timer's settings is refused" with scenarios {
   expect_refusal(
-    stepping(holding(three_passes(945.0, 950.0), 900), 30),
+    job_with(three_passes(), window_c: (945.0, 950.0), max_s: 900, step_s: 30),
     "the nearest, in 3 passes, finishes at 932.6 °C, below the window of 945 to 950 °C, "
       + "after waiting 210 s with a step_s of 30 s",
   )
@@ -223,9 +262,13 @@ test "a window that lies between two of the timer's settings is refused" with sc
 
 test "a plate that's too cold on any timer is refused for its resume_max_c" with scenarios {
   (finish_min_c, resume_max_c, finish_c) = each((960.0, 920.0, "930.1"), (950.0, 900.0, "910.0"))
-  held = holding(three_passes(finish_min_c, 1000.0), 900)
+  held = job_with(three_passes(), window_c: (finish_min_c, 1000.0), max_s: 900)
   expect_refusal(
-    stepping(controlling(held, 1000.0, resume_max_c, 50), 10),
+    job_with(held, step_s: 10, controlled: Controlled {
+      rough_min_c: 1000.0,
+      resume_max_c,
+      min_reduction_percent: 50,
+    }),
     "the nearest, in 3 passes, finishes at {finish_c} °C, below the window of {finish_min_c} to 1000 °C, "
       + "and finish_min_c is above the resume_max_c of {resume_max_c} °C",
   )
@@ -245,18 +288,25 @@ test "a refusal names step_s if the rounded wait is what overloads the mill" wit
        3  runout        40.0  36.09  27372  2414.3   324     513   940.2   949.6  force    100
 
     """
-  held = holding(on_mill(three_passes(900.0, 950.0), 1000.0, 27_450.0, 6.0), 900)
-  expect_output(stepping(held, 1), expected)
+  held = job_with(three_passes(), window_c: (900.0, 950.0), max_force_kn: 27_450.0, max_s: 900)
+  expect_output(job_with(held, step_s: 1), expected)
   expect_refusal(
-    stepping(held, 10),
+    job_with(held, step_s: 10),
     "at 60 mm and 937.8 °C, even one gauge step exceeds the force limit, though a step_s of 1 gives a schedule",
   )
 }
 
 test "a full-size plate whose window is above resume_max_c is told so, and not of its timer" {
   set_time_limit(480s)
-  held = holding(finishing(order(220, 20, 0.1), :runout, 950.0, 1000.0), 900)
-  expect reason(stepping(controlling(held, 1000.0, 900.0, 60), 10))
+  sample = job_with(
+    slab_mm: 220,
+    plate_mm: 20,
+    window_c: (950.0, 1000.0),
+    max_s: 900,
+    step_s: 10,
+    controlled: Controlled { rough_min_c: 1000.0, resume_max_c: 900.0, min_reduction_percent: 60 },
+  )
+  expect reason(sample)
     == "the nearest, in 11 passes, finishes at 877.5 °C, below the window of 950 to 1000 °C, "
       + "and finish_min_c is above the resume_max_c of 900 °C"
 }
@@ -277,12 +327,8 @@ fn touchy_job(edit rng: random.Rng) -> Job {
 
     known = drawn else continue
     (given, up_c) = (known.given, [0.0, 0.0, 40.0][rng.below(3)])
-    var moved = finishing(
-      given,
-      given.plate.side,
-      given.plate.finish_min_c + up_c,
-      given.plate.finish_max_c + up_c,
-    )
+    var moved =
+      job_with(given, window_c: (given.plate.finish_min_c + up_c, given.plate.finish_max_c + up_c))
     if rng.below(2) == 0
         and known.route.passes.max_by(rolled => rolled.force_kn) is some(heaviest) {
       moved.mill.max_force_kn = heaviest.force_kn
@@ -297,11 +343,11 @@ test "a refusal names step_s when that's the trouble, and a cold finish names it
   var rng = random.new(14), timed = 0, cold = 0
   for _ in 0..100 {
     given = touchy_job(edit rng)
-    text = reason(stepping(given, [10, 30, 60][rng.below(3)]))
+    text = reason(job_with(given, step_s: [10, 30, 60][rng.below(3)]))
     if text == "planned" { continue }
 
     is_too_cold = text.contains("below the window")
-    if reason(stepping(given, 1)) == "planned" {
+    if reason(job_with(given, step_s: 1)) == "planned" {
       expect text.contains("step_s")
       timed += 1
     } else if is_too_cold {

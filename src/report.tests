@@ -4,32 +4,33 @@ import ./helpers { drawn_cases }
 import ./main { expect_output, with_tool }
 import ./printed
 import ./rivals
-import ./samples { finishing, order, plate_job }
+import ./samples { job_with }
 
 fn printed_for(given: Job) -> Text { schedule_text(given, search.plan(given)) }
 
 test "thicknesses are shown to the gauge step, and gaps one place finer" {
-  text = printed_for(finishing(order(20.3, 19.125, 0.125), :runout, 750.0, 1200.0))
+  sample = job_with(slab_mm: 20.3, plate_mm: 19.125, gauge_mm: 0.125, window_c: (750.0, 1200.0))
+  text = printed_for(sample)
   expect text.starts_with("20.3 mm to 19.125 mm in 1 pass, ending on the runout side.\n")
   [_, _, thickness, gap, ..] = text.lines()[6].words().list() else panic("a row is missing")
   expect thickness == "19.125" and gap.size == "17.0000".size
 }
 
 test "a tilted schedule says why" {
-  expect printed_for(finishing(plate_job(), :runout, 900.0, 1000.0)).lines()[2]
+  expect printed_for(job_with(window_c: (900.0, 1000.0))).lines()[2]
     == "The load is shifted, as even passes would leave the plate too hot."
-  expect printed_for(finishing(plate_job(), :runout, 1030.0, 1100.0)).lines()[2]
+  expect printed_for(job_with(window_c: (1030.0, 1100.0))).lines()[2]
     == "The load is shifted, as even passes would leave the plate too cold."
 }
 
 test "a schedule doesn't blame the cold when even passes would finish too hot" {
   set_time_limit(120s)
-  even = printed_for(finishing(order(200, 7, 1), :runout, 750.0, 1200.0))
+  even = printed_for(job_with(slab_mm: 200, plate_mm: 7, gauge_mm: 1, window_c: (750.0, 1200.0)))
   expect even.contains("in 9 passes")
     and even.contains("Finishes at 884.")
     and even.contains("an even load")
 
-  shifted = printed_for(finishing(order(200, 7, 1), :runout, 850.0, 860.0))
+  shifted = printed_for(job_with(slab_mm: 200, plate_mm: 7, gauge_mm: 1, window_c: (850.0, 860.0)))
   expect shifted.contains("in 9 passes") and shifted.lines()[2].ends_with("too hot.")
 }
 
@@ -53,8 +54,8 @@ test "on any mill and steel, the printed table keeps the rules" (seed: u32) with
 }
 
 test "the printed table keeps the rules when a pass uses all of a limit" with scenarios {
-  var sample = finishing(order(30, 24, 0.001), :runout, 750.0, 1200.0)
-  only = samples.solved(sample, 30, 24, 1150.0)
+  var sample = job_with(slab_mm: 30, plate_mm: 24, gauge_mm: 0.001, window_c: (750.0, 1200.0))
+  only = samples.solved(sample, entry_mm: 30, exit_mm: 24, entry_c: 1150.0)
   limit = each("force", "torque", "bite", "stretch", "strain")
   match limit {
     "force" => sample.mill.max_force_kn = only.force_kn
@@ -74,9 +75,9 @@ test "the printed table keeps the rules when a pass uses all of a limit" with sc
 test "the printed table keeps the rules for one pass, for many, and on a coarse gauge"
     with scenarios {
   sample = each(
-    finishing(order(20.001, 20, 0.1), :runout, 750.0, 1200.0),
-    finishing(order(110, 100, 0.1), :furnace, 900.0, 960.0),
-    finishing(order(220, 7, 1), :furnace, 850.0, 900.0),
+    job_with(slab_mm: 20.001, plate_mm: 20, window_c: (750.0, 1200.0)),
+    job_with(slab_mm: 110, plate_mm: 100, side: :furnace, window_c: (900.0, 960.0)),
+    job_with(slab_mm: 220, plate_mm: 7, gauge_mm: 1, side: :furnace, window_c: (850.0, 900.0)),
   )
   with_tool(() => { _ = expect_good_table(sample) })
 }
@@ -93,7 +94,14 @@ test "a gauge step of three decimal places is printed in full" with scenarios {
        2  furnace     25.125  23.9020   8561   268.4   130     517  1126.9  1124.9  force    20
 
     """
-  expect_output(finishing(order(30.3, 25.125, 0.125), :furnace, 750.0, 1200.0), expected)
+  sample = job_with(
+    slab_mm: 30.3,
+    plate_mm: 25.125,
+    gauge_mm: 0.125,
+    side: :furnace,
+    window_c: (750.0, 1200.0),
+  )
+  expect_output(sample, expected)
 }
 
 test "the load is moved forward for a plate that's too hot, and the table says so" with scenarios {
@@ -115,7 +123,7 @@ test "the load is moved forward for a plate that's too hot, and the table says s
        9  runout        12.0    7.51  31416  1380.1   410     530   996.9   999.0  force     75
 
     """
-  expect_output(finishing(plate_job(), :runout, 900.0, 1000.0), expected)
+  expect_output(job_with(window_c: (900.0, 1000.0)), expected)
 }
 
 test "the warmest way on a coarse gauge is printed as a shifted load" with scenarios {
@@ -138,5 +146,7 @@ test "the warmest way on a coarse gauge is printed as a shifted load" with scena
       10  furnace        7.0    1.07  41523  1349.7   722     567   867.3   872.1  force     99
 
     """
-  expect_output(finishing(order(220, 7, 1), :furnace, 850.0, 900.0), expected)
+  sample =
+    job_with(slab_mm: 220, plate_mm: 7, gauge_mm: 1, side: :furnace, window_c: (850.0, 900.0))
+  expect_output(sample, expected)
 }

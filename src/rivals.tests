@@ -4,11 +4,11 @@
 
 import random { Rng }
 import ./hold { Wait }
-import ./job { Job, Millimeters, Thickness }
+import ./job { Controlled, Job, Millimeters, Thickness }
 import ./limits
 import ./pass { Pass, Stock }
 import ./planned { passes_before }
-import ./samples
+import ./samples { job_with }
 
 // Passes from the slab, all within the limits.
 pub data Route { passes: List<Pass> = [], wait: Wait = Wait {} }
@@ -18,7 +18,7 @@ pub fn Route.finish_c(self) -> F64 { @passes[@passes.size - 1].exit_c }
 // The job with the side that this route ends on, and a window around its finish.
 pub fn Route.ordered(self, given: Job, below_c: F64, above_c: F64) -> Job {
   side = job.side_after(@passes.size)
-  samples.finishing(given, side, @finish_c() - below_c, @finish_c() + above_c)
+  job_with(given, side: side, window_c: (@finish_c() - below_c, @finish_c() + above_c))
 }
 
 fn Route.stock(self, given: Job) -> Stock {
@@ -82,7 +82,7 @@ pub fn Route.known(self, base: Job, below_c: F64, above_c: F64) -> Known {
 // is `window_c` wide.
 pub fn waiting(base: Job, window_c: F64, edit rng: Rng, step_s: Int = 1) -> Known? {
   route = try drawn_with_wait(base, step_s, edit rng)
-  given = samples.stepping(route.held(base, window_c, edit rng), step_s)
+  given = job_with(route.held(base, window_c, edit rng), step_s: step_s)
   Known { given, route }
 }
 
@@ -117,8 +117,13 @@ fn Route.staged(self, base: Job, window_c: F64, step_s: Int, edit rng: Rng) -> K
   percent = 100 * (start - base.plate.thickness_mm.units) / start - [0, 5, 30][rng.below(3)]
   if rough_min_c <= resume_max_c or percent < 1 { return none }
 
-  given = samples.controlling(@held(base, window_c, edit rng), rough_min_c, resume_max_c, percent)
-  Known { given: samples.stepping(given, step_s), route: self }
+  given = job_with(@held(base, window_c, edit rng), step_s: step_s, controlled: Controlled {
+    rough_min_c,
+    resume_max_c,
+    min_reduction_percent: percent,
+  })
+
+  Known { given, route: self }
 }
 
 fn drawn_with_wait(base: Job, step_s: Int, edit rng: Rng) -> Route? {
@@ -137,7 +142,7 @@ fn Route.held(self, base: Job, window_c: F64, edit rng: Rng) -> Job {
   below_c = samples.between(edit rng, 0.0, window_c)
   max_s = (@wait.seconds + [0, 10, 3600][rng.below(3)]).clamp(1, 3600)
   side = if rng.below(2) == 0 { some(job.side_after(passes_before(@wait))) } else { none }
-  samples.holding(@ordered(base, below_c, window_c - below_c), max_s, side)
+  job_with(@ordered(base, below_c, window_c - below_c), max_s: max_s, wait_side: side)
 }
 
 // Up to `count` gauge steps down to the plate, each about the same share thinner than the last.

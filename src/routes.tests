@@ -1,4 +1,4 @@
-import ./samples { controlling, holding, three_passes }
+import ./samples { job_with, three_passes }
 
 // Every pass may end at 80, 60 or 40 mm, in either stage.
 fn open_grid(waits_s: [Int], ceiling: F64 = 1.0, may_stay: Bool = false) -> Grid {
@@ -13,7 +13,13 @@ fn walked(given: Job, grid: Grid) -> List<Route> {
 }
 
 fn staged(finish_min_c: F64, side: job.Side? = none) -> Job {
-  controlling(holding(three_passes(finish_min_c, 950.0), 900, side), 1000.0, 920.0, 30)
+  job_with(
+    three_passes(),
+    window_c: (finish_min_c, 950.0),
+    max_s: 900,
+    wait_side: side,
+    controlled: Controlled { rough_min_c: 1000.0, resume_max_c: 920.0, min_reduction_percent: 30 },
+  )
 }
 
 test "each start has its own best route, which waits only where it may" {

@@ -1,7 +1,7 @@
 // Jobs that the tests share.
 
 import random { Rng }
-import ./job { Job, Millimeters, Thickness }
+import ./job { Controlled, Job, Millimeters, Thickness }
 import ./pass { Pass, Stock }
 import ./strength
 
@@ -25,77 +25,109 @@ pub fn solved(given: Job, entry_mm: Thickness, exit_mm: Thickness, entry_c: F64)
     else panic("the pass should settle")
 }
 
-// The example, with other thicknesses.
-pub fn order(slab_mm: Thickness, plate_mm: Thickness, step_mm: Thickness) -> Job {
-  sample = plate_job()
+// The example, or another `base`, with the settings that are named. The example is on a gauge of
+// 0.1 mm, ends on the runout side and has no hold.
+pub fn job_with(
+  base: Job? = none,
+  slab_mm: Thickness? = none,
+  plate_mm: Thickness? = none,
+  gauge_mm: Thickness? = none,
+  side: job.Side? = none,
+  window_c: (F64, F64)? = none,
+  width_mm: F64? = none,
+  length_mm: F64? = none,
+  slab_c: F64? = none,
+  roll_diameter_mm: F64? = none,
+  max_force_kn: F64? = none,
+  max_torque_knm: F64? = none,
+  reversal_s: F64? = none,
+  max_s: Int? = none,
+  wait_side: job.Side? = none,
+  step_s: Int? = none,
+  controlled: Controlled? = none,
+) -> Job {
+  given = base else plate_job()
+  Job { slab, plate, steel, mill, hold } = given
+  (finish_min_c, finish_max_c) = window_c else (F64(plate.finish_min_c), F64(plate.finish_max_c))
+  is_hold_named =
+    max_s is not none or wait_side is not none or step_s is not none or controlled is not none
   Job {
-    ..sample,
-    slab: job.Slab { ..sample.slab, thickness_mm: slab_mm },
-    plate: job.Plate { ..sample.plate, thickness_mm: plate_mm },
-    mill: job.Mill { ..sample.mill, gauge_step_mm: step_mm },
+    slab: job.Slab {
+      thickness_mm: slab_mm else slab.thickness_mm,
+      width_mm: width_mm else slab.width_mm,
+      length_mm: length_mm else slab.length_mm,
+      temperature_c: slab_c else slab.temperature_c,
+    },
+    plate: job.Plate {
+      thickness_mm: plate_mm else plate.thickness_mm,
+      side: side else plate.side,
+      finish_min_c,
+      finish_max_c,
+    },
+    steel,
+    mill: job.Mill {
+      ..mill,
+      roll_diameter_mm: roll_diameter_mm else mill.roll_diameter_mm,
+      max_force_kn: max_force_kn else mill.max_force_kn,
+      max_torque_knm: max_torque_knm else mill.max_torque_knm,
+      gauge_step_mm: gauge_mm else mill.gauge_step_mm,
+      reversal_s: reversal_s else mill.reversal_s,
+    },
+    hold: if is_hold_named {
+      job.Hold {
+        max_s: max_s else hold?.max_s else panic("a hold should have a max_s"),
+        step_s: step_s else hold?.step_s else 1,
+        side: wait_side else hold?.side,
+        controlled: controlled else hold?.controlled,
+      }
+    } else {
+      hold
+    },
   }
 }
 
-// A job, with another side and temperature window.
-pub fn finishing(given: Job, side: job.Side, finish_min_c: F64, finish_max_c: F64) -> Job {
-  Job { ..given, plate: job.Plate { ..given.plate, side, finish_min_c, finish_max_c } }
-}
-
-// A job in which the plate may wait.
-pub fn holding(given: Job, max_s: Int, side: job.Side? = none) -> Job {
-  Job { ..given, hold: job.Hold { max_s, side } }
-}
-
-// A job with a hold, rolled in two stages.
-pub fn controlling(
-  held: Job,
-  rough_min_c: F64,
-  resume_max_c: F64,
-  min_reduction_percent: Int,
-) -> Job {
-  hold = held.hold else panic("the job should have a hold")
-  controlled = job.Controlled { rough_min_c, resume_max_c, min_reduction_percent }
-  Job { ..held, hold: job.Hold { ..hold, controlled } }
-}
-
-// A job with a hold, whose timer counts in steps.
-pub fn stepping(held: Job, step_s: Int) -> Job {
-  hold = held.hold else panic("the job should have a hold")
-  Job { ..held, hold: job.Hold { ..hold, step_s } }
-}
-
 // A narrow slab that can only be rolled from 100 mm to 80, 60 and 40.
-pub fn three_passes(finish_min_c: F64, finish_max_c: F64) -> Job {
-  var sample = finishing(order(100, 40, 20), :runout, finish_min_c, finish_max_c)
-  sample.slab.width_mm = 1200.0
-  sample
+pub fn three_passes() -> Job {
+  job_with(slab_mm: 100, plate_mm: 40, gauge_mm: 20, width_mm: 1200.0)
+}
+
+// The same slab in two stages, with half of its thickness left for finishing.
+pub fn three_passes_in_stages() -> Job {
+  job_with(three_passes(), window_c: (800.0, 950.0), max_s: 900, controlled: Controlled {
+    rough_min_c: 1000.0,
+    resume_max_c: 920.0,
+    min_reduction_percent: 50,
+  })
 }
 
 // The example, rolled to 20 mm with 60% of finishing.
-pub fn tough_plate(max_s: Int, side: job.Side? = none) -> Job {
-  sample = finishing(order(220, 20, 0.1), :runout, 800.0, 860.0)
-  controlling(holding(sample, max_s, side), 1000.0, 900.0, 60)
-}
-
-// A small job that needs a wait of 29 s.
-pub fn thin_slab(max_s: Int) -> Job {
-  sample = on_mill(from_slab(order(46, 10, 2), 1600.0, 2800.0, 1200.0), 800.0, 60_000.0, 10.0)
-  controlling(
-    holding(finishing(sample, :furnace, 970.0, 1000.0), max_s, :furnace),
-    1080.0,
-    999.5,
-    50,
+pub fn tough_plate() -> Job {
+  job_with(
+    slab_mm: 220,
+    plate_mm: 20,
+    window_c: (800.0, 860.0),
+    max_s: 900,
+    controlled: Controlled { rough_min_c: 1000.0, resume_max_c: 900.0, min_reduction_percent: 60 },
   )
 }
 
-// A job with a slab of another width, length and temperature.
-pub fn from_slab(given: Job, width_mm: F64, length_mm: F64, temperature_c: F64) -> Job {
-  Job { ..given, slab: job.Slab { ..given.slab, width_mm, length_mm, temperature_c } }
-}
-
-// A job on another mill.
-pub fn on_mill(given: Job, roll_diameter_mm: F64, max_force_kn: F64, reversal_s: F64) -> Job {
-  Job { ..given, mill: job.Mill { ..given.mill, roll_diameter_mm, max_force_kn, reversal_s } }
+// A small job that needs a wait of 29 s.
+pub fn thin_slab() -> Job {
+  job_with(
+    slab_mm: 46,
+    plate_mm: 10,
+    gauge_mm: 2,
+    side: :furnace,
+    window_c: (970.0, 1000.0),
+    width_mm: 1600.0,
+    slab_c: 1200.0,
+    roll_diameter_mm: 800.0,
+    max_force_kn: 60_000.0,
+    reversal_s: 10.0,
+    max_s: 29,
+    wait_side: :furnace,
+    controlled: Controlled { rough_min_c: 1080.0, resume_max_c: 999.5, min_reduction_percent: 50 },
+  )
 }
 
 pub fn between(edit rng: Rng, low: F64, high: F64) -> F64 { low + (high - low) * rng.float() }
@@ -155,12 +187,18 @@ pub fn coarse_job(edit rng: Rng) -> Job {
   step = [1000, 2000, 2500, 4000][rng.below(4)]
   plate = rng.between(8000, 20_000).round_up(step)
   slab = plate + step * rng.between(8, 20)
-  sample = order(Millimeters.units(slab), Millimeters.units(plate), Millimeters.units(step))
-  sized =
-    from_slab(sample, between(edit rng, 1200.0, 2400.0), between(edit rng, 2000.0, 6000.0), 1200.0)
-  milled =
-    on_mill(sized, 900.0, between(edit rng, 30_000.0, 60_000.0), between(edit rng, 4.0, 10.0))
-  finishing(milled, :runout, 0.0, 1600.0)
+  job_with(
+    slab_mm: Millimeters.units(slab),
+    plate_mm: Millimeters.units(plate),
+    gauge_mm: Millimeters.units(step),
+    window_c: (0.0, 1600.0),
+    width_mm: between(edit rng, 1200.0, 2400.0),
+    length_mm: between(edit rng, 2000.0, 6000.0),
+    slab_c: 1200.0,
+    roll_diameter_mm: 900.0,
+    max_force_kn: between(edit rng, 30_000.0, 60_000.0),
+    reversal_s: between(edit rng, 4.0, 10.0),
+  )
 }
 
 // A steel that's stronger when cold, and that hardens with strain and then may soften.

@@ -4,7 +4,7 @@ import ./job { Millimeters, Side }
 import ./planned { checked_plan, expect_true_passes, load_spread }
 import ./refusals { expect_true_reason }
 import ./rivals
-import ./samples { finishing, holding, order, plate_job, stepping }
+import ./samples { job_with }
 
 type PlateSteps = Int where 4 <= it <= 400
 type Reduction = Int where 1 <= it <= 6000  // in hundredths of the plate's thickness
@@ -33,12 +33,15 @@ data Order {
 fn Order.job(self) -> Job {
   plate = (@plate_steps + 5000 / @gauge.microns) * @gauge.microns
   slab = plate + min(plate * @reduction / 100, 300_000)
-  var given =
-    order(Millimeters.units(slab), Millimeters.units(plate), Millimeters.units(@gauge.microns))
+  var given = job_with(
+    slab_mm: Millimeters.units(slab),
+    plate_mm: Millimeters.units(plate),
+    gauge_mm: Millimeters.units(@gauge.microns),
+  )
   given.mill.max_force_kn = 1000.0 * F64(@force)
   given.mill.friction = F64(@friction) / 100.0
   low_c = 1150.0 - F64(@below_slab)
-  finishing(given, @side, low_c, low_c + F64(@window))
+  job_with(given, side: @side, window_c: (low_c, low_c + F64(@window)))
 }
 
 // Each schedule is rolled again from its thicknesses alone. A refusal, or a number of passes, is
@@ -70,7 +73,7 @@ fn fewest_steady_passes(given: Job) -> Int? {
 }
 
 test "a wait is preferred to a shifted load" {
-  sample = holding(finishing(plate_job(), :runout, 900.0, 1000.0), 900)
+  sample = job_with(window_c: (900.0, 1000.0), max_s: 900)
   schedule = checked_plan(sample)
   expect schedule.passes.size == 9
     and schedule.wait.place == :after(8)
@@ -79,22 +82,28 @@ test "a wait is preferred to a shifted load" {
 }
 
 test "a plate that isn't too hot gets the schedule that it would without a hold" {
-  sample = finishing(plate_job(), :runout, each(880.0, 1030.0), 1050.0)
-  expect plan(holding(sample, 900)) == Schedule { ..plan(sample), method: :with_hold }
+  sample = job_with(window_c: (each(880.0, 1030.0), 1050.0))
+  expect plan(job_with(sample, max_s: 900)) == Schedule { ..plan(sample), method: :with_hold }
 }
 
 // Only the sweep finds these.
 test "a hold that's no use doesn't cost a pass or the schedule" {
   set_time_limit(120s)
   (sample, count) = each(
-    (finishing(order(220, 7, 1), :furnace, 830.0, 870.0), 10),
-    (finishing(order(200, 6, 1), :furnace, 750.0, 790.0), 10),
+    (
+      job_with(slab_mm: 220, plate_mm: 7, gauge_mm: 1, side: :furnace, window_c: (830.0, 870.0)),
+      10,
+    ),
+    (
+      job_with(slab_mm: 200, plate_mm: 6, gauge_mm: 1, side: :furnace, window_c: (750.0, 790.0)),
+      10,
+    ),
   )
-  expect plan(holding(sample, 1)).passes.size == count
+  expect plan(job_with(sample, max_s: 1)).passes.size == count
 }
 
 test "a timer that's no use doesn't cost a pass or the schedule" {
-  sample = finishing(plate_job(), :runout, 900.0, 1000.0)
-  schedule = checked_plan(stepping(holding(sample, 59), 60))
+  sample = job_with(window_c: (900.0, 1000.0))
+  schedule = checked_plan(job_with(sample, max_s: 59, step_s: 60))
   expect schedule.passes.size == plan(sample).passes.size and schedule.wait.seconds == 0
 }

@@ -5,7 +5,7 @@ import ./helpers { drawn_cases }
 import ./main { expect_output }
 import ./planned { checked_plan, hardest_percent, passes_before }
 import ./rivals
-import ./samples { controlling, finishing, from_slab, holding, on_mill, order, stepping, thin_slab }
+import ./samples { job_with, thin_slab }
 
 test "light roughing passes make up for a short wait" with scenarios {
   expected = """
@@ -25,7 +25,7 @@ test "light roughing passes make up for a short wait" with scenarios {
        6  furnace       10.0   6.59  23858  1007.7   498     423   963.6   970.6  strain    90
 
     """
-  expect_output(thin_slab(29), expected)
+  expect_output(thin_slab(), expected)
 }
 
 test "finishing starts from thicker plate, whose heavy pass warms it into the window"
@@ -46,9 +46,21 @@ test "finishing starts from thicker plate, whose heavy pass warms it into the wi
        5  runout        10.0   7.70  16121   698.9   440     531  1022.6  1024.2  strain    78
 
     """
-  sample = on_mill(from_slab(order(55, 10, 2.5), 1200.0, 6000.0, 1200.0), 1000.0, 30_000.0, 10.0)
-  held = holding(finishing(sample, :runout, 1023.5, 1040.0), 900, :runout)
-  expect_output(controlling(held, 1080.0, 1050.0, 20), expected)
+  sample = job_with(
+    slab_mm: 55,
+    plate_mm: 10,
+    gauge_mm: 2.5,
+    window_c: (1023.5, 1040.0),
+    width_mm: 1200.0,
+    length_mm: 6000.0,
+    slab_c: 1200.0,
+    max_force_kn: 30_000.0,
+    reversal_s: 10.0,
+    max_s: 900,
+    wait_side: :runout,
+    controlled: Controlled { rough_min_c: 1080.0, resume_max_c: 1050.0, min_reduction_percent: 20 },
+  )
+  expect_output(sample, expected)
 }
 
 test "finishing takes more than its reduction if that saves passes" with scenarios {
@@ -69,9 +81,19 @@ test "finishing takes more than its reduction if that saves passes" with scenari
        6  furnace       10.0   2.93  49462  2306.5   623     540   912.2   920.7  strain    90
 
     """
-  sample = on_mill(from_slab(order(40, 10, 2), 2400.0, 4000.0, 1150.0), 1000.0, 60_000.0, 6.0)
-  held = holding(finishing(sample, :furnace, 920.5, 980.0), 60, :runout)
-  expect_output(controlling(held, 980.0, 950.0, 50), expected)
+  sample = job_with(
+    slab_mm: 40,
+    plate_mm: 10,
+    gauge_mm: 2,
+    side: :furnace,
+    window_c: (920.5, 980.0),
+    length_mm: 4000.0,
+    max_force_kn: 60_000.0,
+    max_s: 60,
+    wait_side: :runout,
+    controlled: Controlled { rough_min_c: 980.0, resume_max_c: 950.0, min_reduction_percent: 50 },
+  )
+  expect_output(sample, expected)
 }
 
 test "a later start wins if its hardest pass is as hard as an earlier one's" with scenarios {
@@ -91,42 +113,98 @@ test "a later start wins if its hardest pass is as hard as an earlier one's" wit
        5  runout        10.0   7.02  20857   807.2   469     424   964.7   969.7  strain    78
 
     """
-  sample = on_mill(from_slab(order(50, 10, 2.5), 1600.0, 4000.0, 1150.0), 800.0, 60_000.0, 10.0)
-  held = holding(finishing(sample, :runout, 940.0, 970.0), 900, :furnace)
-  expect_output(controlling(held, 1072.0, 1000.0, 30), expected)
+  sample = job_with(
+    slab_mm: 50,
+    plate_mm: 10,
+    gauge_mm: 2.5,
+    window_c: (940.0, 970.0),
+    width_mm: 1600.0,
+    length_mm: 4000.0,
+    roll_diameter_mm: 800.0,
+    max_force_kn: 60_000.0,
+    reversal_s: 10.0,
+    max_s: 900,
+    wait_side: :furnace,
+    controlled: Controlled { rough_min_c: 1072.0, resume_max_c: 1000.0, min_reduction_percent: 30 },
+  )
+  expect_output(sample, expected)
 }
 
 test "a full-size plate isn't refused for its wait if a shorter one serves" {
   set_time_limit(240s)
-  held = holding(finishing(order(220, 25, 0.1), :runout, 850.0, 890.0), 120, :furnace)
-  expect checked_plan(controlling(held, 900.0, 870.0, 30)).passes.size <= 17
+  sample = job_with(
+    slab_mm: 220,
+    plate_mm: 25,
+    window_c: (850.0, 890.0),
+    max_s: 120,
+    wait_side: :furnace,
+    controlled: Controlled { rough_min_c: 900.0, resume_max_c: 870.0, min_reduction_percent: 30 },
+  )
+  expect checked_plan(sample).passes.size <= 17
 }
 
 test "a full-size plate isn't refused as too cold if other thicknesses are warm enough" {
   set_time_limit(240s)
-  sample = on_mill(from_slab(order(120, 8, 0.1), 2000.0, 2800.0, 1200.0), 800.0, 60_000.0, 10.0)
-  held = holding(finishing(sample, :furnace, 895.0, 950.0), 900, :runout)
-  expect checked_plan(controlling(held, 970.0, 950.0, 50)).passes.size <= 10
+  sample = job_with(
+    slab_mm: 120,
+    plate_mm: 8,
+    side: :furnace,
+    window_c: (895.0, 950.0),
+    width_mm: 2000.0,
+    slab_c: 1200.0,
+    roll_diameter_mm: 800.0,
+    max_force_kn: 60_000.0,
+    reversal_s: 10.0,
+    max_s: 900,
+    wait_side: :runout,
+    controlled: Controlled { rough_min_c: 970.0, resume_max_c: 950.0, min_reduction_percent: 50 },
+  )
+  expect checked_plan(sample).passes.size <= 10
 }
 
 test "a full-size plate takes no more passes than it does with more reduction, on either gauge" {
   set_time_limit(240s)
-  var sample = on_mill(order(200, 15, each(0.5, 0.1)), 800.0, 60_000.0, 10.0)
-  sample.mill.max_torque_knm = 6000.0
-  held = holding(finishing(sample, :runout, 890.0, 950.0), 120)
-  expect checked_plan(controlling(held, 940.0, 910.0, 66)).passes.size <= 11
+  sample = job_with(
+    slab_mm: 200,
+    plate_mm: 15,
+    gauge_mm: each(0.5, 0.1),
+    window_c: (890.0, 950.0),
+    roll_diameter_mm: 800.0,
+    max_force_kn: 60_000.0,
+    max_torque_knm: 6000.0,
+    reversal_s: 10.0,
+    max_s: 120,
+    controlled: Controlled { rough_min_c: 940.0, resume_max_c: 910.0, min_reduction_percent: 66 },
+  )
+  expect checked_plan(sample).passes.size <= 11
 }
 
 test "a short wait serves if finishing starts from thicker plate" {
   set_time_limit(240s)
-  thin = holding(finishing(order(220, 12, 0.5), :runout, 880.0, 910.0), 30, :furnace)
-  expect checked_plan(controlling(thin, 1000.0, 950.0, 50)).passes.size <= 13
+  sample = job_with(
+    slab_mm: 220,
+    plate_mm: 12,
+    gauge_mm: 0.5,
+    window_c: (880.0, 910.0),
+    max_s: 30,
+    wait_side: :furnace,
+    controlled: Controlled { rough_min_c: 1000.0, resume_max_c: 950.0, min_reduction_percent: 50 },
+  )
+  expect checked_plan(sample).passes.size <= 13
 }
 
 test "finishing doesn't start early if that takes roughing to the mill's limit" {
   set_time_limit(120s)
-  held = holding(finishing(order(220, 15, 0.1), :runout, 860.0, 940.0), 900, :furnace)
-  schedule = checked_plan(stepping(controlling(held, 1090.0, 940.0, 30), 5))
+  sample = job_with(
+    slab_mm: 220,
+    plate_mm: 15,
+    window_c: (860.0, 940.0),
+    max_s: 900,
+    wait_side: :furnace,
+    step_s: 5,
+    controlled: Controlled { rough_min_c: 1090.0, resume_max_c: 940.0, min_reduction_percent: 30 },
+  )
+  schedule = checked_plan(sample)
   expect schedule.passes.size == 9
     and schedule.wait == Wait { place: :between_stages(8), seconds: 45 }
   expect schedule.passes[8].entry_mm == 21.5
@@ -134,10 +212,25 @@ test "finishing doesn't start early if that takes roughing to the mill's limit" 
 
 test "the plate doesn't wait for an earlier start whose hardest pass is harder" {
   set_time_limit(120s)
-  var sample = on_mill(from_slab(order(220, 8, 1), 2000.0, 2000.0, 1200.0), 1200.0, 60_000.0, 4.0)
-  sample.mill.max_torque_knm = 3000.0
-  held = holding(finishing(sample, :furnace, 970.0, 1000.0), 120, :furnace)
-  schedule = checked_plan(stepping(controlling(held, 1080.0, 1050.0, 30), 15))
+  sample = job_with(
+    slab_mm: 220,
+    plate_mm: 8,
+    gauge_mm: 1,
+    side: :furnace,
+    window_c: (970.0, 1000.0),
+    width_mm: 2000.0,
+    length_mm: 2000.0,
+    slab_c: 1200.0,
+    roll_diameter_mm: 1200.0,
+    max_force_kn: 60_000.0,
+    max_torque_knm: 3000.0,
+    reversal_s: 4.0,
+    max_s: 120,
+    wait_side: :furnace,
+    step_s: 15,
+    controlled: Controlled { rough_min_c: 1080.0, resume_max_c: 1050.0, min_reduction_percent: 30 },
+  )
+  schedule = checked_plan(sample)
   expect schedule.passes.size == 12
     and schedule.wait == Wait { place: :between_stages(11), seconds: 0 }
 }

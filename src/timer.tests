@@ -1,10 +1,11 @@
 import server/scenarios
 import ./helpers { drawn_cases }
 import ./hold { Wait }
+import ./job { Controlled }
 import ./main { expect_output }
 import ./planned { checked_plan, load_spread }
 import ./rivals
-import ./samples { controlling, finishing, holding, order, stepping, three_passes }
+import ./samples { job_with, three_passes, three_passes_in_stages, tough_plate }
 import ./search { plan }
 
 test "the wait goes up to a whole number of the timer's steps" with scenarios {
@@ -21,7 +22,9 @@ test "the wait goes up to a whole number of the timer's steps" with scenarios {
        3  runout        40.0  36.07  27533  2428.2   326     513   937.8   947.3  strain    78
 
     """
-  expect_output(stepping(holding(three_passes(900.0, 950.0), each(190, 199, 900)), 10), expected)
+  sample =
+    job_with(three_passes(), window_c: (900.0, 950.0), max_s: each(190, 199, 900), step_s: 10)
+  expect_output(sample, expected)
 }
 
 test "every pass after the wait is for the wait as it's set" with scenarios {
@@ -38,7 +41,9 @@ test "every pass after the wait is for the wait as it's set" with scenarios {
        3  runout        40.0  36.00  28003  2468.4   332     514   930.9   940.7  strain    78
 
     """
-  expect_output(stepping(holding(three_passes(900.0, 950.0), 900, :runout), 30), expected)
+  sample =
+    job_with(three_passes(), window_c: (900.0, 950.0), max_s: 900, wait_side: :runout, step_s: 30)
+  expect_output(sample, expected)
 }
 
 test "the table is for the earlier wait, if no setting suits the latest place" with scenarios {
@@ -55,7 +60,8 @@ test "the table is for the earlier wait, if no setting suits the latest place" w
        3  runout        40.0  36.00  28003  2468.4   332     514   930.9   940.7  strain    78
 
     """
-  expect_output(stepping(holding(three_passes(940.0, 945.0), 900), 30), expected)
+  sample = job_with(three_passes(), window_c: (940.0, 945.0), max_s: 900, step_s: 30)
+  expect_output(sample, expected)
 }
 
 test "a wait that's a whole number of steps stays as it is" with scenarios {
@@ -73,8 +79,7 @@ test "a wait that's a whole number of steps stays as it is" with scenarios {
        3  runout        40.0  35.89  28757  2533.0   341     514   919.9   930.1  strain    78
 
     """
-  sample = controlling(holding(three_passes(800.0, 950.0), 900), 1000.0, 920.0, 50)
-  expect_output(stepping(sample, 10), expected)
+  expect_output(job_with(three_passes_in_stages(), step_s: 10), expected)
 }
 
 test "controlled rolling uses the same timer" with scenarios {
@@ -92,8 +97,7 @@ test "controlled rolling uses the same timer" with scenarios {
        3  runout        40.0  35.84  29125  2564.5   345     514   914.6   925.0  strain    78
 
     """
-  sample = controlling(holding(three_passes(800.0, 950.0), 900), 1000.0, 920.0, 50)
-  expect_output(stepping(sample, 60), expected)
+  expect_output(job_with(three_passes_in_stages(), step_s: 60), expected)
 }
 
 test "a longer wait for the window is in steps too" with scenarios {
@@ -111,8 +115,15 @@ test "a longer wait for the window is in steps too" with scenarios {
        3  runout        40.0  35.10  34273  3006.4   406     517   852.1   865.3  force     82
 
     """
-  sample = controlling(holding(three_passes(820.0, 870.0), 900, :furnace), 1000.0, 920.0, 30)
-  expect_output(stepping(sample, 15), expected)
+  sample = job_with(
+    three_passes(),
+    window_c: (820.0, 870.0),
+    max_s: 900,
+    wait_side: :furnace,
+    step_s: 15,
+    controlled: Controlled { rough_min_c: 1000.0, resume_max_c: 920.0, min_reduction_percent: 30 },
+  )
+  expect_output(sample, expected)
 }
 
 test "a full-size plate in two stages waits for a whole number of steps" with scenarios {
@@ -136,13 +147,13 @@ test "a full-size plate in two stages waits for a whole number of steps" with sc
        9  runout        20.0   14.46  38763  1798.6   438     533   836.4   841.8  force     92
 
     """
-  held = holding(finishing(order(220, 20, 0.1), :runout, 800.0, 860.0), 900)
-  expect_output(stepping(controlling(held, 1000.0, 900.0, 60), 60), expected)
+  expect_output(job_with(tough_plate(), step_s: 60), expected)
 }
 
 test "a window that's wider than a step's cooling keeps its even load and its late wait" {
   step_s = each(2, 10, 30)
-  sample = stepping(holding(finishing(order(220, 40, 0.1), :runout, 830.0, 880.0), 900), step_s)
+  sample =
+    job_with(slab_mm: 220, plate_mm: 40, window_c: (830.0, 880.0), max_s: 900, step_s: step_s)
   schedule = checked_plan(sample)
   expect schedule.passes.size == 7 and schedule.wait.place == :after(6)
   expect load_spread(sample, schedule.passes) < 0.03
@@ -151,37 +162,54 @@ test "a window that's wider than a step's cooling keeps its even load and its la
 // With an even load, one setting leaves each of these too hot, and the next too cold or too hard.
 test "the thicknesses are planned afresh for a setting, before any passes are added" {
   (sample, step_s, count, seconds) = each(
-    (finishing(order(220, 15, 0.1), :furnace, 940.0, 970.0), 30, 8, 30),
-    (finishing(order(220, 12, 0.1), :runout, 800.0, 810.0), 30, 9, 60),
-    (finishing(order(220, 8, 0.1), :runout, 860.0, 865.0), 10, 9, 10),
+    (job_with(slab_mm: 220, plate_mm: 15, side: :furnace, window_c: (940.0, 970.0)), 30, 8, 30),
+    (job_with(slab_mm: 220, plate_mm: 12, window_c: (800.0, 810.0)), 30, 9, 60),
+    (job_with(slab_mm: 220, plate_mm: 8, window_c: (860.0, 865.0)), 10, 9, 10),
   )
-  schedule = checked_plan(stepping(holding(sample, 900), step_s))
+  schedule = checked_plan(job_with(sample, max_s: 900, step_s: step_s))
   expect schedule.passes.size == count
     and schedule.wait == Wait { place: :after(count - 1), seconds }
 }
 
 test "if no setting suits the latest place, the plate waits at the latest one that some does" {
-  schedule = checked_plan(stepping(holding(three_passes(940.0, 945.0), 900), 30))
-  expect schedule.wait == Wait { place: :after(1), seconds: 270 }
+  sample = job_with(three_passes(), window_c: (940.0, 945.0), max_s: 900, step_s: 30)
+  expect checked_plan(sample).wait == Wait { place: :after(1), seconds: 270 }
 
   // That's never on a side that isn't allowed.
-  expect plan(stepping(holding(three_passes(940.0, 945.0), 900, :furnace), 30)) fails _
+  expect plan(job_with(sample, wait_side: :furnace)) fails _
 }
 
 // This can also be rolled from 57.6 mm, with one more step.
 test "finishing starts as thin as the timer's settings allow" {
-  sample = finishing(order(220, 30, 0.1), :furnace, 850.0, 855.0)
-  held = controlling(holding(sample, 900, :runout), 1010.0, 930.0, 30)
-  schedule = checked_plan(stepping(held, 60))
+  sample = job_with(
+    slab_mm: 220,
+    plate_mm: 30,
+    side: :furnace,
+    window_c: (850.0, 855.0),
+    max_s: 900,
+    wait_side: :runout,
+    step_s: 60,
+    controlled: Controlled { rough_min_c: 1010.0, resume_max_c: 930.0, min_reduction_percent: 30 },
+  )
+  schedule = checked_plan(sample)
   expect schedule.wait == Wait { place: :between_stages(5), seconds: 240 }
     and schedule.passes[5].entry_mm < 50
 }
 
 test "roughing is shifted to cool the plate, if that saves a step that would leave it too cold" {
-  var sample = finishing(order(15, 7, 1), :furnace, 850.0, 890.0)
-  sample.mill.max_force_kn = 53_000.0
-  held = controlling(holding(sample, 49, :runout), 1025.0, 854.2, 7)
-  schedule = checked_plan(stepping(held, 15))
+  sample = job_with(
+    slab_mm: 15,
+    plate_mm: 7,
+    gauge_mm: 1,
+    side: :furnace,
+    window_c: (850.0, 890.0),
+    max_force_kn: 53_000.0,
+    max_s: 49,
+    wait_side: :runout,
+    step_s: 15,
+    controlled: Controlled { rough_min_c: 1025.0, resume_max_c: 854.2, min_reduction_percent: 7 },
+  )
+  schedule = checked_plan(sample)
   expect schedule.passes.size == 4
     and schedule.wait == Wait { place: :between_stages(3), seconds: 30 }
 }

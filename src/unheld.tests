@@ -4,18 +4,20 @@ import ./job
 import ./limits
 import ./refusals { cause_of }
 import ./rivals
-import ./samples { finishing, order, plate_job }
+import ./samples { job_with, plate_job }
 import ./search { Schedule, plan }
 
 test "the side decides between an odd and an even number of passes" {
-  expect plan(finishing(plate_job(), :runout, 750.0, 1100.0)).passes.size == 9
-  expect plan(finishing(plate_job(), :furnace, 750.0, 1100.0)).passes.size == 8
-  expect plan(finishing(order(30, 28, 0.1), :runout, 750.0, 1200.0)).passes.size == 1
-  expect plan(finishing(order(30, 28, 0.1), :furnace, 750.0, 1200.0)).passes.size == 2
+  expect plan(job_with(window_c: (750.0, 1100.0))).passes.size == 9
+  expect plan(job_with(side: :furnace, window_c: (750.0, 1100.0))).passes.size == 8
+  expect plan(job_with(slab_mm: 30, plate_mm: 28, window_c: (750.0, 1200.0))).passes.size == 1
+  expect plan(
+    job_with(slab_mm: 30, plate_mm: 28, side: :furnace, window_c: (750.0, 1200.0))
+  ).passes.size == 2
 }
 
 test "the passes share the load evenly" {
-  sample = finishing(order(220, 12, 0.01), :runout, 750.0, 1100.0)
+  sample = job_with(slab_mm: 220, plate_mm: 12, gauge_mm: 0.01, window_c: (750.0, 1100.0))
   loads = plan(sample).passes.map(rolled => limits.peak_load(sample, rolled))
   expect loads.all(load => load.is_near(loads[0], 0.01) and load < 0.95)
 }
@@ -27,7 +29,7 @@ fn load_rise(schedule: Schedule) -> F64 {
 }
 
 test "a plate that would finish a little too hot is thinned sooner" {
-  schedule = plan(finishing(plate_job(), :runout, 900.0, 1000.0))
+  schedule = plan(job_with(window_c: (900.0, 1000.0)))
   expect schedule.passes.size == 9 and load_rise(schedule) < -0.05
 
   // It's tilted no more than it has to be.
@@ -35,24 +37,24 @@ test "a plate that would finish a little too hot is thinned sooner" {
 }
 
 test "a plate that would finish a little too cold is thinned later" {
-  schedule = plan(finishing(plate_job(), :runout, 1030.0, 1100.0))
+  schedule = plan(job_with(window_c: (1030.0, 1100.0)))
   expect schedule.passes.size == 9 and load_rise(schedule) > 0.05
   expect 1030.0 <= schedule.finish_c() <= 1032.0
 }
 
 test "a plate that would finish too hot gets more passes" {
-  schedule = plan(finishing(order(220, 40, 0.1), :runout, 1000.0, 1050.0))
+  schedule = plan(job_with(slab_mm: 220, plate_mm: 40, window_c: (1000.0, 1050.0)))
   expect schedule.passes.size > 7 and 1000.0 <= schedule.finish_c() <= 1050.0
 }
 
 test "tilting gets past steel that even passes would cool below the table" {
-  sample = finishing(order(220, 6, 0.1), :runout, 750.0, 900.0)
+  sample = job_with(slab_mm: 220, plate_mm: 6, window_c: (750.0, 900.0))
   expect balance(sample, 11, 0.0) is :blocked(_)
   expect plan(sample).passes.size == 11
 }
 
 test "a window that the tilt jumps over is reached by moving single steps" {
-  sample = finishing(order(220, 12, 0.5), :runout, 1000.0, 1002.0)
+  sample = job_with(slab_mm: 220, plate_mm: 12, gauge_mm: 0.5, window_c: (1000.0, 1002.0))
   even = balance(sample, 9, 0.0)
   least = least_tilt(sample, even, balance(sample, 9, 1.0), 1.0, tilt => balance(sample, 9, tilt))
   expect miss_c(sample, least) > 0.0
@@ -62,7 +64,8 @@ test "a window that the tilt jumps over is reached by moving single steps" {
 
 test "any pass of a long schedule may be moved" {
   set_time_limit(120s)
-  var sample = finishing(order(300, 10, 0.5), :furnace, 885.0, 890.0)
+  var sample =
+    job_with(slab_mm: 300, plate_mm: 10, gauge_mm: 0.5, side: :furnace, window_c: (885.0, 890.0))
   sample.slab = job.Slab { ..sample.slab, width_mm: 3500.0, temperature_c: 1250.0 }
   sample.mill = job.Mill {
     ..sample.mill,
@@ -78,7 +81,7 @@ test "any pass of a long schedule may be moved" {
 }
 
 test "a window that one number of passes straddles and misses is reached with more" {
-  sample = finishing(order(220, 12, 1), :runout, 933.0, 936.0)
+  sample = job_with(slab_mm: 220, plate_mm: 12, gauge_mm: 1, window_c: (933.0, 936.0))
   (even, steepest) = (balance(sample, 9, 0.0), balance(sample, 9, 1.0))
   expect judge(sample, even) == :too_hot and judge(sample, steepest) == :too_cold
   expect plan(sample).passes.size == 11
@@ -87,10 +90,21 @@ test "a window that one number of passes straddles and misses is reached with mo
 // These were once refused, though each has a schedule.
 test "on a coarse gauge, a plate that every tilt leaves too cold is rolled the warmest way" {
   (sample, count) = each(
-    (finishing(order(220, 7, 1), :furnace, 850.0, 900.0), 10),
-    (finishing(order(220, 7, 1), :runout, 850.0, 900.0), 11),
-    (finishing(order(200, 6, 1), :furnace, 750.0, 900.0), 10),  // Every tilt is blocked.
-    (finishing(order(220, 7, 1), :furnace, 865.0, 872.0), 10),  // The warmest way is too hot.
+    (
+      job_with(slab_mm: 220, plate_mm: 7, gauge_mm: 1, side: :furnace, window_c: (850.0, 900.0)),
+      10,
+    ),
+    (job_with(slab_mm: 220, plate_mm: 7, gauge_mm: 1, window_c: (850.0, 900.0)), 11),
+    // Every tilt is blocked.
+    (
+      job_with(slab_mm: 200, plate_mm: 6, gauge_mm: 1, side: :furnace, window_c: (750.0, 900.0)),
+      10,
+    ),
+    // The warmest way is too hot.
+    (
+      job_with(slab_mm: 220, plate_mm: 7, gauge_mm: 1, side: :furnace, window_c: (865.0, 872.0)),
+      10,
+    ),
   )
   expect nearest_by_tilting(sample) is some(tilted) and judge(sample, tilted) == :too_cold
   expect plan(sample).passes.size == count
@@ -99,16 +113,27 @@ test "on a coarse gauge, a plate that every tilt leaves too cold is rolled the w
 test "on a coarse gauge, a window that needs several passes moved at once is reached" {
   set_time_limit(120s)
   (sample, count) = each(
-    (finishing(order(220, 7, 1), :furnace, 830.0, 870.0), 10),
-    (finishing(order(220, 7, 1), :runout, 830.0, 870.0), 11),
-    (finishing(order(200, 6, 1), :furnace, 750.0, 790.0), 10),
+    (
+      job_with(slab_mm: 220, plate_mm: 7, gauge_mm: 1, side: :furnace, window_c: (830.0, 870.0)),
+      10,
+    ),
+    (job_with(slab_mm: 220, plate_mm: 7, gauge_mm: 1, window_c: (830.0, 870.0)), 11),
+    (
+      job_with(slab_mm: 200, plate_mm: 6, gauge_mm: 1, side: :furnace, window_c: (750.0, 790.0)),
+      10,
+    ),
   )
   expect plan(sample).passes.size == count
 }
 
 test "skipping ahead stops at the last number of passes that's too few" {
   side = each(job.Side.all)
-  sample = finishing(order(110, 100, 0.1), side, 900.0, each(960.0, 1040.0, 1100.0, 1130.0))
+  sample = job_with(
+    slab_mm: 110,
+    plate_mm: 100,
+    side: side,
+    window_c: (900.0, each(960.0, 1040.0, 1100.0, 1130.0)),
+  )
   count = counts.first(sample, passes => is_too_few(sample, passes))
   expect job.side_after(count) == side
   expect is_too_few(sample, count) and not is_too_few(sample, count + 2)
@@ -117,7 +142,7 @@ test "skipping ahead stops at the last number of passes that's too few" {
 // This once ran for many minutes, through every number of passes up to one for each gauge step.
 test "the search gives up on a window in which the plate is too hard to roll" {
   set_time_limit(120s)
-  var sample = finishing(order(298, 4, 0.25), :runout, 896.0, 907.0)
+  var sample = job_with(slab_mm: 298, plate_mm: 4, gauge_mm: 0.25, window_c: (896.0, 907.0))
   sample.slab.length_mm = 440.0
   sample.steel = job.Steel { ..sample.steel, emissivity: 0.38, specific_heat_j_per_kg_k: 3940.0 }
   sample.mill = job.Mill {

@@ -3,7 +3,7 @@ import ./helpers { drawn_cases }
 import ./main { expect_output }
 import ./planned { checked_plan, load_spread }
 import ./rivals
-import ./samples { finishing, holding, order, plate_job, stepping, three_passes }
+import ./samples { job_with, three_passes }
 
 test "the plate waits before its last pass, for all of max_s if it must" with scenarios {
   expected = """
@@ -19,7 +19,7 @@ test "the plate waits before its last pass, for all of max_s if it must" with sc
        3  runout        40.0  36.09  27372  2414.3   324     513   940.2   949.6  strain    78
 
     """
-  expect_output(holding(three_passes(900.0, 950.0), 187), expected)
+  expect_output(job_with(three_passes(), window_c: (900.0, 950.0), max_s: 187), expected)
 }
 
 test "the plate waits a pass earlier to be on the side that's allowed" with scenarios {
@@ -36,7 +36,8 @@ test "the plate waits a pass earlier to be on the side that's allowed" with scen
        3  runout        40.0  36.09  27380  2415.1   325     513   940.0   949.5  strain    78
 
     """
-  expect_output(holding(three_passes(900.0, 950.0), 900, :runout), expected)
+  sample = job_with(three_passes(), window_c: (900.0, 950.0), max_s: 900, wait_side: :runout)
+  expect_output(sample, expected)
 }
 
 test "a plate that's cool enough doesn't wait" with scenarios {
@@ -53,12 +54,14 @@ test "a plate that's cool enough doesn't wait" with scenarios {
        3  runout        40.0  37.65  16471  1477.7   194     508  1133.8  1137.0  strain    78
 
     """
-  expect_output(stepping(holding(three_passes(1000.0, 1200.0), 900), each(1, 30)), expected)
+  sample = job_with(three_passes(), window_c: (1000.0, 1200.0), max_s: 900, step_s: each(1, 30))
+  expect_output(sample, expected)
 }
 
 test "a wait takes the place of passes that only kill time, and the load stays even" {
   (side, after) = each((job.Side.furnace, 6), (job.Side.runout, 5))
-  sample = holding(finishing(order(220, 40, 0.1), :runout, 830.0, 880.0), 900, side)
+  sample =
+    job_with(slab_mm: 220, plate_mm: 40, window_c: (830.0, 880.0), max_s: 900, wait_side: side)
   schedule = checked_plan(sample)
   expect schedule.passes.size == 7 and schedule.wait.place == :after(after)
   expect load_spread(sample, schedule.passes) < 0.03
@@ -66,18 +69,20 @@ test "a wait takes the place of passes that only kill time, and the load stays e
 
 test "when the longest wait isn't enough, the load is shifted, and then passes are added" {
   (max_s, count) = each((200, 7), (150, 9), (60, 17))
-  schedule = checked_plan(holding(finishing(order(220, 40, 0.1), :runout, 830.0, 880.0), max_s))
+  sample = job_with(slab_mm: 220, plate_mm: 40, window_c: (830.0, 880.0), max_s: max_s)
+  schedule = checked_plan(sample)
   expect schedule.passes.size == count and schedule.wait.seconds == max_s
 }
 
 test "a window just above the strength table is reached with a lighter last pass" {
-  schedule = checked_plan(holding(finishing(order(220, 40, 0.1), :runout, 740.0, 752.0), 900))
+  sample = job_with(slab_mm: 220, plate_mm: 40, window_c: (740.0, 752.0), max_s: 900)
+  schedule = checked_plan(sample)
   expect schedule.passes.size == 7 and schedule.passes[6].draft_mm() < 5.0
 }
 
 test "a window that one second jumps over is reached with a nearly even load" {
   low_c = each(900.0, 901.0, 902.0, 903.0)
-  sample = holding(finishing(plate_job(), :runout, low_c, low_c + 0.5), 900)
+  sample = job_with(window_c: (low_c, low_c + 0.5), max_s: 900)
   schedule = checked_plan(sample)
   expect schedule.passes.size == 9 and load_spread(sample, schedule.passes) < 0.15
 }
