@@ -1,21 +1,17 @@
 #!/bin/sh
 # Runs the built program, $PROGRAM, and checks the rules against the table that it prints.
 set -eu
+. "$(dirname "$0")/jobs.sh"
 
-job() {
-  cat <<END
-{
-  "slab": {"thickness_mm": 203.7, "width_mm": 2000, "length_mm": 3000, "temperature_c": 1180},
-  "plate": {"thickness_mm": 15.25, "side": "furnace", "finish_min_c": $1, "finish_max_c": $2},
-  "mill": {"roll_diameter_mm": 900, "max_force_kn": 30000, "max_torque_knm": 2500,
-           "stiffness_kn_per_mm": 6000, "gauge_step_mm": 0.25},
-  "steel": {"strength": {"strains": [0, 0.5], "rows": [
-    {"temperature_c": 800, "mpa": [140, 240]}, {"temperature_c": 1200, "mpa": [50, 85]}]}}
-}
-END
+steel='"strains": [0, 0.5], "rows": [
+  {"temperature_c": 800, "mpa": [140, 240]}, {"temperature_c": 1200, "mpa": [50, 85]}]'
+
+other_mill() {
+  job slab_mm=203.7 width_mm=2000 length_mm=3000 slab_c=1180 plate_mm=15.25 side=furnace \
+    roll_mm=900 force_kn=30000 torque_knm=2500 stiffness=6000 gauge_mm=0.25 strength="$steel" "$@"
 }
 
-job 900 960 > job.json
+other_mill min_c=900 max_c=960 > job.json
 "$PROGRAM" job.json > out
 awk '
   function check(holds, rule) { if (!holds) { print "line " NR ": " rule; failed = 1 } }
@@ -37,7 +33,7 @@ awk '
 
 # A window that's out of reach is refused, with nothing on standard output.
 code=0
-job 1150 1180 | "$PROGRAM" - > out 2> err || code=$?
+other_mill min_c=1150 max_c=1180 | "$PROGRAM" - > out 2> err || code=$?
 [ "$code" = 1 ]
 [ ! -s out ]
 grep -q 'no schedule found: .* below the window' err
