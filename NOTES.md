@@ -14,23 +14,24 @@
    1 if I leave it out. The printed wait gives the printed temperatures, and every other rule holds
    with it.
 8. Without `controlled`, allowing a hold never costs a pass, or turns a schedule into a refusal.
-9. If only my timer's steps keep me from a schedule, the refusal names `step_s`.
+9. If only my timer's steps keep me from a schedule, the refusal names `step_s`. Otherwise, one for
+   finishing too cold doesn't.
 10. In controlled rolling, no pass enters between my two temperatures, and I always get at least my
     reduction at or below `resume_max_c`.
 11. In controlled rolling, asking for less reduction, or allowing a longer wait, doesn't cost me passes
     or the schedule, apart from the rare misses that README.md describes.
-12. With as many passes, a later start to finishing wins unless its hardest pass is nearer a limit.
-    The two are compared as they're printed, to the whole percent, and a tie goes to the later start.
-    An earlier, lighter start is allowed but isn't required, so a late one may stay even with a pass
-    at 100% of a limit.
+12. Finishing starts as late and as thin as the search can make it, even if that loads one stage
+    harder than the other. It takes more than its reduction if roughing can't get that thin while
+    it's hot, or if that's what saves passes or brings the plate into its window. With as many passes,
+    a later start wins unless its hardest pass is nearer a limit, as they're printed to the whole
+    percent. An earlier, lighter start is allowed, even with a wait, but isn't required, so a late one
+    may stay with a pass at 100% of a limit.
 
 ## Other rules
 ### The job
 - A name that a job doesn't have is refused, and so is a number far outside any mill's range.
 - An order that isn't a whole number of gauge steps is refused. The slab may have any thickness.
 - The strength table must cover the slab's temperature.
-- A window or a `resume_max_c` that doesn't reach above the strength table's coldest row is refused,
-  with exit code 1.
 
 ### The schedule
 - The window includes both its ends, and a pass may use all of a limit. Both are applied before
@@ -41,21 +42,17 @@
   length takes at the mill's speed, and for any wait.
 
 ### The wait
-- With the printed thicknesses, one step less of the wait leaves the plate too hot. So a plate that
-  waits finishes within a step's cooling of `finish_max_c`, or has a pass enter as near to
-  `resume_max_c`.
-- A wait goes up to the timer's next setting, but never past `max_s`, so with steps of 30 s a `max_s`
-  of 200 allows 180 s. If `max_s` is less than one step, the job is read but the plate can't wait.
-  If the setting leaves the plate too cold or too hard, the wait stays as late as `side` allows and
+- A wait is the timer's shortest setting that serves: with the printed thicknesses, one step less
+  leaves the plate too hot. It never goes past `max_s`, so with steps of 30 s a `max_s` of 200 allows
+  180 s, and one of 20 is read but allows no wait. The usual time between passes isn't rounded.
+- If that setting leaves the plate too cold or too hard, the wait stays as late as `side` allows and
   the thicknesses are planned afresh, for that setting or else for the one before. If neither works,
   the plate waits earlier.
-- A refusal for finishing too cold names `step_s` only if a `step_s` of 1 gives a schedule. It names
-  `resume_max_c` if `finish_min_c` is above that.
+- `side` binds only a wait, so with no wait the stages of controlled rolling may meet on either side.
 
-### Controlled rolling
-- Finishing starts as late and as thin as it can, even if that loads one stage harder than the other.
-  It takes more than its reduction if roughing can't get that thin while it's hot, or if that's what
-  saves passes or brings the plate into its window. It may also start earlier, or the plate wait, to
-  keep the load even.
-- `side` binds only a wait, so with no wait the stages may meet on either side.
-- Passes of a single gauge step may be used in either stage, to let the plate cool.
+### Refusals
+- A window or a `resume_max_c` that doesn't reach above the strength table's coldest row is refused,
+  with exit code 1.
+- A refusal names `max_s` if the longest wait leaves the plate too hot, and `min_reduction_percent` if
+  the slab is too thin to give it. One for finishing too cold names `resume_max_c` if `finish_min_c`
+  is above that.
