@@ -1,4 +1,4 @@
-// Checks on the schedule of a job with a hold.
+// Checks on the passes and the wait that the search has planned.
 
 import ./helpers { exits_of, replayed }
 import ./hold { Wait }
