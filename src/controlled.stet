@@ -207,6 +207,7 @@ fn nearest_split(job: Job, splits: [Split]) -> Attempt? {
 
   var nearest: Attempt? = none
   for at, split in splits {
+    // What's planned for one setting of the timer is sound for the job itself.
     invariant is_sound(job, nearest)
 
     // Each of a timer's settings has an even load of its own to start from.
